@@ -1,0 +1,129 @@
+// Reads the text of a scan file: a header of `# Family.field: value` lines, as in XDI, and then a
+// row of detector readings for each energy.
+import time
+
+// Says which scan this is, and where the beam was.
+pub data Label { sample: Text, spot: Text, started: Moment }
+
+// The detectors' readings at one energy, in eV. A reading may be zero, negative or not a number.
+pub data Row { energy: F64, incident: F64, transmitted: F64, reference: F64, fluorescence: F64? }
+
+pub type Problem =
+  | not_text
+  | missing_field(Text)
+  | bad_field(Text)
+  | missing_column(Text)
+  | bad_row(line_number: Int)
+  | unfinished(found: Int, expected: Int)
+  | extra_rows(found: Int, expected: Int)
+  | repeated_energy(F64)
+
+pub fn Problem.message(self) -> Text {
+  match self {
+    :not_text => "it isn't UTF-8 text"
+    :missing_field(name) => "its header has no {name}"
+    :bad_field(name) => "its header's {name} can't be read"
+    :missing_column(name) => "its header names no {name} column"
+    :bad_row(line_number) => "line {line_number} isn't a full row of numbers"
+    :unfinished(found, expected) => "it's unfinished, with {found} of {expected} points"
+    :extra_rows(found, expected) => "it has {found} points, but its header says {expected}"
+    :repeated_energy(energy) => "it has two points at {energy} eV"
+  }
+}
+
+pub type ScanFile {
+  fields: Map<Text, Text>,  // The keys are in lower case.
+  lines: List<Line>,
+}
+
+type Line { number: Int, text: Str }
+
+pub fn ScanFile.new(contents: [u8]) -> ScanFile {
+  // A line that hasn't ended may stop in the middle of a number, so it doesn't count yet.
+  end = if contents.find_last('\n') is some(at) { at + 1 } else { 0 }
+  text = contents[..end].utf8() else fail Problem.not_text
+
+  var fields = Map<Text, Text>(), lines = List<Line>()
+  for index, line in text.trim_prefix("\u{feff}").lines() {
+    if line.trim().strip_prefix("#") is some(comment) {
+      (name, some(value)) = comment.cut(':') else continue
+      fields[name.trim().lower_ascii()] = value.trim()
+    } else if not line.is_blank() {
+      lines.push(Line { number: index + 1, text: line })
+    }
+  }
+
+  ScanFile { fields, lines }
+}
+
+fn ScanFile.field(self, name: Str) -> Text {
+  value = @fields.get(name.lower_ascii()) else fail Problem.missing_field(name)
+  if value.is_empty() { fail Problem.missing_field(name) }
+  value
+}
+
+pub fn ScanFile.label(self) -> Label {
+  sample = @field("Sample.name")
+  spot = @field("Sample.spot")
+  start = @field("Scan.start_time")
+  started =
+    time.parse(start) else time.parse("{start}Z") else fail Problem.bad_field("Scan.start_time")
+  Label { sample, spot, started }
+}
+
+// Returns the position of the column that a line such as `# Column.1: energy eV` names.
+fn ScanFile.find_column(self, name: Str) -> Int? {
+  for key, value in @fields {
+    number = key.strip_prefix("column.")?.to_int() else continue
+    if number >= 1 and value.lower_ascii().words().first() == name { return number - 1 }
+  }
+
+  none
+}
+
+fn ScanFile.column(self, name: Str) -> Int {
+  @find_column(name) else fail Problem.missing_column(name)
+}
+
+fn Line.reading(self, cells: [Str], column: Int) -> F64 {
+  cell = cells.get(column) else fail Problem.bad_row(@number)
+
+  // Beamline software writes these when a detector drops out. That's a glitch, and not a bad file.
+  if cell.lower_ascii() is "nan" | "-nan" | "inf" | "-inf" { return F64.nan() }
+  cell.to_float() else fail Problem.bad_row(@number)
+}
+
+// Returns the rows of a finished scan, in order of rising energy.
+pub fn ScanFile.rows(self) -> List<Row> {
+  expected = @field("Scan.points").to_int() else fail Problem.bad_field("Scan.points")
+  if @lines.size < expected { fail Problem.unfinished(@lines.size, expected) }
+  if @lines.size > expected { fail Problem.extra_rows(@lines.size, expected) }
+
+  energy = @column("energy")
+  incident = @column("i0")
+  transmitted = @column("itrans")
+  reference = @column("irefer")
+  fluorescence = @find_column("ifluor")
+
+  var rows = List<Row>()
+  for line in @lines {
+    cells = line.text.words().list()
+    row = Row {
+      energy: line.reading(cells, energy),
+      incident: line.reading(cells, incident),
+      transmitted: line.reading(cells, transmitted),
+      reference: line.reading(cells, reference),
+      fluorescence: if fluorescence is some(column) { line.reading(cells, column) } else { none },
+    }
+
+    if not row.energy.is_finite() { fail Problem.bad_row(line.number) }
+    rows.push(row)
+  }
+
+  rows.sort_by(row => row.energy)
+  for i in 1..rows.size {
+    if rows[i].energy == rows[i - 1].energy { fail Problem.repeated_energy(rows[i].energy) }
+  }
+
+  rows
+}

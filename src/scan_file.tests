@@ -1,0 +1,51 @@
+const header = """
+  # XDI/1.0
+  # Sample.name: ferritin
+  # sample.SPOT: A1
+  # Scan.start_time: 2027-01-09T10:00:00
+  # Scan.points: 2
+  # Column.1: energy eV
+  # Column.2: irefer
+  # Column.3: I0
+  # Column.4: itrans
+  #----
+  """
+
+const whole = "{header}\n7001 1 4 2\r\n\n7000.5\t3 6 5.25\n"
+
+fn rows_of(text: Str) -> List<Row> { ScanFile(text).rows() }
+
+test "the header says which scan it is" {
+  label = ScanFile(whole).label()
+  expect (label.sample, label.spot, "{label.started}")
+    == ("ferritin", "A1", "2027-01-09T10:00:00.000Z")
+  expect ScanFile(whole.replace("10:00:00", "11:00:00+01:00")).label() == label
+  expect ScanFile(whole.replace("A1", "")).label() fails :missing_field("Sample.spot")
+  expect ScanFile(whole.replace("10:00:00", "ten")).label() fails :bad_field("Scan.start_time")
+}
+
+test "columns are found by name, and rows are put in order" {
+  expect rows_of(whole) == [
+    Row { energy: 7000.5, incident: 6.0, transmitted: 5.25, reference: 3.0, fluorescence: none },
+    Row { energy: 7001.0, incident: 4.0, transmitted: 2.0, reference: 1.0, fluorescence: none },
+  ]
+}
+
+test "a detector may drop out" {
+  expect rows_of(whole.replace("5.25", each("NaN", "-inf")))[0].transmitted.is_nan()
+}
+
+test "a file that's still being written is never taken for a finished one" {
+  expect rows_of(whole[..each(0..whole.size)]) fails _
+  expect rows_of(whole.trim_end()) fails :unfinished(1, 2)
+}
+
+test "a malformed file is refused with its reason" {
+  expect rows_of("{whole}7002 1 1 1\n") fails :extra_rows(3, 2)
+  expect rows_of(whole.replace("irefer", "other")) fails :missing_column("irefer")
+  expect rows_of(
+    whole.replace("7001 1 4 2", each("7001 1 4", "7001 1 x 2", "nan 1 4 2"))
+  ) fails :bad_row(11)
+  expect rows_of(whole.replace("7001", "7000.5")) fails :repeated_energy(_)
+  expect ScanFile([0xff, '\n']) fails :not_text
+}
