@@ -1,0 +1,148 @@
+// One channel of one scan: its glitches are set aside, and it's scaled so that it's 0 below the
+// absorption edge and 1 above. Energies here are in eV above the edge.
+import ./statistics { LineFit, median, point_noise }
+
+// The stretch around the edge, where chemical changes show. Lines are fitted outside it.
+pub const near_edge_start = -20.0
+pub const near_edge_end = 40.0
+
+pub const min_points_below = 5
+pub const min_points_near = 20
+pub const min_points_above = 20
+
+// More glitches than this in a row, or in each hundred points, spoil the whole scan.
+const max_glitch_run = 3
+const max_glitch_percent = 5
+
+// No real scan is quieter than this. It keeps the weight of a computed one finite.
+const min_noise = 1e-6
+
+// The value is none for a glitch.
+pub data Point { energy: F64, value: F64? }
+
+pub table Problem | message: Str {
+  too_few_points  | "has too few points below, near or above the edge"
+  interrupted     | "drops out for several points in a row, as when the beam is lost"
+  glitchy         | "has glitches in over 5% of its points"
+  no_edge         | "shows no absorption edge"
+}
+
+pub type Spectrum {
+  pub readonly points: List<Point>,  // in order of rising energy
+  pub readonly noise: F64,           // of one point, as a share of the edge step
+  pub readonly baseline_error: F64,  // how far noise may have moved the whole curve at the edge
+}
+
+pub fn is_near_edge(energy: F64) -> Bool { near_edge_start <= energy <= near_edge_end }
+
+pub fn Spectrum.new(take points: List<Point>) -> Spectrum {
+  check_coverage(points)
+  check_glitches(points)
+  set_aside_spikes(edit points)
+  check_glitches(points)
+
+  var below = LineFit(), above = LineFit()
+  for point in points {
+    value = point.value else continue
+    if point.energy < near_edge_start { below.add(point.energy, value) }
+    if point.energy > near_edge_end { above.add(point.energy, value) }
+  }
+
+  step = above.value_at(0.0) - below.value_at(0.0)
+  noise = noise_above_edge(points)
+  step_error = noise * (below.variance_at(0.0) + above.variance_at(0.0)).sqrt()
+  if not (step > 5.0 * step_error and step > min_step) { fail Problem.no_edge }
+
+  // Each side loses its own slope, which depends on how thick the sample is at this spot.
+  for edit point in points {
+    value = point.value else continue
+    background = if point.energy < 0.0 {
+      below.value_at(point.energy)
+    } else {
+      above.value_at(point.energy) - step
+    }
+
+    point.value = (value - background) / step
+  }
+
+  Spectrum { points, noise: max(noise / step, min_noise), baseline_error: step_error / step }
+}
+
+// A smaller step than this is rounding in the fit of a flat curve.
+const min_step = 1e-12
+
+fn check_coverage(points: [Point]) {
+  if points.count(point => point.energy < near_edge_start) < min_points_below
+      or points.count(point => is_near_edge(point.energy)) < min_points_near
+      or points.count(point => point.energy > near_edge_end) < min_points_above {
+    fail Problem.too_few_points
+  }
+}
+
+fn check_glitches(points: [Point]) {
+  var run = 0
+  for point in points {
+    run = if point.value is none { run + 1 } else { 0 }
+    if run > max_glitch_run { fail Problem.interrupted }
+  }
+
+  if points.count(point => point.value is none) * 100 > points.size * max_glitch_percent {
+    fail Problem.glitchy
+  }
+}
+
+fn noise_above_edge(points: [Point]) -> F64 {
+  point_noise(points.filter(point => point.energy > near_edge_end).filter_map(point => point.value))
+}
+
+// Returns the `count` values around a position, or the first or last ones near an end.
+fn around(values: [F64], at: Int, count: Int) -> [F64] {
+  start = (at - count / 2).clamp(0, values.size - count)
+  values[start..start + count]
+}
+
+// A spike is a point, or two in a row, that stands far from its neighbors. Where the curve itself
+// is changing quickly it has to stand farther, so that the edge and real peaks are kept.
+fn set_aside_spikes(edit points: List<Point>) {
+  noise = noise_above_edge(points)
+  values = points.filter_map(point => point.value)
+  steps = List.filled_by(values.size - 1, i => (values[i + 1] - values[i]).abs())
+
+  var at = 0
+  for edit point in points {
+    value = point.value else continue
+    excess = (value - median(around(values, at, 5))).abs() - 4.0 * noise
+    if excess > 0.0 and excess > 3.0 * median(around(steps, at, 10)) { point.value = none }
+    at += 1
+  }
+}
+
+pub fn Spectrum.glitch_count(self) -> Size { @points.count(point => point.value is none) }
+
+fn interpolate(left: Point, right: Point, energy: F64) -> F64? {
+  low = try left.value
+  high = try right.value
+  low + (high - low) * (energy - left.energy) / (right.energy - left.energy)
+}
+
+// Returns none outside the scan and next to a glitch.
+pub fn Spectrum.measured_at(self, energy: F64) -> F64? {
+  at = @points.partition_point(point => point.energy < energy)
+  right = try @points.get(at)
+  if right.energy == energy { return right.value }
+  interpolate(try @points.get(at - 1), right, energy)
+}
+
+// Bridges glitches with a straight line, and holds the last value beyond either end.
+pub fn Spectrum.estimated_at(self, energy: F64) -> F64 {
+  at = @points.partition_point(point => point.energy < energy)
+  left = @points[..at].last_where(point => point.value is not none)
+  right = @points[at..].first_where(point => point.value is not none)
+  value = if left is some(low) and right is some(high) {
+    interpolate(low, high, energy)
+  } else {
+    left?.value else right?.value
+  }
+
+  value else panic("most points aren't glitches")
+}

@@ -1,0 +1,68 @@
+// Medians, straight-line fits and noise estimates. All of the values have to be finite.
+import sorted
+
+pub fn median(values: [F64]) -> F64 {
+  require not values.is_empty()
+
+  (sorted.quantiles(values, [0.5]) else panic("the values are finite"))[0]
+}
+
+pub fn mean(values: [F64]) -> F64 {
+  require not values.is_empty()
+
+  values.sum() / F64(values.size)
+}
+
+pub fn root_mean_square(values: [F64]) -> F64 { mean(values.map(value => value * value)).sqrt() }
+
+// A weighted least-squares line, which is built up a point at a time. It has a slope once it has
+// points at two different values of x.
+pub type LineFit {
+  weight: F64 = 0.0,
+  mean_x: F64 = 0.0,
+  mean_y: F64 = 0.0,
+  spread_xx: F64 = 0.0,
+  spread_xy: F64 = 0.0,
+}
+
+pub fn LineFit.new() -> LineFit { LineFit {} }
+
+pub fn LineFit.add(edit self, x: F64, y: F64, weight: F64 = 1.0) {
+  // Sums about the running means keep their precision when x is thousands of eV.
+  offset = x - @mean_x
+  @weight += weight
+  @mean_x += offset * weight / @weight
+  @mean_y += (y - @mean_y) * weight / @weight
+  @spread_xx += weight * offset * (x - @mean_x)
+  @spread_xy += weight * offset * (y - @mean_y)
+}
+
+pub fn LineFit.slope(self) -> F64 { @spread_xy / @spread_xx }
+
+pub fn LineFit.value_at(self, x: F64) -> F64 { @mean_y + @slope() * (x - @mean_x) }
+
+// This and `variance_at` suppose that each point's variance is 1 / weight.
+pub fn LineFit.slope_error(self) -> F64 { 1.0 / @spread_xx.sqrt() }
+
+pub fn LineFit.variance_at(self, x: F64) -> F64 {
+  1.0 / @weight + (x - @mean_x).powi(2) / @spread_xx
+}
+
+// The median size of a normal variable, in standard deviations.
+const median_normal_size = 0.6745
+
+// Estimates the standard deviation of the noise on a smooth curve. Fourth differences cancel the
+// curve itself, and the largest of them are left out so that spikes don't count.
+pub fn point_noise(values: [F64]) -> F64 {
+  require values.size >= 5
+
+  var sizes = List<F64>()
+  for i in 2..values.size - 2 {
+    difference =
+      values[i - 2] + values[i + 2] - 4.0 * (values[i - 1] + values[i + 1]) + 6.0 * values[i]
+    sizes.push(difference.abs() / F64(1 + 16 + 36 + 16 + 1).sqrt())
+  }
+
+  limit = 4.0 * median(sizes) / median_normal_size
+  root_mean_square(sizes.filter(size => size <= limit))
+}
