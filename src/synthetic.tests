@@ -18,3 +18,11 @@ pub fn absorption(energy: F64) -> F64 {
   ripples = 0.03 * (2.0 * max(energy, 0.0).sqrt()).sin() * (-energy / 100.0).exp()
   edge(energy) * (1.0 + ripples) + 0.1 * peak(energy, -9.0, 1.2) + 0.4 * peak(energy, 8.0, 4.0)
 }
+
+// A metal foil's edge, with a shoulder and two humps.
+pub fn foil(energy: F64) -> F64 {
+  0.4 * edge(2.0 * energy)
+    + 0.6 * edge(energy - 9.0)
+    + 0.2 * peak(energy, 18.0, 5.0)
+    + 0.1 * peak(energy, 32.0, 4.0)
+}

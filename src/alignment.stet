@@ -1,0 +1,75 @@
+// Finds how far a scan's energy scale has drifted, by sliding its reference foil's spectrum along
+// that of an earlier scan.
+import bytes { Bytes }
+import math
+import ./spectrum { Spectrum, is_near_edge, near_edge_end, near_edge_start }
+import ./statistics { mean }
+
+// Curves are compared every tenth of an eV, and slid by up to 10 eV each way.
+const spacing = 0.1
+const max_lag = 100
+
+// The share of the standard's variation that a matching reference has to explain.
+const min_match = 0.95
+
+pub table Problem | message: Str {
+  misplaced_edge  | "has no clear edge at the sample's edge_ev"
+  no_match        | "doesn't match the first scan's reference within 10 eV"
+}
+
+// The reference that later scans are lined up with. Its values have mean 0 and length 1.
+pub type Standard { values: List<F64> }
+pub Standard is Bytes
+
+// Adding `ev` to a scan's energies puts them on the standard's scale.
+pub data Shift { ev: F64, error: F64 }
+
+// Samples the stretch near the edge evenly, with `margin` more values at each end.
+fn sample_evenly(reference: Spectrum, margin: Int) -> List<F64> {
+  count = ((near_edge_end - near_edge_start) / spacing).round().to_int() else panic("it's 600")
+  List.filled_by(count + 2 * margin, i => {
+    reference.estimated_at(near_edge_start + spacing * F64(i - margin))
+  })
+}
+
+pub fn Standard.new(reference: Spectrum) -> Standard {
+  // Every later scan depends on this one, so it has to be quiet and have the whole rise in view.
+  is_clear = reference.noise < 0.05
+    and reference.estimated_at(near_edge_start).abs() < 0.25
+    and (reference.estimated_at(near_edge_end) - 1.0).abs() < 0.35
+  if not is_clear { fail Problem.misplaced_edge }
+
+  values = sample_evenly(reference, 0)
+  center = mean(values)
+  length = values.sum(value => (value - center).powi(2)).sqrt()
+  Standard { values: values.map(value => (value - center) / length) }
+}
+
+// Returns the share of the standard's variation that no gain and offset of `values` can explain.
+fn Standard.mismatch(self, values: [F64]) -> F64 {
+  spread = math.dot(values, values) - math.sum(values).powi(2) / F64(values.size)
+  overlap = math.dot(values, @values)
+  if spread > 0.0 and overlap > 0.0 { max(1.0 - overlap * overlap / spread, 0.0) } else { 1.0 }
+}
+
+pub fn Standard.align(self, reference: Spectrum) -> Shift {
+  values = sample_evenly(reference, max_lag)
+  mismatches = List.filled_by(2 * max_lag + 1, at => @mismatch(values[at..at + @values.size]))
+  best = mismatches.find_min_by(mismatch => mismatch) else panic("some lags were tried")
+  if best == 0 or best == 2 * max_lag or mismatches[best] > 1.0 - min_match {
+    fail Problem.no_match
+  }
+
+  // A parabola through the best lag and its neighbors places the minimum between them.
+  (left, middle, right) = (mismatches[best - 1], mismatches[best], mismatches[best + 1])
+  curvature = (left + right) / 2.0 - middle
+  if not (curvature > 0.0) { fail Problem.no_match }
+  offset = (left - right) / (4.0 * curvature)
+  lowest = max(middle - curvature * offset * offset, 0.0)
+
+  measured_points = reference.points.count(point => is_near_edge(point.energy))
+  Shift {
+    ev: spacing * (F64(max_lag - best) - offset),
+    error: spacing * (lowest / (curvature * F64(measured_points))).sqrt(),
+  }
+}
