@@ -112,7 +112,13 @@ fn set_aside_spikes(edit points: List<Point>) {
   for edit point in points {
     value = point.value else continue
     excess = (value - median(around(values, at, 5))).abs() - 4.0 * noise
-    if excess > 0.0 and excess > 3.0 * median(around(steps, at, 10)) { point.value = none }
+
+    // Near an end, the neighbors are all on one side, so a plain slope sets a point apart too.
+    allowed_steps = if 2 <= at < values.size - 2 { 3.0 } else { 5.0 }
+    if excess > 0.0 and excess > allowed_steps * median(around(steps, at, 10)) {
+      point.value = none
+    }
+
     at += 1
   }
 }

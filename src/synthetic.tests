@@ -1,4 +1,8 @@
 // Made-up spectra whose true shape is known. Energies are in eV above the edge.
+import random
+import ./beamtime { Sample }
+import ./scan { Curve }
+import ./scan_file { Row }
 
 // Coarse steps below the edge, fine ones across it, and coarser ones above.
 pub fn energies() -> List<F64> {
@@ -25,4 +29,48 @@ pub fn foil(energy: F64) -> F64 {
     + 0.6 * edge(energy - 9.0)
     + 0.2 * peak(energy, 18.0, 5.0)
     + 0.1 * peak(energy, 32.0, 4.0)
+}
+
+pub fn iron() -> Sample {
+  Sample { name: "iron", edge_ev: 7112.0, scan_seconds: 300, target_noise: 0.002 }
+}
+
+// How to make a scan. Noise, damage and the jump are shares of the edge step.
+pub data Recipe {
+  seed: Int,
+  noise: F64 = 0.005,
+  drift: F64 = 0.0,   // The true energy is this far above the one in the file.
+  damage: F64 = 0.0,  // The tall peak at 8 eV is this much lower.
+  jump: F64 = 0.0,    // The signal steps up by this much at 200 eV.
+  thickness: F64 = 1.0,
+}
+
+pub fn Recipe.rows(self) -> List<Row> {
+  var rng = random.new(@seed)
+  energies().map(nominal => {
+    energy = nominal + @drift
+    shape = absorption(energy)
+      - @damage * peak(energy, 8.0, 4.0)
+      + @noise * rng.normal()
+      + if energy > 200.0 { @jump } else { 0.0 }
+    incident = 1e6 - 100.0 * nominal
+    transmitted = incident * (-@thickness * (0.5 - 0.0005 * energy + shape)).exp()
+    Row {
+      energy: 7112.0 + nominal,
+      incident,
+      transmitted,
+      reference: transmitted * (-(0.3 + foil(energy) + 0.002 * rng.normal())).exp(),
+      fluorescence: incident * @thickness * 0.001 * (0.2 + shape),
+    }
+  })
+}
+
+// Measures the scans as the program does, with the first as the standard for the rest.
+pub fn measure_all(recipes: [Recipe]) -> (List<F64>, List<Curve>) {
+  first = scan.measure(recipes[0].rows(), iron(), none, none)
+  curves = recipes.map(recipe => {
+    scan.measure(recipe.rows(), iron(), first.standard, first.energies[..]).curve
+  })
+
+  (first.energies, curves)
 }

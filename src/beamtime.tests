@@ -1,0 +1,23 @@
+const iron = `{"name": "iron", "edge_ev": 7112, "scan_seconds": 300, "target_noise": 0.002}`
+
+fn read_samples(samples: Str) -> Beamtime {
+  Beamtime.read(
+    `{"sample_change_seconds": 600, "spot_move_seconds": 60, "samples": [` + samples + "]}"
+  )
+}
+
+test "a sample has defaults" {
+  sample = read_samples(iron).samples[0]
+  expect (sample.mode, sample.damage_tolerance, sample.spots) == (:transmission, 0.02, none)
+}
+
+test "a mistake is refused" {
+  mistake = each(
+    "{iron}, {iron}",
+    iron.replace("0.002", "0"),
+    iron.replace("300", "0"),
+    iron.replace("iron", ""),
+    iron.replace("}", `, "spot": 3}`),
+  )
+  expect read_samples(mistake) fails json.Error { .. }
+}

@@ -1,0 +1,140 @@
+// Turns a scan's detector readings into an aligned, normalized curve that's ready to be averaged.
+import bytes { Bytes }
+import ./alignment { Shift, Standard }
+import ./beamtime { Mode, Sample }
+import ./scan_file { Row }
+import ./spectrum { Point, Spectrum, near_edge_start }
+import ./statistics { mean, median }
+
+// The stretch near the edge is cut into bands, each of which is watched for damage.
+pub const band_count = 12
+const band_width = 5.0
+
+// A scan's ends may be this many eV from those of the sample's first scan.
+const max_range_difference = 15.0
+
+// The mean height of the curve in a band, and its standard error.
+pub data Band { level: F64, error: F64 }
+
+pub data Curve {
+  shift_ev: F64,
+  noise: F64,
+  glitch_count: Size,
+  values: List<F64?>,  // at the sample's energies, with none where nothing good was measured
+  bands: List<Band>,
+}
+
+pub Curve is Bytes
+
+pub type Problem =
+  | reference(spectrum.Problem)
+  | signal(spectrum.Problem)
+  | alignment(alignment.Problem)
+  | no_fluorescence
+  | other_range
+
+pub fn Problem.message(self) -> Text {
+  match self {
+    :reference(problem) => "its reference {problem.message}"
+    :signal(problem) => "its signal {problem.message}"
+    :alignment(problem) => "its reference {problem.message}"
+    :no_fluorescence => "its header names no ifluor column"
+    :other_range => "it covers other energies than the sample's first scan"
+  }
+}
+
+// The standard and the energies are the ones that were given, or this scan's own if it's the first.
+pub data Measurement { curve: Curve, standard: Standard, energies: List<F64> }
+
+pub fn measure(
+  rows: [Row],
+  sample: Sample,
+  known_standard: Standard?,
+  known_energies: [F64]?,
+) -> Measurement {
+  if sample.mode is :fluorescence and rows.any(row => row.fluorescence is none) {
+    fail Problem.no_fluorescence
+  }
+
+  reference = read_channel(
+    rows,
+    -sample.edge_ev,
+    row => absorbance(row.transmitted, row.reference),
+  ) catch problem {
+    fail Problem.reference(problem)
+  }
+
+  standard = known_standard else (Standard(reference) catch e { fail Problem.alignment(e) })
+  shift = standard.align(reference) catch problem { fail Problem.alignment(problem) }
+  signal = read_channel(
+    rows,
+    shift.ev - sample.edge_ev,
+    row => absorption(row, sample.mode),
+  ) catch problem {
+    fail Problem.signal(problem)
+  }
+
+  own_energies = signal.points.map(point => point.energy)
+  energies = known_energies else own_energies[..]
+  if not covers_same_range(own_energies, energies) { fail Problem.other_range }
+
+  curve = Curve {
+    shift_ev: shift.ev,
+    noise: signal.noise,
+    glitch_count: signal.glitch_count(),
+    values: energies.map(energy => signal.measured_at(energy)),
+    bands: List.filled_by(band_count, band => measure_band(signal, shift, band)),
+  }
+
+  Measurement { curve, standard, energies }
+}
+
+// Curves with different ranges have their backgrounds fitted differently, so they can't be mixed.
+fn covers_same_range(first: [F64], second: [F64]) -> Bool {
+  (first[0] - second[0]).abs() <= max_range_difference
+    and (first[first.size - 1] - second[second.size - 1]).abs() <= max_range_difference
+}
+
+fn absorbance(before: F64, after: F64) -> F64? {
+  if before > 0.0 and after > 0.0 { (before / after).ln() } else { none }
+}
+
+fn absorption(row: Row, mode: Mode) -> F64? {
+  match mode {
+    :transmission => absorbance(row.incident, row.transmitted)
+    :fluorescence => (try row.fluorescence) / row.incident
+  }
+}
+
+// No detector gives a ratio this large, and the square of one could overflow.
+const absurd_value = 1e30
+
+// A point is a glitch if the beam fell below a fifth of its usual strength, or a reading is absurd.
+fn read_channel(rows: [Row], offset_ev: F64, value_of: fn(Row) -> F64?) -> Spectrum {
+  strengths = rows.map(row => row.incident).filter(strength => strength > 0.0)
+  weakest = if strengths.is_empty() { 0.0 } else { median(strengths) / 5.0 }
+  Spectrum(rows.map(row => {
+    energy = row.energy + offset_ev
+    if row.incident > weakest and value_of(row) is some(value) and value.abs() < absurd_value {
+      Point { energy, value }
+    } else {
+      Point { energy, value: none }
+    }
+  }))
+}
+
+pub fn band_center(band: Int) -> F64 { near_edge_start + band_width * (F64(band) + 0.5) }
+
+fn measure_band(signal: Spectrum, shift: Shift, band: Int) -> Band {
+  start = band_center(band) - band_width / 2.0
+  end = start + band_width
+  level =
+    mean(List.filled_by(20, i => signal.estimated_at(start + band_width * (F64(i) + 0.5) / 20.0)))
+
+  // Noise reaches the level through the band's own points, the normalization and the alignment.
+  point_count =
+    signal.points.count(point => start <= point.energy < end and point.value is not none)
+  point_error = signal.noise / F64(max(point_count, 1)).sqrt()
+  slope = (signal.estimated_at(end) - signal.estimated_at(start)) / band_width
+  Band { level, error: point_error.hypot(signal.baseline_error).hypot(slope * shift.error) }
+}

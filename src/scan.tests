@@ -1,0 +1,59 @@
+import ./statistics { root_mean_square }
+import ./synthetic { Recipe, iron }
+
+fn first() -> Measurement {
+  measure(Recipe { seed: 0, noise: 0.0 }.rows(), iron(), none, none)
+}
+
+fn measure_later(rows: [Row], sample: Sample = iron()) -> Curve {
+  known = first()
+  measure(rows, sample, known.standard, known.energies[..]).curve
+}
+
+test "a drifted scan of a thinner spot lands on the first scan's curve" {
+  drift = each(-2.3, 0.0, 0.8)
+  rows = Recipe { seed: 1, noise: 0.0, drift, thickness: 0.3 }.rows()
+  curve = measure_later(rows, Sample { ..iron(), mode: each(Mode.all) })
+  expect (curve.shift_ev - drift).abs() < 0.02
+  expect curve.values.count(value => value is none) <= 1
+
+  // Interpolating across the sharp peak can be off by 0.0045, and 0.02 eV on the edge by 0.0035.
+  for at, expected in first().curve.values {
+    if curve.values[at] is some(value) { expect (value - (expected else 9.0)).abs() < 0.008 }
+  }
+}
+
+test "a band's error is an honest measure of its scatter" {
+  truth = first().curve.bands
+  scores = List.filled_by(40, seed => {
+    bands = measure_later(Recipe { seed: seed + 1, noise: 0.02 }.rows()).bands
+    List.filled_by(band_count, at => (bands[at].level - truth[at].level) / bands[at].error)
+  })
+
+  for at in 0..band_count {
+    expect 0.4 < root_mean_square(scores.map(row => row[at])) < 1.3
+  }
+}
+
+test "a detector's dropout is a glitch" {
+  var rows = Recipe { seed: 1 }.rows()
+  rows[200].transmitted = each(0.0, -1.0, F64.nan())
+  rows[220].incident = each(0.0, 1000.0, F64.nan())
+  expect measure_later(rows).glitch_count == 2
+}
+
+test "an unusable scan is refused with its reason" {
+  rows = Recipe { seed: 1 }.rows()
+  var dumped = copy rows
+  for edit row in dumped[250..] { row.incident = 3.0 }
+
+  expect measure_later(dumped) fails :reference(:interrupted)
+  expect measure_later(rows[..250]) fails :other_range
+  expect measure_later([]) fails :reference(:too_few_points)
+  expect measure_later(Recipe { seed: 1, thickness: 0.0 }.rows()) fails :signal(:no_edge)
+  expect measure_later(Recipe { seed: 1, drift: 15.0 }.rows()) fails :alignment(:no_match)
+  expect measure_later(rows.map(row => Row { ..row, fluorescence: none }), Sample {
+    ..iron(),
+    mode: :fluorescence,
+  }) fails :no_fluorescence
+}
