@@ -1,12 +1,15 @@
 // Reads the text of a scan file: a header of `# Family.field: value` lines, as in XDI, and then a
 // row of detector readings for each energy.
+import bytes { Bytes }
 import time
 
 // Says which scan this is, and where the beam was.
 pub data Label { sample: Text, spot: Text, started: Moment }
+pub Label is Bytes
 
 // The detectors' readings at one energy, in eV. A reading may be zero, negative or not a number.
 pub data Row { energy: F64, incident: F64, transmitted: F64, reference: F64, fluorescence: F64? }
+pub Row is Bytes
 
 pub type Problem =
   | not_text

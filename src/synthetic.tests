@@ -74,3 +74,26 @@ pub fn measure_all(recipes: [Recipe]) -> (List<F64>, List<Curve>) {
 
   (first.energies, curves)
 }
+
+// The text of a scan file that was started this many minutes into the visit.
+pub fn Recipe.file(self, sample: Str, spot: Str, minute: Int) -> Text {
+  readings = @rows()
+  var text = """
+    # Sample.name: {sample}
+    # Sample.spot: {spot}
+    # Scan.start_time: {Moment.from_seconds(1_800_000_000) + 1m * minute}
+    # Scan.points: {readings.size}
+    # Column.1: energy eV
+    # Column.2: i0
+    # Column.3: itrans
+    # Column.4: irefer
+
+    """
+  for row in readings {
+    text.add(
+      "{row.energy} {row.incident} {row.transmitted.to_fixed(1)} {row.reference.to_fixed(1)}\n"
+    )
+  }
+
+  text
+}

@@ -1,0 +1,151 @@
+// Everything that's saved between runs, and how a run's files are folded into it.
+import bytes { Bytes }
+import sha256
+import ./alignment { Standard }
+import ./beamtime { Beamtime, Mode, Sample }
+import ./scan
+import ./scan_file { Label, Row, ScanFile }
+import ./series { AlreadyTaken, Scan, Series }
+
+pub type Digest = [u8; 32]
+
+// A file that couldn't be measured. It's tried again in each run, since it may have been finished
+// or mended. It has a label if it stands for a scan of its own, which exposed a spot to the beam.
+pub data Refusal { file: Text, reason: Text, label: Label? }
+
+// A sample's curves only mean something with the settings that they were measured by.
+data Setup { edge_ev: F64, mode: Mode }
+
+// The samples at one edge share a standard, so that their curves can be compared.
+data Foil { edge_ev: F64, standard: Standard }
+
+pub type Logbook {
+  pub readonly series: Map<Text, Series> = Map(),
+  pub readonly refusals: List<Refusal> = [],
+  setups: Map<Text, Setup> = Map(),
+  foils: List<Foil> = [],
+  taken_files: Set<(Text, Digest)> = Set(),   // by name and contents
+  taken_readings: Map<Digest, Text> = Map(),  // the file that each came from
+}
+
+pub Logbook is Bytes { is_saved = true }
+
+pub data SetupChanged { sample: Text }
+
+// A finished scan that hasn't been measured yet.
+data Arrival { file: Text, digest: Digest, label: Label, rows: List<Row> }
+
+// What one run found in the folder of scans.
+pub type Delivery {
+  files: Set<Text> = Set(),
+  arrivals: List<Arrival> = [],
+  refusals: List<Refusal> = [],
+}
+
+pub fn Delivery.new() -> Delivery { Delivery {} }
+
+pub fn Delivery.add_unreadable(edit self, file: Str, reason: Str) {
+  @files.add(file)
+  @refusals.push(Refusal { file, reason, label: none })
+}
+
+pub fn Delivery.add(edit self, logbook: Logbook, file: Str, contents: [u8]) {
+  @files.add(file)
+  digest = sha256.sha256(contents)
+  if logbook.taken_files.has((file, digest)) { return }
+
+  parsed = ScanFile(contents) catch problem { return @add_unreadable(file, problem.message()) }
+  label = parsed.label() catch problem { return @add_unreadable(file, problem.message()) }
+  rows = parsed.rows() catch problem {
+    return @refusals.push(Refusal { file, reason: problem.message(), label })
+  }
+
+  @arrivals.push(Arrival { file, digest, label, rows })
+}
+
+pub fn Logbook.new() -> Logbook { Logbook {} }
+
+// Returns how many new scans were measured.
+pub fn Logbook.fold_in(edit self, beamtime: Beamtime, take delivery: Delivery) -> Int {
+  for sample in beamtime.samples {
+    if @setups.get(sample.name) is some(setup) and setup != setup_of(sample) {
+      fail SetupChanged { sample: sample.name }
+    }
+  }
+
+  Delivery { files, arrivals, refusals } = take delivery
+  var new_refusals = refusals, new_count = 0
+  for at in order_taken(arrivals) {
+    if @take_in(beamtime, arrivals[at]) is some(refusal) {
+      new_refusals.push(refusal)
+    } else {
+      new_count += 1
+    }
+  }
+
+  // A rejected scan stays on the list when its file is moved away, unless it was only renamed.
+  remembered = @refusals.filter(refusal => {
+    refusal.label is some(label)
+      and not files.has(refusal.file)
+      and not @has_scan(label)
+      and not new_refusals.any(other => other.label == label)
+  })
+
+  @refusals = (remembered + new_refusals).sorted_by(refusal => refusal.file[..])
+
+  for _, edit series in @series { series.review() }
+  new_count
+}
+
+fn order_taken(arrivals: [Arrival]) -> List<Int> {
+  List.filled_by(arrivals.size, at => at).sorted_by(at => arrivals[at].label.started)
+}
+
+fn setup_of(sample: Sample) -> Setup { Setup { edge_ev: sample.edge_ev, mode: sample.mode } }
+
+fn Logbook.has_scan(self, label: Label) -> Bool {
+  @series.get(label.sample) is some(series)
+    and series.scans.any(each => each.started == label.started)
+}
+
+// Adds the scan to its sample's series, or says why not.
+fn Logbook.take_in(edit self, beamtime: Beamtime, arrival: Arrival) -> Refusal? {
+  Arrival { file, digest, label, rows } = arrival
+  readings = sha256.sha256(bytes.encode(rows))
+  if @taken_readings.get(readings) is some(first) {
+    return Refusal { file, reason: "its readings were already taken from {first}", label: none }
+  }
+
+  sample = beamtime.sample(label.sample)
+    else return Refusal { file, reason: "beamtime.json has no sample named {label.sample}", label }
+  foil = @foils.first_where(each => each.edge_ev == sample.edge_ev)
+  is_new_edge = foil is none
+  measured = scan.measure(
+    rows,
+    sample,
+    foil?.standard,
+    @series.get(sample.name)?.energies,
+  ) catch problem {
+    return Refusal { file, reason: problem.message(), label }
+  }
+
+  edit series = @series.get_or_insert_by(sample.name, () => Series(measured.energies))
+  series.add(Scan {
+    file,
+    spot: label.spot,
+    started: label.started,
+    curve: measured.curve,
+  }) catch AlreadyTaken(first) {
+    reason = "a scan with its start time was already taken from {first.file}"
+    return Refusal { file, reason, label: none }
+  }
+
+  if is_new_edge {
+    @foils.push(Foil { edge_ev: sample.edge_ev, standard: measured.standard })
+  }
+
+  @setups[sample.name] = setup_of(sample)
+  @taken_files.add((file, digest))
+  @taken_readings[readings] = file
+  none
+}
