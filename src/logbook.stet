@@ -65,6 +65,9 @@ pub fn Delivery.add(edit self, logbook: Logbook, file: Str, contents: [u8]) {
 
 pub fn Logbook.new() -> Logbook { Logbook {} }
 
+// The edge that a sample's saved energies are counted from. The sample has to have a series.
+pub fn Logbook.edge_ev(self, sample: Str) -> F64 { @setups[sample].edge_ev }
+
 // Returns how many new scans were measured.
 pub fn Logbook.fold_in(edit self, beamtime: Beamtime, take delivery: Delivery) -> Int {
   for sample in beamtime.samples {
@@ -118,7 +121,7 @@ fn Logbook.take_in(edit self, beamtime: Beamtime, arrival: Arrival) -> Refusal? 
 
   sample = beamtime.sample(label.sample)
     else return Refusal { file, reason: "beamtime.json has no sample named {label.sample}", label }
-  foil = @foils.first_where(each => each.edge_ev == sample.edge_ev)
+  foil: read Foil? = @foils.first_where(each => each.edge_ev == sample.edge_ev)
   is_new_edge = foil is none
   measured = scan.measure(
     rows,

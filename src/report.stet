@@ -1,0 +1,85 @@
+// The text that the commands print.
+import printf
+import unicode
+import ./average { Average }
+import ./beamtime { Beamtime, Sample }
+import ./logbook { Logbook }
+
+// Names come from files that other people's software wrote, so they can't be trusted on a terminal.
+fn printable(text: Str) -> Text { printf.replace_control_chars(text).replace("\n", " ") }
+
+// Shows a small number to three significant digits.
+fn three_digits(value: F64) -> Text {
+  places = (2.0 - value.log10().floor()).to_int_clamped(0, 12)
+  value.to_fixed(places).without_trailing_zeros()
+}
+
+fn sample_heading(sample: Sample, average: Average?) -> Text {
+  name = printable(sample.name)
+  target = three_digits(sample.target_noise)
+  measured = average else return "{name}: no scans averaged yet (target {target})"
+  count = measured.scan_count.with_noun("scan", "scans")
+  "{name}: {count} averaged, noise {three_digits(measured.noise)} (target {target})"
+}
+
+fn rejections(logbook: Logbook) -> List<Text> {
+  logbook.refusals.map(refusal => printable("  {refusal.file}: {refusal.reason}"))
+}
+
+pub fn summary(beamtime: Beamtime, logbook: Logbook, new_count: Int) -> Text {
+  var text = "Took in {new_count.with_noun("new scan", "new scans")}.\n"
+  for sample in beamtime.samples {
+    text.add("\n{sample_heading(sample, logbook.series.get(sample.name)?.average)}\n")
+  }
+
+  rejected = rejections(logbook)
+  if not rejected.is_empty() { text.add("\nRejected:\n{rejected.join("\n")}\n") }
+  text
+}
+
+// An averaged curve, as columns for a plotting or fitting program.
+pub fn curve(sample: Sample, edge_ev: F64, average: Average) -> Text {
+  var text = "# {sample_heading(sample, average)}\n# energy_ev absorption error scans\n"
+  for point in average.points {
+    energy = (edge_ev + point.energy).to_fixed(3)
+    text.add("{energy} {point.value.to_fixed(7)} {point.error.to_fixed(7)} {point.scan_count}\n")
+  }
+
+  text
+}
+
+// Every scan, and what became of it.
+pub fn scans(logbook: Logbook) -> Text {
+  var rows: List<List<Text>> = [
+    ["file", "sample", "spot", "shift_ev", "noise", "glitches", "outcome"],
+  ]
+  for name, series in logbook.series {
+    for scan in series.scans {
+      rows.push([
+        scan.file,
+        name,
+        scan.spot,
+        scan.curve.shift_ev.to_fixed(2),
+        three_digits(scan.curve.noise),
+        "{scan.curve.glitch_count}",
+        "averaged",
+      ])
+    }
+  }
+
+  for refusal in logbook.refusals {
+    sample = refusal.label?.sample else "-"
+    spot = refusal.label?.spot else "-"
+    rows.push([refusal.file, sample, spot, "-", "-", "-", "rejected: {refusal.reason}"])
+  }
+
+  unicode.format_table(rows.map(row => row.map(cell => printable(cell))), [
+    :left,
+    :left,
+    :left,
+    :right,
+    :right,
+    :right,
+    :left,
+  ])
+}
