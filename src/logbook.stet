@@ -96,7 +96,10 @@ pub fn Logbook.fold_in(edit self, beamtime: Beamtime, take delivery: Delivery) -
 
   @refusals = (remembered + new_refusals).sorted_by(refusal => refusal.file[..])
 
-  for _, edit series in @series { series.review() }
+  for sample in beamtime.samples {
+    if edit @series.get(sample.name) is some(series) { series.review(sample.damage_tolerance) }
+  }
+
   new_count
 }
 

@@ -4,6 +4,7 @@ import unicode
 import ./average { Average }
 import ./beamtime { Beamtime, Sample }
 import ./logbook { Logbook }
+import ./series { Outcome }
 
 // Names come from files that other people's software wrote, so they can't be trusted on a terminal.
 fn printable(text: Str) -> Text { printf.replace_control_chars(text).replace("\n", " ") }
@@ -22,8 +23,25 @@ fn sample_heading(sample: Sample, average: Average?) -> Text {
   "{name}: {count} averaged, noise {three_digits(measured.noise)} (target {target})"
 }
 
+// Returns none for a scan that's in the average.
+fn rejection_reason(outcome: Outcome, edge_ev: F64) -> Text? {
+  match outcome {
+    :averaged => none
+    :odd(energy) => "it departs from the other scans near {(edge_ev + energy).to_fixed(0)} eV"
+  }
+}
+
 fn rejections(logbook: Logbook) -> List<Text> {
-  logbook.refusals.map(refusal => printable("  {refusal.file}: {refusal.reason}"))
+  var lines = List<Text>()
+  for name, series in logbook.series {
+    for scan in series.scans {
+      reason = rejection_reason(series.outcome(scan), logbook.edge_ev(name)) else continue
+      lines.push("  {scan.file}: {reason}")
+    }
+  }
+
+  for refusal in logbook.refusals { lines.push("  {refusal.file}: {refusal.reason}") }
+  lines.map(line => printable(line))
 }
 
 pub fn summary(beamtime: Beamtime, logbook: Logbook, new_count: Int) -> Text {
@@ -55,6 +73,7 @@ pub fn scans(logbook: Logbook) -> Text {
   ]
   for name, series in logbook.series {
     for scan in series.scans {
+      reason = rejection_reason(series.outcome(scan), logbook.edge_ev(name))
       rows.push([
         scan.file,
         name,
@@ -62,7 +81,7 @@ pub fn scans(logbook: Logbook) -> Text {
         scan.curve.shift_ev.to_fixed(2),
         three_digits(scan.curve.noise),
         "{scan.curve.glitch_count}",
-        "averaged",
+        if reason is some(why) { "rejected: {why}" } else { "averaged" },
       ])
     }
   }
