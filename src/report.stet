@@ -4,7 +4,7 @@ import unicode
 import ./average { Average }
 import ./beamtime { Beamtime, Sample }
 import ./logbook { Logbook }
-import ./series { Outcome }
+import ./series { Damage, Outcome }
 
 // Names come from files that other people's software wrote, so they can't be trusted on a terminal.
 fn printable(text: Str) -> Text { printf.replace_control_chars(text).replace("\n", " ") }
@@ -23,10 +23,21 @@ fn sample_heading(sample: Sample, average: Average?) -> Text {
   "{name}: {count} averaged, noise {three_digits(measured.noise)} (target {target})"
 }
 
+fn damage_note(spot: Str, damage: Damage, edge_ev: F64) -> Text {
+  direction = if damage.change < 0.0 { "fell" } else { "rose" }
+  energy = (edge_ev + damage.energy).to_fixed(0)
+  percent = (100.0 * damage.change.abs()).to_fixed(1)
+  printable(
+    "  Beam damage at spot {spot}, detected in {damage.detected_in}: "
+      + "the curve near {energy} eV {direction} by {percent}% of the edge step."
+  )
+}
+
 // Returns none for a scan that's in the average.
 fn rejection_reason(outcome: Outcome, edge_ev: F64) -> Text? {
   match outcome {
     :averaged => none
+    :damaged => "the beam had damaged its spot"
     :odd(energy) => "it departs from the other scans near {(edge_ev + energy).to_fixed(0)} eV"
   }
 }
@@ -48,6 +59,9 @@ pub fn summary(beamtime: Beamtime, logbook: Logbook, new_count: Int) -> Text {
   var text = "Took in {new_count.with_noun("new scan", "new scans")}.\n"
   for sample in beamtime.samples {
     text.add("\n{sample_heading(sample, logbook.series.get(sample.name)?.average)}\n")
+    series = logbook.series.get(sample.name) else continue
+    edge_ev = logbook.edge_ev(sample.name)
+    for spot, damage in series.damage { text.add("{damage_note(spot, damage, edge_ev)}\n") }
   }
 
   rejected = rejections(logbook)

@@ -1,13 +1,22 @@
 // All of one sample's measured scans, and their average.
 import bytes { Bytes }
 import ./average { Average }
+import ./damage as beam_damage
 import ./outliers
 import ./scan { Curve }
+import ./spectrum { is_near_edge }
 
 pub data Scan { file: Text, spot: Text, started: Moment, curve: Curve }
 
-// The energy is where it's farthest from the other scans.
-pub type Outcome = averaged | odd(energy: F64)
+pub data Damage {
+  since: Moment,  // The spot's scans from this start time on are rejected.
+  detected_in: Text,
+  energy: F64,
+  change: F64,
+}
+
+// An odd scan's energy is where it's farthest from the others.
+pub type Outcome = averaged | odd(energy: F64) | damaged
 
 // The scan in this file is the same one.
 pub data AlreadyTaken { file: Text }
@@ -15,11 +24,19 @@ pub data AlreadyTaken { file: Text }
 pub type Series {
   pub readonly energies: List<F64>,  // in eV above the edge
   pub readonly scans: List<Scan> = [],
+  pub readonly damage: Map<Text, Damage> = Map(),  // by spot
   odd_scans: Map<Moment, F64> = Map(),  // by start time, with the energy where each is worst
   pub readonly average: Average? = none,
 }
   // No scan is here twice, and they're in the order that they were taken.
   claim every i in 1..@scans.size { @scans[i - 1].started < @scans[i].started }
+
+  // Damage is never forgotten, and never moves to a later time.
+  claim every method { keeps_damage(old @damage, @damage) }
+
+spec fn keeps_damage(before: Map<Text, Damage>, after: Map<Text, Damage>) -> Bool {
+  every spot, was in before { after.get(spot) is some(now) and now.since <= was.since }
+}
 
 pub Series is Bytes
 
@@ -39,15 +56,54 @@ pub fn Series.add(edit self, take scan: Scan) {
 }
 
 pub fn Series.outcome(self, scan: Scan) -> Outcome {
+  if @damage.get(scan.spot) is some(damage) and scan.started >= damage.since { return :damaged }
   if @odd_scans.get(scan.started) is some(energy) { :odd(energy) } else { :averaged }
+}
+
+// The scans that the average is made of.
+pub fn Series.averaged_scans(self) -> List<Scan> {
+  claim every scan in result {
+    if @damage.get(scan.spot) is some(damage) { scan.started < damage.since }
+  }
+
+  @scans.filter(scan => @outcome(scan) is :averaged)
 }
 
 // Judges every scan again in the light of the others, and brings the average up to date. Scans may
 // differ by `tolerance`, as a share of the edge step.
 pub fn Series.review(edit self, tolerance: F64) {
-  @odd_scans = find_odd(@energies, @scans, tolerance)
-  @average =
-    average.combine(@energies, curves_of(@scans.filter(scan => @outcome(scan) is :averaged)))
+  @odd_scans.clear()
+  for spot, scans in @scans.group_by(scan => scan.spot) {
+    // Damage shows most near the edge. A scan that's at its worst elsewhere has some other fault,
+    // and is set aside first so that it can't pass for damage.
+    for started, energy in find_odd(@energies, scans, 0.0) {
+      if not is_near_edge(energy) { @odd_scans[started] = energy }
+    }
+
+    sound = scans.filter(scan => not @odd_scans.has(scan.started))
+    if find_damage(sound, tolerance) is some(damage) { @record_damage(spot, damage) }
+  }
+
+  for started, energy in find_odd(@energies, @averaged_scans(), tolerance) {
+    @odd_scans[started] = energy
+  }
+
+  @average = average.combine(@energies, curves_of(@averaged_scans()))
+}
+
+fn Series.record_damage(edit self, spot: Str, take damage: Damage) {
+  if @damage.get(spot) is some(known) and known.since <= damage.since { return }
+  @damage[spot] = damage
+}
+
+fn find_damage(scans: [Scan], tolerance: F64) -> Damage? {
+  finding = try beam_damage.detect(curves_of(scans), tolerance)
+  Damage {
+    since: scans[finding.first_changed].started,
+    detected_in: scans[finding.detected].file,
+    energy: finding.energy,
+    change: finding.change,
+  }
 }
 
 fn curves_of(scans: [Scan]) -> List<Curve> { scans.map(scan => scan.curve) }

@@ -1,3 +1,4 @@
+import random
 import ./synthetic { Recipe, measure_all }
 
 fn scans_of(spot: Str, first_minute: Int, curves: [Curve]) -> List<Scan> {
@@ -30,4 +31,62 @@ test "a glitchy scan leaves the average once there are enough others to show it 
 
   expect series.outcome(series.scans[0]) is :odd(_)
   expect series.average == average.combine(energies, curves[1..])
+}
+
+fn Series.outcomes(self) -> Text {
+  @scans
+    .map(scan => match @outcome(scan) {
+      :averaged => "a"
+      :odd(_) => "o"
+      :damaged => "d"
+    })
+    .join("")
+}
+
+// Spot A is damaged from its third scan on, though its last looks fresh. Then spot B is fine.
+fn two_spots() -> (List<F64>, List<Scan>) {
+  losses = [0.0, 0.018, 0.036, 0.054, 0.072, 0.0, 0.0, 0.0]
+  (energies, curves) = measure_all(List.filled_by(8, at => Recipe { seed: at, damage: losses[at] }))
+  (energies, scans_of("A", 0, curves[..6]) + scans_of("B", 6, curves[6..]))
+}
+
+test "a damaged spot's later scans leave the average, and a fresh spot's enter it" {
+  (energies, scans) = two_spots()
+  var series = Series(energies)
+  for scan in scans {
+    series.add(scan)
+    series.review(0.02)
+  }
+
+  expect series.outcomes() == "aaddddaa"
+  expect series.average == average.combine(energies, curves_of(scans[..2] + scans[6..]))
+
+  series.review(1.0)
+  expect series.outcomes() == "aaddddaa"
+}
+
+test "in whatever order the scans arrive, none after the damage is averaged" {
+  (energies, scans) = two_spots()
+  for seed in 0..30 {
+    var shuffled = copy scans, series = Series(energies), rng = random.new(seed)
+    rng.shuffle(edit shuffled)
+    for scan in shuffled {
+      series.add(scan)
+      series.review(0.02)
+    }
+
+    expect series.outcomes().starts_with("a") and series.outcomes().ends_with("ddddaa")
+  }
+}
+
+test "a faulty first scan isn't taken for the only undamaged one" {
+  recipes = List.filled_by(5, seed => Recipe { seed, jump: if seed == 0 { 0.3 } else { 0.0 } })
+  (energies, curves) = measure_all(recipes)
+  var series = Series(energies)
+  for scan in scans_of("A", 0, curves) {
+    series.add(scan)
+    series.review(0.02)
+  }
+
+  expect series.outcomes() == "oaaaa"
 }
