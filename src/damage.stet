@@ -7,9 +7,12 @@ import ./statistics { LineFit, mean, median }
 // again after every scan.
 const min_significance = 5.0
 
+// A spot's first scan is the one that the others are compared with, so it has never changed.
+pub type LaterScan = Size where it >= 1
+
 // The positions are in the list of curves.
 pub data Finding {
-  first_changed: Int,
+  first_changed: LaterScan,
   detected: Int,
   energy: F64,  // in eV above the edge
   change: F64,  // as a share of the edge step
@@ -50,7 +53,7 @@ fn detect_in_band(history: [Band], energy: F64, tolerance: F64) -> Finding? {
 }
 
 // Returns the first scan that was already beyond the tolerance, given that the last one is.
-fn find_first_changed(history: [Band], slope: F64, tolerance: F64) -> Int {
+fn find_first_changed(history: [Band], slope: F64, tolerance: F64) -> LaterScan {
   // The trend places a change that began at once, and the levels place one that began late.
   early_level = mean(history[..history.size / 2].map(band => band.level))
   var first = history.size - 1

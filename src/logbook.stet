@@ -68,6 +68,18 @@ pub fn Logbook.new() -> Logbook { Logbook {} }
 // The edge that a sample's saved energies are counted from. The sample has to have a series.
 pub fn Logbook.edge_ev(self, sample: Str) -> F64 { @setups[sample].edge_ev }
 
+// Every scan that put beam on a sample, whether or not it was any good, each once and oldest first.
+pub fn Logbook.exposures(self) -> List<Label> {
+  var labels = Set.of(@refusals.filter_map(refusal => refusal.label))
+  for sample, series in @series {
+    for scan in series.scans {
+      labels.add(Label { sample, spot: scan.spot, started: scan.started })
+    }
+  }
+
+  labels.keys().sorted_by(label => label.started)
+}
+
 // Returns how many new scans were measured.
 pub fn Logbook.fold_in(edit self, beamtime: Beamtime, take delivery: Delivery) -> Int {
   for sample in beamtime.samples {

@@ -2,6 +2,8 @@ import cli
 import error
 import io
 import system
+import ./advice
+import ./beamtime { Beamtime, Minutes, Sample }
 import ./folder
 import ./report
 
@@ -13,28 +15,52 @@ data Options {
 }
 
 type Command =
-  | update               // take in newly finished scans, and print the averages
+  | update(Update)       // take in newly finished scans, and print the averages and a plan
   | curve(sample: Text)  // print a sample's saved average, as columns of numbers
   | scans                // list every scan, and what became of it
 
+data Update {
+  minutes_left: Minutes,  // the beam time that remains, from the start of the next scan
+  mounted: Text?,         // the sample that's in the beam, if it isn't that of the latest scan
+}
+
 Options is cli.Cli { folder as "FOLDER", command as "COMMAND" }
 
+Update is cli.Cli {
+  minutes_left as "-m --minutes-left N", mounted as "--mounted SAMPLE"
+}
+
+fn find_sample(settings: Beamtime, name: Str) -> Sample {
+  settings.sample(name) else fail error.other("beamtime.json has no sample named {name}")
+}
+
+fn run_update(path: Path, update: Update) -> Text {
+  settings = folder.read_beamtime(path)
+  if update.mounted is some(name) { _ = find_sample(settings, name) }
+
+  (logbook, new_count) = folder.update(path, settings)
+  advised = advice.advise(settings, logbook, update.minutes_left, update.mounted)
+  report.summary(settings, logbook, new_count) + report.plan(advised, logbook, update.minutes_left)
+}
+
+fn run_curve(path: Path, name: Str) -> Text {
+  sample = find_sample(folder.read_beamtime(path), name)
+  logbook = folder.read_logbook(path)
+  average = logbook.series.get(name)?.average
+    else fail error.other("no scans of {name} have been averaged yet")
+  report.curve(sample, logbook.edge_ev(name), average)
+}
+
+fn run_scans(path: Path) -> Text {
+  _ = folder.read_beamtime(path)  // A mistyped folder shouldn't look like one with no scans.
+  report.scans(folder.read_logbook(path))
+}
+
 fn run(path: Path, command: Command) -> Text {
-  beamtime = folder.read_beamtime(path)
   match command {
-    :update => {
-      (logbook, new_count) = folder.update(path, beamtime)
-      report.summary(beamtime, logbook, new_count)
-    }
-    :curve(name) => {
-      sample =
-        beamtime.sample(name) else fail error.other("beamtime.json has no sample named {name}")
-      logbook = folder.read_logbook(path)
-      average = logbook.series.get(name)?.average
-        else fail error.other("no scans of {name} have been averaged yet")
-      report.curve(sample, logbook.edge_ev(name), average)
-    }
-    :scans => report.scans(folder.read_logbook(path))
+    :update(update) => run_update(path, update)
+    :curve(name) => run_curve(path, name)
+    :scans => run_scans(path)
   }
 }
 

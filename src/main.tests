@@ -10,7 +10,7 @@ const settings = `
     {"name": "rust", "edge_ev": 7112, "scan_seconds": 120, "target_noise": 0.01}]}
   `
 
-const update = "visit update"
+const update = "visit update --minutes-left 60"
 
 fn with_visit(scene: fn()) {
   files = [("visit/beamtime.json", settings), ("visit/scans/.hidden", "")]
@@ -68,13 +68,88 @@ test "the printed curve is the sample's true one, however the scans drifted" wit
   })
 }
 
+fn plan_of(command: Str) -> Text { "Plan" + (output_of(command).cut_text("\nPlan").1 else "") }
+
+test "the advice follows a visit from the first trial to the last target" with scenarios {
+  with_visit(() => {
+    expect plan_of(update) == """
+      Plan for 41 of the 60 minutes left:
+          16 min  mount rust: 3 scans, as a trial
+          25 min  mount iron: 3 scans, as a trial
+
+      Next: change samples, to rust.
+
+      """
+    expect plan_of("{update} --mounted iron")
+      .ends_with("Next: continue scanning iron at this spot.\n")
+
+    for at in 0..4 {
+      finish_scan("iron", "A", at, Recipe { seed: at, damage: 0.018 * F64(at) })
+    }
+
+    damaged = output_of(update)
+    expect damaged.contains("iron: 2 scans averaged")
+    expect damaged.contains(
+      "Beam damage at spot A, detected in iron-3.xdi: the curve near 7120 eV fell"
+    )
+    expect damaged.contains("  iron-2.xdi: the beam had damaged its spot\n")
+    expect damaged.contains("a spot at ")
+    expect damaged.ends_with("Next: move to a fresh spot on iron.\n")
+    expect plan_of("visit update -m 5")
+      .ends_with("no useful scan fits the time and spots that are left.\n")
+
+    // A fresh spot is left as soon as it has had what the first one could stand.
+    finish_scan("iron", "B", 4, Recipe { seed: 4 })
+    expect plan_of(update).ends_with("Next: continue scanning iron at this spot.\n")
+    write_file("visit/scans/running", Recipe { seed: 5 }.file("iron", "B", 5).trim_end())
+    expect plan_of(update).ends_with("Next: move to a fresh spot on iron.\n")
+
+    finish_scan("iron", "C", 6, Recipe { seed: 6, noise: 0.001 })
+    expect plan_of(update) == """
+      Plan for 16 of the 60 minutes left:
+          16 min  mount rust: 3 scans, as a trial
+
+      Next: change samples, to rust.
+
+      """
+
+    finish_scan("rust", "A", 7, Recipe { seed: 7 })
+    expect plan_of(update)
+      == "Plan for 0 of the 60 minutes left:\n\nNext: stop, as every target is met.\n"
+  })
+}
+
+test "a damaged sample is only planned for while it has fresh spots" with scenarios {
+  with_visit(() => {
+    for at in 0..3 {
+      finish_scan("iron", "A", at, Recipe { seed: at, damage: 0.1 * F64(at) })
+    }
+
+    finish_scan("rust", "A", 3, Recipe { seed: 3 })
+
+    write_file("visit/beamtime.json", settings.replace("0.002", `0.002, "spots": 3`))
+    planned = plan_of(update)
+    expect planned.contains("22 min  mount iron: 2 scans (up to 1 a spot at 2 fresh spots)")
+    expect planned.ends_with(
+      "for lack of fresh spots.\n\nNext: change samples, to a fresh spot on iron.\n"
+    )
+
+    write_file("visit/beamtime.json", settings.replace("0.002", `0.002, "spots": 1`))
+    expect plan_of(update).starts_with("Plan for 0 of")
+  })
+}
+
 test "mistakes are explained" with scenarios {
   with_visit(() => {
     expect run_command("visit curve gold") == failure("beamtime.json has no sample named gold")
     expect run_command("visit curve iron") == failure("no scans of iron have been averaged yet")
     expect run_command("elsewhere scans")
       == failure("\"elsewhere/beamtime.json\": no such file or folder")
-    expect run_command("visit").exit_code == 2
+    expect run_command("{update} --mounted gold")
+      == failure("beamtime.json has no sample named gold")
+    for command in ["visit", "visit update", "visit update -m -1", "visit update -m 2881"] {
+      expect run_command(command).exit_code == 2
+    }
 
     write_file("visit/beamtime.json", settings.replace("0.002", "0"))
     expect run_command(update).stderr.contains("samples[0].target_noise")

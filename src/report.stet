@@ -1,9 +1,11 @@
 // The text that the commands print.
 import printf
 import unicode
+import ./advice { Advice, has_met_target }
 import ./average { Average }
-import ./beamtime { Beamtime, Sample }
+import ./beamtime { Beamtime, Minutes, Sample }
 import ./logbook { Logbook }
+import ./plan { Need, Visit }
 import ./series { Damage, Outcome }
 
 // Names come from files that other people's software wrote, so they can't be trusted on a terminal.
@@ -20,7 +22,8 @@ fn sample_heading(sample: Sample, average: Average?) -> Text {
   target = three_digits(sample.target_noise)
   measured = average else return "{name}: no scans averaged yet (target {target})"
   count = measured.scan_count.with_noun("scan", "scans")
-  "{name}: {count} averaged, noise {three_digits(measured.noise)} (target {target})"
+  status = if has_met_target(sample, average) { ", met" } else { "" }
+  "{name}: {count} averaged, noise {three_digits(measured.noise)} (target {target}{status})"
 }
 
 fn damage_note(spot: Str, damage: Damage, edge_ev: F64) -> Text {
@@ -67,6 +70,60 @@ pub fn summary(beamtime: Beamtime, logbook: Logbook, new_count: Int) -> Text {
   rejected = rejections(logbook)
   if not rejected.is_empty() { text.add("\nRejected:\n{rejected.join("\n")}\n") }
   text
+}
+
+fn visit_line(visit: Visit, is_change: Bool, logbook: Logbook) -> Text {
+  need = visit.need
+  var line = "{visit.minutes}".pad_start(6) + " min  "
+  line.add("{if is_change { "mount" } else { "stay on" }} {printable(need.sample)}: ")
+  line.add(visit.scans.with_noun("scan", "scans"))
+
+  if need.wear is some(wear) and visit.moves > 0 {
+    here = if wear.scans_left_here > 0 {
+      "{wear.scans_left_here} at its current spot, then "
+    } else {
+      ""
+    }
+
+    spots = visit.moves.with_noun("fresh spot", "fresh spots")
+    line.add(" ({here}up to {wear.scans_per_spot} a spot at {spots})")
+  }
+
+  average = logbook.series.get(need.sample)?.average else return "{line}, as a trial"
+  noise = average.noise * (F64(need.scans_done) / F64(need.scans_done + visit.scans)).sqrt()
+  "{line}, for noise near {three_digits(noise)}"
+}
+
+// Returns none if the plan has all the scans that the sample wants.
+fn shortfall_line(need: Need, visits: [Visit]) -> Text? {
+  planned = visits.filter(visit => visit.need.sample == need.sample).sum(visit => visit.scans)
+  if planned == need.scans_wanted { return none }
+  lack = if need.moves_for(planned + 1) is none { "fresh spots" } else { "time" }
+  short = (need.scans_wanted - planned).with_noun("scan", "scans")
+  "  {printable(need.sample)} is left {short} short, for lack of {lack}."
+}
+
+fn next_line(advice: Advice) -> Text {
+  sample = printable(advice.plan.visits().first()?.need.sample else "")
+  match advice.next {
+    :keep_scanning => "continue scanning {sample} at this spot"
+    :move_spot => "move to a fresh spot on {sample}"
+    :change_sample(false) => "change samples, to {sample}"
+    :change_sample(true) => "change samples, to a fresh spot on {sample}"
+    :stop if advice.needs.all(need => need.scans_wanted == 0) => "stop, as every target is met"
+    :stop => "stop, as no useful scan fits the time and spots that are left"
+  }
+}
+
+pub fn plan(advice: Advice, logbook: Logbook, minutes: Minutes) -> Text {
+  visits = advice.plan.visits()
+  var lines: List<Text> = [
+    "Plan for {visits.sum(visit => visit.minutes)} of the {minutes} minutes left:",
+  ]
+  if advice.plan.stay is some(visit) { lines.push(visit_line(visit, false, logbook)) }
+  for visit in advice.plan.changes { lines.push(visit_line(visit, true, logbook)) }
+  lines.append(advice.needs.filter_map(need => shortfall_line(need, visits)))
+  "\n{lines.join("\n")}\n\nNext: {next_line(advice)}.\n"
 }
 
 // An averaged curve, as columns for a plotting or fitting program.

@@ -10,6 +10,7 @@ pub data Scan { file: Text, spot: Text, started: Moment, curve: Curve }
 
 pub data Damage {
   since: Moment,  // The spot's scans from this start time on are rejected.
+  scans_before: beam_damage.LaterScan,
   detected_in: Text,
   energy: F64,
   change: F64,
@@ -100,6 +101,7 @@ fn find_damage(scans: [Scan], tolerance: F64) -> Damage? {
   finding = try beam_damage.detect(curves_of(scans), tolerance)
   Damage {
     since: scans[finding.first_changed].started,
+    scans_before: finding.first_changed,
     detected_in: scans[finding.detected].file,
     energy: finding.energy,
     change: finding.change,

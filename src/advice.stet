@@ -1,0 +1,102 @@
+// Works out what each sample still needs, and what to do next.
+import ./average { Average }
+import ./beamtime { Beamtime, Minutes, Sample }
+import ./logbook { Logbook }
+import ./plan { Need, Overheads, Plan, Visit, Wear }
+import ./scan_file { Label }
+import ./series { Damage }
+
+// A sample that hasn't been measured gets enough scans to show its noise, and any quick damage.
+const trial_scans = 3
+
+pub type Step = keep_scanning | move_spot | change_sample(needs_fresh_spot: Bool) | stop
+
+pub data Advice { next: Step, plan: Plan, needs: List<Need> }
+
+pub fn has_met_target(sample: Sample, average: Average?) -> Bool {
+  average is some(measured) and measured.noise <= sample.target_noise
+}
+
+// Noise falls with the square root of the number of scans.
+fn scans_wanted(sample: Sample, average: Average?) -> Size {
+  claim (result == 0) == (average is some(measured) and measured.noise <= sample.target_noise)
+
+  if has_met_target(sample, average) { return 0 }
+  measured = average else return trial_scans
+  more = F64(measured.scan_count) * ((measured.noise / sample.target_noise).powi(2) - 1.0)
+
+  // The upper limit only stands for "more than could ever be measured".
+  more.ceil().to_int_clamped(1, 1 << 50)
+}
+
+// Once a spot has been damaged, every spot is expected to last only as long as the worst one did.
+// `spots` has the spot of each of the sample's scans, oldest first.
+fn wear_of(sample: Sample, damage: Map<Text, Damage>, spots: [Text]) -> Wear? {
+  claim if spots.last() is some(spot) and damage.has(spot) {
+    result is some(wear) and wear.scans_left_here == 0
+  }
+
+  life = (try damage.values().min_by(each => each.scans_before)).scans_before
+  current = spots.last() else panic("a damaged sample has been scanned")
+  used = spots.count(spot => spot == current)
+  Wear {
+    scans_left_here: if damage.has(current) { 0 } else { max(life - used, 0) },
+    scans_per_spot: life,
+    fresh_spots: sample.spots.map(count => Size(max(count - Set.of(spots).size, 0))),
+  }
+}
+
+fn spots_of(sample: Str, exposures: [Label]) -> List<Text> {
+  exposures.filter(label => label.sample == sample).map(label => label.spot)
+}
+
+fn need_of(sample: Sample, logbook: Logbook, exposures: [Label]) -> Need {
+  var need = Need {
+    sample: sample.name,
+    scan_seconds: sample.scan_seconds,
+    scans_done: 0,
+    scans_wanted: trial_scans,
+    wear: none,
+  }
+
+  if logbook.series.get(sample.name) is some(series) {
+    need.scans_done = series.average?.scan_count else 0
+    need.scans_wanted = scans_wanted(sample, series.average)
+    need.wear = wear_of(sample, series.damage, spots_of(sample.name, exposures))
+  }
+
+  need
+}
+
+fn starts_with_move(visit: Visit) -> Bool { visit.need.wear?.scans_left_here == 0 }
+
+fn next_step(chosen: Plan) -> Step {
+  if chosen.stay is some(visit) {
+    return if starts_with_move(visit) { :move_spot } else { :keep_scanning }
+  }
+
+  if chosen.changes.first() is some(visit) {
+    :change_sample(starts_with_move(visit))
+  } else {
+    :stop
+  }
+}
+
+// The sample in the beam is the one that's named, or else that of the latest scan.
+pub fn advise(beamtime: Beamtime, logbook: Logbook, minutes: Minutes, named: Text?) -> Advice {
+  exposures = logbook.exposures()
+  mounted = named else exposures.last()?.sample
+  needs = beamtime.samples.map(sample => need_of(sample, logbook, exposures))
+  overheads = Overheads {
+    change_seconds: beamtime.sample_change_seconds,
+    move_seconds: beamtime.spot_move_seconds,
+  }
+
+  chosen = plan.make(
+    needs.first_where(need => need.sample == mounted),
+    needs.filter(need => need.sample != mounted),
+    overheads,
+    minutes,
+  )
+  Advice { next: next_step(chosen), plan: chosen, needs }
+}
