@@ -39,6 +39,7 @@ test "each run takes in what's new" with scenarios {
     write_file("visit/scans/iron-2.xdi", Recipe { seed: 2 }.file("iron", "A", 2).trim_end())
     first = output_of(update)
     expect first.starts_with("Took in 2 new scans.\n\niron: 2 scans averaged, noise 0.003")
+    expect first.lines()[14].words().list() == ["6982", "7460", "eV"]  // the foot of the plot
     expect first.contains("Rejected:\n  iron-2.xdi: it's unfinished, with 299 of 300 points\n")
 
     finish_scan("iron", "A", 2, Recipe { seed: 2, drift: 0.5 })

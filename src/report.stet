@@ -6,6 +6,7 @@ import ./average { Average }
 import ./beamtime { Beamtime, Minutes, Sample }
 import ./logbook { Logbook }
 import ./plan { Need, Visit }
+import ./plot
 import ./series { Damage, Outcome }
 
 // Names come from files that other people's software wrote, so they can't be trusted on a terminal.
@@ -64,6 +65,10 @@ pub fn summary(beamtime: Beamtime, logbook: Logbook, new_count: Int) -> Text {
     text.add("\n{sample_heading(sample, logbook.series.get(sample.name)?.average)}\n")
     series = logbook.series.get(sample.name) else continue
     edge_ev = logbook.edge_ev(sample.name)
+    if series.average is some(average) and not average.points.is_empty() {
+      text.add(plot.draw(average.points.map(point => (edge_ev + point.energy, point.value))))
+    }
+
     for spot, damage in series.damage { text.add("{damage_note(spot, damage, edge_ev)}\n") }
   }
 
