@@ -1,11 +1,15 @@
 // Watches the scans of one spot for a steady change near the edge, which suggests that the beam is
 // altering the sample.
 import ./scan { Band, Curve, band_center, band_count }
-import ./statistics { LineFit, mean, median }
+import ./statistics { LineFit, median }
 
 // How many standard errors from zero a trend has to be. It's high because every band is tested
 // again after every scan.
 const min_significance = 5.0
+
+// A change is taken to have begun with the first scan, unless a later start fits better by this
+// much in chi-squared, which is three standard errors.
+const late_onset_penalty = 9.0
 
 // A spot's first scan is the one that the others are compared with, so it has never changed.
 pub type LaterScan = Size where it >= 1
@@ -31,20 +35,24 @@ pub fn detect(curves: [Curve], tolerance: F64) -> Finding? {
 }
 
 fn detect_in_band(history: [Band], energy: F64, tolerance: F64) -> Finding? {
-  first = try history.first()
-  var trend = LineFit()
-  trend.add(0.0, first.level, 1.0 / first.error.powi(2))
+  var smoothed: List<Band> = [try history.first()], trend = LineFit()
+  add_band(edit trend, 0, smoothed[0])
 
   for latest in 2..history.size {
     // The median of three keeps a steady change as it is, and removes one stray scan. So a change
     // only counts once the next scan has confirmed it.
     three = history[latest - 2..latest + 1]
-    error = median(three.map(band => band.error))
-    trend.add(F64(latest - 1), median(three.map(band => band.level)), 1.0 / error.powi(2))
+    middle = Band {
+      level: median(three.map(band => band.level)),
+      error: median(three.map(band => band.error)),
+    }
+
+    smoothed.push(middle)
+    add_band(edit trend, latest - 1, middle)
 
     change = trend.slope() * F64(latest - 1)
-    if change.abs() > tolerance and trend.slope().abs() > min_significance * trend.slope_error() {
-      first_changed = find_first_changed(history[..latest], trend.slope(), tolerance)
+    if change.abs() > tolerance and significance(trend) > min_significance {
+      first_changed = find_first_changed(smoothed, tolerance)
       return Finding { first_changed, detected: latest, energy, change }
     }
   }
@@ -52,17 +60,31 @@ fn detect_in_band(history: [Band], energy: F64, tolerance: F64) -> Finding? {
   none
 }
 
-// Returns the first scan that was already beyond the tolerance, given that the last one is.
-fn find_first_changed(history: [Band], slope: F64, tolerance: F64) -> LaterScan {
-  // The trend places a change that began at once, and the levels place one that began late.
-  early_level = mean(history[..history.size / 2].map(band => band.level))
-  var first = history.size - 1
-  while first > 1 {
-    by_trend = slope.abs() * F64(first - 1)
-    by_level = (history[first - 1].level - early_level) * slope.sign()
-    if max(by_trend, by_level) <= tolerance { break }
-    first -= 1
-  }
+fn add_band(edit trend: LineFit, position: Int, band: Band) {
+  trend.add(F64(position), band.level, 1.0 / band.error.powi(2))
+}
 
+fn significance(trend: LineFit) -> F64 { trend.slope().abs() / trend.slope_error() }
+
+// Fits a level that stays flat until the scan at `onset`, and changes steadily from there.
+fn trend_from(history: [Band], onset: Int) -> LineFit {
+  var trend = LineFit()
+  for at, band in history { add_band(edit trend, max(at - onset, 0), band) }
+  trend
+}
+
+// Returns the first scan that was already beyond the tolerance, given that the last one is.
+fn find_first_changed(history: [Band], tolerance: F64) -> LaterScan {
+  last = history.size - 1
+  scores = List.filled_by(last, onset => {
+    significance(trend_from(history, onset)).powi(2)
+      - if onset > 0 { late_onset_penalty } else { 0.0 }
+  })
+
+  onset = scores.find_max_by(score => score) else panic("a trend takes two scans")
+  rate = trend_from(history, onset).slope().abs()
+
+  var first = onset + 1
+  while first < last and rate * F64(first - onset) <= tolerance { first += 1 }
   first
 }

@@ -30,7 +30,7 @@ test "damage that begins late is traced back too" {
   finding = detect_losses(losses) else panic("it's damaged")
 
   // Scan 19 is untouched, scan 20 has changed within the tolerance, and scan 21 is beyond it.
-  expect 20 <= finding.first_changed <= 21
+  expect finding.first_changed == 21
 }
 
 test "damage is found in scans that are too noisy to show it one by one" {

@@ -46,9 +46,9 @@ pub fn draw(points: [(F64, F64)]) -> Text {
   var text = ""
   for at, row in cells {
     label = if at == 0 {
-      up.high.to_fixed(2)
+      value_label(up.high)
     } else if at == rows - 1 {
-      up.low.to_fixed(2)
+      value_label(up.low)
     } else {
       ""
     }
@@ -60,6 +60,8 @@ pub fn draw(points: [(F64, F64)]) -> Text {
   right = "{across.high.to_fixed(0)} eV"
   "{text}        └{"─".repeat(columns)}\n         {left.pad_end(columns / 2)}{right.pad_start(columns / 2)}\n"
 }
+
+fn value_label(value: F64) -> Text { value.to_fixed(2).replace("-0.00", "0.00") }
 
 fn draw_row(cells: [u32]) -> Text {
   var text = ""

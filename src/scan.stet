@@ -4,7 +4,7 @@ import ./alignment { Shift, Standard }
 import ./beamtime { Mode, Sample }
 import ./scan_file { Row }
 import ./spectrum { Point, Spectrum, near_edge_start }
-import ./statistics { mean, median }
+import ./statistics { around, mean, median }
 
 // The stretch near the edge is cut into bands, each of which is watched for damage.
 pub const band_count = 12
@@ -30,6 +30,7 @@ pub type Problem =
   | reference(spectrum.Problem)
   | signal(spectrum.Problem)
   | alignment(alignment.Problem)
+  | beam_lost
   | no_fluorescence
   | other_range
 
@@ -38,6 +39,7 @@ pub fn Problem.message(self) -> Text {
     :reference(problem) => "its reference {problem.message}"
     :signal(problem) => "its signal {problem.message}"
     :alignment(problem) => "its reference {problem.message}"
+    :beam_lost => "the beam was lost for part of it"
     :no_fluorescence => "its header names no ifluor column"
     :other_range => "it covers other energies than the sample's first scan"
   }
@@ -47,11 +49,12 @@ pub fn Problem.message(self) -> Text {
 pub data Measurement { curve: Curve, standard: Standard, energies: List<F64> }
 
 pub fn measure(
-  rows: [Row],
+  raw_rows: [Row],
   sample: Sample,
   known_standard: Standard?,
   known_energies: [F64]?,
 ) -> Measurement {
+  rows = mark_beam_dips(raw_rows)
   if sample.mode is :fluorescence and rows.any(row => row.fluorescence is none) {
     fail Problem.no_fluorescence
   }
@@ -109,13 +112,27 @@ fn absorption(row: Row, mode: Mode) -> F64? {
 // No detector gives a ratio this large, and the square of one could overflow.
 const absurd_value = 1e30
 
-// A point is a glitch if the beam fell below a fifth of its usual strength, or a reading is absurd.
+// Returns the rows with no incident reading wherever the beam dipped below a fifth of its strength.
+// The strength is a local one, since many scans count for longer as the energy rises.
+fn mark_beam_dips(rows: [Row]) -> List<Row> {
+  strengths = rows.map(row => if row.incident > 0.0 { row.incident } else { 0.0 })
+  usual = List.filled_by(rows.size, at => median(around(strengths, at, min(9, rows.size))))
+  for at in 1..rows.size {
+    if max(usual[at - 1], usual[at]) > 10.0 * min(usual[at - 1], usual[at]) {
+      fail Problem.beam_lost
+    }
+  }
+
+  List.filled_by(rows.size, at => {
+    if strengths[at] > usual[at] / 5.0 { rows[at] } else { Row { ..rows[at], incident: 0.0 } }
+  })
+}
+
+// A point is a glitch if it had no beam, or its reading is absurd.
 fn read_channel(rows: [Row], offset_ev: F64, value_of: fn(Row) -> F64?) -> Spectrum {
-  strengths = rows.map(row => row.incident).filter(strength => strength > 0.0)
-  weakest = if strengths.is_empty() { 0.0 } else { median(strengths) / 5.0 }
   Spectrum(rows.map(row => {
     energy = row.energy + offset_ev
-    if row.incident > weakest and value_of(row) is some(value) and value.abs() < absurd_value {
+    if row.incident > 0.0 and value_of(row) is some(value) and value.abs() < absurd_value {
       Point { energy, value }
     } else {
       Point { energy, value: none }
@@ -136,5 +153,5 @@ fn measure_band(signal: Spectrum, shift: Shift, band: Int) -> Band {
     signal.points.count(point => start <= point.energy < end and point.value is not none)
   point_error = signal.noise / F64(max(point_count, 1)).sqrt()
   slope = (signal.estimated_at(end) - signal.estimated_at(start)) / band_width
-  Band { level, error: point_error.hypot(signal.baseline_error).hypot(slope * shift.error) }
+  Band { level, error: point_error.hypot(signal.baseline_error(level)).hypot(slope * shift.error) }
 }

@@ -42,12 +42,29 @@ test "a detector's dropout is a glitch" {
   expect measure_later(rows).glitch_count == 2
 }
 
+test "a scan is refused if the beam was lost for any part of it" {
+  var rows = Recipe { seed: 1 }.rows()
+  (start, end) = each((250, 300), (20, 300), (0, 200), (100, 106))
+  for edit row in rows[start..end] { row.incident = 3.0 }
+  expect measure_later(rows) fails :beam_lost
+}
+
+test "counting for longer at higher energies isn't a lost beam" {
+  rows = Recipe { seed: 1 }.rows().map(row => {
+    seconds = 1.0 + max(row.energy - 7150.0, 0.0) / 10.0
+    Row {
+      ..row,
+      incident: row.incident * seconds,
+      transmitted: row.transmitted * seconds,
+      reference: row.reference * seconds,
+    }
+  })
+
+  expect measure_later(rows).glitch_count == 0
+}
+
 test "an unusable scan is refused with its reason" {
   rows = Recipe { seed: 1 }.rows()
-  var dumped = copy rows
-  for edit row in dumped[250..] { row.incident = 3.0 }
-
-  expect measure_later(dumped) fails :reference(:interrupted)
   expect measure_later(rows[..250]) fails :other_range
   expect measure_later([]) fails :reference(:too_few_points)
   expect measure_later(Recipe { seed: 1, thickness: 0.0 }.rows()) fails :signal(:no_edge)

@@ -1,6 +1,6 @@
 // One channel of one scan: its glitches are set aside, and it's scaled so that it's 0 below the
 // absorption edge and 1 above. Energies here are in eV above the edge.
-import ./statistics { LineFit, median, point_noise }
+import ./statistics { LineFit, around, median, point_noise }
 
 // The stretch around the edge, where chemical changes show. Lines are fitted outside it.
 pub const near_edge_start = -20.0
@@ -17,20 +17,24 @@ const max_glitch_percent = 5
 // No real scan is quieter than this. It keeps the weight of a computed one finite.
 const min_noise = 1e-6
 
+// A smaller step than this is rounding in the fit of a flat curve.
+const min_step = 1e-12
+
 // The value is none for a glitch.
 pub data Point { energy: F64, value: F64? }
 
 pub table Problem | message: Str {
   too_few_points  | "has too few points below, near or above the edge"
-  interrupted     | "drops out for several points in a row, as when the beam is lost"
+  interrupted     | "drops out for several points in a row"
   glitchy         | "has glitches in over 5% of its points"
   no_edge         | "shows no absorption edge"
 }
 
 pub type Spectrum {
   pub readonly points: List<Point>,  // in order of rising energy
-  pub readonly noise: F64,           // of one point, as a share of the edge step
-  pub readonly baseline_error: F64,  // how far noise may have moved the whole curve at the edge
+  pub readonly noise: F64,  // of one point, as a share of the edge step
+  error_below: F64,  // of the line that's fitted below the edge, where it meets the edge
+  error_above: F64,
 }
 
 pub fn is_near_edge(energy: F64) -> Bool { near_edge_start <= energy <= near_edge_end }
@@ -49,9 +53,10 @@ pub fn Spectrum.new(take points: List<Point>) -> Spectrum {
   }
 
   step = above.value_at(0.0) - below.value_at(0.0)
-  noise = noise_above_edge(points)
-  step_error = noise * (below.variance_at(0.0) + above.variance_at(0.0)).sqrt()
-  if not (step > 5.0 * step_error and step > min_step) { fail Problem.no_edge }
+  noise = noise_above_edge(points, trusted: 0.9)
+  error_below = noise * below.variance_at(0.0).sqrt()
+  error_above = noise * above.variance_at(0.0).sqrt()
+  if not (step > 5.0 * error_below.hypot(error_above) and step > min_step) { fail Problem.no_edge }
 
   // Each side loses its own slope, which depends on how thick the sample is at this spot.
   for edit point in points {
@@ -65,11 +70,13 @@ pub fn Spectrum.new(take points: List<Point>) -> Spectrum {
     point.value = (value - background) / step
   }
 
-  Spectrum { points, noise: max(noise / step, min_noise), baseline_error: step_error / step }
+  Spectrum {
+    points,
+    noise: max(noise / step, min_noise),
+    error_below: error_below / step,
+    error_above: error_above / step,
+  }
 }
-
-// A smaller step than this is rounding in the fit of a flat curve.
-const min_step = 1e-12
 
 fn check_coverage(points: [Point]) {
   if points.count(point => point.energy < near_edge_start) < min_points_below
@@ -91,20 +98,15 @@ fn check_glitches(points: [Point]) {
   }
 }
 
-fn noise_above_edge(points: [Point]) -> F64 {
-  point_noise(points.filter(point => point.energy > near_edge_end).filter_map(point => point.value))
-}
-
-// Returns the `count` values around a position, or the first or last ones near an end.
-fn around(values: [F64], at: Int, count: Int) -> [F64] {
-  start = (at - count / 2).clamp(0, values.size - count)
-  values[start..start + count]
+fn noise_above_edge(points: [Point], trusted: F64) -> F64 {
+  above = points.filter(point => point.energy > near_edge_end)
+  point_noise(above.filter_map(point => point.value), trusted)
 }
 
 // A spike is a point, or two in a row, that stands far from its neighbors. Where the curve itself
 // is changing quickly it has to stand farther, so that the edge and real peaks are kept.
 fn set_aside_spikes(edit points: List<Point>) {
-  noise = noise_above_edge(points)
+  noise = noise_above_edge(points, trusted: 0.5)
   values = points.filter_map(point => point.value)
   steps = List.filled_by(values.size - 1, i => (values[i + 1] - values[i]).abs())
 
@@ -121,6 +123,11 @@ fn set_aside_spikes(edit points: List<Point>) {
 
     at += 1
   }
+}
+
+// How far noise in the fitted lines may have moved a point near the edge that has this value.
+pub fn Spectrum.baseline_error(self, value: F64) -> F64 {
+  ((1.0 - value) * @error_below).hypot(value * @error_above)
 }
 
 pub fn Spectrum.glitch_count(self) -> Size { @points.count(point => point.value is none) }

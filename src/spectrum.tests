@@ -45,6 +45,12 @@ test "a spike is set aside, and isn't interpolated into its neighbors" {
   expect (spectrum.estimated_at(energy) - absorption(energy)).abs() < 0.02
 }
 
+test "a detector that stuck doesn't make a scan look noiseless" {
+  var points = noisy_points(0.02)
+  for edit point in points[200..] { point.value = 2.4 }
+  expect Spectrum(points).noise > 0.005
+}
+
 test "nothing is measured outside the scan" {
   spectrum = Spectrum(noisy_points(0.002))
   expect spectrum.measured_at(-130.0) is not none

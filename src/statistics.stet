@@ -1,11 +1,13 @@
 // Medians, straight-line fits and noise estimates. All of the values have to be finite.
 import sorted
 
-pub fn median(values: [F64]) -> F64 {
+fn quantile(values: [F64], share: F64) -> F64 {
   require not values.is_empty()
 
-  (sorted.quantiles(values, [0.5]) else panic("the values are finite"))[0]
+  (sorted.quantiles(values, [share]) else panic("the values are finite"))[0]
 }
+
+pub fn median(values: [F64]) -> F64 { quantile(values, 0.5) }
 
 pub fn mean(values: [F64]) -> F64 {
   require not values.is_empty()
@@ -14,6 +16,12 @@ pub fn mean(values: [F64]) -> F64 {
 }
 
 pub fn root_mean_square(values: [F64]) -> F64 { mean(values.map(value => value * value)).sqrt() }
+
+// Returns the `count` values around a position, or the first or last ones near an end.
+pub fn around(values: [F64], at: Int, count: Int) -> [F64] {
+  start = (at - count / 2).clamp(0, values.size - count)
+  values[start..start + count]
+}
 
 // A weighted least-squares line, which is built up a point at a time. It has a slope once it has
 // points at two different values of x.
@@ -48,12 +56,10 @@ pub fn LineFit.variance_at(self, x: F64) -> F64 {
   1.0 / @weight + (x - @mean_x).powi(2) / @spread_xx
 }
 
-// The median size of a normal variable, in standard deviations.
-const median_normal_size = 0.6745
-
 // Estimates the standard deviation of the noise on a smooth curve. Fourth differences cancel the
-// curve itself, and the largest of them are left out so that spikes don't count.
-pub fn point_noise(values: [F64]) -> F64 {
+// curve itself, and those far above the `trusted` share of them are left out so that spikes don't
+// count. A low share withstands more spikes, and a high one a longer stretch that's falsely quiet.
+pub fn point_noise(values: [F64], trusted: F64) -> F64 {
   require values.size >= 5
 
   var sizes = List<F64>()
@@ -63,6 +69,6 @@ pub fn point_noise(values: [F64]) -> F64 {
     sizes.push(difference.abs() / F64(1 + 16 + 36 + 16 + 1).sqrt())
   }
 
-  limit = 4.0 * median(sizes) / median_normal_size
+  limit = 3.0 * quantile(sizes, trusted) / trusted  // about 4 to 5.5 standard deviations
   root_mean_square(sizes.filter(size => size <= limit))
 }

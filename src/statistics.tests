@@ -26,5 +26,5 @@ test "noise is measured through oscillations and spikes" {
   var rng = random.new(each(0..10))
   var values = List.filled_by(1000, i => (0.2 * F64(i)).sin() + 0.01 * rng.normal())
   values[300] += 5.0
-  expect 0.0088 < point_noise(values) < 0.0112
+  expect 0.0088 < point_noise(values, each(0.5, 0.9)) < 0.0112
 }
