@@ -50,7 +50,34 @@ fn spots_of(sample: Str, exposures: [Label]) -> List<Text> {
   exposures.filter(label => label.sample == sample).map(label => label.spot)
 }
 
+spec fn is_finished(sample: Sample, logbook: Logbook) -> Bool {
+  logbook.series.get(sample.name) is some(series)
+    and series.average is some(average)
+    and average.noise <= sample.target_noise
+}
+
+spec fn is_on_damaged_spot(sample: Str, logbook: Logbook, exposures: [Label]) -> Bool {
+  logbook.series.get(sample) is some(series)
+    and spots_of(sample, exposures).last() is some(spot)
+    and series.damage.has(spot)
+}
+
+// The visit is to a sample that hasn't met its target, and is timed by that sample's scans.
+spec fn is_wanted(visit: Visit, beamtime: Beamtime, logbook: Logbook) -> Bool {
+  any sample in beamtime.samples {
+    sample.name == visit.need.sample
+      and sample.scan_seconds == visit.need.scan_seconds
+      and not is_finished(sample, logbook)
+  }
+}
+
 fn need_of(sample: Sample, logbook: Logbook, exposures: [Label]) -> Need {
+  claim result.sample == sample.name and result.scan_seconds == sample.scan_seconds
+  claim (result.scans_wanted == 0) == is_finished(sample, logbook)
+  claim if is_on_damaged_spot(sample.name, logbook, exposures) {
+    result.wear is some(wear) and wear.scans_left_here == 0
+  }
+
   var need = Need {
     sample: sample.name,
     scan_seconds: sample.scan_seconds,
@@ -84,6 +111,18 @@ fn next_step(chosen: Plan) -> Step {
 
 // The sample in the beam is the one that's named, or else that of the latest scan.
 pub fn advise(beamtime: Beamtime, logbook: Logbook, minutes: Minutes, named: Text?) -> Advice {
+  claim plan.total_seconds(result.plan, Overheads {
+    change_seconds: beamtime.sample_change_seconds,
+    move_seconds: beamtime.spot_move_seconds,
+  }) <= minutes * 60
+
+  claim if result.plan.stay is some(visit) { is_wanted(visit, beamtime, logbook) }
+  claim every visit in result.plan.changes { is_wanted(visit, beamtime, logbook) }
+  claim if result.next is :keep_scanning {
+    result.plan.stay is some(visit)
+      and not is_on_damaged_spot(visit.need.sample, logbook, logbook.exposures())
+  }
+
   exposures = logbook.exposures()
   mounted = named else exposures.last()?.sample
   needs = beamtime.samples.map(sample => need_of(sample, logbook, exposures))

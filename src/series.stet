@@ -45,6 +45,7 @@ pub fn Series.new(take energies: List<F64>) -> Series { Series { energies } }
 
 // The scan doesn't count until the next `review`.
 pub fn Series.add(edit self, take scan: Scan) {
+  claim fails == (old @scans).any(other => other.started == (old scan).started)
   claim if succeeds { @scans.size == (old @scans).size + 1 }
   claim if fails { identical(self, old self) }
 
@@ -63,6 +64,7 @@ pub fn Series.outcome(self, scan: Scan) -> Outcome {
 
 // The scans that the average is made of.
 pub fn Series.averaged_scans(self) -> List<Scan> {
+  claim result.size == @scans.count(scan => @outcome(scan) is :averaged)
   claim every scan in result {
     if @damage.get(scan.spot) is some(damage) { scan.started < damage.since }
   }
@@ -73,6 +75,10 @@ pub fn Series.averaged_scans(self) -> List<Scan> {
 // Judges every scan again in the light of the others, and brings the average up to date. Scans may
 // differ by `tolerance`, as a share of the edge step.
 pub fn Series.review(edit self, tolerance: F64) {
+  claim identical(@scans, old @scans)
+  claim identical(@average, average.combine(@energies, curves_of(@averaged_scans())))
+  claim (@average?.scan_count else 0) == @scans.count(scan => @outcome(scan) is :averaged)
+
   @odd_scans.clear()
   for spot, scans in @scans.group_by(scan => scan.spot) {
     // Damage shows most near the edge. A scan that's at its worst elsewhere has some other fault,
