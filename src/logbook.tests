@@ -76,3 +76,58 @@ test "curves that were measured in different ways aren't mixed" {
   changed = each(Sample { ..iron(), edge_ev: 7110.0 }, Sample { ..iron(), mode: :fluorescence })
   expect logbook.run([], beamtime_of([changed])) fails SetupChanged { sample: "iron" }
 }
+
+type Minute = Int where 0 <= it <= 4
+type Kind = sound | damaged | jumpy | unfinished | unknown_sample | junk
+data Drop { kind: Kind, minute: Minute, ends_run: Bool }
+type Drops = List<Drop> where it.size <= 8
+
+fn Drop.text(self) -> Text {
+  recipe = Recipe { seed: @minute }
+  match @kind {
+    :sound => recipe.file("iron", "A", @minute)
+    :damaged => Recipe { ..recipe, damage: 0.2 }.file("iron", "A", @minute)
+    :jumpy => Recipe { ..recipe, jump: 0.3 }.file("rust", "A", @minute)
+    :unfinished => recipe.file("iron", "A", @minute).trim_end()
+    :unknown_sample => recipe.file("gold", "A", @minute)
+    :junk => "junk\n"
+  }
+}
+
+test "however files arrive, each is accounted for exactly once" (drops: Drops) {
+  var logbook = Logbook(), files = List<(Text, Text)>()
+  for at, drop in drops {
+    files.push(("{at}", drop.text()))
+    if drop.ends_run { _ = logbook.run(files) }
+  }
+
+  _ = logbook.run(files)
+  taken = logbook.series.values().flat_map(series => series.scans.map(each => each.file))
+  expect (taken + logbook.refusals.map(refusal => refusal.file)).sorted()
+    == files.map(file => file.0)
+}
+
+test "absurd numbers are glitches or refusals, and never reach the average" {
+  absurd = each("0", "-1", "nan", "1e308", "-1e308", "1e-320", "1e25")
+  column = each(0..4)
+  (start, end) = each((0, 1), (70, 72), (299, 300), (0, 300))
+
+  var lines = scan_text(0).lines().map(line => "{line}")
+  for edit line in lines[8 + start..8 + end] {
+    var cells = line.words().list().map(cell => "{cell}")
+    cells[column] = absurd
+    line = cells.join(" ")
+  }
+
+  var logbook = Logbook()
+  files: List<(Text, Text)> = [
+    ("a", lines.join("\n") + "\n"),
+    ("b", scan_text(1)),
+    ("c", scan_text(2)),
+    ("d", scan_text(3)),
+  ]
+  _ = logbook.run(files)
+  average = logbook.series["iron"].average else panic("three scans are sound")
+  expect average.scan_count >= 3 and 0.001 < average.noise < 0.004
+  expect average.points.all(point => -0.1 < point.value < 1.6)
+}

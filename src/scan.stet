@@ -3,7 +3,7 @@ import bytes { Bytes }
 import ./alignment { Shift, Standard }
 import ./beamtime { Mode, Sample }
 import ./scan_file { Row }
-import ./spectrum { Point, Spectrum, near_edge_start }
+import ./spectrum { Point, Spectrum, is_near_edge, min_points_near, near_edge_start }
 import ./statistics { around, mean, median }
 
 // The stretch near the edge is cut into bands, each of which is watched for damage.
@@ -12,6 +12,9 @@ const band_width = 5.0
 
 // A scan's ends may be this many eV from those of the sample's first scan.
 const max_range_difference = 15.0
+
+// A longer step than this is a misread energy, which would put the scan's range far out.
+const max_energy_step = 100.0
 
 // The mean height of the curve in a band, and its standard error.
 pub data Band { level: F64, error: F64 }
@@ -31,6 +34,8 @@ pub type Problem =
   | signal(spectrum.Problem)
   | alignment(alignment.Problem)
   | beam_lost
+  | energy_gap
+  | stuck_detector
   | no_fluorescence
   | other_range
 
@@ -40,6 +45,8 @@ pub fn Problem.message(self) -> Text {
     :signal(problem) => "its signal {problem.message}"
     :alignment(problem) => "its reference {problem.message}"
     :beam_lost => "the beam was lost for part of it"
+    :energy_gap => "its energy leaps by over {max_energy_step} eV between two points"
+    :stuck_detector => "a detector reads the same all across the edge, so it's stuck or saturated"
     :no_fluorescence => "its header names no ifluor column"
     :other_range => "it covers other energies than the sample's first scan"
   }
@@ -55,9 +62,7 @@ pub fn measure(
   known_energies: [F64]?,
 ) -> Measurement {
   rows = mark_beam_dips(raw_rows)
-  if sample.mode is :fluorescence and rows.any(row => row.fluorescence is none) {
-    fail Problem.no_fluorescence
-  }
+  check_readings(rows, sample)
 
   reference = read_channel(
     rows,
@@ -90,6 +95,23 @@ pub fn measure(
   }
 
   Measurement { curve, standard, energies }
+}
+
+fn check_readings(rows: [Row], sample: Sample) {
+  for at in 1..rows.size {
+    if rows[at].energy - rows[at - 1].energy > max_energy_step { fail Problem.energy_gap }
+  }
+
+  is_fluorescence = sample.mode is :fluorescence
+  if is_fluorescence and rows.any(row => row.fluorescence is none) { fail Problem.no_fluorescence }
+
+  near = rows.filter(row => is_near_edge(row.energy - sample.edge_ev))
+  if near.size < min_points_near { return }  // That's reported when the spectrum is made.
+  if near.all(row => row.transmitted == near[0].transmitted)
+      or near.all(row => row.reference == near[0].reference)
+      or (is_fluorescence and near.all(row => row.fluorescence == near[0].fluorescence)) {
+    fail Problem.stuck_detector
+  }
 }
 
 // Curves with different ranges have their backgrounds fitted differently, so they can't be mixed.

@@ -66,6 +66,8 @@ test "counting for longer at higher energies isn't a lost beam" {
 test "an unusable scan is refused with its reason" {
   rows = Recipe { seed: 1 }.rows()
   expect measure_later(rows[..250]) fails :other_range
+  expect measure_later([Row { ..rows[0], energy: 0.0 }] + rows[1..]) fails :energy_gap
+  expect measure_later(rows.map(row => Row { ..row, transmitted: 65535.0 })) fails :stuck_detector
   expect measure_later([]) fails :reference(:too_few_points)
   expect measure_later(Recipe { seed: 1, thickness: 0.0 }.rows()) fails :signal(:no_edge)
   expect measure_later(Recipe { seed: 1, drift: 15.0 }.rows()) fails :alignment(:no_match)
