@@ -13,3 +13,29 @@
 4. The plan adds nothing for a sample that has met its target.
 5. I'm never told to keep scanning a damaged spot.
 6. A crash, a full disk or two runs at once never lose or spoil the saved averages, and my scan files are never changed.
+
+## Other rules
+Files
+- Names that begin with a dot are ignored. A start time with no offset is taken as UTC.
+- A scan is a repeat if its readings, or its sample and start time, were already taken. So editing a file that was taken changes nothing until saved/ is removed.
+- A file that couldn't be measured is tried again in each run. If its header was readable, it stays on the list when the file is removed.
+- A sample's `edge_ev` and `mode` can't change once it has a scan. Its other settings can. A sample that leaves beamtime.json keeps its saved scans.
+
+Measuring
+- "Near the edge" is from 20 eV below `edge_ev` to 40 eV above. A scan needs 5 points below that, 20 in it and 20 above, with no step of over 100 eV.
+- Scans are shifted, by under 10 eV, to match the reference of the first good scan at their `edge_ev`, whichever sample that was. Energies aren't calibrated to a table.
+- A sample's first good scan sets its energies. A later scan is rejected if either end is over 15 eV from that one's, so a longer or shorter kind of scan needs a sample name of its own.
+- Curves are scaled to 0 below the edge and 1 above, with each side's straight-line background removed.
+- A spike, a dip in the beam or an impossible reading only costs that point. A real peak that's just one or two points wide may be taken for a spike.
+- A scan is rejected for over 3 such points in a row, for over 5% of them, for a sudden tenfold change in the beam, or for a stuck detector.
+- Once there are three scans to compare, one that stands far from the rest is rejected. That's judged again in each run, so it may come back.
+- Quieter scans count for more. An average's noise is the typical error of its points above the edge, going by the noise within its scans or by their disagreement, whichever is larger.
+
+Damage
+- Damage is a trend in some 5 eV band near the edge, over one spot's scans, that's beyond both the tolerance and five standard errors. It takes three scans, since the next scan has to confirm it.
+- A spot's first scan is what the others are compared with. If it's faulty near the edge, that looks like damage. Remove its file and saved/ to recover.
+- After damage, every spot on that sample is planned for only as many scans as its worst spot gave. Rejected and unfinished scans use up a spot too, and the plan never goes back to an earlier spot.
+
+Planning
+- A sample with no average gets three trial scans. One scan can meet a target, though that's too few to show damage.
+- Time on each sample is rounded up to whole minutes. The mounted sample comes first, and then the others by how much they gain in a minute. With no scans yet, nothing is mounted.
