@@ -43,11 +43,15 @@ pub data Recipe {
   damage: F64 = 0.0,  // The tall peak at 8 eV is this much lower.
   jump: F64 = 0.0,    // The signal steps up by this much at 200 eV.
   thickness: F64 = 1.0,
+  points: Size = 300,  // With fewer, the scan ends at a lower energy.
 }
+
+// The beam missed the sample, so the scan shows no edge.
+pub fn missed(seed: Int) -> Recipe { Recipe { seed, thickness: 0.0 } }
 
 pub fn Recipe.rows(self) -> List<Row> {
   var rng = random.new(@seed)
-  energies().map(nominal => {
+  energies()[..@points].map(nominal => {
     energy = nominal + @drift
     shape = absorption(energy)
       - @damage * peak(energy, 8.0, 4.0)
