@@ -11,7 +11,18 @@ pub type Digest = [u8; 32]
 
 // A file that couldn't be measured. It's tried again in each run, since it may have been finished
 // or mended. It has a label if it stands for a scan of its own, which exposed a spot to the beam.
-pub data Refusal { file: Text, reason: Text, label: Label? }
+pub data Refusal { file: Text, reason: Text, label: Label?, is_unfinished: Bool = false }
+
+pub Refusal is Bytes {
+  version = 2
+  fn upgrade(take old: RefusalV1) -> Refusal {
+    is_unfinished = old.reason.starts_with("it's unfinished")
+    Refusal { file: old.file, reason: old.reason, label: old.label, is_unfinished }
+  }
+}
+
+data RefusalV1 { file: Text, reason: Text, label: Label? }
+pub RefusalV1 is Bytes
 
 // A sample's curves only mean something with the settings that they were measured by.
 data Setup { edge_ev: F64, mode: Mode }
@@ -57,7 +68,8 @@ pub fn Delivery.add(edit self, logbook: Logbook, file: Str, contents: [u8]) {
   parsed = ScanFile(contents) catch problem { return @add_unreadable(file, problem.message()) }
   label = parsed.label() catch problem { return @add_unreadable(file, problem.message()) }
   rows = parsed.rows() catch problem {
-    return @refusals.push(Refusal { file, reason: problem.message(), label })
+    is_unfinished = not parsed.is_finished()
+    return @refusals.push(Refusal { file, reason: problem.message(), label, is_unfinished })
   }
 
   @arrivals.push(Arrival { file, digest, label, rows })

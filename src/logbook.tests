@@ -1,3 +1,4 @@
+import codec
 import ./synthetic { Recipe, iron }
 
 fn beamtime_of(take samples: List<Sample>) -> Beamtime {
@@ -59,9 +60,23 @@ test "a rejected scan is still listed when its file has gone, unless it was rena
   var logbook = Logbook()
   _ = logbook.run([("a.part", scan_text(0).trim_end())])
   _ = logbook.run([])
-  expect logbook.refusals.size == 1
+  expect logbook.refusals.size == 1 and logbook.refusals[0].is_unfinished
   _ = logbook.run([("a", scan_text(0))])
   expect logbook.reasons() == []
+}
+
+test "a logbook with the first version of refusals still tells which were unfinished" {
+  saved = codec.from_base64("""
+    hhJYHGzce3OdYsKs36IDuqZq4an9WCNpdCdzIHVuZmluaXNoZWQsIHdpdGggMSBvZiAyIHBvaW50
+    c4NEFHjVx9tEaXJvbkFBHgBAjHWeZAZBYVghaXRzIGhlYWRlciBuYW1lcyBubyBlbmVyZ3kgY29s
+    dW1ug0QUeNXH20Rpcm9uQUEeAMcfeZ5kBkFiYGBgYGA=
+    """)
+    else panic("it's base64")
+  logbook = bytes.try_decode<Logbook>(saved) else panic("an old logbook opens")
+  expect logbook.reasons()
+    == ["a: it's unfinished, with 1 of 2 points", "b: its header names no energy column"]
+  expect logbook.refusals.map(refusal => refusal.is_unfinished) == [true, false]
+  expect logbook.exposures().size == 2
 }
 
 test "samples at one edge share an energy scale" {

@@ -96,9 +96,19 @@ fn Line.reading(self, cells: [Str], column: Int) -> F64 {
   cell.to_float() else fail Problem.bad_row(@number)
 }
 
+fn ScanFile.point_count(self) -> Int {
+  @field("Scan.points").to_int() else fail Problem.bad_field("Scan.points")
+}
+
+// Until there's a row, a header that gives no count of points may itself be unfinished.
+pub fn ScanFile.is_finished(self) -> Bool {
+  expected = @point_count() catch _ { return not @lines.is_empty() }
+  @lines.size >= expected
+}
+
 // Returns the rows of a finished scan, in order of rising energy.
 pub fn ScanFile.rows(self) -> List<Row> {
-  expected = @field("Scan.points").to_int() else fail Problem.bad_field("Scan.points")
+  expected = @point_count()
   if @lines.size < expected { fail Problem.unfinished(@lines.size, expected) }
   if @lines.size > expected { fail Problem.extra_rows(@lines.size, expected) }
 

@@ -36,8 +36,15 @@ test "a detector may drop out" {
 }
 
 test "a file that's still being written is never taken for a finished one" {
-  expect rows_of(whole[..each(0..whole.size)]) fails _
+  part = whole[..each(0..whole.size)]
+  expect rows_of(part) fails _
+  expect not ScanFile(part).is_finished()
   expect rows_of(whole.trim_end()) fails :unfinished(1, 2)
+}
+
+test "a file may be finished, and yet be malformed" {
+  text = each(whole[..], whole.replace("Scan.points", "Scan.size"), "{whole}7002 1 1 1\n")
+  expect ScanFile(text).is_finished()
 }
 
 test "a malformed file is refused with its reason" {
