@@ -62,12 +62,39 @@ spec fn is_on_damaged_spot(sample: Str, logbook: Logbook, exposures: [Label]) ->
     and series.damage.has(spot)
 }
 
-// The visit is to a sample that hasn't met its target, and is timed by that sample's scans.
+// A finished scan with this start time was rejected, and not for beam damage.
+spec fn was_rejected(sample: Str, logbook: Logbook, started: Moment) -> Bool {
+  (any refusal in logbook.refusals {
+    refusal.label is some(label)
+      and label.sample == sample
+      and label.started == started
+      and not refusal.is_unfinished
+  })
+    or (logbook.series.get(sample) is some(series)
+      and any scan in series.scans { scan.started == started and series.outcome(scan) is :odd(_) })
+}
+
+// Three scans were rejected, and none from the first of them on was averaged or found damaged.
+spec fn ends_in_three_rejections(sample: Str, logbook: Logbook) -> Bool {
+  any first: Moment, second: Moment, third: Moment {
+    first < second < third
+      and was_rejected(sample, logbook, first)
+      and was_rejected(sample, logbook, second)
+      and was_rejected(sample, logbook, third)
+      and if logbook.series.get(sample) is some(series) {
+        every scan in series.scans { scan.started < first or series.outcome(scan) is :odd(_) }
+      }
+  }
+}
+
+// The visit is to a sample that hasn't met its target and isn't on hold, and is timed by that
+// sample's scans.
 spec fn is_wanted(visit: Visit, beamtime: Beamtime, logbook: Logbook) -> Bool {
   any sample in beamtime.samples {
     sample.name == visit.need.sample
       and sample.scan_seconds == visit.need.scan_seconds
       and not is_finished(sample, logbook)
+      and not ends_in_three_rejections(sample.name, logbook)
   }
 }
 

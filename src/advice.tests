@@ -1,0 +1,131 @@
+import ./logbook { Delivery }
+import ./report
+import ./synthetic { Recipe, iron, missed }
+
+type Minute = Int where 0 <= it <= 5
+type UpToAnHour = Int where 0 <= it <= 60
+type Kind = missed | garbled | sound | quiet | damaged | jumpy | unfinished | cut_header | no_spot
+
+// A file that turns up in scans/. Files with the same sample and minute are copies of one scan.
+data Drop {
+  kind: Kind,
+  minute: Minute,
+  is_rust: Bool = false,
+  is_moved: Bool = false,
+  ends_run: Bool = false,
+}
+
+fn Drop.sample(self) -> Text {
+  if @is_rust { "rust" } else { "iron" }
+}
+
+fn Drop.text(self) -> Text {
+  seed = 2 * @minute + if @is_rust { 1 } else { 0 }
+  recipe = match @kind {
+    :missed => missed(seed)
+    :quiet => Recipe { seed, noise: 0.001 }
+    :damaged => Recipe { seed, damage: 0.1 * F64(@minute) }
+    :jumpy => Recipe { seed, jump: 0.3 }
+    else => Recipe { seed }
+  }
+
+  text = recipe.file(@sample(), if @is_moved { "B" } else { "A" }, @minute)
+  match @kind {
+    :garbled => text.replace("irefer", "other")
+    :unfinished => text.trim_end()
+    :cut_header => text.cut_text("points").0
+    :no_spot => text.replace("Sample.spot", "Sample.place")
+    else => text
+  }
+}
+
+fn visit_of(take samples: List<Sample>) -> Beamtime {
+  Beamtime { sample_change_seconds: 600, spot_move_seconds: 60, samples }
+}
+
+fn two_samples() -> List<Sample> { [iron(), Sample { ..iron(), name: "rust" }] }
+
+fn logbook_after(drops: [Drop]) -> Logbook {
+  var logbook = Logbook()
+  for last, drop in drops {
+    if not drop.ends_run and last < drops.size - 1 { continue }
+    var delivery = Delivery()
+    for at, each in drops[..last + 1] { delivery.add(logbook, "{at}", each.text()) }
+    _ = logbook.fold_in(visit_of(two_samples()), delivery)
+  }
+
+  logbook
+}
+
+// Returns a letter for each of the sample's finished scans, oldest first: a if it was averaged, d
+// if it was rejected for beam damage, and r if it was rejected for anything else.
+fn model_history(sample: Str, drops: [Drop], logbook: Logbook) -> Text {
+  var history = ""
+  for minute in 0..=5 {
+    started = Moment.from_seconds(1_800_000_000) + 1m * minute
+    if logbook.series.get(sample) is some(series)
+        and series.scans.first_where(scan => scan.started == started) is some(scan) {
+      history.add(match series.outcome(scan) {
+        :averaged => "a"
+        :damaged => "d"
+        :odd(_) => "r"
+      })
+    } else if drops.any(drop => {
+      drop.sample() == sample
+        and drop.minute == minute
+        and drop.kind is not :unfinished | :cut_header | :no_spot
+    }) {
+      history.add("r")
+    }
+  }
+
+  history
+}
+
+fn check_advice(drops: [Drop], minutes: Minutes, mounted: Str) {
+  logbook = logbook_after(drops)
+  short = two_samples().filter(sample => {
+    (logbook.series.get(sample.name)?.average?.noise else 1.0) > sample.target_noise
+  })
+
+  held = short
+    .map(sample => sample.name)
+    .filter(name => model_history(name, drops, logbook).ends_with("rrr"))
+
+  // The plan is the one that there'd be if the held samples weren't there at all.
+  advised = advise(visit_of(two_samples()), logbook, minutes, mounted)
+  others = two_samples().filter(sample => not held.has(sample.name))
+  expect advised.plan == advise(visit_of(others), logbook, minutes, mounted).plan
+
+  text = report.plan(advised, logbook, minutes)
+  expect text.contains("every target is met") == short.is_empty()
+  for name in ["iron", "rust"] {
+    is_held = held.any(each => each == name)
+    expect text.contains("\n  {name} is on hold") == is_held
+    expect text.contains("Next: check {name}, or else ") == (is_held and name == mounted)
+    if is_held {
+      expect text.count(name) == if name == mounted { 2 } else { 1 }
+    }
+  }
+}
+
+fn iron_misses(minutes: [Minute]) -> List<Drop> {
+  minutes.map(minute => Drop { kind: :missed, minute })
+}
+
+test "after two rejected scans, only a third puts a sample on hold" {
+  drop = Drop { kind: each(Kind.all), minute: each(0, 3, 4), is_moved: each(false, true) }
+  check_advice(iron_misses([1, 3]) + [drop], 60, "iron")
+}
+
+type Drops = List<Drop> where it.size <= 6
+
+// Few drawn visits would have a hold by chance, so each begins with one.
+test "whatever files follow, a sample is held just while its latest scans are rejected" (
+  drops: Drops,
+  minutes: UpToAnHour,
+) {
+  for mounted in ["iron", "rust"] {
+    check_advice(iron_misses([1, 2, 4]) + drops, minutes, mounted)
+  }
+}
