@@ -1,10 +1,8 @@
 # Notes
 
 ## Open questions
-- **What does a scan look like?** SPEC.md doesn't say. The program takes X-ray absorption scans across one edge, with a reference foil behind the sample, as text files in the style of XDI.
-- **Should the scans that revealed damage stay in the average?** SPEC.md only bars the later ones. The program also takes out those that had already changed by more than the sample's tolerance.
-- **What does "help most" mean?** A sample's progress is its signal-to-noise ratio as a share of its target's, up to 100%. The plan makes the sum of those as large as it can, so all samples count equally.
-- **Can a visit last more than two days?** SPEC.md says two, so more than 2,880 minutes left is refused.
+- **Are rejected scans with the same readings but different start times copies?** For a hold they count separately, since a dead detector gives the same readings in every scan.
+- **Should a rejected scan be remembered when a new scan overwrites its file?** It leaves the list, as a mended file's does, and so doesn't count toward a hold. If every scan is written to one file name, files that can't be measured never add up to a hold.
 
 ## Rules that must always hold
 1. Each scan counts once in its sample's average, or is listed as rejected with a reason. Running the command again or copying a file never counts it twice.
@@ -13,6 +11,8 @@
 4. The plan adds nothing for a sample that has met its target.
 5. I'm never told to keep scanning a damaged spot.
 6. A crash, a full disk or two runs at once never lose or spoil the saved averages, and my scan files are never changed.
+7. I'm never advised to spend time on a sample that's on hold.
+8. I'm told that every target is met only when that's so.
 
 ## Other rules
 Files
@@ -33,9 +33,19 @@ Measuring
 
 Damage
 - Damage is a trend in some 5 eV band near the edge, over one spot's scans, that's beyond both the tolerance and five standard errors. It takes three scans, since the next scan has to confirm it.
+- The scans that had already changed by more than the sample's tolerance when damage was detected leave the average too.
 - A spot's first scan is what the others are compared with. If it's faulty near the edge, that looks like damage. Remove its file and saved/ to recover.
 - After damage, every spot on that sample is planned for only as many scans as its worst spot gave. Rejected and unfinished scans use up a spot too, and the plan never goes back to an earlier spot.
 
 Planning
+- A sample's progress is its signal-to-noise ratio as a share of its target's, up to 100%. The plan makes the sum of those as large as it can, so all samples count equally.
+- More than 2,880 minutes left is refused.
 - A sample with no average gets three trial scans. One scan can meet a target, though that's too few to show damage.
 - Time on each sample is rounded up to whole minutes. The mounted sample comes first, and then the others by how much they gain in a minute. With no scans yet, nothing is mounted.
+
+Holds
+- A sample's latest scans go by start time, at whatever spots. Unfinished files, and files whose sample, spot or start time can't be read, are passed over.
+- Files with the same sample and start time count as one scan. If one of them was measured, what became of that one decides.
+- A file with no readable `Scan.points` is unfinished until it has a row. After that it counts as a rejected scan.
+- A rejected scan still counts when its file is removed, since it stays on the list.
+- With an empty plan and a held sample, the advice is to stop, as no useful scan fits.

@@ -21,7 +21,19 @@ The report ends like this:
     Next: move to a fresh spot on ferritin.
 
 Run `update` again whenever scans finish. It takes the sample of the latest scan to be in the beam,
-unless you say `--mounted SAMPLE`. Two more commands print what the last update saved:
+unless you say `--mounted SAMPLE`.
+
+A sample that hasn't met its target is **on hold** while its three latest finished scans are all
+rejected, none of them for beam damage. The plan shares all the minutes among the others, and if the
+held sample is in the beam, you're asked to check it. A later scan that's averaged lifts the hold.
+
+    Plan for 25 of the 460 minutes left:
+        25 min  mount soil: 3 scans, as a trial
+      ferritin is on hold, as its last 3 scans were rejected. One good scan lifts the hold.
+
+    Next: check ferritin, or else change samples, to soil.
+
+Two more commands print what the last update saved:
 
     out/enough tmp/visit curve hematite        # the average, as columns of numbers
     out/enough tmp/visit scans                 # every scan, and what became of it
@@ -76,9 +88,12 @@ Proved:
 - The plan's scans, moves and sample changes fit in the minutes left.
 - The plan has no scans of a sample whose estimated noise meets its target.
 - The advice is never to keep scanning when the sample's latest spot has recorded damage.
+- Going by the scans on record, a sample is on hold exactly when the rule above says so, and the plan
+  has no scans of it then.
 
 Only tested:
-- Reading files, spotting copies, and listing each file once with its reason.
+- Reading files, telling which are unfinished, spotting copies, and listing each file once with its
+  reason.
 - Alignment, glitches, damage, and the arithmetic of averages and noise. The tests use made-up scans
   whose true curve is known. It hasn't been tried on a real beamline's data.
 - Which sample and spot are in the beam, that no other plan does better, and the printed text.

@@ -1,7 +1,7 @@
 // Works out what each sample still needs, and what to do next.
 import ./average { Average }
 import ./beamtime { Beamtime, Minutes, Sample }
-import ./logbook { Logbook }
+import ./logbook { Logbook, Refusal }
 import ./plan { Need, Overheads, Plan, Visit, Wear }
 import ./scan_file { Label }
 import ./series { Damage }
@@ -9,9 +9,17 @@ import ./series { Damage }
 // A sample that hasn't been measured gets enough scans to show its noise, and any quick damage.
 const trial_scans = 3
 
+// A sample that's short of its target is on hold once this many scans in a row have been rejected.
+pub const rejections_for_hold = 3
+
 pub type Step = keep_scanning | move_spot | change_sample(needs_fresh_spot: Bool) | stop
 
-pub data Advice { next: Step, plan: Plan, needs: List<Need> }
+pub data Advice {
+  to_check: Text?,  // the sample in the beam, if it's on hold
+  next: Step,
+  plan: Plan,
+  needs: List<Need>,
+}
 
 pub fn has_met_target(sample: Sample, average: Average?) -> Bool {
   average is some(measured) and measured.noise <= sample.target_noise
@@ -62,28 +70,30 @@ spec fn is_on_damaged_spot(sample: Str, logbook: Logbook, exposures: [Label]) ->
     and series.damage.has(spot)
 }
 
-// A finished scan with this start time was rejected, and not for beam damage.
-spec fn was_rejected(sample: Str, logbook: Logbook, started: Moment) -> Bool {
-  (any refusal in logbook.refusals {
+spec fn has_finished_refusal(refusals: [Refusal], sample: Str, started: Moment) -> Bool {
+  any refusal in refusals {
     refusal.label is some(label)
       and label.sample == sample
       and label.started == started
       and not refusal.is_unfinished
-  })
-    or (logbook.series.get(sample) is some(series)
-      and any scan in series.scans { scan.started == started and series.outcome(scan) is :odd(_) })
+  }
 }
 
-// Three scans were rejected, and none from the first of them on was averaged or found damaged.
+// A finished scan with this start time was rejected, and none from then on was averaged or was
+// rejected for beam damage.
+spec fn is_latest_rejection(sample: Str, logbook: Logbook, started: Moment) -> Bool {
+  is_refused = has_finished_refusal(logbook.refusals, sample, started)
+  series = logbook.series.get(sample) else return is_refused
+  (is_refused or any scan in series.scans { scan.started == started })
+    and every scan in series.scans { scan.started < started or series.outcome(scan) is :odd(_) }
+}
+
 spec fn ends_in_three_rejections(sample: Str, logbook: Logbook) -> Bool {
   any first: Moment, second: Moment, third: Moment {
     first < second < third
-      and was_rejected(sample, logbook, first)
-      and was_rejected(sample, logbook, second)
-      and was_rejected(sample, logbook, third)
-      and if logbook.series.get(sample) is some(series) {
-        every scan in series.scans { scan.started < first or series.outcome(scan) is :odd(_) }
-      }
+      and is_latest_rejection(sample, logbook, first)
+      and is_latest_rejection(sample, logbook, second)
+      and is_latest_rejection(sample, logbook, third)
   }
 }
 
@@ -98,9 +108,50 @@ spec fn is_wanted(visit: Visit, beamtime: Beamtime, logbook: Logbook) -> Bool {
   }
 }
 
+// Counts the sample's finished scans since the last that was averaged or rejected for beam damage.
+// A copy has the start time of its scan, so the two count as one.
+fn rejected_in_a_row(sample: Str, logbook: Logbook) -> Size {
+  claim (result >= 3) == ends_in_three_rejections(sample, logbook)
+
+  var starts = Set<Moment>()
+  for at, refusal in logbook.refusals {
+    invariant every started: Moment {
+      starts.has(started) == has_finished_refusal(logbook.refusals[..at], sample, started)
+    }
+
+    label = refusal.label else continue
+    if label.sample == sample and not refusal.is_unfinished { starts.add(label.started) }
+  }
+
+  if logbook.series.get(sample) is some(series) {
+    starts.extend(series.scans.map(scan => scan.started))
+    if series.scans.last_where(scan => series.outcome(scan) is not :odd(_)) is some(last) {
+      starts.retain(started => started > last.started)
+    }
+  }
+
+  prove every started: Moment {
+    starts.has(started) == is_latest_rejection(sample, logbook, started)
+  }
+
+  spec times = starts.keys()
+  prove if starts.size >= 3 {
+    starts.has(times[0])
+      and starts.has(times[1])
+      and starts.has(times[2])
+      and times[0] != times[1]
+      and times[1] != times[2]
+      and times[0] != times[2]
+  }
+
+  starts.size
+}
+
 fn need_of(sample: Sample, logbook: Logbook, exposures: [Label]) -> Need {
   claim result.sample == sample.name and result.scan_seconds == sample.scan_seconds
   claim (result.scans_wanted == 0) == is_finished(sample, logbook)
+  claim result.is_on_hold
+    == (not is_finished(sample, logbook) and ends_in_three_rejections(sample.name, logbook))
   claim if is_on_damaged_spot(sample.name, logbook, exposures) {
     result.wear is some(wear) and wear.scans_left_here == 0
   }
@@ -119,6 +170,8 @@ fn need_of(sample: Sample, logbook: Logbook, exposures: [Label]) -> Need {
     need.wear = wear_of(sample, series.damage, spots_of(sample.name, exposures))
   }
 
+  need.is_on_hold =
+    need.scans_wanted > 0 and rejected_in_a_row(sample.name, logbook) >= rejections_for_hold
   need
 }
 
@@ -164,5 +217,6 @@ pub fn advise(beamtime: Beamtime, logbook: Logbook, minutes: Minutes, named: Tex
     overheads,
     minutes,
   )
-  Advice { next: next_step(chosen), plan: chosen, needs }
+  to_check = needs.first_where(need => need.sample == mounted and need.is_on_hold)?.sample
+  Advice { to_check, next: next_step(chosen), plan: chosen, needs }
 }

@@ -19,6 +19,7 @@ pub data Need {
   scans_done: Size,
   scans_wanted: Size,  // more, to reach the target
   wear: Wear?,
+  is_on_hold: Bool = false,  // It gets no time, however many scans it wants.
 }
 
 pub data Overheads { change_seconds: Seconds, move_seconds: Seconds }
@@ -38,9 +39,11 @@ pub spec fn total_seconds(plan: Plan, overheads: Overheads) -> Int {
   staying + plan.changes.sum(visit => overheads.change_seconds + working_seconds(visit, overheads))
 }
 
-// The visit has no more scans than are wanted, and enough moves that no spot is overexposed.
+// The visit is to a sample that isn't on hold. It has no more scans than are wanted, and enough
+// moves that no spot is overexposed.
 pub spec fn is_sound(visit: Visit) -> Bool {
-  visit.scans <= visit.need.scans_wanted
+  not visit.need.is_on_hold
+    and visit.scans <= visit.need.scans_wanted
     and if visit.need.wear is some(wear) {
       visit.scans <= wear.scans_left_here + visit.moves * wear.scans_per_spot
         and (if wear.fresh_spots is some(fresh) { visit.moves <= fresh } else { true })
@@ -117,6 +120,8 @@ fn choose(visits: [Visit], rest: [F64], minutes: Int) -> Choice {
 // Lists the visits that fit, shortest first, with the most scans for each number of minutes.
 fn possible_visits(need: Need, overheads: Overheads, minutes: Minutes) -> List<Visit> {
   claim every visit in result { is_possible(visit, need, overheads, minutes) }
+
+  if need.is_on_hold { return [] }
 
   var visits = List<Visit>()
   for scans in 1..need.scans_wanted + 1 {

@@ -1,7 +1,7 @@
 // The text that the commands print.
 import printf
 import unicode
-import ./advice { Advice, has_met_target }
+import ./advice { Advice, has_met_target, rejections_for_hold }
 import ./average { Average }
 import ./beamtime { Beamtime, Minutes, Sample }
 import ./logbook { Logbook }
@@ -101,6 +101,11 @@ fn visit_line(visit: Visit, is_change: Bool, logbook: Logbook) -> Text {
 
 // Returns none if the plan has all the scans that the sample wants.
 fn shortfall_line(need: Need, visits: [Visit]) -> Text? {
+  if need.is_on_hold {
+    return "  {printable(need.sample)} is on hold, as its last {rejections_for_hold} scans were "
+      + "rejected. One good scan lifts the hold."
+  }
+
   planned = visits.filter(visit => visit.need.sample == need.sample).sum(visit => visit.scans)
   if planned == need.scans_wanted { return none }
   lack = if need.moves_for(planned + 1) is none { "fresh spots" } else { "time" }
@@ -128,7 +133,8 @@ pub fn plan(advice: Advice, logbook: Logbook, minutes: Minutes) -> Text {
   if advice.plan.stay is some(visit) { lines.push(visit_line(visit, false, logbook)) }
   for visit in advice.plan.changes { lines.push(visit_line(visit, true, logbook)) }
   lines.append(advice.needs.filter_map(need => shortfall_line(need, visits)))
-  "\n{lines.join("\n")}\n\nNext: {next_line(advice)}.\n"
+  check = if advice.to_check is some(sample) { "check {printable(sample)}, or else " } else { "" }
+  "\n{lines.join("\n")}\n\nNext: {check}{next_line(advice)}.\n"
 }
 
 // An averaged curve, as columns for a plotting or fitting program.
