@@ -90,6 +90,7 @@ Proved:
 - The advice is never to keep scanning when the sample's latest spot has recorded damage.
 - Going by the scans on record, a sample is on hold exactly when the rule above says so, and the plan
   has no scans of it then.
+- The advice is that every target is met exactly when each sample's estimated noise meets its target.
 
 Only tested:
 - Reading files, telling which are unfinished, spotting copies, and listing each file once with its

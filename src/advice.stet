@@ -12,7 +12,11 @@ const trial_scans = 3
 // A sample that's short of its target is on hold once this many scans in a row have been rejected.
 pub const rejections_for_hold = 3
 
-pub type Step = keep_scanning | move_spot | change_sample(needs_fresh_spot: Bool) | stop
+pub type Step =
+  | keep_scanning
+  | move_spot
+  | change_sample(needs_fresh_spot: Bool)
+  | stop(is_every_target_met: Bool)
 
 pub data Advice {
   to_check: Text?,  // the sample in the beam, if it's on hold
@@ -177,7 +181,7 @@ fn need_of(sample: Sample, logbook: Logbook, exposures: [Label]) -> Need {
 
 fn starts_with_move(visit: Visit) -> Bool { visit.need.wear?.scans_left_here == 0 }
 
-fn next_step(chosen: Plan) -> Step {
+fn next_step(chosen: Plan, needs: [Need]) -> Step {
   if chosen.stay is some(visit) {
     return if starts_with_move(visit) { :move_spot } else { :keep_scanning }
   }
@@ -185,7 +189,7 @@ fn next_step(chosen: Plan) -> Step {
   if chosen.changes.first() is some(visit) {
     :change_sample(starts_with_move(visit))
   } else {
-    :stop
+    :stop(needs.all(need => need.scans_wanted == 0))
   }
 }
 
@@ -203,6 +207,9 @@ pub fn advise(beamtime: Beamtime, logbook: Logbook, minutes: Minutes, named: Tex
       and not is_on_damaged_spot(visit.need.sample, logbook, logbook.exposures())
   }
 
+  claim (result.next is :stop(true))
+    == every sample in beamtime.samples { is_finished(sample, logbook) }
+
   exposures = logbook.exposures()
   mounted = named else exposures.last()?.sample
   needs = beamtime.samples.map(sample => need_of(sample, logbook, exposures))
@@ -218,5 +225,5 @@ pub fn advise(beamtime: Beamtime, logbook: Logbook, minutes: Minutes, named: Tex
     minutes,
   )
   to_check = needs.first_where(need => need.sample == mounted and need.is_on_hold)?.sample
-  Advice { to_check, next: next_step(chosen), plan: chosen, needs }
+  Advice { to_check, next: next_step(chosen, needs), plan: chosen, needs }
 }

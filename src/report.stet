@@ -120,8 +120,8 @@ fn next_line(advice: Advice) -> Text {
     :move_spot => "move to a fresh spot on {sample}"
     :change_sample(false) => "change samples, to {sample}"
     :change_sample(true) => "change samples, to a fresh spot on {sample}"
-    :stop if advice.needs.all(need => need.scans_wanted == 0) => "stop, as every target is met"
-    :stop => "stop, as no useful scan fits the time and spots that are left"
+    :stop(true) => "stop, as every target is met"
+    :stop(false) => "stop, as no useful scan fits the time and spots that are left"
   }
 }
 
