@@ -47,5 +47,5 @@ Holds
 - A sample's latest scans go by start time, at whatever spots. Unfinished files, and files whose sample, spot or start time can't be read, are passed over.
 - Files with the same sample and start time count as one scan. If one of them was measured, what became of that one decides.
 - A file with no readable `Scan.points` is unfinished until it has a row. After that it counts as a rejected scan.
-- A rejected scan still counts when its file is removed, since it stays on the list.
+- A rejected scan still counts when its file is removed, unless a copy that's unfinished takes its place on the list.
 - With an empty plan and a held sample, the advice is to stop, as no useful scan fits.

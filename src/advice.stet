@@ -138,6 +138,7 @@ fn rejected_in_a_row(sample: Str, logbook: Logbook) -> Size {
     starts.has(started) == is_latest_rejection(sample, logbook, started)
   }
 
+  // These are the three scans that the claim asks for.
   spec times = starts.keys()
   prove if starts.size >= 3 {
     starts.has(times[0])

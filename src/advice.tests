@@ -118,6 +118,12 @@ test "after two rejected scans, only a third puts a sample on hold" {
   check_advice(iron_misses([1, 3]) + [drop], 60, "iron")
 }
 
+test "a hold outlives the rejected files" {
+  var logbook = logbook_after(iron_misses([0, 1, 2]))
+  _ = logbook.fold_in(visit_of(two_samples()), Delivery())
+  expect advise(visit_of(two_samples()), logbook, 60, none).to_check == "iron"
+}
+
 type Drops = List<Drop> where it.size <= 6
 
 // Few drawn visits would have a hold by chance, so each begins with one.
