@@ -196,10 +196,13 @@ fn next_step(chosen: Plan, needs: [Need]) -> Step {
 
 // The sample in the beam is the one that's named, or else that of the latest scan.
 pub fn advise(beamtime: Beamtime, logbook: Logbook, minutes: Minutes, named: Text?) -> Advice {
-  claim plan.total_seconds(result.plan, Overheads {
+  spec costs = Overheads {
     change_seconds: beamtime.sample_change_seconds,
     move_seconds: beamtime.spot_move_seconds,
-  }) <= minutes * 60
+  }
+
+  claim plan.total_seconds(result.plan, costs) <= minutes * 60
+  claim plan.total_minutes(result.plan) <= minutes and plan.has_true_minutes(result.plan, costs)
 
   claim if result.plan.stay is some(visit) { is_wanted(visit, beamtime, logbook) }
   claim every visit in result.plan.changes { is_wanted(visit, beamtime, logbook) }

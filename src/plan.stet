@@ -39,6 +39,21 @@ pub spec fn total_seconds(plan: Plan, overheads: Overheads) -> Int {
   staying + plan.changes.sum(visit => overheads.change_seconds + working_seconds(visit, overheads))
 }
 
+pub spec fn total_minutes(plan: Plan) -> Int {
+  (plan.stay?.minutes else 0) + plan.changes.sum(visit => visit.minutes)
+}
+
+spec fn is_rounded_up(minutes: Int, seconds: Int) -> Bool { seconds <= minutes * 60 < seconds + 60 }
+
+// Each visit's minutes are the time that it takes, rounded up. All but the stay begin with a
+// change.
+pub spec fn has_true_minutes(plan: Plan, overheads: Overheads) -> Bool {
+  (plan.stay is not some(visit) or is_rounded_up(visit.minutes, working_seconds(visit, overheads)))
+    and every change in plan.changes {
+      is_rounded_up(change.minutes, overheads.change_seconds + working_seconds(change, overheads))
+    }
+}
+
 // The visit is to a sample that isn't on hold. It has no more scans than are wanted, and enough
 // moves that no spot is overexposed.
 pub spec fn is_sound(visit: Visit) -> Bool {
@@ -56,11 +71,12 @@ spec fn is_possible(visit: Visit, need: Need, overheads: Overheads, minutes: Int
   visit.need == need
     and is_sound(visit)
     and visit.minutes <= minutes
-    and overheads.change_seconds + working_seconds(visit, overheads) <= visit.minutes * 60
+    and is_rounded_up(visit.minutes, overheads.change_seconds + working_seconds(visit, overheads))
 }
 
 pub fn make(mounted: Need?, others: [Need], overheads: Overheads, minutes: Minutes) -> Plan {
   claim total_seconds(result, overheads) <= minutes * 60
+  claim total_minutes(result) <= minutes and has_true_minutes(result, overheads)
   claim if result.stay is some(visit) { mounted == visit.need and is_sound(visit) }
   claim every visit in result.changes { others.has(visit.need) and is_sound(visit) }
 
@@ -74,6 +90,8 @@ pub fn make(mounted: Need?, others: [Need], overheads: Overheads, minutes: Minut
   for at, need in others {
     invariant left >= 0
       and total_seconds(Plan { stay, changes }, overheads) <= (minutes - left) * 60
+    invariant total_minutes(Plan { stay, changes }) == minutes - left
+    invariant has_true_minutes(Plan { stay, changes }, overheads)
 
     visit = best_visit(need, overheads, best[at + 1], left) else continue
     left -= visit.minutes

@@ -5,7 +5,7 @@ import ./advice { Advice, has_met_target, rejections_for_hold }
 import ./average { Average }
 import ./beamtime { Beamtime, Minutes, Sample }
 import ./logbook { Logbook }
-import ./plan { Need, Visit }
+import ./plan { Need, Plan, Visit, total_minutes }
 import ./plot
 import ./series { Damage, Outcome }
 
@@ -125,11 +125,19 @@ fn next_line(advice: Advice) -> Text {
   }
 }
 
+fn plan_heading(chosen: Plan, minutes: Minutes) -> Text {
+  proved require total_minutes(chosen) <= minutes
+  claim result == "Plan for {total_minutes(chosen)} of the {minutes} minutes left:"
+
+  "Plan for {chosen.visits().sum(visit => visit.minutes)} of the {minutes} minutes left:"
+}
+
 pub fn plan(advice: Advice, logbook: Logbook, minutes: Minutes) -> Text {
+  // No plan is printed that takes more minutes than it says are left.
+  proved require total_minutes(advice.plan) <= minutes
+
   visits = advice.plan.visits()
-  var lines: List<Text> = [
-    "Plan for {visits.sum(visit => visit.minutes)} of the {minutes} minutes left:",
-  ]
+  var lines: List<Text> = [plan_heading(advice.plan, minutes)]
   if advice.plan.stay is some(visit) { lines.push(visit_line(visit, false, logbook)) }
   for visit in advice.plan.changes { lines.push(visit_line(visit, true, logbook)) }
   lines.append(advice.needs.filter_map(need => shortfall_line(need, visits)))
