@@ -195,6 +195,22 @@ fn next_step(chosen: Plan, needs: [Need]) -> Step {
 }
 
 // The sample in the beam is the one that's named, or else that of the latest scan.
+fn sample_in_beam(logbook: Logbook, named: Text?) -> Text? {
+  claim if named is not none {
+    result == named
+  } else if result is some(sample) {
+    any latest: Label {
+      latest.sample == sample and logbook.is_on_record(latest) and every other: Label {
+        not logbook.is_on_record(other) or other.started <= latest.started
+      }
+    }
+  } else {
+    every label: Label { not logbook.is_on_record(label) }
+  }
+
+  named else logbook.exposures().last()?.sample
+}
+
 pub fn advise(beamtime: Beamtime, logbook: Logbook, minutes: Minutes, named: Text?) -> Advice {
   spec costs = Overheads {
     change_seconds: beamtime.sample_change_seconds,
@@ -203,6 +219,12 @@ pub fn advise(beamtime: Beamtime, logbook: Logbook, minutes: Minutes, named: Tex
 
   claim plan.total_seconds(result.plan, costs) <= minutes * 60
   claim plan.total_minutes(result.plan) <= minutes and plan.has_true_minutes(result.plan, costs)
+
+  // Any other sample has to be mounted, which takes time, and none is visited twice.
+  spec in_beam = sample_in_beam(logbook, named)
+  claim if result.plan.stay is some(visit) { visit.need.sample == in_beam }
+  claim every visit in result.plan.changes { visit.need.sample != in_beam }
+  claim result.plan.changes.all_distinct(visit => visit.need.sample)
 
   claim if result.plan.stay is some(visit) { is_wanted(visit, beamtime, logbook) }
   claim every visit in result.plan.changes { is_wanted(visit, beamtime, logbook) }
@@ -215,7 +237,7 @@ pub fn advise(beamtime: Beamtime, logbook: Logbook, minutes: Minutes, named: Tex
     == every sample in beamtime.samples { is_finished(sample, logbook) }
 
   exposures = logbook.exposures()
-  mounted = named else exposures.last()?.sample
+  mounted = sample_in_beam(logbook, named)
   needs = beamtime.samples.map(sample => need_of(sample, logbook, exposures))
   overheads = Overheads {
     change_seconds: beamtime.sample_change_seconds,

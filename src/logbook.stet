@@ -80,14 +80,40 @@ pub fn Logbook.new() -> Logbook { Logbook {} }
 // The edge that a sample's saved energies are counted from. The sample has to have a series.
 pub fn Logbook.edge_ev(self, sample: Str) -> F64 { @setups[sample].edge_ev }
 
+spec fn Logbook.was_refused(self, label: Label) -> Bool {
+  any refusal in @refusals { refusal.label == label }
+}
+
+spec fn Logbook.was_measured(self, label: Label) -> Bool {
+  @series.get(label.sample) is some(series)
+    and any scan in series.scans { scan.spot == label.spot and scan.started == label.started }
+}
+
+pub spec fn Logbook.is_on_record(self, label: Label) -> Bool {
+  @was_refused(label) or @was_measured(label)
+}
+
 // Every scan that put beam on a sample, whether or not it was any good, each once and oldest first.
 pub fn Logbook.exposures(self) -> List<Label> {
+  claim every label: Label { result.has(label) == @is_on_record(label) }
+  claim result.all_distinct(label => label)
+  claim every i in 0..result.size, j in i..result.size { result[i].started <= result[j].started }
+
   var labels = Set.of(@refusals.filter_map(refusal => refusal.label))
   for sample, series in @series {
-    for scan in series.scans {
-      labels.add(Label { sample, spot: scan.spot, started: scan.started })
+    invariant every label: Label {
+      labels.has(label)
+        == (@was_refused(label) or (@was_measured(label) and not _rest.has(label.sample)))
     }
+
+    labels.extend(series.scans.map(scan => Label {
+      sample,
+      spot: scan.spot,
+      started: scan.started,
+    }))
   }
+
+  prove every label: Label { labels.has(label) == @is_on_record(label) }
 
   labels.keys().sorted_by(label => label.started)
 }

@@ -79,6 +79,9 @@ pub fn make(mounted: Need?, others: [Need], overheads: Overheads, minutes: Minut
   claim total_minutes(result) <= minutes and has_true_minutes(result, overheads)
   claim if result.stay is some(visit) { mounted == visit.need and is_sound(visit) }
   claim every visit in result.changes { others.has(visit.need) and is_sound(visit) }
+  claim if others.all_distinct(need => need.sample) {
+    result.changes.all_distinct(visit => visit.need.sample)
+  }
 
   best = tabulate(others, overheads, minutes)
   var left = minutes, stay: Visit? = none, changes = List<Visit>()
@@ -92,6 +95,10 @@ pub fn make(mounted: Need?, others: [Need], overheads: Overheads, minutes: Minut
       and total_seconds(Plan { stay, changes }, overheads) <= (minutes - left) * 60
     invariant total_minutes(Plan { stay, changes }) == minutes - left
     invariant has_true_minutes(Plan { stay, changes }, overheads)
+    invariant every visit in changes { others[..at].has(visit.need) }
+    invariant if others.all_distinct(each => each.sample) {
+      changes.all_distinct(visit => visit.need.sample)
+    }
 
     visit = best_visit(need, overheads, best[at + 1], left) else continue
     left -= visit.minutes
