@@ -68,10 +68,74 @@ spec fn is_finished(sample: Sample, logbook: Logbook) -> Bool {
     and average.noise <= sample.target_noise
 }
 
+// The claims have their own list of a sample's spots, so that they'd catch a slip in `spots_of`.
+spec fn spots_scanned(sample: Str, exposures: [Label]) -> [Text] {
+  exposures.filter(label => label.sample == sample).map(label => label.spot)
+}
+
 spec fn is_on_damaged_spot(sample: Str, logbook: Logbook, exposures: [Label]) -> Bool {
   logbook.series.get(sample) is some(series)
-    and spots_of(sample, exposures).last() is some(spot)
+    and spots_scanned(sample, exposures).last() is some(spot)
     and series.damage.has(spot)
+}
+
+// With this many moves, the scans put none on a damaged spot, and leave no spot with more than any
+// damaged one gave.
+spec fn can_stand(
+  sample: Str,
+  logbook: Logbook,
+  exposures: [Label],
+  scans: Int,
+  moves: Int,
+) -> Bool {
+  opaque
+  series = logbook.series.get(sample) else return true
+  spots = spots_scanned(sample, exposures)
+  current = spots.last() else return true
+  used = spots.count(spot => spot == current)
+  every _, damage in series.damage {
+    left_here = if series.damage.has(current) { 0 } else { max(damage.scans_before - used, 0) }
+    scans <= left_here + moves * damage.scans_before
+  }
+}
+
+// The visit has the fewest moves that its scans need, and the sample has room for them.
+spec fn has_right_moves(
+  visit: Visit,
+  sample: Sample,
+  logbook: Logbook,
+  exposures: [Label],
+) -> Bool {
+  opaque
+  can_stand(sample.name, logbook, exposures, visit.scans, visit.moves)
+    and (visit.moves == 0
+      or not can_stand(sample.name, logbook, exposures, visit.scans, visit.moves - 1))
+    and (visit.moves == 0
+      or sample.spots is not some(room)
+      or Set.of(spots_scanned(sample.name, exposures)).size + visit.moves <= room)
+}
+
+// The planner knows a sample's spots only by its wear, so that has to allow just the right moves.
+spec fn is_true_wear(need: Need, sample: Sample, logbook: Logbook, exposures: [Label]) -> Bool {
+  opaque
+  every visit: Visit {
+    if visit.need == need and plan.is_sound(visit) {
+      has_right_moves(visit, sample, logbook, exposures)
+    }
+  }
+}
+
+// The step is the plan's first, and goes to a fresh spot just if the current one can't stand a
+// scan.
+spec fn is_first_step(step: Step, chosen: Plan, logbook: Logbook, exposures: [Label]) -> Bool {
+  first = (chosen.stay else chosen.changes.first()) else return step is :stop(_)
+  is_spent = not can_stand(first.need.sample, logbook, exposures, 1, 0)
+  match step {
+    :keep_scanning => chosen.stay is not none and not is_spent
+    :move_spot => chosen.stay is not none and is_spent
+    :change_sample(needs_fresh_spot) => chosen.stay is none and needs_fresh_spot == is_spent
+    :stop(_) => false
+  }
 }
 
 spec fn has_finished_refusal(refusals: [Refusal], sample: Str, started: Moment) -> Bool {
@@ -161,6 +225,9 @@ fn need_of(sample: Sample, logbook: Logbook, exposures: [Label]) -> Need {
     result.wear is some(wear) and wear.scans_left_here == 0
   }
 
+  claim is_true_wear(result, sample, logbook, exposures)
+  claim (result.wear?.scans_left_here == 0) == not can_stand(sample.name, logbook, exposures, 1, 0)
+
   var need = Need {
     sample: sample.name,
     scan_seconds: sample.scan_seconds,
@@ -178,6 +245,35 @@ fn need_of(sample: Sample, logbook: Logbook, exposures: [Label]) -> Need {
   need.is_on_hold =
     need.scans_wanted > 0 and rejected_in_a_row(sample.name, logbook) >= rejections_for_hold
   need
+}
+
+fn needs_of(beamtime: Beamtime, logbook: Logbook, exposures: [Label]) -> List<Need> {
+  claim result.all_distinct(need => need.sample)
+  claim every sample in beamtime.samples, need in result {
+    if need.sample == sample.name { is_true_wear(need, sample, logbook, exposures) }
+  }
+
+  claim every need in result {
+    (need.wear?.scans_left_here == 0) == not can_stand(need.sample, logbook, exposures, 1, 0)
+  }
+
+  beamtime.samples.map(sample => need_of(sample, logbook, exposures))
+}
+
+fn plan_around(mounted: Text?, needs: [Need], overheads: Overheads, minutes: Minutes) -> Plan {
+  proved require needs.all_distinct(need => need.sample)
+  claim result.changes.all_distinct(visit => visit.need.sample)
+  claim if result.stay is some(visit) { visit.need.sample == mounted }
+  claim every visit in result.changes { visit.need.sample != mounted }
+  claim if result.stay is some(visit) { needs.has(visit.need) and plan.is_sound(visit) }
+  claim every visit in result.changes { needs.has(visit.need) and plan.is_sound(visit) }
+
+  plan.make(
+    needs.first_where(need => need.sample == mounted),
+    needs.filter(need => need.sample != mounted),
+    overheads,
+    minutes,
+  )
 }
 
 fn starts_with_move(visit: Visit) -> Bool { visit.need.wear?.scans_left_here == 0 }
@@ -228,28 +324,42 @@ pub fn advise(beamtime: Beamtime, logbook: Logbook, minutes: Minutes, named: Tex
 
   claim if result.plan.stay is some(visit) { is_wanted(visit, beamtime, logbook) }
   claim every visit in result.plan.changes { is_wanted(visit, beamtime, logbook) }
+
+  spec exposures = logbook.exposures()
+  claim every sample in beamtime.samples {
+    if result.plan.stay is some(visit) and visit.need.sample == sample.name {
+      has_right_moves(visit, sample, logbook, exposures)
+    }
+  }
+
+  claim every sample in beamtime.samples, visit in result.plan.changes {
+    if visit.need.sample == sample.name { has_right_moves(visit, sample, logbook, exposures) }
+  }
+
+  claim is_first_step(result.next, result.plan, logbook, exposures)
+
+  // Whatever a spot is expected to stand, I'm never sent to one that's known to be damaged.
   claim if result.next is :keep_scanning {
     result.plan.stay is some(visit)
-      and not is_on_damaged_spot(visit.need.sample, logbook, logbook.exposures())
+      and not is_on_damaged_spot(visit.need.sample, logbook, exposures)
+  }
+
+  claim if result.next is :change_sample(false) {
+    result.plan.changes.first() is some(visit)
+      and not is_on_damaged_spot(visit.need.sample, logbook, exposures)
   }
 
   claim (result.next is :stop(true))
     == every sample in beamtime.samples { is_finished(sample, logbook) }
 
-  exposures = logbook.exposures()
   mounted = sample_in_beam(logbook, named)
-  needs = beamtime.samples.map(sample => need_of(sample, logbook, exposures))
+  needs = needs_of(beamtime, logbook, logbook.exposures())
   overheads = Overheads {
     change_seconds: beamtime.sample_change_seconds,
     move_seconds: beamtime.spot_move_seconds,
   }
 
-  chosen = plan.make(
-    needs.first_where(need => need.sample == mounted),
-    needs.filter(need => need.sample != mounted),
-    overheads,
-    minutes,
-  )
+  chosen = plan_around(mounted, needs, overheads, minutes)
   to_check = needs.first_where(need => need.sample == mounted and need.is_on_hold)?.sample
   Advice { to_check, next: next_step(chosen, needs), plan: chosen, needs }
 }

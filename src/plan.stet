@@ -54,13 +54,15 @@ pub spec fn has_true_minutes(plan: Plan, overheads: Overheads) -> Bool {
     }
 }
 
-// The visit is to a sample that isn't on hold. It has no more scans than are wanted, and enough
-// moves that no spot is overexposed.
+// The visit is to a sample that isn't on hold. It has no more scans than are wanted, and just
+// enough moves that no spot is overexposed.
 pub spec fn is_sound(visit: Visit) -> Bool {
   not visit.need.is_on_hold
     and visit.scans <= visit.need.scans_wanted
     and if visit.need.wear is some(wear) {
       visit.scans <= wear.scans_left_here + visit.moves * wear.scans_per_spot
+        and (visit.moves == 0
+          or visit.scans > wear.scans_left_here + (visit.moves - 1) * wear.scans_per_spot)
         and (if wear.fresh_spots is some(fresh) { visit.moves <= fresh } else { true })
     } else {
       visit.moves == 0
