@@ -165,6 +165,10 @@ spec fn ends_in_three_rejections(sample: Str, logbook: Logbook) -> Bool {
   }
 }
 
+spec fn is_held(sample: Sample, logbook: Logbook) -> Bool {
+  not is_finished(sample, logbook) and ends_in_three_rejections(sample.name, logbook)
+}
+
 // The visit is to a sample that hasn't met its target and isn't on hold, and is timed by that
 // sample's scans.
 spec fn is_wanted(visit: Visit, beamtime: Beamtime, logbook: Logbook) -> Bool {
@@ -219,8 +223,7 @@ fn rejected_in_a_row(sample: Str, logbook: Logbook) -> Size {
 fn need_of(sample: Sample, logbook: Logbook, exposures: [Label]) -> Need {
   claim result.sample == sample.name and result.scan_seconds == sample.scan_seconds
   claim (result.scans_wanted == 0) == is_finished(sample, logbook)
-  claim result.is_on_hold
-    == (not is_finished(sample, logbook) and ends_in_three_rejections(sample.name, logbook))
+  claim result.is_on_hold == is_held(sample, logbook)
   claim if is_on_damaged_spot(sample.name, logbook, exposures) {
     result.wear is some(wear) and wear.scans_left_here == 0
   }
@@ -348,6 +351,17 @@ pub fn advise(beamtime: Beamtime, logbook: Logbook, minutes: Minutes, named: Tex
     result.plan.changes.first() is some(visit)
       and not is_on_damaged_spot(visit.need.sample, logbook, exposures)
   }
+
+  // The report's lines about holds are made from these.
+  claim result.needs.size == beamtime.samples.size
+  claim every at, sample in beamtime.samples {
+    result.needs[at].sample == sample.name
+      and result.needs[at].is_on_hold == is_held(sample, logbook)
+  }
+
+  claim result.to_check is none or result.to_check == in_beam
+  claim (result.to_check is not none)
+    == any sample in beamtime.samples { sample.name == in_beam and is_held(sample, logbook) }
 
   claim (result.next is :stop(true))
     == every sample in beamtime.samples { is_finished(sample, logbook) }
