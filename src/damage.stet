@@ -25,6 +25,8 @@ pub data Finding {
 // Goes through the curves in the order that they were taken, and returns the first time that some
 // band had steadily changed by more than `tolerance`.
 pub fn detect(curves: [Curve], tolerance: F64) -> Finding? {
+  claim if result is some(finding) { finding.first_changed < finding.detected < curves.size }
+
   findings = List.filled_by(band_count, band => {
     detect_in_band(curves.map(curve => curve.bands[band]), band_center(band), tolerance)
   })
@@ -35,6 +37,8 @@ pub fn detect(curves: [Curve], tolerance: F64) -> Finding? {
 }
 
 fn detect_in_band(history: [Band], energy: F64, tolerance: F64) -> Finding? {
+  claim if result is some(finding) { finding.first_changed < finding.detected < history.size }
+
   var smoothed: List<Band> = [try history.first()], trend = LineFit()
   add_band(edit trend, 0, smoothed[0])
 
@@ -75,6 +79,8 @@ fn trend_from(history: [Band], onset: Int) -> LineFit {
 
 // Returns the first scan that was already beyond the tolerance, given that the last one is.
 fn find_first_changed(history: [Band], tolerance: F64) -> LaterScan {
+  claim result < history.size
+
   last = history.size - 1
   scores = List.filled_by(last, onset => {
     significance(trend_from(history, onset)).powi(2)

@@ -35,6 +35,15 @@ pub type Series {
   // Damage is never forgotten, and never moves to a later time.
   claim every method { keeps_damage(old @damage, @damage) }
 
+spec fn is_in_order(scans: [Scan]) -> Bool {
+  every i in 0..scans.size, j in i + 1..scans.size { scans[i].started < scans[j].started }
+}
+
+proof fn neighbors_give_order(scans: [Scan]) {
+  require every i in 1..scans.size { scans[i - 1].started < scans[i].started }
+  claim is_in_order(scans)
+}
+
 spec fn keeps_damage(before: Map<Text, Damage>, after: Map<Text, Damage>) -> Bool {
   every spot, was in before { after.get(spot) is some(now) and now.since <= was.since }
 }
@@ -72,6 +81,18 @@ pub fn Series.averaged_scans(self) -> List<Scan> {
   @scans.filter(scan => @outcome(scan) is :averaged)
 }
 
+spec fn is_dated_in_time(
+  damage: Map<Text, Damage>,
+  known: Map<Text, Damage>,
+  scans: [Scan],
+) -> Bool {
+  every spot, now in damage {
+    identical(known.get(spot), some(now)) or any scan in scans {
+      scan.spot == spot and scan.file == now.detected_in and now.since < scan.started
+    }
+  }
+}
+
 // Judges every scan again in the light of the others, and brings the average up to date. Scans may
 // differ by `tolerance`, as a share of the edge step.
 pub fn Series.review(edit self, tolerance: F64) {
@@ -79,8 +100,20 @@ pub fn Series.review(edit self, tolerance: F64) {
   claim identical(@average, average.combine(@energies, curves_of(@averaged_scans())))
   claim (@average?.scan_count else 0) == @scans.count(scan => @outcome(scan) is :averaged)
 
+  // New damage is dated from before the scan that showed it, so that scan and all later ones at its
+  // spot are rejected.
+  claim is_dated_in_time(@damage, old @damage, @scans)
+  claim after find_damage(_, _) returned some(found) {
+    any Series.record_damage(_, _, recorded) returned _ { recorded.since == found.since }
+  }
+
+  proof neighbors_give_order(@scans)
   @odd_scans.clear()
   for spot, scans in @scans.group_by(scan => scan.spot) {
+    invariant is_dated_in_time(@damage, old @damage, @scans)
+
+    prove is_in_order(scans)
+
     // Damage shows most near the edge. A scan that's at its worst elsewhere has some other fault,
     // and is set aside first so that it can't pass for damage.
     for started, energy in find_odd(@energies, scans, 0.0) {
@@ -88,6 +121,17 @@ pub fn Series.review(edit self, tolerance: F64) {
     }
 
     sound = scans.filter(scan => not @odd_scans.has(scan.started))
+    prove every scan in scans { scan.spot == spot }
+    prove every scan in scans {
+      any other in @scans { identical(scan, other) }
+    }
+
+    prove every scan in sound {
+      any other in @scans {
+        other.spot == spot and other.file == scan.file and other.started == scan.started
+      }
+    }
+
     if find_damage(sound, tolerance) is some(damage) { @record_damage(spot, damage) }
   }
 
@@ -99,11 +143,24 @@ pub fn Series.review(edit self, tolerance: F64) {
 }
 
 fn Series.record_damage(edit self, spot: Str, take damage: Damage) {
+  claim @damage.get(spot) is some(now) and now.since <= (old damage).since
+  claim every other, now in @damage {
+    identical((old @damage).get(other), some(now)) or (other == spot and identical(now, old damage))
+  }
+
   if @damage.get(spot) is some(known) and known.since <= damage.since { return }
   @damage[spot] = damage
 }
 
 fn find_damage(scans: [Scan], tolerance: F64) -> Damage? {
+  proved require is_in_order(scans)
+
+  claim if result is some(damage) {
+    any scan in scans {
+      scan.file == damage.detected_in and damage.since < scan.started
+    }
+  }
+
   finding = try beam_damage.detect(curves_of(scans), tolerance)
   Damage {
     since: scans[finding.first_changed].started,
