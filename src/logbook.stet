@@ -38,6 +38,12 @@ pub type Logbook {
   taken_files: Set<(Text, Digest)> = Set(),   // by name and contents
   taken_readings: Map<Digest, Text> = Map(),  // the file that each came from
 }
+  // No sample ever loses its series, nor a series its scans or its damage.
+  claim every method { keeps_series(old @series, @series) }
+
+pub spec fn keeps_series(before: Map<Text, Series>, after: Map<Text, Series>) -> Bool {
+  every sample, was in before { after.get(sample) is some(now) and now.keeps(was) }
+}
 
 pub Logbook is Bytes { is_saved = true }
 
@@ -118,8 +124,35 @@ pub fn Logbook.exposures(self) -> List<Label> {
   labels.keys().sorted_by(label => label.started)
 }
 
+spec fn is_listed(name: Str, samples: [Sample]) -> Bool {
+  any sample in samples { sample.name == name }
+}
+
+spec fn changes_only(
+  samples: [Sample],
+  before: Map<Text, Series>,
+  after: Map<Text, Series>,
+) -> Bool {
+  every name, series in after {
+    is_listed(name, samples) or identical(before.get(name), some(series))
+  }
+}
+
 // Returns how many new scans were measured.
 pub fn Logbook.fold_in(edit self, beamtime: Beamtime, take delivery: Delivery) -> Int {
+  claim if fails { identical(self, old self) }
+
+  // Only the visit's samples are added to, and each of those is then reviewed.
+  claim if succeeds {
+    every name, series in @series {
+      if is_listed(name, beamtime.samples) {
+        series.is_reviewed()
+      } else {
+        identical((old @series).get(name), some(series))
+      }
+    }
+  }
+
   for sample in beamtime.samples {
     if @setups.get(sample.name) is some(setup) and setup != setup_of(sample) {
       fail SetupChanged { sample: sample.name }
@@ -129,6 +162,9 @@ pub fn Logbook.fold_in(edit self, beamtime: Beamtime, take delivery: Delivery) -
   Delivery { files, arrivals, refusals } = take delivery
   var new_refusals = refusals, new_count = 0
   for at in order_taken(arrivals) {
+    invariant keeps_series(old @series, @series)
+    invariant changes_only(beamtime.samples, old @series, @series)
+
     if @take_in(beamtime, arrivals[at]) is some(refusal) {
       new_refusals.push(refusal)
     } else {
@@ -146,11 +182,26 @@ pub fn Logbook.fold_in(edit self, beamtime: Beamtime, take delivery: Delivery) -
 
   @refusals = (remembered + new_refusals).sorted_by(refusal => refusal.file[..])
 
-  for sample in beamtime.samples {
-    if edit @series.get(sample.name) is some(series) { series.review(sample.damage_tolerance) }
+  @review(beamtime.samples)
+  new_count
+}
+
+fn Logbook.review(edit self, samples: [Sample]) {
+  claim identical(self, Logbook { ..old self, series: @series })
+  claim changes_only(samples, old @series, @series)
+  claim every name, series in @series {
+    if is_listed(name, samples) { series.is_reviewed() }
   }
 
-  new_count
+  for at, sample in samples {
+    invariant keeps_series(old @series, @series)
+    invariant changes_only(samples, old @series, @series)
+    invariant every name, series in @series {
+      if is_listed(name, samples[..at]) { series.is_reviewed() }
+    }
+
+    if edit @series.get(sample.name) is some(series) { series.review(sample.damage_tolerance) }
+  }
 }
 
 fn order_taken(arrivals: [Arrival]) -> List<Int> {
@@ -166,6 +217,8 @@ fn Logbook.has_scan(self, label: Label) -> Bool {
 
 // Adds the scan to its sample's series, or says why not.
 fn Logbook.take_in(edit self, beamtime: Beamtime, arrival: Arrival) -> Refusal? {
+  claim changes_only(beamtime.samples, old @series, @series)
+
   Arrival { file, digest, label, rows } = arrival
   readings = sha256.sha256(bytes.encode(rows))
   if @taken_readings.get(readings) is some(first) {

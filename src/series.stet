@@ -32,8 +32,16 @@ pub type Series {
   // No scan is here twice, and they're in the order that they were taken.
   claim every i in 1..@scans.size { @scans[i - 1].started < @scans[i].started }
 
-  // Damage is never forgotten, and never moves to a later time.
-  claim every method { keeps_damage(old @damage, @damage) }
+  // No scan is ever lost or changed. Damage is never forgotten, and never moves to a later time.
+  claim every method { @keeps(old self) }
+
+pub spec fn Series.keeps(self, before: Series) -> Bool {
+  identical(@energies, before.energies)
+    and (every was in before.scans {
+      any now in @scans { identical(now, was) }
+    })
+    and keeps_damage(before.damage, @damage)
+}
 
 spec fn is_in_order(scans: [Scan]) -> Bool {
   every i in 0..scans.size, j in i + 1..scans.size { scans[i].started < scans[j].started }
@@ -81,6 +89,12 @@ pub fn Series.averaged_scans(self) -> List<Scan> {
   @scans.filter(scan => @outcome(scan) is :averaged)
 }
 
+// The average is worked out from just the scans that aren't rejected.
+pub spec fn Series.is_reviewed(self) -> Bool {
+  identical(@average, average.combine(@energies, curves_of(@averaged_scans())))
+    and (@average?.scan_count else 0) == @scans.count(scan => @outcome(scan) is :averaged)
+}
+
 spec fn is_dated_in_time(
   damage: Map<Text, Damage>,
   known: Map<Text, Damage>,
@@ -97,8 +111,7 @@ spec fn is_dated_in_time(
 // differ by `tolerance`, as a share of the edge step.
 pub fn Series.review(edit self, tolerance: F64) {
   claim identical(@scans, old @scans)
-  claim identical(@average, average.combine(@energies, curves_of(@averaged_scans())))
-  claim (@average?.scan_count else 0) == @scans.count(scan => @outcome(scan) is :averaged)
+  claim @is_reviewed()
 
   // New damage is dated from before the scan that showed it, so that scan and all later ones at its
   // spot are rejected.
