@@ -41,8 +41,27 @@ pub type Logbook {
   // No sample ever loses its series, nor a series its scans or its damage.
   claim every method { keeps_series(old @series, @series) }
 
+  // Later runs pass over a file that's marked as taken, so that's only done as it gives a scan.
+  claim every method { marks_only_taken(old self, self) }
+
+spec fn marks_only_taken(before: Logbook, after: Logbook) -> Bool {
+  every mark in after.taken_files {
+    before.taken_files.has(mark)
+      or scans_from(mark.0, after.series) > scans_from(mark.0, before.series)
+  }
+}
+
 pub spec fn keeps_series(before: Map<Text, Series>, after: Map<Text, Series>) -> Bool {
   every sample, was in before { after.get(sample) is some(now) and now.keeps(was) }
+}
+
+proof fn kept_in_turn(
+  first: Map<Text, Series>,
+  second: Map<Text, Series>,
+  third: Map<Text, Series>,
+) {
+  require keeps_series(first, second), keeps_series(second, third)
+  claim keeps_series(first, third)
 }
 
 pub Logbook is Bytes { is_saved = true }
@@ -58,15 +77,42 @@ pub type Delivery {
   arrivals: List<Arrival> = [],
   refusals: List<Refusal> = [],
 }
+  claim every arrival in @arrivals { @files.has(arrival.file) }
+  claim every refusal in @refusals { @files.has(refusal.file) }
+
+// How many of the files that were found by this name have yet to be taken or listed.
+spec fn Delivery.pending(self, file: Str) -> Int {
+  @arrivals.count(arrival => arrival.file == file) + refusals_of(file, @refusals)
+}
+
+spec fn refusals_of(file: Str, refusals: [Refusal]) -> Int {
+  refusals.count(refusal => refusal.file == file)
+}
+
+spec fn scans_from(file: Str, all_series: Map<Text, Series>) -> Int {
+  all_series.values().sum(series => series.scans_from(file))
+}
 
 pub fn Delivery.new() -> Delivery { Delivery {} }
 
 pub fn Delivery.add_unreadable(edit self, file: Str, reason: Str) {
+  claim @files.has(file)
+  claim every name: Text {
+    @pending(name) == (old self).pending(name) + Int(name == file)
+  }
+
   @files.add(file)
   @refusals.push(Refusal { file, reason, label: none })
 }
 
 pub fn Delivery.add(edit self, logbook: Logbook, file: Str, contents: [u8]) {
+  // A file is only passed over if it was taken before, by this name and with these contents.
+  spec is_new = not logbook.taken_files.has((file, sha256.sha256(contents)))
+  claim @files.has(file)
+  claim every name: Text {
+    @pending(name) == (old self).pending(name) + Int(name == file and is_new)
+  }
+
   @files.add(file)
   digest = sha256.sha256(contents)
   if logbook.taken_files.has((file, digest)) { return }
@@ -142,6 +188,18 @@ spec fn changes_only(
 pub fn Logbook.fold_in(edit self, beamtime: Beamtime, take delivery: Delivery) -> Int {
   claim if fails { identical(self, old self) }
 
+  // Each pending file becomes one scan or one refusal, and nothing else becomes a scan.
+  claim if succeeds {
+    every file: Text {
+      added = scans_from(file, @series) - scans_from(file, old @series)
+      if (old delivery).files.has(file) {
+        added + refusals_of(file, @refusals) == (old delivery).pending(file)
+      } else {
+        added == 0
+      }
+    }
+  }
+
   // Only the visit's samples are added to, and each of those is then reviewed.
   claim if succeeds {
     every name, series in @series {
@@ -160,16 +218,52 @@ pub fn Logbook.fold_in(edit self, beamtime: Beamtime, take delivery: Delivery) -
   }
 
   Delivery { files, arrivals, refusals } = take delivery
-  var new_refusals = refusals, new_count = 0
-  for at in order_taken(arrivals) {
+  prove every file: Text {
+    files.has(file) or arrivals.count(arrival => arrival.file == file) == 0
+  }
+
+  refused = @take_all(beamtime, arrivals)
+  new_count = arrivals.size - refused.size
+  @list_refusals(files, refusals + refused)
+  spec unreviewed = @series
+  @review(beamtime.samples)
+  proof kept_in_turn(old @series, unreviewed, @series)
+  new_count
+}
+
+// Takes the scans in the order that they were started, and returns those that were refused.
+fn Logbook.take_all(edit self, beamtime: Beamtime, arrivals: [Arrival]) -> List<Refusal> {
+  claim identical(@refusals, old @refusals)
+  claim changes_only(beamtime.samples, old @series, @series)
+  claim every file: Text { scans_from(file, @series) >= scans_from(file, old @series) }
+  claim every file: Text {
+    scans_from(file, @series) + refusals_of(file, result)
+      == scans_from(file, old @series) + arrivals.count(arrival => arrival.file == file)
+  }
+
+  var refused = List<Refusal>()
+  order = order_taken(arrivals)
+  for done, at in order {
     invariant keeps_series(old @series, @series)
     invariant changes_only(beamtime.samples, old @series, @series)
-
-    if @take_in(beamtime, arrivals[at]) is some(refusal) {
-      new_refusals.push(refusal)
-    } else {
-      new_count += 1
+    invariant marks_only_taken(old self, self)
+    invariant every file: Text { scans_from(file, @series) >= scans_from(file, old @series) }
+    invariant every file: Text {
+      scans_from(file, @series) + refusals_of(file, refused)
+        == scans_from(file, old @series) + order[..done].count(each => arrivals[each].file == file)
     }
+
+    if @take_in(beamtime, arrivals[at]) is some(refusal) { refused.push(refusal) }
+  }
+
+  refused
+}
+
+// `files` are all that the run found, and `latest` are those of them that it refused.
+fn Logbook.list_refusals(edit self, files: Set<Text>, latest: [Refusal]) {
+  claim identical(self, Logbook { ..old self, refusals: @refusals })
+  claim every file: Text {
+    if files.has(file) { refusals_of(file, @refusals) == refusals_of(file, latest) }
   }
 
   // A rejected scan stays on the list when its file is moved away, unless it was only renamed.
@@ -177,17 +271,15 @@ pub fn Logbook.fold_in(edit self, beamtime: Beamtime, take delivery: Delivery) -
     refusal.label is some(label)
       and not files.has(refusal.file)
       and not @has_scan(label)
-      and not new_refusals.any(other => other.label == label)
+      and not latest.any(other => other.label == label)
   })
 
-  @refusals = (remembered + new_refusals).sorted_by(refusal => refusal.file[..])
-
-  @review(beamtime.samples)
-  new_count
+  @refusals = (remembered + latest).sorted_by(refusal => refusal.file[..])
 }
 
 fn Logbook.review(edit self, samples: [Sample]) {
   claim identical(self, Logbook { ..old self, series: @series })
+  claim every file: Text { scans_from(file, @series) == scans_from(file, old @series) }
   claim changes_only(samples, old @series, @series)
   claim every name, series in @series {
     if is_listed(name, samples) { series.is_reviewed() }
@@ -196,6 +288,7 @@ fn Logbook.review(edit self, samples: [Sample]) {
   for at, sample in samples {
     invariant keeps_series(old @series, @series)
     invariant changes_only(samples, old @series, @series)
+    invariant every file: Text { scans_from(file, @series) == scans_from(file, old @series) }
     invariant every name, series in @series {
       if is_listed(name, samples[..at]) { series.is_reviewed() }
     }
@@ -205,6 +298,11 @@ fn Logbook.review(edit self, samples: [Sample]) {
 }
 
 fn order_taken(arrivals: [Arrival]) -> List<Int> {
+  claim every at in result { 0 <= at < arrivals.size }
+  claim every file: Text {
+    result.count(at => arrivals[at].file == file) == arrivals.count(arrival => arrival.file == file)
+  }
+
   List.filled_by(arrivals.size, at => at).sorted_by(at => arrivals[at].label.started)
 }
 
@@ -218,6 +316,11 @@ fn Logbook.has_scan(self, label: Label) -> Bool {
 // Adds the scan to its sample's series, or says why not.
 fn Logbook.take_in(edit self, beamtime: Beamtime, arrival: Arrival) -> Refusal? {
   claim changes_only(beamtime.samples, old @series, @series)
+  claim if result is some(refusal) { refusal.file == arrival.file }
+  claim every name: Text {
+    scans_from(name, @series)
+      == scans_from(name, old @series) + Int(result is none and name == arrival.file)
+  }
 
   Arrival { file, digest, label, rows } = arrival
   readings = sha256.sha256(bytes.encode(rows))

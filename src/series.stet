@@ -60,10 +60,22 @@ pub Series is Bytes
 
 pub fn Series.new(take energies: List<F64>) -> Series { Series { energies } }
 
+pub spec fn Series.scans_from(self, file: Str) -> Int { @scans.count(scan => scan.file == file) }
+
 // The scan doesn't count until the next `review`.
 pub fn Series.add(edit self, take scan: Scan) {
   claim fails == (old @scans).any(other => other.started == (old scan).started)
   claim if succeeds { @scans.size == (old @scans).size + 1 }
+  claim if succeeds {
+    any each in @scans { identical(each, old scan) }
+  }
+
+  claim if succeeds {
+    every file: Text {
+      @scans_from(file) == (old self).scans_from(file) + Int((old scan).file == file)
+    }
+  }
+
   claim if fails { identical(self, old self) }
 
   at = @scans.find_where(other => other.started >= scan.started) else @scans.size
