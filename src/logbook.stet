@@ -184,6 +184,41 @@ spec fn changes_only(
   }
 }
 
+// Each new scan is under the sample, spot and start time that its file gave. So a copy meets the
+// first in one series, which can't hold both, and a scan can't escape its spot's damage.
+spec fn is_filed_by_label(
+  arrivals: [Arrival],
+  before: Map<Text, Series>,
+  after: Map<Text, Series>,
+) -> Bool {
+  every sample, series in after, scan in series.scans {
+    (before.get(sample) is some(was) and was.has(scan)) or any arrival in arrivals {
+      arrival.file == scan.file
+        and arrival.label.sample == sample
+        and arrival.label.spot == scan.spot
+        and arrival.label.started == scan.started
+    }
+  }
+}
+
+spec fn scan_count(all_series: Map<Text, Series>) -> Int {
+  all_series.values().sum(series => series.scans.size)
+}
+
+// A rejected scan whose file has gone is still listed, unless it has been measured since.
+spec fn Logbook.remembers(self, earlier: [Refusal], files: Set<Text>) -> Bool {
+  every refusal in earlier {
+    if refusal.label is some(label) and not files.has(refusal.file) {
+      @was_refused(label) or @was_started(label)
+    }
+  }
+}
+
+spec fn Logbook.was_started(self, label: Label) -> Bool {
+  @series.get(label.sample) is some(series)
+    and any scan in series.scans { scan.started == label.started }
+}
+
 // Returns how many new scans were measured.
 pub fn Logbook.fold_in(edit self, beamtime: Beamtime, take delivery: Delivery) -> Int {
   claim if fails { identical(self, old self) }
@@ -199,6 +234,13 @@ pub fn Logbook.fold_in(edit self, beamtime: Beamtime, take delivery: Delivery) -
       }
     }
   }
+
+  claim if succeeds {
+    is_filed_by_label((old delivery).arrivals, old @series, @series)
+  }
+
+  claim if succeeds { result == scan_count(@series) - scan_count(old @series) }
+  claim if succeeds { @remembers(old @refusals, (old delivery).files) }
 
   // Only the visit's samples are added to, and each of those is then reviewed.
   claim if succeeds {
@@ -234,6 +276,8 @@ pub fn Logbook.fold_in(edit self, beamtime: Beamtime, take delivery: Delivery) -
 // Takes the scans in the order that they were started, and returns those that were refused.
 fn Logbook.take_all(edit self, beamtime: Beamtime, arrivals: [Arrival]) -> List<Refusal> {
   claim identical(@refusals, old @refusals)
+  claim is_filed_by_label(arrivals, old @series, @series)
+  claim scan_count(@series) + result.size == scan_count(old @series) + arrivals.size
   claim changes_only(beamtime.samples, old @series, @series)
   claim every file: Text { scans_from(file, @series) >= scans_from(file, old @series) }
   claim every file: Text {
@@ -247,6 +291,8 @@ fn Logbook.take_all(edit self, beamtime: Beamtime, arrivals: [Arrival]) -> List<
     invariant keeps_series(old @series, @series)
     invariant changes_only(beamtime.samples, old @series, @series)
     invariant marks_only_taken(old self, self)
+    invariant is_filed_by_label(arrivals, old @series, @series)
+    invariant scan_count(@series) + refused.size == scan_count(old @series) + done
     invariant every file: Text { scans_from(file, @series) >= scans_from(file, old @series) }
     invariant every file: Text {
       scans_from(file, @series) + refusals_of(file, refused)
@@ -262,6 +308,7 @@ fn Logbook.take_all(edit self, beamtime: Beamtime, arrivals: [Arrival]) -> List<
 // `files` are all that the run found, and `latest` are those of them that it refused.
 fn Logbook.list_refusals(edit self, files: Set<Text>, latest: [Refusal]) {
   claim identical(self, Logbook { ..old self, refusals: @refusals })
+  claim @remembers(old @refusals, files)
   claim every file: Text {
     if files.has(file) { refusals_of(file, @refusals) == refusals_of(file, latest) }
   }
@@ -277,8 +324,15 @@ fn Logbook.list_refusals(edit self, files: Set<Text>, latest: [Refusal]) {
   @refusals = (remembered + latest).sorted_by(refusal => refusal.file[..])
 }
 
+spec fn has_same_scans(before: Map<Text, Series>, after: Map<Text, Series>) -> Bool {
+  every name, series in after {
+    before.get(name) is some(was) and identical(series.scans, was.scans)
+  }
+}
+
 fn Logbook.review(edit self, samples: [Sample]) {
   claim identical(self, Logbook { ..old self, series: @series })
+  claim has_same_scans(old @series, @series) and scan_count(@series) == scan_count(old @series)
   claim every file: Text { scans_from(file, @series) == scans_from(file, old @series) }
   claim changes_only(samples, old @series, @series)
   claim every name, series in @series {
@@ -288,6 +342,8 @@ fn Logbook.review(edit self, samples: [Sample]) {
   for at, sample in samples {
     invariant keeps_series(old @series, @series)
     invariant changes_only(samples, old @series, @series)
+    invariant has_same_scans(old @series, @series)
+      and scan_count(@series) == scan_count(old @series)
     invariant every file: Text { scans_from(file, @series) == scans_from(file, old @series) }
     invariant every name, series in @series {
       if is_listed(name, samples[..at]) { series.is_reviewed() }
@@ -298,6 +354,7 @@ fn Logbook.review(edit self, samples: [Sample]) {
 }
 
 fn order_taken(arrivals: [Arrival]) -> List<Int> {
+  claim result.size == arrivals.size
   claim every at in result { 0 <= at < arrivals.size }
   claim every file: Text {
     result.count(at => arrivals[at].file == file) == arrivals.count(arrival => arrival.file == file)
@@ -317,6 +374,8 @@ fn Logbook.has_scan(self, label: Label) -> Bool {
 fn Logbook.take_in(edit self, beamtime: Beamtime, arrival: Arrival) -> Refusal? {
   claim changes_only(beamtime.samples, old @series, @series)
   claim if result is some(refusal) { refusal.file == arrival.file }
+  claim is_filed_by_label([arrival], old @series, @series)
+  claim scan_count(@series) == scan_count(old @series) + Int(result is none)
   claim every name: Text {
     scans_from(name, @series)
       == scans_from(name, old @series) + Int(result is none and name == arrival.file)

@@ -35,11 +35,13 @@ pub type Series {
   // No scan is ever lost or changed. Damage is never forgotten, and never moves to a later time.
   claim every method { @keeps(old self) }
 
+pub spec fn Series.has(self, scan: Scan) -> Bool {
+  any each in @scans { identical(each, scan) }
+}
+
 pub spec fn Series.keeps(self, before: Series) -> Bool {
   identical(@energies, before.energies)
-    and (every was in before.scans {
-      any now in @scans { identical(now, was) }
-    })
+    and (every scan in before.scans { @has(scan) })
     and keeps_damage(before.damage, @damage)
 }
 
@@ -66,10 +68,8 @@ pub spec fn Series.scans_from(self, file: Str) -> Int { @scans.count(scan => sca
 pub fn Series.add(edit self, take scan: Scan) {
   claim fails == (old @scans).any(other => other.started == (old scan).started)
   claim if succeeds { @scans.size == (old @scans).size + 1 }
-  claim if succeeds {
-    any each in @scans { identical(each, old scan) }
-  }
-
+  claim if succeeds { @has(old scan) }
+  claim every each in @scans { identical(each, old scan) or (old self).has(each) }
   claim if succeeds {
     every file: Text {
       @scans_from(file) == (old self).scans_from(file) + Int((old scan).file == file)
