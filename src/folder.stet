@@ -4,7 +4,7 @@ import error
 import io
 import json
 import ./beamtime { Beamtime }
-import ./logbook { Delivery, Logbook, SetupChanged }
+import ./logbook { Delivery, Logbook, SetupChanged, keeps_series }
 
 const start_over = "To start over from the files in scans/, remove saved/"
 
@@ -46,8 +46,34 @@ fn read_scans(folder: Path, logbook: Logbook) -> Delivery {
   delivery
 }
 
+fn save_logbook(folder: Path, logbook: Logbook) {
+  claim before io.save(_, contents) { contents == bytes.encode(logbook) }
+  claim if succeeds { io.save returned _ }
+
+  io.save("{folder}/saved/logbook", bytes.encode(logbook))
+}
+
 // Folds in the newly finished scans. Returns the logbook as it was saved, and how many there were.
 pub fn update(folder: Path, beamtime: Beamtime) -> (Logbook, Int) {
+  // The lock is taken first, so that another run can't save between this one's read and its save.
+  claim before read_logbook(_) { io.lock returned _ }
+  claim before save_logbook(_, now) {
+    last read_logbook(_) returned was and keeps_series(was.series, now.series)
+  }
+
+  // The advice is worked out from averages that are up to date, and that have been saved.
+  claim if succeeds {
+    last save_logbook(_, saved) returned _ and identical(saved, result.0)
+  }
+
+  claim if succeeds {
+    every sample in beamtime.samples {
+      result.0.series.get(sample.name) is not some(series) or series.is_reviewed()
+    }
+  }
+
+  claim never uses files except [files.read, io.make_folders, io.lock, save_logbook]
+
   io.make_folders("{folder}/saved")
   _lock = io.lock("{folder}/saved/")
 
@@ -58,6 +84,6 @@ pub fn update(folder: Path, beamtime: Beamtime) -> (Logbook, Int) {
     )
   }
 
-  io.save("{folder}/saved/logbook", bytes.encode(logbook))
+  save_logbook(folder, logbook)
   (logbook, new_count)
 }

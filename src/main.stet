@@ -7,6 +7,9 @@ import ./beamtime { Beamtime, Minutes, Sample }
 import ./folder
 import ./report
 
+// Whatever commands are added, files only change through `folder.update`, which loses nothing.
+claim never uses files except [files.read, folder.update]
+
 // Folds repeated X-ray scans into a running average for each sample, watches for beam damage, and
 // advises where the remaining time will help most.
 data Options {
@@ -35,6 +38,15 @@ fn find_sample(settings: Beamtime, name: Str) -> Sample {
 }
 
 fn run_update(path: Path, update: Update) -> Text {
+  // The plan is for the minutes and the sample that were given, and the logbook that was just
+  // saved.
+  claim before advice.advise(_, advised_from, minutes, named) {
+    minutes == update.minutes_left
+      and named == update.mounted
+      and last folder.update(_, _) returned updated
+      and identical(advised_from, updated.0)
+  }
+
   settings = folder.read_beamtime(path)
   if update.mounted is some(name) { _ = find_sample(settings, name) }
 
