@@ -7,7 +7,7 @@ import ./beamtime { Beamtime, Minutes, Sample }
 import ./logbook { Logbook }
 import ./plan { Need, Plan, Visit, total_minutes }
 import ./plot
-import ./series { Damage, Outcome }
+import ./series { Damage, Outcome, Series }
 
 // Names come from files that other people's software wrote, so they can't be trusted on a terminal.
 fn printable(text: Str) -> Text { printf.replace_control_chars(text).replace("\n", " ") }
@@ -46,7 +46,15 @@ fn rejection_reason(outcome: Outcome, edge_ev: F64) -> Text? {
   }
 }
 
+spec fn left_out(series: Series) -> Int {
+  series.scans.count(scan => series.outcome(scan) is not :averaged)
+}
+
 fn rejections(logbook: Logbook) -> List<Text> {
+  // There's a line for each scan that isn't in an average, and for each file that was refused.
+  claim result.size
+    == logbook.series.values().sum(series => left_out(series)) + logbook.refusals.size
+
   var lines = List<Text>()
   for name, series in logbook.series {
     for scan in series.scans {

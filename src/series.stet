@@ -87,6 +87,10 @@ pub fn Series.add(edit self, take scan: Scan) {
 }
 
 pub fn Series.outcome(self, scan: Scan) -> Outcome {
+  claim (result is :damaged)
+    == any spot, damage in @damage { spot == scan.spot and damage.since <= scan.started }
+  claim (result is :averaged) == (result is not :damaged and not @odd_scans.has(scan.started))
+
   if @damage.get(scan.spot) is some(damage) and scan.started >= damage.since { return :damaged }
   if @odd_scans.get(scan.started) is some(energy) { :odd(energy) } else { :averaged }
 }
@@ -94,10 +98,13 @@ pub fn Series.outcome(self, scan: Scan) -> Outcome {
 // The scans that the average is made of.
 pub fn Series.averaged_scans(self) -> List<Scan> {
   claim result.size == @scans.count(scan => @outcome(scan) is :averaged)
+  claim every scan in result { @has(scan) and @outcome(scan) is :averaged }
+  claim is_in_order(result)  // So none is there twice.
   claim every scan in result {
     if @damage.get(scan.spot) is some(damage) { scan.started < damage.since }
   }
 
+  proof neighbors_give_order(@scans)
   @scans.filter(scan => @outcome(scan) is :averaged)
 }
 
@@ -196,7 +203,12 @@ fn find_damage(scans: [Scan], tolerance: F64) -> Damage? {
   }
 }
 
-fn curves_of(scans: [Scan]) -> List<Curve> { scans.map(scan => scan.curve) }
+fn curves_of(scans: [Scan]) -> List<Curve> {
+  claim result.size == scans.size
+  claim every at, scan in scans { identical(result[at], scan.curve) }
+
+  scans.map(scan => scan.curve)
+}
 
 fn find_odd(energies: [F64], scans: [Scan], allowance: F64) -> Map<Moment, F64> {
   var odd = Map<Moment, F64>()
