@@ -3,10 +3,11 @@ import bytes
 import error
 import io
 import json
+import system
 import ./beamtime { Beamtime }
 import ./logbook { Delivery, Logbook, SetupChanged, keeps_series }
 
-const start_over = "To start over from the files in scans/, remove saved/"
+const start_over: LogLine = "To start over from the files in scans/, remove saved/"
 
 pub fn read_beamtime(folder: Path) -> Beamtime {
   Beamtime.read(io.read("{folder}/beamtime.json")) catch json.Error(problem) {
@@ -79,9 +80,8 @@ pub fn update(folder: Path, beamtime: Beamtime) -> (Logbook, Int) {
 
   var logbook = read_logbook(folder)
   new_count = logbook.fold_in(beamtime, read_scans(folder, logbook)) catch SetupChanged(changed) {
-    fail error.other(
-      "{changed.sample}'s edge_ev or mode has changed since its first scan. {start_over}"
-    )
+    name = system.unquoted_line(changed.sample)
+    fail error.other("{name}'s edge_ev or mode has changed since its first scan. {start_over}")
   }
 
   save_logbook(folder, logbook)

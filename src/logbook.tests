@@ -65,6 +65,29 @@ test "a rejected scan is still listed when its file has gone, unless it was rena
   expect logbook.reasons() == []
 }
 
+test "a rejected scan that's renamed is listed once, by its new name" {
+  var logbook = Logbook()
+  for name in ["a", "b"] {
+    _ = logbook.run([(name, synthetic.missed(0).file("iron", "A", 0))])
+  }
+
+  expect logbook.reasons() == ["b: its signal shows no absorption edge"]
+}
+
+test "damage outlives its files and its sample's place in the settings" {
+  var logbook = Logbook()
+  _ = logbook.run(List.filled_by(3, at => {
+    ("{at}", Recipe { seed: at, damage: 0.1 * F64(at) }.file("iron", "A", at))
+  }))
+
+  _ = logbook.run([], beamtime_of([]))
+
+  // This scan looks as fresh as the first, and no change would count as damage now.
+  lenient = beamtime_of([Sample { ..iron(), damage_tolerance: 1.0 }])
+  expect logbook.run([("late", scan_text(3))], lenient) == 1
+  expect logbook.series["iron"].averaged_scans().map(each => each.file) == ["0"]
+}
+
 test "a logbook with the first version of refusals still tells which were unfinished" {
   saved = codec.from_base64("""
     hhJYHGzce3OdYsKs36IDuqZq4an9WCNpdCdzIHVuZmluaXNoZWQsIHdpdGggMSBvZiAyIHBvaW50
@@ -120,6 +143,35 @@ test "however files arrive, each is accounted for exactly once" (drops: Drops) {
   taken = logbook.series.values().flat_map(series => series.scans.map(each => each.file))
   expect (taken + logbook.refusals.map(refusal => refusal.file)).sorted()
     == files.map(file => file.0)
+}
+
+type Slot = Int where 0 <= it <= 2
+type Edit = write(Slot, Drop) | remove(Slot) | copy_to(Slot, Slot)
+type Edits = List<Edit> where it.size <= 8
+
+test "however files are overwritten, copied or removed, no scan is lost or counted twice" (
+  edits: Edits,
+) {
+  var logbook = Logbook(), folder = Map<Text, Text>(), new_count = 0, sound_minutes = Set<Minute>()
+  for change in edits {
+    match change {
+      :write(slot, drop) => {
+        folder["{slot}"] = drop.text()
+        if drop.kind is :sound | :damaged { sound_minutes.add(drop.minute) }
+      }
+      :remove(slot) => _ = folder.swap_remove("{slot}")
+      :copy_to(from, to) => if folder.get("{from}") is some(text) { folder["{to}"] = text }
+    }
+
+    files = folder.map((name, text) => (name, text))
+    new_count += logbook.run(files)
+    expect (logbook.series.get("iron")?.scans.size else 0) == sound_minutes.size
+    expect new_count == logbook.series.values().sum(series => series.scans.size)
+
+    settled = bytes.encode(logbook)
+    expect logbook.run(files) == 0
+    expect bytes.encode(logbook) == settled
+  }
 }
 
 test "absurd numbers are glitches or refusals, and never reach the average" {

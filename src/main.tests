@@ -1,6 +1,8 @@
 // These tests run the real main on a simulated machine.
+import file_details
 import server/scenarios {
-  CommandResult, check_all_or_nothing, check_concurrent, read_file, run_command, write_file,
+  CommandResult, check_all_or_nothing, check_concurrent, read_file, read_file_bytes, run_command,
+  write_file,
 }
 import ./synthetic { Recipe, missed }
 
@@ -66,6 +68,71 @@ test "the printed curve is the sample's true one, however the scans drifted" wit
     for row in rows {
       expect (row[1] - synthetic.absorption(row[0] - 7112.0)).abs() < 0.009 + 4.0 * row[2]
     }
+  })
+}
+
+test "a fluorescence scan is measured from its own column" with scenarios {
+  with_visit(() => {
+    write_file("visit/beamtime.json", settings.replace("0.002", `0.002, "mode": "fluorescence"`))
+    finish_scan("iron", "A", 0, Recipe { seed: 0 })
+
+    // This one's transmission has a taller peak than its fluorescence, so the two can't be mixed
+    // up.
+    lines = Recipe { seed: 1, damage: -0.3 }.file("iron", "A", 1).lines().map(line => "{line}")
+    var text = lines[..8].join("\n") + "\n# Column.5: ifluor\n"
+    for at, row in (Recipe { seed: 1 }).rows() {
+      text.add("{lines[8 + at]} {row.fluorescence else panic("it's made up")}\n")
+    }
+
+    write_file("visit/scans/glow.xdi", text)
+
+    expect output_of(update)
+      .contains("Rejected:\n  iron-0.xdi: its header names no ifluor column\n\n")
+    rows = output_of("visit curve iron")
+      .lines()[2..]
+      .map(line => line.words().filter_map(word => word.to_float()))
+    expect rows.size == 300
+    for row in rows {
+      expect (row[1] - synthetic.absorption(row[0] - 7112.0)).abs() < 0.009 + 4.0 * row[2]
+    }
+  })
+}
+
+test "every file is listed with what became of it, unless it's hidden" with scenarios {
+  with_visit(() => {
+    for at in 0..3 {
+      write_file(
+        "visit/scans/day/{at}",
+        Recipe { seed: at, damage: 0.1 * F64(at) }.file("iron", "A", at),
+      )
+    }
+
+    finish_scan("rust", "B", 3, missed(3))
+    write_file("visit/scans/binary", [0xff, '\n'])
+    for at, name in ["locked", "day/.swap", ".trash/old"] {
+      write_file("visit/scans/{name}", Recipe { seed: 4 + at }.file("rust", "C", 4 + at))
+    }
+
+    file_details.chmod("visit/scans/locked", 0)
+    expect output_of(update).starts_with("Took in 3 new scans.")
+
+    // The measurements are left out.
+    listed = output_of("visit scans").lines()[1..].map(line => {
+      cells = line.words().list()
+      (cells[..3] + cells[6..]).join(" ")
+    })
+
+    expect listed == [
+      "day/0 iron A averaged",
+      "day/1 iron A rejected: the beam had damaged its spot",
+      "day/2 iron A rejected: the beam had damaged its spot",
+      "binary - - rejected: it isn't UTF-8 text",
+      "locked - - rejected: it can't be read",
+      "rust-3.xdi rust B rejected: its signal shows no absorption edge",
+    ]
+
+    file_details.chmod("visit/scans/locked", 0o644)
+    expect output_of(update).starts_with("Took in 1 new scan.")
   })
 }
 
@@ -258,11 +325,14 @@ test "mistakes are explained" with scenarios {
   })
 }
 
+const start_over = "To start over from the files in scans/, remove saved/"
+
 test "a damaged logbook is reported, and isn't overwritten" with scenarios {
   with_visit(() => {
     _ = output_of(update)
     write_file("visit/saved/logbook", "junk")
-    expect run_command(update).stderr.starts_with("enough: saved/logbook is damaged")
+    expect run_command(update)
+      == failure("saved/logbook is damaged, or from a newer version. {start_over}")
     expect read_file("visit/saved/logbook") == "junk"
   })
 }
@@ -271,6 +341,17 @@ fn one_saved_and_one_new() {
   finish_scan("iron", "A", 0, Recipe { seed: 0 })
   _ = output_of(update)
   finish_scan("iron", "A", 1, Recipe { seed: 1 })
+}
+
+test "a changed edge is reported, and nothing is saved" with scenarios {
+  with_visit(() => {
+    one_saved_and_one_new()
+    saved = read_file_bytes("visit/saved/logbook")
+    write_file("visit/beamtime.json", settings.replace("7112", "7110"))
+    expect run_command(update)
+      == failure("iron's edge_ev or mode has changed since its first scan. {start_over}")
+    expect read_file_bytes("visit/saved/logbook") == saved
+  })
 }
 
 test "two commands at once act as if one ran after the other" with scenarios {
