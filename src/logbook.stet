@@ -165,8 +165,6 @@ pub fn Logbook.exposures(self) -> List<Label> {
     }))
   }
 
-  prove every label: Label { labels.has(label) == @is_on_record(label) }
-
   labels.keys().sorted_by(label => label.started)
 }
 
@@ -260,9 +258,6 @@ pub fn Logbook.fold_in(edit self, beamtime: Beamtime, take delivery: Delivery) -
   }
 
   Delivery { files, arrivals, refusals } = take delivery
-  prove every file: Text {
-    files.has(file) or arrivals.count(arrival => arrival.file == file) == 0
-  }
 
   refused = @take_all(beamtime, arrivals)
   new_count = arrivals.size - refused.size

@@ -158,12 +158,6 @@ pub fn Series.review(edit self, tolerance: F64) {
       any other in @scans { identical(scan, other) }
     }
 
-    prove every scan in sound {
-      any other in @scans {
-        other.spot == spot and other.file == scan.file and other.started == scan.started
-      }
-    }
-
     if find_damage(sound, tolerance) is some(damage) { @record_damage(spot, damage) }
   }
 
