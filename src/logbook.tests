@@ -65,6 +65,15 @@ test "a rejected scan is still listed when its file has gone, unless it was rena
   expect logbook.reasons() == []
 }
 
+test "a refused file becomes a repeat once its readings are taken from another" {
+  var logbook = Logbook()
+  files: List<(Text, Text)> = [("a", Recipe { seed: 0 }.file("gold", "A", 0)), ("b", scan_text(0))]
+  expect logbook.run(files) == 1
+  expect logbook.reasons() == ["a: beamtime.json has no sample named gold"]
+  expect logbook.run(files) == 0
+  expect logbook.reasons() == ["a: its readings were already taken from b"]
+}
+
 test "a rejected scan that's renamed is listed once, by its new name" {
   var logbook = Logbook()
   for name in ["a", "b"] {
@@ -167,6 +176,16 @@ test "however files are overwritten, copied or removed, no scan is lost or count
     new_count += logbook.run(files)
     expect (logbook.series.get("iron")?.scans.size else 0) == sound_minutes.size
     expect new_count == logbook.series.values().sum(series => series.scans.size)
+
+    // A second run may find that a refused file repeats a scan that the first went on to take.
+    first = copy logbook
+    expect logbook.run(files) == 0
+    expect bytes.encode(logbook.series) == bytes.encode(first.series)
+    expect logbook.refusals.size == first.refusals.size
+    for at, now in logbook.refusals {
+      expect now.file == first.refusals[at].file
+      expect now == first.refusals[at] or now.reason.starts_with("its readings were already taken")
+    }
 
     settled = bytes.encode(logbook)
     expect logbook.run(files) == 0
