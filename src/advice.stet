@@ -263,6 +263,7 @@ fn needs_of(beamtime: Beamtime, logbook: Logbook, exposures: [Label]) -> List<Ne
   beamtime.samples.map(sample => need_of(sample, logbook, exposures))
 }
 
+// The mounted sample needs no change, so the planner is given it apart from the others.
 fn plan_around(mounted: Text?, needs: [Need], overheads: Overheads, minutes: Minutes) -> Plan {
   proved require needs.all_distinct(need => need.sample)
   claim result.changes.all_distinct(visit => visit.need.sample)

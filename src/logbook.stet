@@ -219,6 +219,11 @@ spec fn Logbook.was_started(self, label: Label) -> Bool {
 
 // Returns how many new scans were measured.
 pub fn Logbook.fold_in(edit self, beamtime: Beamtime, take delivery: Delivery) -> Int {
+  claim fails == any sample in beamtime.samples {
+    (old @setups).get(sample.name) is some(setup)
+      and (setup.edge_ev != sample.edge_ev or setup.mode != sample.mode)
+  }
+
   claim if fails { identical(self, old self) }
 
   // Each pending file becomes one scan or one refusal, and nothing else becomes a scan.
@@ -258,7 +263,6 @@ pub fn Logbook.fold_in(edit self, beamtime: Beamtime, take delivery: Delivery) -
   }
 
   Delivery { files, arrivals, refusals } = take delivery
-
   refused = @take_all(beamtime, arrivals)
   new_count = arrivals.size - refused.size
   @list_refusals(files, refusals + refused)
