@@ -80,25 +80,51 @@ the files in scans/. NOTES.md has the finer rules.
 
 ## How sure it is
 
-Proved:
-- A sample never has two scans with the same start time. After each review of its scans, its average
-  is worked out from just those that weren't rejected.
-- No scan that started at or after a spot's recorded damage is among those. That record is never
-  removed, or moved to a later time. Detecting the damage is only tested.
-- The plan's scans, moves and sample changes fit in the minutes left.
+Proved, of scans:
+- Each file that an update finds becomes one new scan or one rejected file, unless it's marked as
+  taken, which only happens to a file as it gives a scan. Finding the files, and telling a file whose
+  contents have changed since, are only tested.
+- A scan is kept under the sample, spot and start time that were read from its file, and a sample
+  never has two with the same start time. So a rerun or a copy never counts a scan twice. Reading the
+  header, and spotting a copy whose header was changed, are only tested.
+- No update loses or changes a measured scan. A rejected one that's on the list by its sample, spot
+  and start time stays there when its file is removed, until that scan is measured.
+- After an update, the average of each sample in beamtime.json is worked out from just its scans that
+  weren't rejected, and other samples are as they were. The report has as many Rejected lines as there
+  are scans left out and files refused.
+- Damage that's detected is recorded from before the scan that showed it, and no scan at that spot
+  from then on is averaged. The record is never removed, or moved to a later time. Detecting the
+  damage is only tested.
+- An update takes the lock before it reads the logbook, saves one that keeps all of its measured scans
+  and damage, and advises from the one that it saved. No other command changes a file.
+
+Proved, of the advice, going by the scans on record and the times in beamtime.json:
+- The plan's scans, moves and sample changes fit in the minutes left. Each visit's minutes are its
+  time rounded up, and their sum, which heads the printed plan, fits too.
+- It only stays on the sample in the beam, which is the one that you named or else that of the latest
+  scan. Every other visit allows for a sample change, and no sample is visited twice.
+- Each visit has the fewest moves that put no scan on a damaged spot, and no more on any spot than
+  the sample's worst one gave. It needs no more fresh spots than the sample has left. How many scans
+  a damaged spot gave is only tested.
+- The next step is the plan's first. It's to a fresh spot exactly when that sample's latest spot is
+  damaged or used up, whether or not the sample has to be mounted.
 - The plan has no scans of a sample whose estimated noise meets its target.
-- The advice is never to keep scanning when the sample's latest spot has recorded damage.
-- Going by the scans on record, a sample is on hold exactly when the rule above says so, and the plan
-  has no scans of it then.
+- A sample is on hold exactly when the rule above says so, and the plan has no scans of it then.
+  You're asked to check it exactly when it's also in the beam.
 - The advice is that every target is met exactly when each sample's estimated noise meets its target.
 
 Only tested:
-- Reading files, telling which are unfinished, spotting copies, and listing each file once with its
-  reason.
+- That a sound scan is accepted and that the plan isn't empty, since the proofs would allow rejecting
+  every scan and planning nothing. Nor is it proved that no other plan does better.
+- Reading files, telling which are unfinished, and the reason that's given for a rejection.
 - Alignment, glitches, damage, and the arithmetic of averages and noise. The tests use made-up scans
   whose true curve is known. It hasn't been tried on a real beamline's data.
-- Which sample and spot are in the beam, that no other plan does better, and the printed text.
-- Saving through crashes, a failing disk and several runs at once.
+- The rest of the printed text. One test reads printed plans and acts them out.
+- That the logbook reads back as it was saved, through crashes, a failing disk and several runs at
+  once.
+
+Checked as it runs: it can't write outside saved/, and it refuses a saved logbook whose scans are
+repeated or out of order. The proofs are about runs that finish, and don't rule out a panic.
 
 Two days of one-minute scans, with 1,000 points each, take about 3 seconds to fold in at once, and a
 later update takes under a second.
