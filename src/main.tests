@@ -296,6 +296,21 @@ test "a sample that has met its target isn't put on hold" with scenarios {
   })
 }
 
+test "a detector that sticks above the edge doesn't meet the target" with scenarios {
+  with_visit(() => {
+    finish_scan("iron", "A", 0, Recipe { seed: 0 })
+    var rows = Recipe { seed: 1 }.rows()
+    last_reading = rows[150].transmitted
+    for edit row in rows[150..] { row.transmitted = last_reading }
+    write_file("visit/scans/stuck.xdi", synthetic.file_of(rows, "iron", "A", 1))
+
+    output = output_of(update)
+    expect output.contains("iron: 1 scan averaged, noise 0.005")
+    expect output.contains("  stuck.xdi: a detector reads the same")
+    expect output.ends_with("Next: continue scanning iron at this spot.\n")
+  })
+}
+
 test "scans that are rejected for beam damage don't put a sample on hold" with scenarios {
   with_visit(() => {
     for at in 0..4 {

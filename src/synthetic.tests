@@ -81,7 +81,10 @@ pub fn measure_all(recipes: [Recipe]) -> (List<F64>, List<Curve>) {
 
 // The text of a scan file that was started this many minutes into the visit.
 pub fn Recipe.file(self, sample: Str, spot: Str, minute: Int) -> Text {
-  readings = @rows()
+  file_of(@rows(), sample, spot, minute)
+}
+
+pub fn file_of(readings: [Row], sample: Str, spot: Str, minute: Int) -> Text {
   var text = """
     # Sample.name: {sample}
     # Sample.spot: {spot}
