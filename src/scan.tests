@@ -1,3 +1,4 @@
+import random
 import ./statistics { root_mean_square }
 import ./synthetic { Recipe, iron }
 
@@ -75,4 +76,49 @@ test "an unusable scan is refused with its reason" {
     ..iron(),
     mode: :fluorescence,
   }) fails :no_fluorescence
+}
+
+type Position = Int where 0 <= it < 300
+type Fault = sticks(from: Position, to: Position) | sticks_to_end(Position) | saturates(Position)
+
+// A detector saturates at the reading that it has at some point of the scan.
+fn Fault.spoil(self, readings: [F64]) -> List<F64> {
+  List.filled_by(readings.size, at => match self {
+    :sticks(from, to) => if from <= at <= to { readings[from] } else { readings[at] }
+    :sticks_to_end(from) => readings[min(at, from)]
+    :saturates(top) => min(readings[at], readings[top])
+  })
+}
+
+// Quieter scans count for more and meet the target sooner, so a fault mustn't pass for quiet.
+test "however a detector sticks or saturates, its scan is refused or keeps its noise" (
+  fault: Fault,
+) {
+  for mode in Mode.all {
+    var rows = Recipe { seed: 1, noise: 0.01 }.rows()
+    transmitted = fault.spoil(rows.map(row => row.transmitted))
+    fluorescence = fault.spoil(rows.filter_map(row => row.fluorescence))
+    for at, edit row in rows {
+      match mode {
+        :transmission => {
+          row.reference *= transmitted[at] / row.transmitted  // The foil's curve stays as it was.
+          row.transmitted = transmitted[at]
+        }
+        :fluorescence => row.fluorescence = fluorescence[at]
+      }
+    }
+
+    curve = measure_later(rows, Sample { ..iron(), mode }) catch _ { continue }
+    expect curve.noise > 0.007
+  }
+}
+
+test "a detector that counts few photons, and none below the edge, isn't stuck" {
+  var rng = random.new(each(0..10)), rows = Recipe { seed: 1 }.rows()
+  for edit row in rows {
+    expected = 10.0 * max(synthetic.absorption(row.energy - 7112.0), 0.0)
+    row.fluorescence = max((expected + expected.sqrt() * rng.normal()).round(), 0.0)
+  }
+
+  expect measure_later(rows, Sample { ..iron(), mode: :fluorescence }).noise > 0.1
 }
