@@ -28,7 +28,8 @@ Measuring
 - A sample's first good scan sets its energies. A later scan is rejected if either end is over 15 eV from that one's, so a longer or shorter kind of scan needs a sample name of its own.
 - Curves are scaled to 0 below the edge and 1 above, with each side's straight-line background removed.
 - A spike, a dip in the beam or an impossible reading only costs that point. A real peak that's just one or two points wide may be taken for a spike.
-- A scan is rejected for over 3 such points in a row, for over 5% of them, for a sudden tenfold change in the beam, or for a stuck detector.
+- A scan is rejected for over 3 such points in a row, for over 5% of them, or for a sudden tenfold change in the beam.
+- A scan is rejected for a stuck detector if `itrans`, `irefer` or, in fluorescence, `ifluor` reads the same for 10 points in a row. Zeros that end within 20 eV above `edge_ev` are allowed.
 - Once there are three scans to compare, one that stands far from the rest is rejected. That's judged again in each run, so it may come back.
 - Quieter scans count for more. An average's noise is the typical error of its points above the edge, going by the noise within its scans or by their disagreement, whichever is larger.
 

@@ -3,7 +3,7 @@ import bytes { Bytes }
 import ./alignment { Shift, Standard }
 import ./beamtime { Mode, Sample }
 import ./scan_file { Row }
-import ./spectrum { Point, Spectrum, is_near_edge, min_points_near, near_edge_start }
+import ./spectrum { Point, Spectrum, near_edge_start }
 import ./statistics { around, mean, median }
 
 // The stretch near the edge is cut into bands, each of which is watched for damage.
@@ -15,6 +15,12 @@ const max_range_difference = 15.0
 
 // A longer step than this is a misread energy, which would put the scan's range far out.
 const max_energy_step = 100.0
+
+// A detector that gives the same reading at this many points in a row is stuck or saturated.
+const stuck_run = 10
+
+// A compound's edge may rise as late as this many eV above its sample's `edge_ev`.
+const latest_rise = 20.0
 
 // The mean height of the curve in a band, and its standard error.
 pub data Band { level: F64, error: F64 }
@@ -46,7 +52,8 @@ pub fn Problem.message(self) -> Text {
     :alignment(problem) => "its reference {problem.message}"
     :beam_lost => "the beam was lost for part of it"
     :energy_gap => "its energy leaps by over {max_energy_step} eV between two points"
-    :stuck_detector => "a detector reads the same all across the edge, so it's stuck or saturated"
+    :stuck_detector =>
+      "a detector reads the same for {stuck_run} points in a row, so it's stuck or saturated"
     :no_fluorescence => "its header names no ifluor column"
     :other_range => "it covers other energies than the sample's first scan"
   }
@@ -105,13 +112,19 @@ fn check_readings(rows: [Row], sample: Sample) {
   is_fluorescence = sample.mode is :fluorescence
   if is_fluorescence and rows.any(row => row.fluorescence is none) { fail Problem.no_fluorescence }
 
-  near = rows.filter(row => is_near_edge(row.energy - sample.edge_ev))
-  if near.size < min_points_near { return }  // That's reported when the spectrum is made.
-  if near.all(row => row.transmitted == near[0].transmitted)
-      or near.all(row => row.reference == near[0].reference)
-      or (is_fluorescence and near.all(row => row.fluorescence == near[0].fluorescence)) {
+  if is_stuck(rows, sample, row => row.transmitted)
+      or is_stuck(rows, sample, row => row.reference)
+      or (is_fluorescence and is_stuck(rows, sample, row => row.fluorescence)) {
     fail Problem.stuck_detector
   }
+}
+
+// A weak detector may count nothing until the edge has risen, and isn't stuck for that.
+fn is_stuck(rows: [Row], sample: Sample, reading: fn(Row) -> F64?) -> Bool {
+  rows.chunks_by(reading).any(run => {
+    is_below_edge = run[run.size - 1].energy - sample.edge_ev < latest_rise
+    run.size >= stuck_run and not (reading(run[0]) == 0.0 and is_below_edge)
+  })
 }
 
 // Curves with different ranges have their backgrounds fitted differently, so they can't be mixed.

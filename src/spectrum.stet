@@ -6,9 +6,9 @@ import ./statistics { LineFit, around, median, point_noise }
 pub const near_edge_start = -20.0
 pub const near_edge_end = 40.0
 
-pub const min_points_below = 5
-pub const min_points_near = 20
-pub const min_points_above = 20
+const min_points_below = 5
+const min_points_near = 20
+const min_points_above = 20
 
 // More glitches than this in a row, or in each hundred points, spoil the whole scan.
 const max_glitch_run = 3
