@@ -311,6 +311,22 @@ test "a detector that sticks above the edge doesn't meet the target" with scenar
   })
 }
 
+test "one lost reading in a spot's first scan isn't beam damage" with scenarios {
+  with_visit(() => {
+    var rows = Recipe { seed: 0, stride: 4 }.rows()
+    for edit row in rows {
+      if row.energy == 7120.0 { row.incident = 0.0 }
+    }
+
+    write_file("visit/scans/first.xdi", synthetic.file_of(rows, "iron", "A", 0))
+    for at in 1..4 { finish_scan("iron", "A", at, Recipe { seed: at, stride: 4 }) }
+
+    output = output_of(update)
+    expect output.contains("iron: 4 scans averaged")
+    expect output.ends_with("Next: continue scanning iron at this spot.\n")
+  })
+}
+
 test "scans that are rejected for beam damage don't put a sample on hold" with scenarios {
   with_visit(() => {
     for at in 0..4 {

@@ -4,10 +4,13 @@ import ./beamtime { Sample }
 import ./scan { Curve }
 import ./scan_file { Row }
 
+// The step across the edge, in halves of an eV. With a longer one, a scan has too few points.
+pub type Stride = Int where 1 <= it <= 5
+
 // Coarse steps below the edge, fine ones across it, and coarser ones above.
-pub fn energies() -> List<F64> {
+pub fn energies(stride: Stride = 1) -> List<F64> {
   List.filled_by(20, i => -130.0 + 5.0 * F64(i))
-    + List.filled_by(160, i => -30.0 + 0.5 * F64(i))
+    + List.filled_by(160 / stride, i => -30.0 + 0.5 * F64(stride * i))
     + List.filled_by(120, i => 50.0 + 2.5 * F64(i))
 }
 
@@ -44,6 +47,7 @@ pub data Recipe {
   jump: F64 = 0.0,    // The signal steps up by this much at 200 eV.
   thickness: F64 = 1.0,
   points: Size = 300,  // With fewer, the scan ends at a lower energy.
+  stride: Stride = 1,
 }
 
 // The beam missed the sample, so the scan shows no edge.
@@ -51,7 +55,7 @@ pub fn missed(seed: Int) -> Recipe { Recipe { seed, thickness: 0.0 } }
 
 pub fn Recipe.rows(self) -> List<Row> {
   var rng = random.new(@seed)
-  energies()[..@points].map(nominal => {
+  energies(@stride).first_items(@points).map(nominal => {
     energy = nominal + @drift
     shape = absorption(energy)
       - @damage * peak(energy, 8.0, 4.0)
