@@ -1,5 +1,5 @@
 import random
-import ./synthetic { Recipe, measure_all }
+import ./synthetic { Recipe, Stride, iron, measure_all }
 
 // Each scan's tall peak is lower by this much. Its band sees about four fifths of that.
 fn detect_losses(losses: [F64], noise: F64 = 0.005) -> Finding? {
@@ -55,4 +55,41 @@ test "noise alone isn't damage, even over a long night" {
   }
 
   expect detect_losses(List.filled(60, 0.0), noise: 0.05) is none
+}
+
+type Detector = incident | transmitted | reference
+type EarlyScan = Int where 0 <= it <= 2
+type NearEdge = Int where -24 <= it <= 40
+type GlitchRun = Int where 1 <= it <= 3
+data Dropout { scan: EarlyScan, detector: Detector, energy: NearEdge, points: GlitchRun }
+
+// Measures five scans, each of which has lost `rate` more of its tall peak than the one before.
+fn curves_with(dropout: Dropout, stride: Stride, rate: F64) -> List<Curve> {
+  var all_rows = List.filled_by(5, at => Recipe { seed: at, stride, damage: rate * F64(at) }.rows())
+  edit rows = all_rows[dropout.scan]
+  start = rows.partition_point(row => row.energy < 7112.0 + F64(dropout.energy))
+  for edit row in rows[start..start + dropout.points] {
+    match dropout.detector {
+      :incident => row.incident = 0.0
+      :transmitted => row.transmitted = 0.0
+      :reference => row.reference = 0.0
+    }
+  }
+
+  // As in a visit, the first scan that can be measured is the standard for the rest.
+  var first: scan.Measurement? = none, curves = List<Curve>()
+  for readings in all_rows {
+    measured = scan.measure(readings, iron(), first?.standard, first?.energies) catch _ { continue }
+    curves.push(measured.curve)
+    if first is none { first = measured }
+  }
+
+  curves
+}
+
+test "lost readings neither pass for damage nor hide it" (dropout: Dropout, stride: Stride) {
+  sound = curves_with(dropout, stride, 0.0)
+  expect sound.size >= 4
+  expect detect(sound, 0.02) is none
+  expect detect(curves_with(dropout, stride, 0.05), 0.02) is not none
 }
