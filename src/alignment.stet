@@ -68,8 +68,22 @@ pub fn Standard.align(self, reference: Spectrum) -> Shift {
   lowest = max(middle - curvature * offset * offset, 0.0)
 
   measured_points = reference.points.count(point => is_near_edge(point.energy))
+  noise_error = spacing * (lowest / (curvature * F64(measured_points))).sqrt()
   Shift {
     ev: spacing * (F64(max_lag - best) - offset),
-    error: spacing * (lowest / (curvature * F64(measured_points))).sqrt(),
+    error: noise_error.hypot(glitch_error(reference, values[max_lag..max_lag + @values.size])),
   }
+}
+
+// How far the lines that bridge glitches may have pulled the shift. They pull hardest where the
+// reference is steep. `values` are its even samples near the edge.
+fn glitch_error(reference: Spectrum, values: [F64]) -> F64 {
+  var pull = 0.0, stiffness = 0.0
+  for at in 1..values.size {
+    slope = (values[at] - values[at - 1]) / spacing
+    pull += slope.abs() * reference.bridge_error(near_edge_start + spacing * F64(at))
+    stiffness += slope * slope
+  }
+
+  pull / stiffness
 }

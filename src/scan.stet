@@ -180,13 +180,17 @@ pub fn band_center(band: Int) -> F64 { near_edge_start + band_width * (F64(band)
 fn measure_band(signal: Spectrum, shift: Shift, band: Int) -> Band {
   start = band_center(band) - band_width / 2.0
   end = start + band_width
-  level =
-    mean(List.filled_by(20, i => signal.estimated_at(start + band_width * (F64(i) + 0.5) / 20.0)))
+  energies = List.filled_by(20, i => start + band_width * (F64(i) + 0.5) / 20.0)
+  level = mean(energies.map(energy => signal.estimated_at(energy)))
 
   // Noise reaches the level through the band's own points, the normalization and the alignment.
   point_count =
     signal.points.count(point => start <= point.energy < end and point.value is not none)
   point_error = signal.noise / F64(max(point_count, 1)).sqrt()
   slope = (signal.estimated_at(end) - signal.estimated_at(start)) / band_width
-  Band { level, error: point_error.hypot(signal.baseline_error(level)).hypot(slope * shift.error) }
+  noise_error = point_error.hypot(signal.baseline_error(level)).hypot(slope * shift.error)
+
+  // Where there were glitches, the level is partly a guess.
+  glitch_error = mean(energies.map(energy => signal.bridge_error(energy)))
+  Band { level, error: noise_error.hypot(glitch_error) }
 }

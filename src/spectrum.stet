@@ -20,6 +20,9 @@ const min_noise = 1e-6
 // A smaller step than this is rounding in the fit of a flat curve.
 const min_step = 1e-12
 
+// How sharply a curve may bend near the edge: its second derivative, in edge steps per square eV.
+const typical_bend = 0.1
+
 // The value is none for a glitch.
 pub data Point { energy: F64, value: F64? }
 
@@ -146,11 +149,15 @@ pub fn Spectrum.measured_at(self, energy: F64) -> F64? {
   interpolate(try @points.get(at - 1), right, energy)
 }
 
+// Returns the nearest point on each side of the energy, among those that `counts`.
+fn Spectrum.neighbors(self, energy: F64, counts: fn(Point) -> Bool) -> (Point?, Point?) {
+  at = @points.partition_point(point => point.energy < energy)
+  (@points[..at].last_where(counts), @points[at..].first_where(counts))
+}
+
 // Bridges glitches with a straight line, and holds the last value beyond either end.
 pub fn Spectrum.estimated_at(self, energy: F64) -> F64 {
-  at = @points.partition_point(point => point.energy < energy)
-  left = @points[..at].last_where(point => point.value is not none)
-  right = @points[at..].first_where(point => point.value is not none)
+  (left, right) = @neighbors(energy, point => point.value is not none)
   value = if left is some(low) and right is some(high) {
     interpolate(low, high, energy)
   } else {
@@ -158,4 +165,15 @@ pub fn Spectrum.estimated_at(self, energy: F64) -> F64 {
   }
 
   value else panic("most points aren't glitches")
+}
+
+// How far a straight line between the neighbors is from a curve with the typical bend.
+fn Spectrum.sag(self, energy: F64, counts: fn(Point) -> Bool) -> F64 {
+  (some(left), some(right)) = @neighbors(energy, counts) else return 0.0
+  typical_bend * (energy - left.energy) * (right.energy - energy) / 2.0
+}
+
+// How much further off `estimated_at` may be for having bridged glitches. It's 0 away from them.
+pub fn Spectrum.bridge_error(self, energy: F64) -> F64 {
+  @sag(energy, point => point.value is not none) - @sag(energy, _ => true)
 }
