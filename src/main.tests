@@ -327,6 +327,25 @@ test "one lost reading in a spot's first scan isn't beam damage" with scenarios 
   })
 }
 
+test "a night of scans at a ruined spot doesn't outvote the good ones" with scenarios {
+  updates_before_bed = each(true, false)
+  with_visit(() => {
+    for at in 0..4 {
+      finish_scan("iron", "A", at, Recipe { seed: at, damage: 0.018 * F64(at) })
+    }
+
+    if updates_before_bed { expect output_of(update).contains("Beam damage at spot A") }
+    for at in 4..12 {
+      finish_scan("iron", "A", at, Recipe { seed: at, damage: 0.06, jump: 0.3 })
+    }
+
+    output = output_of(update)
+    expect output.contains("iron: 2 scans averaged")
+    expect output.count("the beam had damaged its spot") == 10
+    expect output.ends_with("Next: move to a fresh spot on iron.\n")
+  })
+}
+
 test "scans that are rejected for beam damage don't put a sample on hold" with scenarios {
   with_visit(() => {
     for at in 0..4 {
