@@ -90,3 +90,39 @@ test "a faulty first scan isn't taken for the only undamaged one" {
 
   expect series.outcomes() == "oaaaa"
 }
+
+type Percent = Int where -40 <= it <= 40
+type Repeats = Int where 1 <= it <= 6
+
+// A run of like scans. Its faults are near the edge and far above it.
+data Stretch { damage: Percent, jump: Percent, scans: Repeats, ends_run: Bool }
+type Stretches = List<Stretch> where it.size <= 3
+
+test "once a spot shows damage, nothing scanned there later changes the average" (
+  later: Stretches,
+  is_seen_in_time: Bool,
+) {
+  var recipes = List.filled_by(4, at => Recipe { seed: at, damage: 0.018 * F64(at) })
+  var run_ends = Set<Int>()
+  if is_seen_in_time { run_ends.add(recipes.size) }
+
+  for stretch in later {
+    for _ in 0..stretch.scans {
+      (damage, jump) = (F64(stretch.damage) / 100.0, F64(stretch.jump) / 100.0)
+      recipes.push(Recipe { seed: recipes.size, damage, jump })
+    }
+
+    if stretch.ends_run { run_ends.add(recipes.size) }
+  }
+
+  (energies, curves) = measure_all(recipes)
+  var series = Series(energies)
+  for scan in scans_of("A", 0, curves) {
+    series.add(scan)
+    if run_ends.has(series.scans.size) { series.review(0.02) }
+  }
+
+  series.review(0.02)
+  expect series.outcomes() == "aa".pad_end(recipes.size, 'd')
+  expect series.average == average.combine(energies, curves[..2])
+}
