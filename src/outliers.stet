@@ -4,7 +4,10 @@ import ./scan { Curve }
 import ./statistics { median, root_mean_square }
 
 // With fewer curves than this, there's no telling which one is wrong.
-const min_curves = 3
+pub const min_curves = 3
+
+// A departure has to be this many times a point's noise.
+const min_significance = 4.0
 
 // Curves are compared over stretches of this many points, so that a local fault isn't diluted.
 const stretch_size = 10
@@ -22,9 +25,15 @@ pub fn find(energies: [F64], curves: [Curve], allowance: F64) -> List<F64?> {
   departures = curves.map(curve => worst_departure(energies, curve, middle))
   usual = median(departures.map(departure => departure.size))
   List.filled_by(curves.size, at => {
-    limit = max(allowance, max(3.0 * usual, 4.0 * curves[at].noise))
+    limit = max(allowance, max(3.0 * usual, min_significance * curves[at].noise))
     if departures[at].size > limit { departures[at].energy } else { none }
   })
+}
+
+// Returns the energy where two curves differ most, or none if they agree within their noise.
+pub fn compare(energies: [F64], first: Curve, second: Curve) -> F64? {
+  worst = worst_departure(energies, first, second.values)
+  if worst.size > min_significance * first.noise.hypot(second.noise) { worst.energy } else { none }
 }
 
 fn median_at(curves: [Curve], at: Int) -> F64? {

@@ -146,10 +146,9 @@ pub fn Series.review(edit self, tolerance: F64) {
 
     prove is_in_order(scans)
 
-    // Damage shows most near the edge. A scan that's at its worst elsewhere has some other fault,
-    // and is set aside first so that it can't pass for damage.
-    for started, energy in find_odd(@energies, scans, 0.0) {
-      if not is_near_edge(energy) { @odd_scans[started] = energy }
+    // Faulty scans are set aside first, so that they can't pass for damage.
+    for started, energy in find_faulty(@energies, up_to_damage(@energies, scans, tolerance)) {
+      @odd_scans[started] = energy
     }
 
     sound = scans.filter(scan => not @odd_scans.has(scan.started))
@@ -195,6 +194,26 @@ fn find_damage(scans: [Scan], tolerance: F64) -> Damage? {
     energy: finding.energy,
     change: finding.change,
   }
+}
+
+// Damage shows most near the edge. A scan that's at its worst elsewhere has some other fault.
+fn find_faulty(energies: [F64], scans: [Scan]) -> Map<Moment, F64> {
+  var odd = find_odd(energies, scans, 0.0)
+  odd.retain((_, energy) => not is_near_edge(energy))
+  odd
+}
+
+// A damaged spot may go on to give any number of ruined scans, which mustn't outvote the good ones.
+// So if the scans that are like its first sound one show damage, this leaves out all that follow.
+fn up_to_damage(energies: [F64], scans: [Scan], tolerance: F64) -> [Scan] {
+  faulty = find_faulty(energies, scans.first_items(outliers.min_curves))
+  first = scans.first_where(scan => not faulty.has(scan.started)) else return scans
+  alike = scans.filter(scan => {
+    outliers.compare(energies, first.curve, scan.curve) is not some(energy) or is_near_edge(energy)
+  })
+
+  finding = beam_damage.detect(curves_of(alike), tolerance) else return scans
+  scans[..scans.count(scan => scan.started <= alike[finding.detected].started)]
 }
 
 fn curves_of(scans: [Scan]) -> List<Curve> {
