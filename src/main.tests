@@ -327,6 +327,18 @@ test "one lost reading in a spot's first scan isn't beam damage" with scenarios 
   })
 }
 
+test "a jump in a spot's first scan isn't beam damage" with scenarios {
+  with_visit(() => {
+    finish_scan("iron", "A", 0, Recipe { seed: 0, jump: 0.1, jump_at: 50.0 })
+    for at in 1..5 { finish_scan("iron", "A", at, Recipe { seed: at }) }
+
+    output = output_of(update)
+    expect output.contains("iron: 4 scans averaged")
+    expect output.contains("Rejected:\n  iron-0.xdi: it departs from the other scans")
+    expect output.ends_with("Next: continue scanning iron at this spot.\n")
+  })
+}
+
 test "a night of scans at a ruined spot doesn't outvote the good ones" with scenarios {
   updates_before_bed = each(true, false)
   with_visit(() => {

@@ -44,7 +44,8 @@ pub data Recipe {
   noise: F64 = 0.005,
   drift: F64 = 0.0,   // The true energy is this far above the one in the file.
   damage: F64 = 0.0,  // The tall peak at 8 eV is this much lower.
-  jump: F64 = 0.0,    // The signal steps up by this much at 200 eV.
+  jump: F64 = 0.0,    // The signal steps up by this much at `jump_at`.
+  jump_at: F64 = 200.0,
   thickness: F64 = 1.0,
   points: Size = 300,  // With fewer, the scan ends at a lower energy.
   stride: Stride = 1,
@@ -60,7 +61,7 @@ pub fn Recipe.rows(self) -> List<Row> {
     shape = absorption(energy)
       - @damage * peak(energy, 8.0, 4.0)
       + @noise * rng.normal()
-      + if energy > 200.0 { @jump } else { 0.0 }
+      + if energy > @jump_at { @jump } else { 0.0 }
     incident = 1e6 - 100.0 * nominal
     transmitted = incident * (-@thickness * (0.5 - 0.0005 * energy + shape)).exp()
     Row {
