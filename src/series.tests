@@ -126,3 +126,33 @@ test "once a spot shows damage, nothing scanned there later changes the average"
   expect series.outcomes() == "aa".pad_end(recipes.size, 'd')
   expect series.average == average.combine(energies, curves[..2])
 }
+
+type FarAbove = Int where 50 <= it <= 320
+type JumpPercent = Int where 8 <= it <= 40
+type Place = Int where 0 <= it <= 3
+data Jump { scan: Place, energy: FarAbove, percent: JumpPercent, is_down: Bool }
+type Jumps = List<Jump> where it.size <= 2
+
+// Seven scans of a spot arrive one by one. Each has lost `rate` more of its peak than the last.
+fn series_with(jumps: [Jump], rate: F64) -> Series {
+  var recipes = List.filled_by(7, at => Recipe { seed: at, damage: rate * F64(at) })
+  for jump in jumps {
+    recipes[jump.scan].jump = F64(if jump.is_down { -jump.percent } else { jump.percent }) / 100.0
+    recipes[jump.scan].jump_at = F64(jump.energy)
+  }
+
+  (energies, curves) = measure_all(recipes)
+  var series = Series(energies)
+  for scan in scans_of("A", 0, curves) {
+    series.add(scan)
+    series.review(0.02)
+  }
+
+  series
+}
+
+test "jumps far from the edge neither pass for damage nor hide it" (jumps: Jumps) {
+  expected = List.filled_by(7, at => if jumps.any(jump => jump.scan == at) { "o" } else { "a" })
+  expect series_with(jumps, 0.0).outcomes() == expected.join("")
+  expect series_with(jumps, 0.018).damage.has("A")
+}
