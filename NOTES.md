@@ -37,6 +37,7 @@ Damage
 - Damage is a trend in some 5 eV band near the edge, over one spot's scans, that's beyond both the tolerance and five standard errors. It takes three scans, since the next scan has to confirm it.
 - A band's level is less certain where glitches were bridged, in the signal or the reference, so a change there has to be larger to count.
 - The scans that had already changed by more than the sample's tolerance when damage was detected leave the average too.
+- A scan takes no part in finding damage if it departs from its spot's others most away from the edge, or if it jumps there from most of them by over ten times its noise.
 - Scans that follow damage have no say in which of the spot's earlier scans are faulty, as long as the damage itself changed the curve most near the edge.
 - A spot's first scan is what the others are compared with. If it's faulty near the edge, that looks like damage. Remove its file and saved/ to recover.
 - After damage, every spot on that sample is planned for only as many scans as its worst spot gave. Rejected and unfinished scans use up a spot too, and the plan never goes back to an earlier spot.

@@ -1,7 +1,8 @@
 // Finds whole scans that went wrong, as when a shutter stuck or the beam jumped, by comparing each
 // with the median of them all.
 import ./scan { Curve }
-import ./statistics { median, root_mean_square }
+import ./spectrum { near_edge_end, near_edge_start }
+import ./statistics { around, mean, median, root_mean_square }
 
 // With fewer curves than this, there's no telling which one is wrong.
 pub const min_curves = 3
@@ -11,6 +12,14 @@ const min_significance = 4.0
 
 // Curves are compared over stretches of this many points, so that a local fault isn't diluted.
 const stretch_size = 10
+
+// A jump is this many times a point's noise, and this many times the usual step around it. They're
+// high so that the smooth change that damage brings is never taken for one.
+const min_jump_in_noise = 10.0
+const min_jump_in_steps = 5.0
+
+// To look for a jump, a curve is compared with this many, spread evenly among all of them.
+const panel_size = 7
 
 // Where a curve is farthest from the median, and how far.
 data Departure { energy: F64, size: F64 }
@@ -33,7 +42,48 @@ pub fn find(energies: [F64], curves: [Curve], allowance: F64) -> List<F64?> {
 // Returns the energy where two curves differ most, or none if they agree within their noise.
 pub fn compare(energies: [F64], first: Curve, second: Curve) -> F64? {
   worst = worst_departure(energies, first, second.values)
-  if worst.size > min_significance * first.noise.hypot(second.noise) { worst.energy } else { none }
+  if worst.size > min_significance * max(first.noise, second.noise) { worst.energy } else { none }
+}
+
+// Says for each curve whether it jumps from most of the others, outside the stretch near the edge.
+// They're compared in pairs, since the median of a few curves may have half of a jump.
+pub fn find_jumps(energies: [F64], curves: [Curve]) -> List<Bool> {
+  claim result.size == curves.size
+
+  count = min(curves.size, panel_size)
+  panel = List.filled_by(count, seat => seat * curves.size / count)
+  List.filled_by(curves.size, at => {
+    others = panel.filter(other => other != at)
+    2 * others.count(other => jumps_from(energies, curves[at], curves[other])) > others.size
+  })
+}
+
+fn jumps_from(energies: [F64], curve: Curve, other: Curve) -> Bool {
+  var below = List<F64>(), above = List<F64>()
+  for at, energy in energies {
+    (some(value), some(usual)) = (curve.values[at], other.values[at]) else continue
+    if energy < near_edge_start { below.push(value - usual) }
+    if energy > near_edge_end { above.push(value - usual) }
+  }
+
+  noise = max(curve.noise, other.noise)
+  has_jump(below, noise) or has_jump(above, noise)
+}
+
+// A jump is sudden, and it lasts. It may take two points, since curves are interpolated.
+fn has_jump(differences: [F64], noise: F64) -> Bool {
+  for at in 1..differences.size - 1 {
+    leap = differences[at + 1] - differences[at - 1]
+    if leap.abs() <= min_jump_in_noise * noise { continue }
+
+    nearby = around(differences, at, min(stretch_size + 1, differences.size))
+    usual_step = median(List.filled_by(nearby.size - 1, i => (nearby[i + 1] - nearby[i]).abs()))
+    lasting = mean(differences[at + 1..].first_items(stretch_size))
+      - mean(differences[..at].last_items(stretch_size))
+    if leap.abs() > min_jump_in_steps * usual_step and lasting / leap > 0.6 { return true }
+  }
+
+  false
 }
 
 fn median_at(curves: [Curve], at: Int) -> F64? {

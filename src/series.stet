@@ -147,11 +147,10 @@ pub fn Series.review(edit self, tolerance: F64) {
     prove is_in_order(scans)
 
     // Faulty scans are set aside first, so that they can't pass for damage.
-    for started, energy in find_faulty(@energies, up_to_damage(@energies, scans, tolerance)) {
-      @odd_scans[started] = energy
-    }
+    faults = find_faults(@energies, up_to_damage(@energies, scans, tolerance))
+    for started, energy in faults.odd { @odd_scans[started] = energy }
 
-    sound = scans.filter(scan => not @odd_scans.has(scan.started))
+    sound = scans.filter(scan => not faults.include(scan))
     prove every scan in scans { scan.spot == spot }
     prove every scan in scans {
       any other in @scans { identical(scan, other) }
@@ -196,24 +195,42 @@ fn find_damage(scans: [Scan], tolerance: F64) -> Damage? {
   }
 }
 
-// Damage shows most near the edge. A scan that's at its worst elsewhere has some other fault.
-fn find_faulty(energies: [F64], scans: [Scan]) -> Map<Moment, F64> {
-  var odd = find_odd(energies, scans, 0.0)
-  odd.retain((_, energy) => not is_near_edge(energy))
-  odd
+// A spot's scans with faults other than damage, by start time. Where as many scans jump as don't,
+// all of them seem to, so a scan with a jump is only rejected if it's odd too.
+data Faults { odd: Map<Moment, F64>, jumps: Set<Moment> }
+
+fn Faults.include(self, scan: Scan) -> Bool { @odd.has(scan.started) or @jumps.has(scan.started) }
+
+// Damage shows most near the edge, so a scan that's at its worst elsewhere has some other fault. So
+// does one with a jump, though that spoils its scaling and may make it worst near the edge too.
+fn find_faults(energies: [F64], scans: [Scan]) -> Faults {
+  var jumps = Set<Moment>(), odd = find_odd(energies, scans, 0.0)
+  for at, has_jump in outliers.find_jumps(energies, curves_of(scans)) {
+    if has_jump { jumps.add(scans[at].started) }
+  }
+
+  odd.retain((started, energy) => not is_near_edge(energy) or jumps.has(started))
+  Faults { odd, jumps }
 }
 
 // A damaged spot may go on to give any number of ruined scans, which mustn't outvote the good ones.
 // So if the scans that are like its first sound one show damage, this leaves out all that follow.
 fn up_to_damage(energies: [F64], scans: [Scan], tolerance: F64) -> [Scan] {
-  faulty = find_faulty(energies, scans.first_items(outliers.min_curves))
-  first = scans.first_where(scan => not faulty.has(scan.started)) else return scans
+  opening = without_faults(energies, scans.first_items(outliers.min_curves))
+  first = opening.first() else return scans
   alike = scans.filter(scan => {
     outliers.compare(energies, first.curve, scan.curve) is not some(energy) or is_near_edge(energy)
   })
 
   finding = beam_damage.detect(curves_of(alike), tolerance) else return scans
-  scans[..scans.count(scan => scan.started <= alike[finding.detected].started)]
+  early = scans[..scans.count(scan => scan.started <= alike[finding.detected].started)]
+  is_damaged = beam_damage.detect(curves_of(without_faults(energies, early)), tolerance) is not none
+  if is_damaged { early } else { scans }
+}
+
+fn without_faults(energies: [F64], scans: [Scan]) -> List<Scan> {
+  faults = find_faults(energies, scans)
+  scans.filter(scan => not faults.include(scan))
 }
 
 fn curves_of(scans: [Scan]) -> List<Curve> {
