@@ -250,6 +250,27 @@ test "a sample is on hold from its third rejected scan until a good one" with sc
   })
 }
 
+test "rejected scans that are written to one file are all listed, and make a hold" with scenarios {
+  with_visit(() => {
+    for minute in 0..3 {
+      write_file("visit/scans/latest.xdi", missed(minute).file("iron", "A", minute))
+      expect output_of(update).count("its signal shows no absorption edge") == minute + 1
+    }
+
+    expect plan_of(update).contains(iron_on_hold)
+  })
+}
+
+test "half a copy of a rejected scan doesn't lift a hold" with scenarios {
+  with_visit(() => {
+    for minute in 0..3 { finish_scan("iron", "A", minute, missed(minute)) }
+    expect plan_of(update).contains(iron_on_hold)
+
+    write_file("visit/scans/iron-2.xdi", missed(2).file("iron", "A", 2).first_bytes(1000))
+    expect plan_of(update).contains(iron_on_hold)
+  })
+}
+
 test "long scans after a short first look put a sample on hold, short of its target"
     with scenarios {
   with_visit(() => {
