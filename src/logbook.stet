@@ -203,13 +203,28 @@ spec fn scan_count(all_series: Map<Text, Series>) -> Int {
   all_series.values().sum(series => series.scans.size)
 }
 
-// A rejected scan whose file has gone is still listed, unless it has been measured since.
-spec fn Logbook.remembers(self, earlier: [Refusal], files: Set<Text>) -> Bool {
+// Whatever became of its file, a rejected scan is still listed, and as finished if it was. That's
+// unless it has been measured since, or was read again from its file, which may have been mended.
+spec fn Logbook.remembers(self, earlier: [Refusal], delivery: Delivery) -> Bool {
   every refusal in earlier {
-    if refusal.label is some(label) and not files.has(refusal.file) {
-      @was_refused(label) or @was_started(label)
+    if refusal.label is some(label) {
+      @was_started(label) or delivery.has_again(refusal, label.started) or any now in @refusals {
+        now.label == label and (refusal.is_unfinished or not now.is_unfinished)
+      }
     }
   }
+}
+
+spec fn Delivery.has_again(self, was: Refusal, started: Moment) -> Bool {
+  (any arrival in @arrivals {
+    arrival.file == was.file and arrival.label.started == started
+  })
+    or any now in @refusals {
+      now.file == was.file
+        and now.label is some(label)
+        and label.started == started
+        and (was.is_unfinished or not now.is_unfinished)
+    }
 }
 
 spec fn Logbook.was_started(self, label: Label) -> Bool {
@@ -218,7 +233,7 @@ spec fn Logbook.was_started(self, label: Label) -> Bool {
 }
 
 // Returns how many new scans were measured.
-pub fn Logbook.fold_in(edit self, beamtime: Beamtime, take delivery: Delivery) -> Int {
+pub fn Logbook.fold_in(edit self, beamtime: Beamtime, delivery: Delivery) -> Int {
   claim fails == any sample in beamtime.samples {
     (old @setups).get(sample.name) is some(setup)
       and (setup.edge_ev != sample.edge_ev or setup.mode != sample.mode)
@@ -230,20 +245,18 @@ pub fn Logbook.fold_in(edit self, beamtime: Beamtime, take delivery: Delivery) -
   claim if succeeds {
     every file: Text {
       added = scans_from(file, @series) - scans_from(file, old @series)
-      if (old delivery).files.has(file) {
-        added + refusals_of(file, @refusals) == (old delivery).pending(file)
+      if delivery.files.has(file) {
+        added + refusals_of(file, @refusals) == delivery.pending(file)
       } else {
         added == 0
       }
     }
   }
 
-  claim if succeeds {
-    is_filed_by_label((old delivery).arrivals, old @series, @series)
-  }
+  claim if succeeds { is_filed_by_label(delivery.arrivals, old @series, @series) }
 
   claim if succeeds { result == scan_count(@series) - scan_count(old @series) }
-  claim if succeeds { @remembers(old @refusals, (old delivery).files) }
+  claim if succeeds { @remembers(old @refusals, delivery) }
 
   // Only the visit's samples are added to, and each of those is then reviewed.
   claim if succeeds {
@@ -262,10 +275,9 @@ pub fn Logbook.fold_in(edit self, beamtime: Beamtime, take delivery: Delivery) -
     }
   }
 
-  Delivery { files, arrivals, refusals } = take delivery
-  refused = @take_all(beamtime, arrivals)
-  new_count = arrivals.size - refused.size
-  @list_refusals(files, refusals + refused)
+  refused = @take_all(beamtime, delivery.arrivals)
+  new_count = delivery.arrivals.size - refused.size
+  @list_refusals(delivery, delivery.refusals + refused)
   spec unreviewed = @series
   @review(beamtime.samples)
   proof kept_in_turn(old @series, unreviewed, @series)
@@ -304,18 +316,18 @@ fn Logbook.take_all(edit self, beamtime: Beamtime, arrivals: [Arrival]) -> List<
   refused
 }
 
-// `files` are all that the run found, and `latest` are those of them that it refused.
-fn Logbook.list_refusals(edit self, files: Set<Text>, latest: [Refusal]) {
+// `latest` are all the delivery's files that were refused.
+fn Logbook.list_refusals(edit self, delivery: Delivery, latest: [Refusal]) {
   claim identical(self, Logbook { ..old self, refusals: @refusals })
-  claim @remembers(old @refusals, files)
+  claim @remembers(old @refusals, delivery)
   claim every file: Text {
-    if files.has(file) { refusals_of(file, @refusals) == refusals_of(file, latest) }
+    if delivery.files.has(file) { refusals_of(file, @refusals) == refusals_of(file, latest) }
   }
 
   // A rejected scan stays on the list when its file is moved away, unless it was only renamed.
   remembered = @refusals.filter(refusal => {
     refusal.label is some(label)
-      and not files.has(refusal.file)
+      and not delivery.files.has(refusal.file)
       and not @has_scan(label)
       and not latest.any(other => other.label == label)
   })
