@@ -2,7 +2,6 @@
 
 ## Open questions
 - **Are rejected scans with the same readings but different start times copies?** For a hold they count separately, since a dead detector gives the same readings in every scan.
-- **Should a rejected scan be remembered when a new scan overwrites its file?** It leaves the list, as a mended file's does, and so doesn't count toward a hold. If every scan is written to one file name, files that can't be measured never add up to a hold.
 
 ## Rules that must always hold
 1. Each scan counts once in its sample's average, or is listed as rejected with a reason. Running the command again or copying a file never counts it twice.
@@ -18,7 +17,7 @@
 Files
 - Files whose names begin with a dot are ignored. Sample and spot names are compared exactly. A start time with no offset is taken as UTC.
 - A scan is a repeat if its readings, or its sample and start time, were already taken. So editing a file that was taken changes nothing until saved/ is removed.
-- A file that couldn't be measured is tried again in each run. If its header was readable, it stays on the list when the file is removed.
+- A file that couldn't be measured is tried again in each run. If its header was readable, it stays on the list when the file is removed, or is overwritten by a scan with another start time. With the same start time, the file counts as mended.
 - A file that can't be read is listed as rejected, but a subfolder that can't be read stops the update.
 - A sample's `edge_ev` and `mode` can't change once it has a scan. Its other settings can. A sample that leaves beamtime.json keeps its saved scans.
 
@@ -52,5 +51,5 @@ Holds
 - A sample's latest scans go by start time, at whatever spots. Unfinished files, and files whose sample, spot or start time can't be read, are passed over.
 - Files with the same sample and start time count as one scan. If one of them was measured, what became of that one decides.
 - A file with no readable `Scan.points` is unfinished until it has a row. After that it counts as a rejected scan.
-- A rejected scan still counts when its file is removed, unless a copy that's unfinished takes its place on the list.
+- A rejected scan still counts when its file is removed, overwritten or cut short.
 - With an empty plan and a held sample, the advice is to stop, as no useful scan fits.

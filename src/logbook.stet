@@ -11,7 +11,13 @@ pub type Digest = [u8; 32]
 
 // A file that couldn't be measured. It's tried again in each run, since it may have been finished
 // or mended. It has a label if it stands for a scan of its own, which exposed a spot to the beam.
-pub data Refusal { file: Text, reason: Text, label: Label?, is_unfinished: Bool = false }
+pub data Refusal {
+  file: Text,
+  reason: Text,
+  label: Label?,
+  is_unfinished: Bool = false,
+  is_overwritten: Bool = false,  // Its file has since been found with other contents.
+}
 
 pub Refusal is Bytes {
   version = 2
@@ -86,7 +92,7 @@ spec fn Delivery.pending(self, file: Str) -> Int {
 }
 
 spec fn refusals_of(file: Str, refusals: [Refusal]) -> Int {
-  refusals.count(refusal => refusal.file == file)
+  refusals.count(refusal => refusal.file == file and not refusal.is_overwritten)
 }
 
 spec fn scans_from(file: Str, all_series: Map<Text, Series>) -> Int {
@@ -324,15 +330,32 @@ fn Logbook.list_refusals(edit self, delivery: Delivery, latest: [Refusal]) {
     if delivery.files.has(file) { refusals_of(file, @refusals) == refusals_of(file, latest) }
   }
 
-  // A rejected scan stays on the list when its file is moved away, unless it was only renamed.
-  remembered = @refusals.filter(refusal => {
-    refusal.label is some(label)
-      and not delivery.files.has(refusal.file)
-      and not @has_scan(label)
-      and not latest.any(other => other.label == label)
-  })
+  remembered = @refusals
+    .filter(refusal => {
+      refusal.label is some(label)
+        and not @has_scan(label)
+        and not is_superseded(refusal, label, delivery, latest)
+    })
+    .map(refusal => Refusal {
+      ..refusal,
+      is_overwritten: refusal.is_overwritten or delivery.files.has(refusal.file),
+    })
 
   @refusals = (remembered + latest).sorted_by(refusal => refusal.file[..])
+}
+
+// Whether the run found a rejected scan again, either in its own file, where its sample or spot may
+// have been mended, or under another name. Part of a finished scan can't stand in for it.
+fn is_superseded(was: Refusal, label: Label, delivery: Delivery, latest: [Refusal]) -> Bool {
+  delivery.arrivals.any(now => now.file == was.file and now.label.started == label.started)
+    or delivery.refusals.any(now => {
+      now.file == was.file and now.label?.started == label.started and now.is_as_whole_as(was)
+    })
+    or latest.any(now => now.label == label and now.is_as_whole_as(was))
+}
+
+fn Refusal.is_as_whole_as(self, other: Refusal) -> Bool {
+  other.is_unfinished or not @is_unfinished
 }
 
 spec fn has_same_scans(before: Map<Text, Series>, after: Map<Text, Series>) -> Bool {
@@ -384,7 +407,7 @@ fn Logbook.has_scan(self, label: Label) -> Bool {
 // Adds the scan to its sample's series, or says why not.
 fn Logbook.take_in(edit self, beamtime: Beamtime, arrival: Arrival) -> Refusal? {
   claim changes_only(beamtime.samples, old @series, @series)
-  claim if result is some(refusal) { refusal.file == arrival.file }
+  claim if result is some(refusal) { refusal.file == arrival.file and not refusal.is_overwritten }
   claim is_filed_by_label([arrival], old @series, @series)
   claim scan_count(@series) == scan_count(old @series) + Int(result is none)
   claim every name: Text {

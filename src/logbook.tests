@@ -83,6 +83,17 @@ test "a rejected scan that's renamed is listed once, by its new name" {
   expect logbook.reasons() == ["b: its signal shows no absorption edge"]
 }
 
+test "a rejected scan leaves the list when its sample's name is mended" {
+  var logbook = Logbook()
+  for sample in ["irn", "ion"] {
+    _ = logbook.run([("a", Recipe { seed: 0 }.file(sample, "A", 0))])
+    expect logbook.reasons() == ["a: beamtime.json has no sample named {sample}"]
+  }
+
+  expect logbook.run([("a", scan_text(0))]) == 1
+  expect logbook.reasons() == []
+}
+
 test "damage outlives its files and its sample's place in the settings" {
   var logbook = Logbook()
   _ = logbook.run(List.filled_by(3, at => {

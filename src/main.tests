@@ -258,6 +258,7 @@ test "rejected scans that are written to one file are all listed, and make a hol
     }
 
     expect plan_of(update).contains(iron_on_hold)
+    expect output_of(update).count("edge (an earlier version of the file)\n") == 2
   })
 }
 

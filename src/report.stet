@@ -4,7 +4,7 @@ import unicode
 import ./advice { Advice, has_met_target, rejections_for_hold }
 import ./average { Average }
 import ./beamtime { Beamtime, Minutes, Sample }
-import ./logbook { Logbook }
+import ./logbook { Logbook, Refusal }
 import ./plan { Need, Plan, Visit, total_minutes }
 import ./plot
 import ./series { Damage, Outcome, Series }
@@ -46,6 +46,14 @@ fn rejection_reason(outcome: Outcome, edge_ev: F64) -> Text? {
   }
 }
 
+fn refusal_reason(refusal: Refusal) -> Text {
+  if refusal.is_overwritten {
+    "{refusal.reason} (an earlier version of the file)"
+  } else {
+    refusal.reason
+  }
+}
+
 spec fn left_out(series: Series) -> Int {
   series.scans.count(scan => series.outcome(scan) is not :averaged)
 }
@@ -63,7 +71,7 @@ fn rejections(logbook: Logbook) -> List<Text> {
     }
   }
 
-  for refusal in logbook.refusals { lines.push("  {refusal.file}: {refusal.reason}") }
+  for refusal in logbook.refusals { lines.push("  {refusal.file}: {refusal_reason(refusal)}") }
   lines.map(line => printable(line))
 }
 
@@ -187,7 +195,7 @@ pub fn scans(logbook: Logbook) -> Text {
   for refusal in logbook.refusals {
     sample = refusal.label?.sample else "-"
     spot = refusal.label?.spot else "-"
-    rows.push([refusal.file, sample, spot, "-", "-", "-", "rejected: {refusal.reason}"])
+    rows.push([refusal.file, sample, spot, "-", "-", "-", "rejected: {refusal_reason(refusal)}"])
   }
 
   unicode.format_table(rows.map(row => row.map(cell => printable(cell))), [
