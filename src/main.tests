@@ -136,6 +136,26 @@ test "every file is listed with what became of it, unless it's hidden" with scen
   })
 }
 
+test "a folder that can't be read is listed, and doesn't hold up the rest" with scenarios {
+  with_visit(() => {
+    finish_scan("iron", "A", 0, Recipe { seed: 0 })
+    write_file("visit/scans/lost+found/scan", Recipe { seed: 1 }.file("iron", "A", 1))
+    file_details.chmod("visit/scans/lost+found", 0)
+
+    output = output_of(update)
+    expect output.starts_with("Took in 1 new scan.")
+    expect output.contains("Rejected:\n  lost+found: it's a folder that can't be read\n\n")
+
+    file_details.chmod("visit/scans/lost+found", 0o755)
+    expect output_of(update).starts_with("Took in 1 new scan.")
+    expect not output_of(update).contains("Rejected")
+
+    // With no scans to be seen at all, the advice would be wrong.
+    file_details.chmod("visit/scans", 0)
+    expect run_command(update).exit_code == 1
+  })
+}
+
 fn plan_of(command: Str) -> Text { "Plan" + (output_of(command).cut_text("\nPlan").1 else "") }
 
 test "the advice follows a visit from the first trial to the last target" with scenarios {
