@@ -18,7 +18,7 @@ Files
 - Files whose names begin with a dot are ignored. Sample and spot names are compared exactly. A start time with no offset is taken as UTC.
 - A scan is a repeat if its readings, or its sample and start time, were already taken. So editing a file that was taken changes nothing until saved/ is removed.
 - A file that couldn't be measured is tried again in each run. If its header was readable, it stays on the list when the file is removed, or is overwritten by a scan with another start time. With the same start time, the file counts as mended.
-- A file that can't be read is listed as rejected, but a subfolder that can't be read stops the update.
+- A file or a subfolder that can't be read is listed as rejected. So is a link inside scans/.
 - A sample's `edge_ev` and `mode` can't change once it has a scan. Its other settings can. A sample that leaves beamtime.json keeps its saved scans.
 
 Measuring

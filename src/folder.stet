@@ -28,14 +28,20 @@ fn is_hidden(name: Str) -> Bool { name.starts_with(".") or name.contains("/.") }
 
 fn read_scans(folder: Path, logbook: Logbook) -> Delivery {
   var delivery = Delivery()
-  for entry in io.walk("{folder}/scans", below => not is_hidden(below)) {
+
+  // What's locked or has just gone shouldn't hold up the rest, but a failing disk does.
+  entries = io.walk("{folder}/scans", below => not is_hidden(below), on_failure: (below, e) => {
+    if e.reason is not :denied { fail e }
+    delivery.add_unreadable(below, "it's a folder that can't be read")
+  })
+
+  for entry in entries {
     if is_hidden(entry.name) or entry.stat.kind is :folder { continue }
     if entry.stat.kind is not :file {
       delivery.add_unreadable(entry.name, "it isn't a regular file")
       continue
     }
 
-    // One file that's locked or has just gone shouldn't hold up the rest, but a failing disk does.
     contents = io.read(entry.path) catch io.Error { reason: :missing | :denied | :changed, .. } {
       delivery.add_unreadable(entry.name, "it can't be read")
       continue
