@@ -69,6 +69,8 @@ fn run_scans(path: Path) -> Text {
 }
 
 fn run(path: Path, command: Command) -> Text {
+  claim if command is not :update(_) { folder.update never called }
+
   match command {
     :update(update) => run_update(path, update)
     :curve(name) => run_curve(path, name)
