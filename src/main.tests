@@ -447,6 +447,23 @@ fn one_saved_and_one_new() {
   finish_scan("iron", "A", 1, Recipe { seed: 1 })
 }
 
+const damaged_logbook = "saved/logbook is damaged, or from a newer version. {start_over}"
+
+fn saved_bytes() -> List<u8> {
+  read_file_bytes("visit/saved/logbook") else panic("it was saved")
+}
+
+test "a logbook with one wrong letter is reported" with scenarios {
+  with_visit(() => {
+    one_saved_and_one_new()
+    var saved = saved_bytes()
+    at = saved.find_bytes("iron") else panic("it names its sample")
+    saved[at + 1] = 'u'
+    write_file("visit/saved/logbook", saved)
+    expect run_command("visit scans") == failure(damaged_logbook)
+  })
+}
+
 test "a changed edge is reported, and nothing is saved" with scenarios {
   with_visit(() => {
     one_saved_and_one_new()
