@@ -464,6 +464,26 @@ test "a logbook with one wrong letter is reported" with scenarios {
   })
 }
 
+type Thousandths = Int where 0 <= it <= 1000
+type BitFlips = u8 where it > 0
+
+test "wherever a logbook is damaged, it's reported and isn't overwritten" (
+  place: Thousandths,
+  flips: BitFlips,
+) with scenarios {
+  with_visit(() => {
+    one_saved_and_one_new()
+    var saved = saved_bytes()
+    saved[(saved.size - 1) * place / 1000] ^= flips
+    write_file("visit/saved/logbook", saved)
+    for command in [update[..], "visit scans", "visit curve iron"] {
+      expect run_command(command) == failure(damaged_logbook)
+    }
+
+    expect saved_bytes() == saved
+  })
+}
+
 test "a changed edge is reported, and nothing is saved" with scenarios {
   with_visit(() => {
     one_saved_and_one_new()
