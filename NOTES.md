@@ -20,6 +20,7 @@ Files
 - A file that couldn't be measured is tried again in each run. If its header was readable, it stays on the list when the file is removed, or is overwritten by a scan with another start time. With the same start time, the file counts as mended.
 - A file or a subfolder that can't be read is listed as rejected. So is a link inside scans/.
 - A sample's `edge_ev` and `mode` can't change once it has a scan. Its other settings can. A sample that leaves beamtime.json keeps its saved scans.
+- A saved logbook with any byte changed is refused. One from a release before that check is only refused if its parts don't fit together.
 
 Measuring
 - "Near the edge" is from 20 eV below `edge_ev` to 40 eV above. A scan needs 5 points below that, 20 in it and 20 above, with no step of over 100 eV.

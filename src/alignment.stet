@@ -24,10 +24,13 @@ pub Standard is Bytes
 // Adding `ev` to a scan's energies puts them on the standard's scale.
 pub data Shift { ev: F64, error: F64 }
 
+fn near_count() -> Int {
+  ((near_edge_end - near_edge_start) / spacing).round().to_int() else panic("it's 600")
+}
+
 // Samples the stretch near the edge evenly, with `margin` more values at each end.
 fn sample_evenly(reference: Spectrum, margin: Int) -> List<F64> {
-  count = ((near_edge_end - near_edge_start) / spacing).round().to_int() else panic("it's 600")
-  List.filled_by(count + 2 * margin, i => {
+  List.filled_by(near_count() + 2 * margin, i => {
     reference.estimated_at(near_edge_start + spacing * F64(i - margin))
   })
 }
@@ -44,6 +47,8 @@ pub fn Standard.new(reference: Spectrum) -> Standard {
   length = values.sum(value => (value - center).powi(2)).sqrt()
   Standard { values: values.map(value => (value - center) / length) }
 }
+
+pub fn Standard.is_usable(self) -> Bool { @values.size == near_count() }
 
 // Returns the share of the standard's variation that no gain and offset of `values` can explain.
 fn Standard.mismatch(self, values: [F64]) -> F64 {

@@ -3,11 +3,13 @@ import bytes
 import error
 import io
 import json
+import sha256
 import system
 import ./beamtime { Beamtime }
 import ./logbook { Delivery, Logbook, SetupChanged, keeps_series }
 
 const start_over: LogLine = "To start over from the files in scans/, remove saved/"
+const digest_size = 32
 
 pub fn read_beamtime(folder: Path) -> Beamtime {
   Beamtime.read(io.read("{folder}/beamtime.json")) catch json.Error(problem) {
@@ -20,8 +22,22 @@ pub fn read_logbook(folder: Path) -> Logbook {
     return Logbook()
   }
 
-  bytes.try_decode<Logbook>(saved)
-    else fail error.other("saved/logbook is damaged, or from a newer version. {start_over}")
+  // One that has no digest may have been damaged, and still decode.
+  if bytes.try_decode<Logbook>(without_digest(saved)) is some(logbook) and logbook.is_usable() {
+    return logbook
+  }
+
+  fail error.other("saved/logbook is damaged, or from a newer version. {start_over}")
+}
+
+// A saved logbook ends with the digest of the rest, since most changed bytes would still decode.
+fn with_digest(encoded: [u8]) -> List<u8> { concat([encoded, sha256.sha256(encoded)]) }
+
+// Earlier releases saved no digest. A wrong one is left on, and nothing decodes with bytes to
+// spare.
+fn without_digest(saved: [u8]) -> [u8] {
+  encoded = saved.first_items(max(saved.size - digest_size, 0))
+  if saved[encoded.size..] == sha256.sha256(encoded)[..] { encoded } else { saved }
 }
 
 fn is_hidden(name: Str) -> Bool { name.starts_with(".") or name.contains("/.") }
@@ -54,10 +70,10 @@ fn read_scans(folder: Path, logbook: Logbook) -> Delivery {
 }
 
 fn save_logbook(folder: Path, logbook: Logbook) {
-  claim before io.save(_, contents) { contents == bytes.encode(logbook) }
+  claim before io.save(_, contents) { contents == with_digest(bytes.encode(logbook)) }
   claim if succeeds { io.save returned _ }
 
-  io.save("{folder}/saved/logbook", bytes.encode(logbook))
+  io.save("{folder}/saved/logbook", with_digest(bytes.encode(logbook)))
 }
 
 // Folds in the newly finished scans. Returns the logbook as it was saved, and how many there were.

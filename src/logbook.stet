@@ -135,6 +135,16 @@ pub fn Delivery.add(edit self, logbook: Logbook, file: Str, contents: [u8]) {
 
 pub fn Logbook.new() -> Logbook { Logbook {} }
 
+// Whether the parts of a logbook that was read from a file fit together.
+pub fn Logbook.is_usable(self) -> Bool {
+  @foils.all(foil => foil.standard.is_usable()) and @series.all((name, series) => {
+    @setups.has(name)
+      and not series.energies.is_empty()
+      and not series.scans.is_empty()
+      and series.scans.all(scan => scan.curve.is_usable(series.energies.size))
+  })
+}
+
 // The edge that a sample's saved energies are counted from. The sample has to have a series.
 pub fn Logbook.edge_ev(self, sample: Str) -> F64 { @setups[sample].edge_ev }
 

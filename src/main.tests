@@ -430,13 +430,13 @@ test "mistakes are explained" with scenarios {
 }
 
 const start_over = "To start over from the files in scans/, remove saved/"
+const damaged_logbook = "saved/logbook is damaged, or from a newer version. {start_over}"
 
 test "a damaged logbook is reported, and isn't overwritten" with scenarios {
   with_visit(() => {
     _ = output_of(update)
     write_file("visit/saved/logbook", "junk")
-    expect run_command(update)
-      == failure("saved/logbook is damaged, or from a newer version. {start_over}")
+    expect run_command(update) == failure(damaged_logbook)
     expect read_file("visit/saved/logbook") == "junk"
   })
 }
@@ -447,16 +447,16 @@ fn one_saved_and_one_new() {
   finish_scan("iron", "A", 1, Recipe { seed: 1 })
 }
 
-const damaged_logbook = "saved/logbook is damaged, or from a newer version. {start_over}"
-
 fn saved_bytes() -> List<u8> {
   read_file_bytes("visit/saved/logbook") else panic("it was saved")
 }
 
 test "a logbook with one wrong letter is reported" with scenarios {
+  is_from_before_digests = each(false, true)
   with_visit(() => {
     one_saved_and_one_new()
     var saved = saved_bytes()
+    if is_from_before_digests { saved.truncate(saved.size - 32) }
     at = saved.find_bytes("iron") else panic("it names its sample")
     saved[at + 1] = 'u'
     write_file("visit/saved/logbook", saved)
@@ -481,6 +481,15 @@ test "wherever a logbook is damaged, it's reported and isn't overwritten" (
     }
 
     expect saved_bytes() == saved
+  })
+}
+
+test "a logbook from before there were digests still opens" with scenarios {
+  with_visit(() => {
+    one_saved_and_one_new()
+    saved = saved_bytes()
+    write_file("visit/saved/logbook", saved[..saved.size - 32])
+    expect output_of(update).starts_with("Took in 1 new scan.\n\niron: 2 scans averaged")
   })
 }
 

@@ -35,6 +35,18 @@ pub data Curve {
 
 pub Curve is Bytes
 
+// Whether the curve has all its parts, and numbers that can be worked with.
+pub fn Curve.is_usable(self, energy_count: Int) -> Bool {
+  @values.size == energy_count
+    and @bands.size == band_count
+    and @values.all(value => is_workable(value else 0.0))
+    and @bands.all(
+      band => is_workable(band.level) and is_workable(1.0 / band.error) and is_workable(band.error)
+    )
+}
+
+fn is_workable(value: F64) -> Bool { value.abs() < 1e100 }
+
 pub type Problem =
   | reference(spectrum.Problem)
   | signal(spectrum.Problem)
