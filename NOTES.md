@@ -2,6 +2,11 @@
 
 ## Open questions
 - **Are rejected scans with the same readings but different start times copies?** For a hold they count separately, since a dead detector gives the same readings in every scan.
+- **Should one or two scans be enough to meet a target?** They are, though it takes three to show damage or an odd scan. A lone scan with a jump of 30% gave "stop, as every target is met". Asking for three would cost time on strong samples.
+- **When a spot's first scan differs from all the rest, which is to be believed?** If it's faulty near the edge, or has a jump of under ten times its noise, that can look like damage, and it alone is averaged. The other way round, real damage is missed if it changes the curve most away from the edge, or is over in a scan or two of noisy data. Then the undamaged scans are rejected as odd, and the damaged ones are averaged. Both could be reported as "check this spot" instead.
+- **Should coarse scans be given a wider tolerance?** With steps of 2 eV or more across a sharp edge, a drift of about 1 eV can pass for damage. So can a change of step size at one spot. Allowing for that would hide real damage of the same size. Steps of 1 eV or less, kept the same, avoid it.
+- **Should a start time that's far from the others be refused?** It's believed. A scan dated next year stays the latest, so its sample and spot are taken to be in the beam, and "continue at this spot" was printed while the spot really in use was damaged.
+- **Should a file that names a sample wrongly, or isn't UTF-8, stop the advice?** Each is listed as rejected, but none counts toward a listed sample's hold. So one Latin-1 degree sign in every header leaves the advice at "change samples" for ever.
 
 ## Rules that must always hold
 1. Each scan counts once in its sample's average, or is listed as rejected with a reason. Running the command again or copying a file never counts it twice.
@@ -15,8 +20,8 @@
 
 ## Other rules
 Files
-- Files whose names begin with a dot are ignored. Sample and spot names are compared exactly. A start time with no offset is taken as UTC.
-- A scan is a repeat if its readings, or its sample and start time, were already taken. So editing a file that was taken changes nothing until saved/ is removed.
+- Files whose names begin with a dot are ignored. Every other file in scans/ is read whole in each update, so large images belong elsewhere. Sample and spot names are compared exactly. A start time with no offset is taken as UTC.
+- A scan is a repeat if its readings, or its sample and start time, were already taken. So editing a file that was taken only gets it listed as a repeat, until saved/ is removed.
 - A file that couldn't be measured is tried again in each run. If its header was readable, it stays on the list when the file is removed, or is overwritten by a scan with another start time. With the same start time, the file counts as mended.
 - A file or a subfolder that can't be read is listed as rejected. So is a link inside scans/.
 - A sample's `edge_ev` and `mode` can't change once it has a scan. Its other settings can. A sample that leaves beamtime.json keeps its saved scans.
@@ -39,7 +44,7 @@ Damage
 - The scans that had already changed by more than the sample's tolerance when damage was detected leave the average too.
 - A scan takes no part in finding damage if it departs from its spot's others most away from the edge, or if it jumps there from most of them by over ten times its noise.
 - Scans that follow damage have no say in which of the spot's earlier scans are faulty, as long as the damage itself changed the curve most near the edge.
-- A spot's first scan is what the others are compared with. If it's faulty near the edge, that looks like damage. Remove its file and saved/ to recover.
+- A spot's first sound scan is what the others are compared with. If a fault in it was taken for damage, remove its file and saved/ to recover.
 - After damage, every spot on that sample is planned for only as many scans as its worst spot gave. Rejected and unfinished scans use up a spot too, and the plan never goes back to an earlier spot.
 
 Planning

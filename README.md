@@ -88,7 +88,8 @@ Proved, of scans:
   never has two with the same start time. So a rerun or a copy never counts a scan twice. Reading the
   header, and spotting a copy whose header was changed, are only tested.
 - No update loses or changes a measured scan. A rejected one that's on the list by its sample, spot
-  and start time stays there when its file is removed, until that scan is measured.
+  and start time stays there when its file is removed or overwritten, until that scan is measured or
+  its file is mended.
 - After an update, the average of each sample in beamtime.json is worked out from just its scans that
   weren't rejected, and other samples are as they were. The report has as many Rejected lines as there
   are scans left out and files refused.
@@ -98,7 +99,7 @@ Proved, of scans:
 - An update takes the lock before it reads the logbook, saves one that keeps all of its measured scans
   and damage, and advises from the one that it saved. No other command changes a file.
 
-Proved, of the advice, going by the scans on record and the times in beamtime.json:
+Proved, of the advice, going by the scans on record, their start times and the times in beamtime.json:
 - The plan's scans, moves and sample changes fit in the minutes left. Each visit's minutes are its
   time rounded up, and their sum, which heads the printed plan, fits too.
 - It only stays on the sample in the beam, which is the one that you named or else that of the latest
@@ -118,13 +119,14 @@ Only tested:
   every scan and planning nothing. Nor is it proved that no other plan does better.
 - Reading files, telling which are unfinished, and the reason that's given for a rejection.
 - Alignment, glitches, damage, and the arithmetic of averages and noise. The tests use made-up scans
-  whose true curve is known. It hasn't been tried on a real beamline's data.
+  whose true curve is known. It hasn't been tried on a real beamline's data. Damage can be missed, or
+  reported where there's none, in the cases at the top of NOTES.md.
 - The rest of the printed text. One test reads printed plans and acts them out.
 - That the logbook reads back as it was saved, through crashes, a failing disk and several runs at
   once.
 
-Checked as it runs: it can't write outside saved/, and it refuses a saved logbook whose scans are
-repeated or out of order. The proofs are about runs that finish, and don't rule out a panic.
+Checked as it runs: it can't write outside saved/, and it refuses a saved logbook that has been
+damaged, or whose scans are repeated or out of order. The proofs are about runs that finish, and don't rule out a panic.
 
 Two days of one-minute scans, with 1,000 points each, take about 3 seconds to fold in at once, and a
 later update takes under a second.
