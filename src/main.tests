@@ -4,7 +4,7 @@ import server/scenarios {
   CommandResult, check_all_or_nothing, check_concurrent, read_file, read_file_bytes, run_command,
   write_file,
 }
-import ./synthetic { Recipe, missed }
+import ./synthetic { Recipe, Ripples, Steps, missed }
 
 const settings = `
   {"sample_change_seconds": 600, "spot_move_seconds": 60, "samples": [
@@ -350,6 +350,33 @@ test "a detector that sticks above the edge doesn't meet the target" with scenar
     expect output.contains("iron: 1 scan averaged, noise 0.005")
     expect output.contains("  stuck.xdi: a detector reads the same")
     expect output.ends_with("Next: continue scanning iron at this spot.\n")
+  })
+}
+
+test "an unchanging sample's scans are all averaged, with coarse steps outside the edge"
+    with scenarios {
+  (steps, count, drift) = each(
+    (Steps { below: 10.0, across: 2.0 }, 4, -0.01),
+    (Steps {}, 8, 0.0),
+    (Steps {}, 8, 1.0),
+    (Steps {}, 8, -1.0),
+    (Steps { above: 3.0, end: 200.0 }, 8, 2.0),
+    (Steps { above: 3.0, end: 200.0 }, 8, -2.0),
+  )
+  with_visit(() => {
+    for at in 0..count {
+      finish_scan("iron", "A", at, Recipe {
+        seed: at,
+        noise: 0.002,
+        drift: drift * F64(at) / F64(count - 1),
+        steps,
+        ripples: Ripples { height: 0.17 },
+      })
+    }
+
+    output = output_of(update)
+    expect not output.contains("Beam damage") and not output.contains("Rejected")
+    expect output.contains("iron: {count} scans averaged")
   })
 }
 

@@ -14,6 +14,27 @@ pub fn energies(stride: Stride = 1) -> List<F64> {
     + List.filled_by(120, i => 50.0 + 2.5 * F64(i))
 }
 
+// The steps of a scan from -100 to `end`, which change just at each end of the stretch near the
+// edge.
+pub data Steps { below: F64 = 5.0, across: F64 = 0.5, above: F64 = 5.0, end: F64 = 160.0 }
+
+fn Steps.energies(self) -> List<F64> {
+  var all: List<F64> = [-100.0]
+  loop {
+    last = all[all.size - 1]
+    if last >= @end { return all }
+    all.push(last + if last < -20.0 { @below } else if last < 40.0 { @across } else { @above })
+  }
+}
+
+// Strong ripples above the edge, which pull on a line that's fitted through them.
+pub data Ripples { height: F64 = 0.0, phase: F64 = 0.0 }
+
+fn Ripples.at(self, energy: F64) -> F64 {
+  wave = (2.0 * max(energy - 10.0, 0.0).sqrt() + @phase).sin()
+  @height * wave * (-max(energy, 0.0) / 100.0).exp() * edge(energy - 25.0)
+}
+
 fn peak(energy: F64, center: F64, width: F64) -> F64 {
   (-((energy - center) / width).powi(2)).exp()
 }
@@ -49,6 +70,8 @@ pub data Recipe {
   thickness: F64 = 1.0,
   points: Size = 300,  // With fewer, the scan ends at a lower energy.
   stride: Stride = 1,
+  steps: Steps? = none,  // in place of `points` and `stride`
+  ripples: Ripples = Ripples {},
 }
 
 // The beam missed the sample, so the scan shows no edge.
@@ -56,9 +79,11 @@ pub fn missed(seed: Int) -> Recipe { Recipe { seed, thickness: 0.0 } }
 
 pub fn Recipe.rows(self) -> List<Row> {
   var rng = random.new(@seed)
-  energies(@stride).first_items(@points).map(nominal => {
+  grid = @steps?.energies() else copy energies(@stride).first_items(@points)
+  grid.map(nominal => {
     energy = nominal + @drift
     shape = absorption(energy)
+      + @ripples.at(energy)
       - @damage * peak(energy, 8.0, 4.0)
       + @noise * rng.normal()
       + if energy > @jump_at { @jump } else { 0.0 }
