@@ -1,5 +1,5 @@
 import random
-import ./synthetic { Recipe, measure_all }
+import ./synthetic { Recipe, Ripples, Steps, measure_all }
 
 fn scans_of(spot: Str, first_minute: Int, curves: [Curve]) -> List<Scan> {
   List.filled_by(curves.size, at => {
@@ -155,4 +155,75 @@ test "jumps far from the edge neither pass for damage nor hide it" (jumps: Jumps
   expected = List.filled_by(7, at => if jumps.any(jump => jump.scan == at) { "o" } else { "a" })
   expect series_with(jumps, 0.0).outcomes() == expected.join("")
   expect series_with(jumps, 0.018).damage.has("A")
+}
+
+type RippleHeight = Int where 10 <= it <= 20
+type RipplePhase = Int where 0 <= it <= 12
+type CoarseStep = Int where 1 <= it <= 10
+type StepsAbove = Int where 25 <= it <= 40
+
+// A sample's ripples, and the steps that it's scanned with.
+data Setup {
+  percent: RippleHeight,
+  half_radians: RipplePhase,
+  is_sparse_below: Bool,
+  has_half_steps: Bool,
+  step_above: CoarseStep,
+  steps_above: StepsAbove,
+}
+
+fn Setup.recipe(self, seed: Int, drift: F64) -> Recipe {
+  steps = Steps {
+    below: if @is_sparse_below { 10.0 } else { 5.0 },
+    across: if @has_half_steps { 0.5 } else { 1.0 },
+    above: F64(@step_above),
+    end: F64(40 + max(@step_above * @steps_above, 60)),
+  }
+
+  ripples = Ripples { height: F64(@percent) / 100.0, phase: F64(@half_radians) / 2.0 }
+  Recipe { seed, noise: 0.002, drift, steps, ripples }
+}
+
+fn reviewed(recipes: [Recipe]) -> Series {
+  (energies, curves) = measure_all(recipes)
+  var series = Series(energies)
+  for scan in scans_of("A", 0, curves) { series.add(scan) }
+  series.review(0.02)
+  series
+}
+
+type TenthsOfEv = Int where -20 <= it <= 20
+
+// The energy scale leaps after the first scan, and then creeps on until the eighth.
+fn drifting(setup: Setup, leap: TenthsOfEv, last: TenthsOfEv) -> List<Recipe> {
+  List.filled_by(8, at => {
+    tenths = if at == 0 { 0.0 } else { F64(leap) + F64((last - leap) * (at - 1)) / 6.0 }
+    setup.recipe(at, tenths / 10.0)
+  })
+}
+
+test "drift neither passes for damage nor hides it, with fine steps across the edge" (
+  setup: Setup,
+  leap: TenthsOfEv,
+  last: TenthsOfEv,
+) {
+  var recipes = drifting(setup, leap, last)
+  expect reviewed(recipes).damage.is_empty()
+
+  for at, edit recipe in recipes { recipe.damage = 0.018 * F64(at) }
+  expect reviewed(recipes).damage.has("A")
+}
+
+type SteadyDrift = Int where -20 <= it <= 20
+type AboveEdge = Int where 40 <= it <= 100
+type UsualSetup = Setup where it.step_above <= 5
+
+test "sound scans are all averaged, though they drift steadily or one has lost a reading" (
+  setup: UsualSetup,
+  tenths: SteadyDrift,
+  lost: (Place, AboveEdge)?,
+) {
+  var recipes = List.filled_by(8, at => setup.recipe(at, F64(tenths * at) / 70.0))
+  if lost is some((at, energy)) { recipes[at].lost_at = F64(energy) }
+  expect reviewed(recipes).outcomes() == "aaaaaaaa"
 }

@@ -72,6 +72,7 @@ pub data Recipe {
   stride: Stride = 1,
   steps: Steps? = none,  // in place of `points` and `stride`
   ripples: Ripples = Ripples {},
+  lost_at: F64? = none,  // The first point from this energy on has no incident reading.
 }
 
 // The beam missed the sample, so the scan shows no edge.
@@ -80,6 +81,7 @@ pub fn missed(seed: Int) -> Recipe { Recipe { seed, thickness: 0.0 } }
 pub fn Recipe.rows(self) -> List<Row> {
   var rng = random.new(@seed)
   grid = @steps?.energies() else copy energies(@stride).first_items(@points)
+  lost = grid.first_where(nominal => @lost_at is some(energy) and nominal >= energy)
   grid.map(nominal => {
     energy = nominal + @drift
     shape = absorption(energy)
@@ -91,7 +93,7 @@ pub fn Recipe.rows(self) -> List<Row> {
     transmitted = incident * (-@thickness * (0.5 - 0.0005 * energy + shape)).exp()
     Row {
       energy: 7112.0 + nominal,
-      incident,
+      incident: if nominal == lost { 0.0 } else { incident },
       transmitted,
       reference: transmitted * (-(0.3 + foil(energy) + 0.002 * rng.normal())).exp(),
       fluorescence: incident * @thickness * 0.001 * (0.2 + shape),
