@@ -31,7 +31,8 @@ Measuring
 - "Near the edge" is from 20 eV below `edge_ev` to 40 eV above. A scan needs 5 points below that, 20 in it and 20 above, with no step of over 100 eV.
 - Scans are shifted, by under 10 eV, to match the reference of the first good scan at their `edge_ev`, whichever sample that was. Energies aren't calibrated to a table.
 - A sample's first good scan sets its energies. A later scan is rejected if either end is over 15 eV from that one's, so a longer or shorter kind of scan needs a sample name of its own.
-- Curves are scaled to 0 below the edge and 1 above, with each side's straight-line background removed.
+- Curves are scaled to 0 below the edge and 1 above, with each side's straight-line background removed. A sample's first good scan is scaled by its own points. Each later one is scaled to match the earliest, over the energies that both measured.
+- Saved scans keep the scale that they were given. To be rid of false damage that an earlier release recorded, remove saved/.
 - A spike, a dip in the beam or an impossible reading only costs that point. A real peak that's just one or two points wide may be taken for a spike.
 - A scan is rejected for over 3 such points in a row, for over 5% of them, or for a sudden tenfold change in the beam.
 - A scan is rejected for a stuck detector if `itrans`, `irefer` or, in fluorescence, `ifluor` reads the same for 10 points in a row. Zeros that end within 20 eV above `edge_ev` are allowed.

@@ -439,7 +439,7 @@ fn Logbook.take_in(edit self, beamtime: Beamtime, arrival: Arrival) -> Refusal? 
     rows,
     sample,
     foil?.standard,
-    @series.get(sample.name)?.energies,
+    @series.get(sample.name)?.earliest_curve(),
   ) catch problem {
     return Refusal { file, reason: problem.message(), label }
   }

@@ -45,6 +45,10 @@ pub fn Curve.is_usable(self, energy_count: Int) -> Bool {
     )
 }
 
+pub fn Curve.points(self, energies: [F64]) -> List<Point> {
+  List.filled_by(energies.size, at => Point { energy: energies[at], value: @values[at] })
+}
+
 fn is_workable(value: F64) -> Bool { value.abs() < 1e100 }
 
 pub type Problem =
@@ -74,11 +78,12 @@ pub fn Problem.message(self) -> Text {
 // The standard and the energies are the ones that were given, or this scan's own if it's the first.
 pub data Measurement { curve: Curve, standard: Standard, energies: List<F64> }
 
+// `earlier` is the curve of the sample's earliest scan, whose energies and scale this one takes.
 pub fn measure(
   raw_rows: [Row],
   sample: Sample,
   known_standard: Standard?,
-  known_energies: [F64]?,
+  earlier: [Point]?,
 ) -> Measurement {
   rows = mark_beam_dips(raw_rows)
   check_readings(rows, sample)
@@ -93,7 +98,7 @@ pub fn measure(
 
   standard = known_standard else (Standard(reference) catch e { fail Problem.alignment(e) })
   shift = standard.align(reference) catch problem { fail Problem.alignment(problem) }
-  signal = read_channel(
+  var signal = read_channel(
     rows,
     shift.ev - sample.edge_ev,
     row => absorption(row, sample.mode),
@@ -102,8 +107,9 @@ pub fn measure(
   }
 
   own_energies = signal.points.map(point => point.energy)
-  energies = known_energies else own_energies[..]
+  energies = earlier?.map(point => point.energy) else own_energies
   if not covers_same_range(own_energies, energies) { fail Problem.other_range }
+  if earlier is some(points) { signal.scale_like(points) }
 
   curve = Curve {
     shift_ev: shift.ev,

@@ -1,6 +1,6 @@
 import random
 import ./statistics { root_mean_square }
-import ./synthetic { Recipe, iron }
+import ./synthetic { Recipe, Ripples, Steps, iron }
 
 fn first() -> Measurement {
   measure(Recipe { seed: 0, noise: 0.0 }.rows(), iron(), none, none)
@@ -8,7 +8,7 @@ fn first() -> Measurement {
 
 fn measure_later(rows: [Row], sample: Sample = iron()) -> Curve {
   known = first()
-  measure(rows, sample, known.standard, known.energies[..]).curve
+  measure(rows, sample, known.standard, known.curve.points(known.energies)).curve
 }
 
 test "a drifted scan of a thinner spot lands on the first scan's curve" {
@@ -121,4 +121,12 @@ test "a detector that counts few photons, and none below the edge, isn't stuck" 
   }
 
   expect measure_later(rows, Sample { ..iron(), mode: :fluorescence }).noise > 0.1
+}
+
+// Saved averages can only be compared with new ones while this stays as earlier releases had it.
+test "a sample's first scan is scaled by its own points" {
+  recipe = Recipe { seed: 0, steps: Steps {}, ripples: Ripples { height: 0.17 } }
+  values = measure(recipe.rows(), iron(), none, none).curve.values
+  expect [0, 72, 160].map(at => values[at]?.to_fixed(6) else "")
+    == ["0.001677", "1.366908", "0.988829"]
 }

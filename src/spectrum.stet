@@ -20,6 +20,9 @@ const min_noise = 1e-6
 // A smaller step than this is rounding in the fit of a flat curve.
 const min_step = 1e-12
 
+// Away from the edge, a curve hardly changes over this many eV.
+const slight_drift = 0.25
+
 // How sharply a curve may bend near the edge: its second derivative, in edge steps per square eV.
 const typical_bend = 0.1
 
@@ -48,6 +51,59 @@ pub fn Spectrum.new(take points: List<Point>) -> Spectrum {
   set_aside_spikes(edit points)
   check_glitches(points)
 
+  noise = noise_above_edge(points, trusted: 0.9)
+  lines = fit_lines(points, noise) else fail Problem.no_edge
+  step = lines.step()
+
+  // Each side loses its own slope, which depends on how thick the sample is at this spot.
+  for edit point in points {
+    value = point.value else continue
+    point.value = (value - lines.background(point.energy)) / step
+  }
+
+  Spectrum {
+    points,
+    noise: max(noise / step, min_noise),
+    error_below: lines.error_below / step,
+    error_above: lines.error_above / step,
+  }
+}
+
+// Ripples pull on the lines, so the scale depends on just which energies they're fitted at, and one
+// point more or less can change it by as much as damage does. This scales the spectrum again, so
+// that its lines match an earlier one's over the energies that both have. If glitches have left too
+// few of those, its own scale is the best there is.
+pub fn Spectrum.scale_like(edit self, earlier: [Point]) {
+  var ours = List<Point>(), theirs = List<Point>()
+  for point in earlier {
+    energy = point.energy
+    if is_near_edge(energy) { continue }
+
+    // Reading between points flattens ripples. Halfway, it flattens both curves' alike.
+    halfway = (energy + nearest(@points, energy).energy) / 2.0
+    ours_there = value_near(@points, halfway) else continue
+    theirs_there = value_near(earlier, halfway) else continue
+    ours.push(Point { energy, value: ours_there })
+    theirs.push(Point { energy, value: theirs_there })
+  }
+
+  (some(lines), some(wanted)) = (fit_lines(ours, @noise), fit_lines(theirs, @noise)) else return
+  gain = wanted.step() / lines.step()
+  for edit point in @points {
+    value = point.value else continue
+    point.value = (value - lines.background(point.energy)) * gain + wanted.background(point.energy)
+  }
+
+  @noise = max(@noise * gain, min_noise)
+  @error_below = max(@error_below, lines.error_below) * gain
+  @error_above = max(@error_above, lines.error_above) * gain
+}
+
+// The straight lines on each side of the edge, and their errors where they meet it.
+data Lines { below: LineFit, above: LineFit, error_below: F64, error_above: F64 }
+
+// Returns none if there's no clear step from one line to the other.
+fn fit_lines(points: [Point], noise: F64) -> Lines? {
   var below = LineFit(), above = LineFit()
   for point in points {
     value = point.value else continue
@@ -55,30 +111,18 @@ pub fn Spectrum.new(take points: List<Point>) -> Spectrum {
     if point.energy > near_edge_end { above.add(point.energy, value) }
   }
 
-  step = above.value_at(0.0) - below.value_at(0.0)
-  noise = noise_above_edge(points, trusted: 0.9)
   error_below = noise * below.variance_at(0.0).sqrt()
   error_above = noise * above.variance_at(0.0).sqrt()
-  if not (step > 5.0 * error_below.hypot(error_above) and step > min_step) { fail Problem.no_edge }
+  lines = Lines { below, above, error_below, error_above }
+  step = lines.step()
+  if step > 5.0 * error_below.hypot(error_above) and step > min_step { lines } else { none }
+}
 
-  // Each side loses its own slope, which depends on how thick the sample is at this spot.
-  for edit point in points {
-    value = point.value else continue
-    background = if point.energy < 0.0 {
-      below.value_at(point.energy)
-    } else {
-      above.value_at(point.energy) - step
-    }
+fn Lines.step(self) -> F64 { @above.value_at(0.0) - @below.value_at(0.0) }
 
-    point.value = (value - background) / step
-  }
-
-  Spectrum {
-    points,
-    noise: max(noise / step, min_noise),
-    error_below: error_below / step,
-    error_above: error_above / step,
-  }
+// What the curve would be with no edge.
+fn Lines.background(self, energy: F64) -> F64 {
+  if energy < 0.0 { @below.value_at(energy) } else { @above.value_at(energy) - @step() }
 }
 
 fn check_coverage(points: [Point]) {
@@ -142,11 +186,26 @@ fn interpolate(left: Point, right: Point, energy: F64) -> F64? {
 }
 
 // Returns none outside the scan and next to a glitch.
-pub fn Spectrum.measured_at(self, energy: F64) -> F64? {
-  at = @points.partition_point(point => point.energy < energy)
-  right = try @points.get(at)
+fn value_at(points: [Point], energy: F64) -> F64? {
+  at = points.partition_point(point => point.energy < energy)
+  right = try points.get(at)
   if right.energy == energy { return right.value }
-  interpolate(try @points.get(at - 1), right, energy)
+  interpolate(try points.get(at - 1), right, energy)
+}
+
+pub fn Spectrum.measured_at(self, energy: F64) -> F64? { value_at(@points, energy) }
+
+fn nearest(points: [Point], energy: F64) -> Point {
+  at = points.partition_point(point => point.energy < energy)
+  points[max(at - 1, 0)..].first_items(2).min_by(point => (point.energy - energy).abs())
+    else panic("a scan has points")
+}
+
+// As `value_at`, but a slight drift doesn't lose a point that's at an end or next to a glitch.
+fn value_near(points: [Point], energy: F64) -> F64? {
+  if value_at(points, energy) is some(value) { return value }
+  point = nearest(points, energy)
+  if (point.energy - energy).abs() <= slight_drift { point.value } else { none }
 }
 
 // Returns the nearest point on each side of the energy, among those that `counts`.

@@ -68,3 +68,12 @@ test "a spoiled scan is refused with its reason" {
   expect Spectrum(good[..each(0, 170)]) fails :too_few_points
   expect Spectrum(good.map(point => Point { ..point, value: 1.0 })) fails :no_edge
 }
+
+test "a spectrum keeps its own scale if it shares too few points with the earlier one" {
+  var spectrum = Spectrum(noisy_points(0.002)), earlier = noisy_points(0.002, 2)
+  for edit point in earlier[each(0, 1)..40] { point.value = none }
+
+  own = copy spectrum
+  spectrum.scale_like(earlier)
+  expect spectrum == own
+}
