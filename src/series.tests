@@ -184,11 +184,11 @@ fn Setup.recipe(self, seed: Int, drift: F64) -> Recipe {
   Recipe { seed, noise: 0.002, drift, steps, ripples }
 }
 
-fn reviewed(recipes: [Recipe]) -> Series {
+fn reviewed(recipes: [Recipe], tolerance: F64 = 0.02) -> Series {
   (energies, curves) = measure_all(recipes)
   var series = Series(energies)
   for scan in scans_of("A", 0, curves) { series.add(scan) }
-  series.review(0.02)
+  series.review(tolerance)
   series
 }
 
@@ -226,4 +226,32 @@ test "sound scans are all averaged, though they drift steadily or one has lost a
   var recipes = List.filled_by(8, at => setup.recipe(at, F64(tenths * at) / 70.0))
   if lost is some((at, energy)) { recipes[at].lost_at = F64(energy) }
   expect reviewed(recipes).outcomes() == "aaaaaaaa"
+}
+
+test "a large drift isn't damage, though it takes the fine steps away from the last band" {
+  (steps, ripples) = (Steps { above: 10.0, end: 300.0 }, Ripples { height: 0.17 })
+  recipes = List.filled_by(8, at => Recipe {
+    seed: at,
+    noise: 0.002,
+    drift: -1.25 * F64(at),
+    steps,
+    ripples,
+  })
+
+  expect reviewed(recipes).damage.is_empty()
+}
+
+test "a large drift isn't damage, though it tilts the background of a short scan's reference" {
+  (steps, foil_ripples) =
+    (Steps { above: 1.0, end: 100.0 }, Ripples { height: 0.2, phase: each(0.0, 1.5, 3.0, 4.5) })
+  drift = each(-1.25, 1.25)
+  recipes = List.filled_by(8, at => Recipe {
+    seed: at,
+    noise: 0.002,
+    drift: drift * F64(at),
+    steps,
+    foil_ripples,
+  })
+
+  expect reviewed(recipes, tolerance: 0.01).damage.is_empty()
 }

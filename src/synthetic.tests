@@ -72,6 +72,7 @@ pub data Recipe {
   stride: Stride = 1,
   steps: Steps? = none,  // in place of `points` and `stride`
   ripples: Ripples = Ripples {},
+  foil_ripples: Ripples = Ripples {},
   lost_at: F64? = none,  // The first point from this energy on has no incident reading.
 }
 
@@ -89,13 +90,14 @@ pub fn Recipe.rows(self) -> List<Row> {
       - @damage * peak(energy, 8.0, 4.0)
       + @noise * rng.normal()
       + if energy > @jump_at { @jump } else { 0.0 }
+    foil_shape = foil(energy) + @foil_ripples.at(energy)
     incident = 1e6 - 100.0 * nominal
     transmitted = incident * (-@thickness * (0.5 - 0.0005 * energy + shape)).exp()
     Row {
       energy: 7112.0 + nominal,
       incident: if nominal == lost { 0.0 } else { incident },
       transmitted,
-      reference: transmitted * (-(0.3 + foil(energy) + 0.002 * rng.normal())).exp(),
+      reference: transmitted * (-(0.3 + foil_shape + 0.002 * rng.normal())).exp(),
       fluorescence: incident * @thickness * 0.001 * (0.2 + shape),
     }
   })
