@@ -162,10 +162,11 @@ type RipplePhase = Int where 0 <= it <= 12
 type CoarseStep = Int where 1 <= it <= 10
 type StepsAbove = Int where 25 <= it <= 40
 
-// A sample's ripples, and the steps that it's scanned with.
+// The ripples of a sample and its foil, and the steps that they're scanned with.
 data Setup {
   percent: RippleHeight,
   half_radians: RipplePhase,
+  foil_half_radians: RipplePhase,
   is_sparse_below: Bool,
   has_half_steps: Bool,
   step_above: CoarseStep,
@@ -181,7 +182,8 @@ fn Setup.recipe(self, seed: Int, drift: F64) -> Recipe {
   }
 
   ripples = Ripples { height: F64(@percent) / 100.0, phase: F64(@half_radians) / 2.0 }
-  Recipe { seed, noise: 0.002, drift, steps, ripples }
+  foil_ripples = Ripples { ..ripples, phase: F64(@foil_half_radians) / 2.0 }
+  Recipe { seed, noise: 0.002, drift, steps, ripples, foil_ripples }
 }
 
 fn reviewed(recipes: [Recipe], tolerance: F64 = 0.02) -> Series {
@@ -192,7 +194,7 @@ fn reviewed(recipes: [Recipe], tolerance: F64 = 0.02) -> Series {
   series
 }
 
-type TenthsOfEv = Int where -20 <= it <= 20
+type TenthsOfEv = Int where -95 <= it <= 95
 
 // The energy scale leaps after the first scan, and then creeps on until the eighth.
 fn drifting(setup: Setup, leap: TenthsOfEv, last: TenthsOfEv) -> List<Recipe> {

@@ -18,7 +18,7 @@ pub fn energies(stride: Stride = 1) -> List<F64> {
 // edge.
 pub data Steps { below: F64 = 5.0, across: F64 = 0.5, above: F64 = 5.0, end: F64 = 160.0 }
 
-fn Steps.energies(self) -> List<F64> {
+pub fn Steps.energies(self) -> List<F64> {
   var all: List<F64> = [-100.0]
   loop {
     last = all[all.size - 1]
@@ -30,7 +30,7 @@ fn Steps.energies(self) -> List<F64> {
 // Strong ripples above the edge, which pull on a line that's fitted through them.
 pub data Ripples { height: F64 = 0.0, phase: F64 = 0.0 }
 
-fn Ripples.at(self, energy: F64) -> F64 {
+pub fn Ripples.at(self, energy: F64) -> F64 {
   wave = (2.0 * max(energy - 10.0, 0.0).sqrt() + @phase).sin()
   @height * wave * (-max(energy, 0.0) / 100.0).exp() * edge(energy - 25.0)
 }
