@@ -17,6 +17,7 @@
 6. A crash, a full disk or two runs at once never lose or spoil the saved averages, and my scan files are never changed.
 7. I'm never advised to spend time on a sample that's on hold.
 8. I'm told that every target is met only when that's so.
+9. Drift that the reference shows isn't taken for damage, with unchanged steps of 1 eV or less across the edge.
 
 ## Other rules
 Files
@@ -41,7 +42,7 @@ Measuring
 
 Damage
 - Damage is a trend in some 5 eV band near the edge, over one spot's scans, that's beyond both the tolerance and five standard errors. It takes three scans, since the next scan has to confirm it.
-- A band's level is less certain where glitches were bridged, in the signal or the reference, so a change there has to be larger to count.
+- A band's level is less certain where glitches were bridged, in the signal or the reference, so a change there has to be larger to count. The same goes for the part of an outer band that drift has moved onto the coarse steps outside the stretch near the edge.
 - The scans that had already changed by more than the sample's tolerance when damage was detected leave the average too.
 - A scan takes no part in finding damage if it departs from its spot's others most away from the edge, or if it jumps there from most of them by over ten times its noise.
 - Scans that follow damage have no say in which of the spot's earlier scans are faulty, as long as the damage itself changed the curve most near the edge.

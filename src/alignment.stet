@@ -74,11 +74,48 @@ pub fn Standard.align(self, reference: Spectrum) -> Shift {
 
   measured_points = reference.points.count(point => is_near_edge(point.energy))
   noise_error = spacing * (lowest / (curvature * F64(measured_points))).sqrt()
+  pull = @background_pull(values[best..best + @values.size], best - max_lag, reference.kink)
   Shift {
-    ev: spacing * (F64(max_lag - best) - offset),
+    ev: spacing * (F64(max_lag - best) - offset) - pull,
     error: noise_error.hypot(glitch_error(reference, values[max_lag..max_lag + @values.size])),
   }
 }
+
+// What's left of `values` without the gain and offset of the standard that fit them best.
+fn Standard.residue(self, values: [F64]) -> List<F64> {
+  (offset, gain) = (mean(values), fit(values, @values))
+  List.filled_by(values.size, at => values[at] - offset - gain * @values[at])
+}
+
+// Is flat below the edge and rises above it, as that's seen in a scan which has slid by `lag`.
+fn ramp(lag: Int) -> List<F64> {
+  List.filled_by(near_count(), at => max(near_edge_start + spacing * F64(at + lag), 0.0))
+}
+
+// Drift changes the background that's taken from a reference. Its kink slides along the curve, and
+// other ripples tilt the line above the edge. Returns how many eV of the shift are due to that.
+// `values` are the reference's, and match the standard at `lag`.
+fn Standard.background_pull(self, values: [F64], lag: Int, kink: F64) -> F64 {
+  count = @values.size
+  (still, slid) = (ramp(0), ramp(lag))
+  slide = List.filled_by(count, at => kink * (still[at] - slid[at]))
+  slopes = @residue(List.filled_by(count, at => {
+    (@values[min(at + 1, count - 1)] - @values[max(at - 1, 0)]) / (2.0 * spacing)
+  }))
+
+  // Part of a tilt looks just like a shift, so it's measured by the rest. What has slid in from
+  // outside the stretch near the edge may be too coarse to go by.
+  pull_of_tilt = fit(still, slopes)
+  telltale = @residue(List.filled_by(count, at => still[at] - pull_of_tilt * slopes[at]))
+  misfit = @residue(List.filled_by(count, at => values[at] - slide[at]))
+  (start, end) = (max(-lag, 0), count - max(lag, 0))
+  tilt = fit(misfit[start..end], telltale[start..end])
+
+  (fit(slide, slopes) + tilt * pull_of_tilt) / fit(values, @values)
+}
+
+// The multiple of `shape` that fits the values best.
+fn fit(values: [F64], shape: [F64]) -> F64 { math.dot(values, shape) / math.dot(shape, shape) }
 
 // How far the lines that bridge glitches may have pulled the shift. They pull hardest where the
 // reference is steep. `values` are its even samples near the edge.

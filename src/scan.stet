@@ -3,7 +3,7 @@ import bytes { Bytes }
 import ./alignment { Shift, Standard }
 import ./beamtime { Mode, Sample }
 import ./scan_file { Row }
-import ./spectrum { Point, Spectrum, near_edge_start }
+import ./spectrum { Point, Spectrum, is_near_edge, near_edge_start }
 import ./statistics { around, mean, median }
 
 // The stretch near the edge is cut into bands, each of which is watched for damage.
@@ -208,7 +208,15 @@ fn measure_band(signal: Spectrum, shift: Shift, band: Int) -> Band {
   slope = (signal.estimated_at(end) - signal.estimated_at(start)) / band_width
   noise_error = point_error.hypot(signal.baseline_error(level)).hypot(slope * shift.error)
 
-  // Where there were glitches, the level is partly a guess.
-  glitch_error = mean(energies.map(energy => signal.bridge_error(energy)))
-  Band { level, error: noise_error.hypot(glitch_error) }
+  // The level is partly a guess where there were glitches, and where drift has brought in the steps
+  // from outside the stretch near the edge, which may be much coarser.
+  guess_error = mean(energies.map(energy => {
+    if is_near_edge(energy - shift.ev) {
+      signal.bridge_error(energy)
+    } else {
+      signal.gap_error(energy)
+    }
+  }))
+
+  Band { level, error: noise_error.hypot(guess_error) }
 }

@@ -39,6 +39,7 @@ pub table Problem | message: Str {
 pub type Spectrum {
   pub readonly points: List<Point>,  // in order of rising energy
   pub readonly noise: F64,  // of one point, as a share of the edge step
+  pub readonly kink: F64,  // how much steeper the background that it lost is above the edge
   error_below: F64,  // of the line that's fitted below the edge, where it meets the edge
   error_above: F64,
 }
@@ -64,6 +65,7 @@ pub fn Spectrum.new(take points: List<Point>) -> Spectrum {
   Spectrum {
     points,
     noise: max(noise / step, min_noise),
+    kink: lines.kink() / step,
     error_below: lines.error_below / step,
     error_above: lines.error_above / step,
   }
@@ -95,6 +97,7 @@ pub fn Spectrum.scale_like(edit self, earlier: [Point]) {
   }
 
   @noise = max(@noise * gain, min_noise)
+  @kink = (@kink + lines.kink()) * gain - wanted.kink()
   @error_below = max(@error_below, lines.error_below) * gain
   @error_above = max(@error_above, lines.error_above) * gain
 }
@@ -119,6 +122,8 @@ fn fit_lines(points: [Point], noise: F64) -> Lines? {
 }
 
 fn Lines.step(self) -> F64 { @above.value_at(0.0) - @below.value_at(0.0) }
+
+fn Lines.kink(self) -> F64 { @above.slope() - @below.slope() }
 
 // What the curve would be with no edge.
 fn Lines.background(self, energy: F64) -> F64 {
@@ -232,7 +237,12 @@ fn Spectrum.sag(self, energy: F64, counts: fn(Point) -> Bool) -> F64 {
   typical_bend * (energy - left.energy) * (right.energy - energy) / 2.0
 }
 
-// How much further off `estimated_at` may be for having bridged glitches. It's 0 away from them.
+// How far off `estimated_at` may be, for the gap between the points that it goes by.
+pub fn Spectrum.gap_error(self, energy: F64) -> F64 {
+  @sag(energy, point => point.value is not none)
+}
+
+// The part of that which is due to glitches. It's 0 away from them.
 pub fn Spectrum.bridge_error(self, energy: F64) -> F64 {
-  @sag(energy, point => point.value is not none) - @sag(energy, _ => true)
+  @gap_error(energy) - @sag(energy, _ => true)
 }
