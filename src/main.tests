@@ -408,6 +408,22 @@ test "a jump in a spot's first scan isn't beam damage" with scenarios {
   })
 }
 
+test "a spot is to be checked when its first scan is dropped for later ones" with scenarios {
+  with_visit(() => {
+    finish_scan("iron", "A", 0, Recipe { seed: 0 })
+    for at in 1..5 { finish_scan("iron", "A", at, Recipe { seed: at, jump: 0.2 }) }
+
+    output = output_of(update)
+    expect output.contains("iron: 4 scans averaged")
+    expect output.contains("Rejected:\n  iron-0.xdi: it departs from the other scans")
+    expect output.contains(
+      " eV\n  Check spot A: its first scan, iron-0.xdi, departs from the later ones, "
+        + "so they may be damaged.\n\nrust: "
+    )
+    expect plan_of(update).contains("\nNext: continue scanning iron at ")
+  })
+}
+
 test "a night of scans at a ruined spot doesn't outvote the good ones" with scenarios {
   updates_before_bed = each(true, false)
   with_visit(() => {
