@@ -171,3 +171,73 @@ test "the printed plan can be carried out, whatever has been scanned" (
 ) {
   check_printed_plan(later, settings)
 }
+
+type Shape = usual | changed | missed
+data Shot { spot: Spot, shape: Shape }
+type Shots = List<Shot> where it.size <= 6
+
+// Says which spots are to be checked, going by nothing but the printed list of scans.
+fn model_checks(logbook: Logbook) -> List<Text> {
+  measured = scans(logbook).lines()[1..].filter(line => line.words().get(3) != "-")
+  var seen = Set<Text>(), checks = List<Text>()
+  for line in measured {
+    [file, _, spot, ..] = line.words().list() else panic("it's a row of the table")
+    is_first = not seen.has(spot)
+    seen.add(spot)
+    if is_first
+        and line.contains("rejected: it departs")
+        and measured.any(other => other.words().get(2) == spot and other.ends_with("averaged")) {
+      checks.push(
+        "  Check spot {spot}: its first scan, {file}, departs from the later ones, "
+          + "so they may be damaged."
+      )
+    }
+  }
+
+  checks
+}
+
+// Returns how many spots are to be checked. The files' names run the other way from their times.
+fn check_warnings(shots: [Shot]) -> Int {
+  beamtime = Beamtime { sample_change_seconds: 600, spot_move_seconds: 60, samples: [iron()] }
+  var logbook = logbook_after(opening, beamtime), delivery = Delivery()
+  for at, shot in shots {
+    minute = opening.size + at
+    recipe = match shot.shape {
+      :usual => Recipe { seed: minute }
+      :changed => Recipe { seed: minute, jump: 0.3 }
+      :missed => missed(minute)
+    }
+
+    delivery.add(logbook, "{99 - at}", recipe.file("iron", shot.spot.name, minute))
+  }
+
+  _ = logbook.fold_in(beamtime, delivery)
+  after_plot = summary(beamtime, logbook, 0).cut_text("  Beam damage at spot a").1
+    else panic("the opening damages it")
+  checks = model_checks(logbook)
+  expect after_plot.cut_text("\n\n").0
+      .lines()
+      .filter(line => not line.contains("detected in"))
+      .join("\n")
+    == checks.join("\n")
+  expect after_plot.cut_text("Check spot").1?.contains("Beam damage") != true
+  checks.size
+}
+
+test "spots to check follow the damage, oldest first" {
+  shots = [
+    Shot { spot: :c, shape: :missed },
+    Shot { spot: :c, shape: :changed },
+    Shot { spot: :b, shape: :changed },
+    Shot { spot: :b, shape: :usual },
+    Shot { spot: :c, shape: :usual },
+  ]
+  expect check_warnings(shots[..3]) == 0
+  expect check_warnings(shots) == 2
+}
+
+test "a spot's first scan is never dropped for later ones without a warning" (shots: Shots) {
+  _ = check_warnings(shots)
+  _ = check_warnings([Shot { spot: :c, shape: :changed }] + shots)
+}
