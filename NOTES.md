@@ -3,7 +3,6 @@
 ## Open questions
 - **Are rejected scans with the same readings but different start times copies?** For a hold they count separately, since a dead detector gives the same readings in every scan.
 - **Should one or two scans be enough to meet a target?** They are, though it takes three to show damage or an odd scan. A lone scan with a jump of 30% gave "stop, as every target is met". Asking for three would cost time on strong samples.
-- **When a spot's first scan differs from all the rest, which is to be believed?** If it's faulty near the edge, or has a jump of under ten times its noise, that can look like damage, and it alone is averaged. The other way round, real damage is missed if it changes the curve most away from the edge, or is over in a scan or two of noisy data. Then the undamaged scans are rejected as odd, and the damaged ones are averaged. Both could be reported as "check this spot" instead.
 - **Should coarse scans be given a wider tolerance?** With steps of 2 eV or more across a sharp edge, a drift of about 1 eV can pass for damage. So can a change of step size at one spot. Allowing for that would hide real damage of the same size. It wasn't seen with unchanged steps of 1 eV or less.
 - **Should a start time that's far from the others be refused?** It's believed. A scan dated next year stays the latest, so its sample and spot are taken to be in the beam, and "continue at this spot" was printed while the spot really in use was damaged.
 - **Should a file that names a sample wrongly, or isn't UTF-8, stop the advice?** Each is listed as rejected, but none counts toward a listed sample's hold. So one Latin-1 degree sign in every header leaves the advice at "change samples" for ever.
@@ -47,6 +46,7 @@ Damage
 - A scan takes no part in finding damage if it departs from its spot's others most away from the edge, or if it jumps there from most of them by over ten times its noise.
 - Scans that follow damage have no say in which of the spot's earlier scans are faulty, as long as the damage itself changed the curve most near the edge.
 - A spot's first sound scan is what the others are compared with. If a fault in it was taken for damage, remove its file and saved/ to recover.
+- When a spot's earliest measured scan is rejected for departing, and a later one there is averaged, I'm told to check that spot. Those lines follow the sample's damage lines, in the order that those first scans were started. They change neither the average nor the advice.
 - After damage, every spot on that sample is planned for only as many scans as its worst spot gave. Rejected and unfinished scans use up a spot too, and the plan never goes back to an earlier spot.
 
 Planning

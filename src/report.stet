@@ -7,7 +7,7 @@ import ./beamtime { Beamtime, Minutes, Sample }
 import ./logbook { Logbook, Refusal }
 import ./plan { Need, Plan, Visit, total_minutes }
 import ./plot
-import ./series { Damage, Outcome, Series }
+import ./series { Damage, Outcome, Scan, Series }
 
 // Names come from files that other people's software wrote, so they can't be trusted on a terminal.
 fn printable(text: Str) -> Text { printf.replace_control_chars(text).replace("\n", " ") }
@@ -34,6 +34,13 @@ fn damage_note(spot: Str, damage: Damage, edge_ev: F64) -> Text {
   printable(
     "  Beam damage at spot {spot}, detected in {damage.detected_in}: "
       + "the curve near {energy} eV {direction} by {percent}% of the edge step."
+  )
+}
+
+fn check_note(first: Scan) -> Text {
+  printable(
+    "  Check spot {first.spot}: its first scan, {first.file}, departs from the later ones, "
+      + "so they may be damaged."
   )
 }
 
@@ -86,6 +93,7 @@ pub fn summary(beamtime: Beamtime, logbook: Logbook, new_count: Int) -> Text {
     }
 
     for spot, damage in series.damage { text.add("{damage_note(spot, damage, edge_ev)}\n") }
+    for first in series.outvoted_first_scans() { text.add("{check_note(first)}\n") }
   }
 
   rejected = rejections(logbook)

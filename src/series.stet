@@ -111,6 +111,16 @@ pub fn Series.averaged_scans(self) -> List<Scan> {
   @scans.filter(scan => @outcome(scan) is :averaged)
 }
 
+// The scans that were the first at their spots, and were rejected as odd while later ones there are
+// averaged, oldest first. Either such a scan was faulty, or it's the spot's only undamaged one.
+pub fn Series.outvoted_first_scans(self) -> List<Scan> {
+  @scans.filter(first => {
+    @outcome(first) is :odd(_)
+      and not @scans.any(scan => scan.spot == first.spot and scan.started < first.started)
+      and @scans.any(scan => scan.spot == first.spot and @outcome(scan) is :averaged)
+  })
+}
+
 // The average is worked out from just the scans that aren't rejected.
 pub spec fn Series.is_reviewed(self) -> Bool {
   identical(@average, average.combine(@energies, curves_of(@averaged_scans())))
