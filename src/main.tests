@@ -12,6 +12,11 @@ const settings = `
     {"name": "rust", "edge_ev": 7112, "scan_seconds": 120, "target_noise": 0.01}]}
   `
 
+const only_iron = `
+  {"sample_change_seconds": 600, "spot_move_seconds": 60, "samples": [
+    {"name": "iron", "edge_ev": 7112, "scan_seconds": 300, "target_noise": 0.002}]}
+  `
+
 const update = "visit update --minutes-left 60"
 
 fn with_visit(scene: fn()) {
@@ -335,6 +340,45 @@ test "a sample that has met its target isn't put on hold" with scenarios {
 
     expect plan_of(update)
       == "Plan for 0 of the 60 minutes left:\n\nNext: stop, as every target is met.\n"
+  })
+}
+
+test "a target is unconfirmed until three scans are averaged" with scenarios {
+  with_visit(() => {
+    write_file("visit/beamtime.json", only_iron.replace("0.002", "0.01"))
+    finish_scan("iron", "A", 0, Recipe { seed: 0, jump: 0.3 })
+    expect output_of(update).lines()[2].ends_with("(target 0.01, unconfirmed)")
+    expect output_of("visit curve iron").lines()[0].ends_with("(target 0.01, unconfirmed)")
+    expect plan_of(update).contains("    10 min  stay on iron: 2 scans, for noise near ")
+
+    finish_scan("iron", "B", 1, Recipe { seed: 1 })
+    expect plan_of("visit update -m 4") == """
+      Plan for 0 of the 4 minutes left:
+        iron is left 1 scan short, for lack of time.
+
+      Next: stop, as no useful scan fits the time and spots that are left.
+
+      """
+
+    // The third scan shows up the first, so it takes a fourth.
+    finish_scan("iron", "B", 2, Recipe { seed: 2 })
+    expect output_of(update).lines()[2].starts_with("iron: 2 scans averaged")
+    expect output_of(update).lines()[2].ends_with("(target 0.01, unconfirmed)")
+    for minute in 3..6 { finish_scan("iron", "C", minute, missed(minute)) }
+    expect plan_of(update)
+      .contains("{iron_on_hold}\n\nNext: check iron, or else stop, as no useful")
+
+    finish_scan("iron", "C", 6, Recipe { seed: 6 })
+    expect output_of(update).lines()[2].ends_with("(target 0.01, met)")
+    expect plan_of(update).ends_with("Next: stop, as every target is met.\n")
+  })
+}
+
+test "a sample that one more scan would bring to its target still wants three" with scenarios {
+  with_visit(() => {
+    finish_scan("iron", "A", 0, Recipe { seed: 0, noise: 0.0025 })
+    expect output_of(update).lines()[2].ends_with("(target 0.002)")
+    expect plan_of(update).contains("    10 min  stay on iron: 2 scans, for noise near ")
   })
 }
 
