@@ -25,13 +25,21 @@ pub data Advice {
   needs: List<Need>,
 }
 
+// No target is met on fewer than three scans, however quiet they are.
+spec fn is_good_enough(sample: Sample, average: Average?) -> Bool {
+  average is some(measured) and measured.noise <= sample.target_noise and measured.scan_count >= 3
+}
+
 pub fn has_met_target(sample: Sample, average: Average?) -> Bool {
+  claim result == is_good_enough(sample, average)
+
   average is some(measured) and measured.noise <= sample.target_noise
 }
 
 // Noise falls with the square root of the number of scans.
 fn scans_wanted(sample: Sample, average: Average?) -> Size {
-  claim (result == 0) == (average is some(measured) and measured.noise <= sample.target_noise)
+  claim (result == 0) == is_good_enough(sample, average)
+  claim (average?.scan_count else 0) + result >= 3
 
   if has_met_target(sample, average) { return 0 }
   measured = average else return trial_scans
@@ -63,9 +71,7 @@ fn spots_of(sample: Str, exposures: [Label]) -> List<Text> {
 }
 
 spec fn is_finished(sample: Sample, logbook: Logbook) -> Bool {
-  logbook.series.get(sample.name) is some(series)
-    and series.average is some(average)
-    and average.noise <= sample.target_noise
+  logbook.series.get(sample.name) is some(series) and is_good_enough(sample, series.average)
 }
 
 // The claims have their own list of a sample's spots, so that they'd catch a slip in `spots_of`.
@@ -223,6 +229,7 @@ fn rejected_in_a_row(sample: Str, logbook: Logbook) -> Size {
 fn need_of(sample: Sample, logbook: Logbook, exposures: [Label]) -> Need {
   claim result.sample == sample.name and result.scan_seconds == sample.scan_seconds
   claim (result.scans_wanted == 0) == is_finished(sample, logbook)
+  claim result.scans_done + result.scans_wanted >= 3
   claim result.is_on_hold == is_held(sample, logbook)
   claim if is_on_damaged_spot(sample.name, logbook, exposures) {
     result.wear is some(wear) and wear.scans_left_here == 0
