@@ -2,7 +2,6 @@
 
 ## Open questions
 - **Are rejected scans with the same readings but different start times copies?** For a hold they count separately, since a dead detector gives the same readings in every scan.
-- **Should one or two scans be enough to meet a target?** They are, though it takes three to show damage or an odd scan. A lone scan with a jump of 30% gave "stop, as every target is met". Asking for three would cost time on strong samples.
 - **Should coarse scans be given a wider tolerance?** With steps of 2 eV or more across a sharp edge, a drift of about 1 eV can pass for damage. So can a change of step size at one spot. Allowing for that would hide real damage of the same size. It wasn't seen with unchanged steps of 1 eV or less.
 - **Should a start time that's far from the others be refused?** It's believed. A scan dated next year stays the latest, so its sample and spot are taken to be in the beam, and "continue at this spot" was printed while the spot really in use was damaged.
 - **Should a file that names a sample wrongly, or isn't UTF-8, stop the advice?** Each is listed as rejected, but none counts toward a listed sample's hold. So one Latin-1 degree sign in every header leaves the advice at "change samples" for ever.
@@ -17,6 +16,7 @@
 7. I'm never advised to spend time on a sample that's on hold.
 8. I'm told that every target is met only when that's so.
 9. Drift that the reference shows isn't taken for damage, with unchanged steps of 1 eV or less across the edge.
+10. No target is called met on fewer than three averaged scans.
 
 ## Other rules
 Files
@@ -52,7 +52,8 @@ Damage
 Planning
 - A sample's progress is its signal-to-noise ratio as a share of its target's, up to 100%. The plan makes the sum of those as large as it can, so all samples count equally.
 - More than 2,880 minutes left is refused.
-- A sample with no average gets three trial scans. One scan can meet a target, though that's too few to show damage.
+- A sample with no average gets three trial scans. It always wants at least enough to make three averaged scans, and the plan values those like any others.
+- With low enough noise but fewer than three averaged scans, a heading has `unconfirmed` in place of `met`, in `curve` too. Such a sample can go on hold.
 - Time on each sample is rounded up to whole minutes. The mounted sample comes first, and then the others by how much they gain in a minute. With no scans yet, nothing is mounted.
 
 Holds

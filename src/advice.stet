@@ -6,8 +6,9 @@ import ./plan { Need, Overheads, Plan, Visit, Wear }
 import ./scan_file { Label }
 import ./series { Damage }
 
-// A sample that hasn't been measured gets enough scans to show its noise, and any quick damage.
-const trial_scans = 3
+// It takes this many scans to show a faulty one, or quick damage. So a sample that hasn't been
+// measured gets them as a trial, and no target is met with fewer.
+const min_scans = 3
 
 // A sample that's short of its target is on hold once this many scans in a row have been rejected.
 pub const rejections_for_hold = 3
@@ -30,10 +31,16 @@ spec fn is_good_enough(sample: Sample, average: Average?) -> Bool {
   average is some(measured) and measured.noise <= sample.target_noise and measured.scan_count >= 3
 }
 
+pub fn is_quiet_enough(sample: Sample, average: Average) -> Bool {
+  average.noise <= sample.target_noise
+}
+
 pub fn has_met_target(sample: Sample, average: Average?) -> Bool {
   claim result == is_good_enough(sample, average)
 
-  average is some(measured) and measured.noise <= sample.target_noise
+  average is some(measured)
+    and is_quiet_enough(sample, measured)
+    and measured.scan_count >= min_scans
 }
 
 // Noise falls with the square root of the number of scans.
@@ -42,11 +49,11 @@ fn scans_wanted(sample: Sample, average: Average?) -> Size {
   claim (average?.scan_count else 0) + result >= 3
 
   if has_met_target(sample, average) { return 0 }
-  measured = average else return trial_scans
+  measured = average else return min_scans
   more = F64(measured.scan_count) * ((measured.noise / sample.target_noise).powi(2) - 1.0)
 
   // The upper limit only stands for "more than could ever be measured".
-  more.ceil().to_int_clamped(1, 1 << 50)
+  max(more.ceil().to_int_clamped(1, 1 << 50), min_scans - measured.scan_count)
 }
 
 // Once a spot has been damaged, every spot is expected to last only as long as the worst one did.
@@ -242,7 +249,7 @@ fn need_of(sample: Sample, logbook: Logbook, exposures: [Label]) -> Need {
     sample: sample.name,
     scan_seconds: sample.scan_seconds,
     scans_done: 0,
-    scans_wanted: trial_scans,
+    scans_wanted: min_scans,
     wear: none,
   }
 

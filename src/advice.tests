@@ -86,6 +86,7 @@ fn check_advice(drops: [Drop], minutes: Minutes, mounted: Str) {
   logbook = logbook_after(drops)
   short = two_samples().filter(sample => {
     (logbook.series.get(sample.name)?.average?.noise else 1.0) > sample.target_noise
+      or model_history(sample.name, drops, logbook).count("a") < 3
   })
 
   held = short

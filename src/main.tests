@@ -206,7 +206,7 @@ test "the advice follows a visit from the first trial to the last target" with s
 
       """
 
-    finish_scan("rust", "A", 7, Recipe { seed: 7 })
+    for at in 7..10 { finish_scan("rust", "A", at, Recipe { seed: at }) }
     expect plan_of(update)
       == "Plan for 0 of the 60 minutes left:\n\nNext: stop, as every target is met.\n"
   })
@@ -218,7 +218,7 @@ test "a damaged sample is only planned for while it has fresh spots" with scenar
       finish_scan("iron", "A", at, Recipe { seed: at, damage: 0.1 * F64(at) })
     }
 
-    finish_scan("rust", "A", 3, Recipe { seed: 3 })
+    for at in 3..6 { finish_scan("rust", "A", at, Recipe { seed: at }) }
 
     write_file("visit/beamtime.json", settings.replace("0.002", `0.002, "spots": 3`))
     planned = plan_of(update)
@@ -300,9 +300,9 @@ test "half a copy of a rejected scan doesn't lift a hold" with scenarios {
 test "long scans after a short first look put a sample on hold, short of its target"
     with scenarios {
   with_visit(() => {
-    finish_scan("rust", "A", 0, Recipe { seed: 0 })
-    finish_scan("iron", "A", 1, Recipe { seed: 1, points: 250 })
-    for minute in 2..5 { finish_scan("iron", "A", minute, Recipe { seed: minute }) }
+    for minute in 0..3 { finish_scan("rust", "A", minute, Recipe { seed: minute }) }
+    finish_scan("iron", "A", 3, Recipe { seed: 3, points: 250 })
+    for minute in 4..7 { finish_scan("iron", "A", minute, Recipe { seed: minute }) }
 
     expect output_of(update).contains("  iron-4.xdi: it covers other energies")
     plan = "Plan for 0 of the 60 minutes left:\n{iron_on_hold}\n\n"
@@ -334,9 +334,12 @@ test "scans that depart from the rest put a sample on hold, and others get its t
 
 test "a sample that has met its target isn't put on hold" with scenarios {
   with_visit(() => {
-    finish_scan("iron", "A", 0, Recipe { seed: 0, noise: 0.001 })
-    finish_scan("rust", "A", 1, Recipe { seed: 1 })
-    for minute in 2..5 { finish_scan("rust", "A", minute, missed(minute)) }
+    for minute in 0..3 {
+      finish_scan("iron", "A", minute, Recipe { seed: minute, noise: 0.001 })
+    }
+
+    for minute in 3..6 { finish_scan("rust", "A", minute, Recipe { seed: minute }) }
+    for minute in 6..9 { finish_scan("rust", "A", minute, missed(minute)) }
 
     expect plan_of(update)
       == "Plan for 0 of the 60 minutes left:\n\nNext: stop, as every target is met.\n"
@@ -351,7 +354,8 @@ test "a target is unconfirmed until three scans are averaged" with scenarios {
     expect output_of("visit curve iron").lines()[0].ends_with("(target 0.01, unconfirmed)")
     expect plan_of(update).contains("    10 min  stay on iron: 2 scans, for noise near ")
 
-    finish_scan("iron", "B", 1, Recipe { seed: 1 })
+    // The third scan shows up the first, so it takes a fourth.
+    for minute in 1..3 { finish_scan("iron", "B", minute, Recipe { seed: minute }) }
     expect plan_of("visit update -m 4") == """
       Plan for 0 of the 4 minutes left:
         iron is left 1 scan short, for lack of time.
@@ -360,8 +364,6 @@ test "a target is unconfirmed until three scans are averaged" with scenarios {
 
       """
 
-    // The third scan shows up the first, so it takes a fourth.
-    finish_scan("iron", "B", 2, Recipe { seed: 2 })
     expect output_of(update).lines()[2].starts_with("iron: 2 scans averaged")
     expect output_of(update).lines()[2].ends_with("(target 0.01, unconfirmed)")
     for minute in 3..6 { finish_scan("iron", "C", minute, missed(minute)) }

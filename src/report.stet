@@ -1,7 +1,7 @@
 // The text that the commands print.
 import printf
 import unicode
-import ./advice { Advice, has_met_target, rejections_for_hold }
+import ./advice { Advice, has_met_target, is_quiet_enough, rejections_for_hold }
 import ./average { Average }
 import ./beamtime { Beamtime, Minutes, Sample }
 import ./logbook { Logbook, Refusal }
@@ -23,7 +23,14 @@ fn sample_heading(sample: Sample, average: Average?) -> Text {
   target = three_digits(sample.target_noise)
   measured = average else return "{name}: no scans averaged yet (target {target})"
   count = measured.scan_count.with_noun("scan", "scans")
-  status = if has_met_target(sample, average) { ", met" } else { "" }
+  status = if has_met_target(sample, average) {
+    ", met"
+  } else if is_quiet_enough(sample, measured) {
+    ", unconfirmed"
+  } else {
+    ""
+  }
+
   "{name}: {count} averaged, noise {three_digits(measured.noise)} (target {target}{status})"
 }
 
