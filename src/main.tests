@@ -212,6 +212,20 @@ test "the advice follows a visit from the first trial to the last target" with s
   })
 }
 
+test "a scan dated next year doesn't make a damaged spot sound like the one to scan"
+    with scenarios {
+  with_visit(() => {
+    finish_scan("iron", "west 2", 365 * 24 * 60, Recipe { seed: 9 })
+    for at in 0..4 {
+      finish_scan("iron", "B", at, Recipe { seed: at, damage: 0.018 * F64(at) })
+    }
+
+    output = output_of(update)
+    expect output.contains("Beam damage at spot B")
+    expect output.ends_with("Next: continue scanning iron at spot west 2.\n")
+  })
+}
+
 test "a damaged sample is only planned for while it has fresh spots" with scenarios {
   with_visit(() => {
     for at in 0..3 {
