@@ -14,7 +14,7 @@ const min_scans = 3
 pub const rejections_for_hold = 3
 
 pub type Step =
-  | keep_scanning
+  | keep_scanning(spot: Text?)  // none if the sample has no scan on record
   | move_spot
   | change_sample(needs_fresh_spot: Bool)
   | stop(is_every_target_met: Bool)
@@ -92,6 +92,23 @@ spec fn is_on_damaged_spot(sample: Str, logbook: Logbook, exposures: [Label]) ->
     and series.damage.has(spot)
 }
 
+// It's the spot of the sample's latest scan, whatever became of that, or none if there's no scan.
+spec fn is_latest_spot(spot: Text?, sample: Str, logbook: Logbook) -> Bool {
+  if spot is none {
+    every label: Label { label.sample != sample or not logbook.is_on_record(label) }
+  } else {
+    any latest: Label {
+      latest.sample == sample and latest.spot == spot and logbook.is_on_record(latest) and every other: Label {
+        other.sample != sample or not logbook.is_on_record(other) or other.started <= latest.started
+      }
+    }
+  }
+}
+
+spec fn is_damaged(spot: Text?, sample: Str, logbook: Logbook) -> Bool {
+  spot is some(name) and logbook.series.get(sample) is some(series) and series.damage.has(name)
+}
+
 // With this many moves, the scans put none on a damaged spot, and leave no spot with more than any
 // damaged one gave.
 spec fn can_stand(
@@ -144,7 +161,7 @@ spec fn is_first_step(step: Step, chosen: Plan, logbook: Logbook, exposures: [La
   first = (chosen.stay else chosen.changes.first()) else return step is :stop(_)
   is_spent = not can_stand(first.need.sample, logbook, exposures, 1, 0)
   match step {
-    :keep_scanning => chosen.stay is not none and not is_spent
+    :keep_scanning(_) => chosen.stay is not none and not is_spent
     :move_spot => chosen.stay is not none and is_spent
     :change_sample(needs_fresh_spot) => chosen.stay is none and needs_fresh_spot == is_spent
     :stop(_) => false
@@ -298,7 +315,7 @@ fn starts_with_move(visit: Visit) -> Bool { visit.need.wear?.scans_left_here == 
 
 fn next_step(chosen: Plan, needs: [Need]) -> Step {
   if chosen.stay is some(visit) {
-    return if starts_with_move(visit) { :move_spot } else { :keep_scanning }
+    return if starts_with_move(visit) { :move_spot } else { :keep_scanning(none) }
   }
 
   if chosen.changes.first() is some(visit) {
@@ -357,9 +374,16 @@ pub fn advise(beamtime: Beamtime, logbook: Logbook, minutes: Minutes, named: Tex
   claim is_first_step(result.next, result.plan, logbook, exposures)
 
   // Whatever a spot is expected to stand, I'm never sent to one that's known to be damaged.
-  claim if result.next is :keep_scanning {
+  claim if result.next is :keep_scanning(_) {
     result.plan.stay is some(visit)
       and not is_on_damaged_spot(visit.need.sample, logbook, exposures)
+  }
+
+  // I may not be where the start times say, so I'm told which spot is meant. It isn't a damaged one.
+  claim if result.next is :keep_scanning(spot) {
+    result.plan.stay is some(visit)
+      and is_latest_spot(spot, visit.need.sample, logbook)
+      and not is_damaged(spot, visit.need.sample, logbook)
   }
 
   claim if result.next is :change_sample(false) {

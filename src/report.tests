@@ -143,8 +143,9 @@ fn check_printed_plan(later: [Exposure], settings: Settings) {
     return
   }
 
+  here = exposures.last_where(each => each.sample == first).map(each => "spot {each.spot.name}")
   step = match (first == in_beam, model_spots(first, exposures, settings.spots).0 == 0) {
-    (true, false) => "continue scanning {first.name} at this spot"
+    (true, false) => "continue scanning {first.name} at {here else "this spot"}"
     (true, true) => "move to a fresh spot on {first.name}"
     (false, false) => "change samples, to {first.name}"
     (false, true) => "change samples, to a fresh spot on {first.name}"
