@@ -3,7 +3,6 @@
 ## Open questions
 - **Are rejected scans with the same readings but different start times copies?** For a hold they count separately, since a dead detector gives the same readings in every scan.
 - **Should coarse scans be given a wider tolerance?** With steps of 2 eV or more across a sharp edge, a drift of about 1 eV can pass for damage. So can a change of step size at one spot. Allowing for that would hide real damage of the same size. It wasn't seen with unchanged steps of 1 eV or less.
-- **Should a start time that's far from the others be refused?** It's believed. A scan dated next year stays the latest, so its sample and spot are taken to be in the beam, and "continue at this spot" was printed while the spot really in use was damaged.
 - **Should a file that names a sample wrongly, or isn't UTF-8, stop the advice?** Each is listed as rejected, but none counts toward a listed sample's hold. So one Latin-1 degree sign in every header leaves the advice at "change samples" for ever.
 
 ## Rules that must always hold
@@ -11,7 +10,7 @@
 2. A scan taken at a spot after damage was detected there never enters the average, in whatever order the files arrive. Damage is never forgotten.
 3. The plan fits in the minutes that I have left, counting sample changes and moves to fresh spots.
 4. The plan adds nothing for a sample that has met its target.
-5. I'm never told to keep scanning a damaged spot.
+5. I'm never told to keep scanning a damaged spot, and a spot that the advice names is never a damaged one.
 6. A crash, a full disk or two runs at once never lose or spoil the saved averages, and my scan files are never changed.
 7. I'm never advised to spend time on a sample that's on hold.
 8. I'm told that every target is met only when that's so.
@@ -55,6 +54,7 @@ Planning
 - A sample with no average gets three trial scans. It always wants at least enough to make three averaged scans, and the plan values those like any others.
 - With low enough noise but fewer than three averaged scans, a heading has `unconfirmed` in place of `met`, in `curve` too. Such a sample can go on hold.
 - Time on each sample is rounded up to whole minutes. The mounted sample comes first, and then the others by how much they gain in a minute. With no scans yet, nothing is mounted.
+- Start times are believed, however far apart. The advice to continue names the spot of the sample's latest scan, even a rejected or unfinished one. It says "at this spot" only for a sample with no scan on record.
 
 Holds
 - A sample's latest scans go by start time, at whatever spots. Unfinished files, and files whose sample, spot or start time can't be read, are passed over.

@@ -98,9 +98,14 @@ spec fn is_latest_spot(spot: Text?, sample: Str, logbook: Logbook) -> Bool {
     every label: Label { label.sample != sample or not logbook.is_on_record(label) }
   } else {
     any latest: Label {
-      latest.sample == sample and latest.spot == spot and logbook.is_on_record(latest) and every other: Label {
-        other.sample != sample or not logbook.is_on_record(other) or other.started <= latest.started
-      }
+      latest.sample == sample
+        and latest.spot == spot
+        and logbook.is_on_record(latest)
+        and every other: Label {
+          other.sample != sample
+            or not logbook.is_on_record(other)
+            or other.started <= latest.started
+        }
     }
   }
 }
@@ -313,9 +318,17 @@ fn plan_around(mounted: Text?, needs: [Need], overheads: Overheads, minutes: Min
 
 fn starts_with_move(visit: Visit) -> Bool { visit.need.wear?.scans_left_here == 0 }
 
-fn next_step(chosen: Plan, needs: [Need]) -> Step {
+fn latest_spot(sample: Str, logbook: Logbook) -> Text? {
+  claim is_latest_spot(result, sample, logbook)
+  claim result == spots_scanned(sample, logbook.exposures()).last()
+
+  spots_of(sample, logbook.exposures()).last()
+}
+
+fn next_step(chosen: Plan, needs: [Need], logbook: Logbook) -> Step {
   if chosen.stay is some(visit) {
-    return if starts_with_move(visit) { :move_spot } else { :keep_scanning(none) }
+    if starts_with_move(visit) { return :move_spot }
+    return :keep_scanning(latest_spot(visit.need.sample, logbook))
   }
 
   if chosen.changes.first() is some(visit) {
@@ -379,7 +392,8 @@ pub fn advise(beamtime: Beamtime, logbook: Logbook, minutes: Minutes, named: Tex
       and not is_on_damaged_spot(visit.need.sample, logbook, exposures)
   }
 
-  // I may not be where the start times say, so I'm told which spot is meant. It isn't a damaged one.
+  // I may not be where the start times say, so I'm told which spot is meant. It isn't a damaged
+  // one.
   claim if result.next is :keep_scanning(spot) {
     result.plan.stay is some(visit)
       and is_latest_spot(spot, visit.need.sample, logbook)
@@ -414,5 +428,5 @@ pub fn advise(beamtime: Beamtime, logbook: Logbook, minutes: Minutes, named: Tex
 
   chosen = plan_around(mounted, needs, overheads, minutes)
   to_check = needs.first_where(need => need.sample == mounted and need.is_on_hold)?.sample
-  Advice { to_check, next: next_step(chosen, needs), plan: chosen, needs }
+  Advice { to_check, next: next_step(chosen, needs, logbook), plan: chosen, needs }
 }

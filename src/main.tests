@@ -193,7 +193,7 @@ test "the advice follows a visit from the first trial to the last target" with s
 
     // A fresh spot is left as soon as it has had what the first one could stand.
     finish_scan("iron", "B", 4, Recipe { seed: 4 })
-    expect plan_of(update).ends_with("Next: continue scanning iron at this spot.\n")
+    expect plan_of(update).ends_with("Next: continue scanning iron at spot B.\n")
     write_file("visit/scans/running", Recipe { seed: 5 }.file("iron", "B", 5).trim_end())
     expect plan_of(update).ends_with("Next: move to a fresh spot on iron.\n")
 
@@ -260,7 +260,7 @@ test "a sample is on hold from its third rejected scan until a good one" with sc
           15 min  stay on iron: 3 scans, as a trial
           16 min  mount rust: 3 scans, as a trial
 
-      Next: continue scanning iron at this spot.
+      Next: continue scanning iron at spot A.
 
       """
 
@@ -285,7 +285,7 @@ test "a sample is on hold from its third rejected scan until a good one" with sc
 
     finish_scan("iron", "C", 4, Recipe { seed: 4 })
     expect not plan_of(update).contains("hold")
-    expect plan_of(update).ends_with("Next: continue scanning iron at this spot.\n")
+    expect plan_of(update).ends_with("Next: continue scanning iron at spot C.\n")
   })
 }
 
@@ -409,7 +409,7 @@ test "a detector that sticks above the edge doesn't meet the target" with scenar
     output = output_of(update)
     expect output.contains("iron: 1 scan averaged, noise 0.005")
     expect output.contains("  stuck.xdi: a detector reads the same")
-    expect output.ends_with("Next: continue scanning iron at this spot.\n")
+    expect output.ends_with("Next: continue scanning iron at spot A.\n")
   })
 }
 
@@ -452,7 +452,7 @@ test "one lost reading in a spot's first scan isn't beam damage" with scenarios 
 
     output = output_of(update)
     expect output.contains("iron: 4 scans averaged")
-    expect output.ends_with("Next: continue scanning iron at this spot.\n")
+    expect output.ends_with("Next: continue scanning iron at spot A.\n")
   })
 }
 
@@ -464,7 +464,7 @@ test "a jump in a spot's first scan isn't beam damage" with scenarios {
     output = output_of(update)
     expect output.contains("iron: 4 scans averaged")
     expect output.contains("Rejected:\n  iron-0.xdi: it departs from the other scans")
-    expect output.ends_with("Next: continue scanning iron at this spot.\n")
+    expect output.ends_with("Next: continue scanning iron at spot A.\n")
   })
 }
 
@@ -480,7 +480,7 @@ test "a spot is to be checked when its first scan is dropped for later ones" wit
       " eV\n  Check spot A: its first scan, iron-0.xdi, departs from the later ones, "
         + "so they may be damaged.\n\nrust: "
     )
-    expect plan_of(update).contains("\nNext: continue scanning iron at ")
+    expect output.ends_with("\nNext: continue scanning iron at spot A.\n")
   })
 }
 

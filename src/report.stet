@@ -147,7 +147,8 @@ fn shortfall_line(need: Need, visits: [Visit]) -> Text? {
 fn next_line(advice: Advice) -> Text {
   sample = printable(advice.plan.visits().first()?.need.sample else "")
   match advice.next {
-    :keep_scanning(_) => "continue scanning {sample} at this spot"
+    :keep_scanning(some(spot)) => "continue scanning {sample} at spot {printable(spot)}"
+    :keep_scanning(none) => "continue scanning {sample} at this spot"
     :move_spot => "move to a fresh spot on {sample}"
     :change_sample(false) => "change samples, to {sample}"
     :change_sample(true) => "change samples, to a fresh spot on {sample}"
