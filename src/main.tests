@@ -289,6 +289,25 @@ test "a sample is on hold from its third rejected scan until a good one" with sc
   })
 }
 
+test "a name that isn't listed is checked first, until a later scan finishes" with scenarios {
+  with_visit(() => {
+    for minute in 0..3 { finish_scan("iron", "A", minute, missed(minute)) }
+    finish_scan("Iron", "B", 3, Recipe { seed: 3 })
+    write_file("visit/scans/running.xdi", Recipe { seed: 4 }.file("Iron", "B", 4).trim_end())
+    expect plan_of("{update} --mounted iron") == """
+      Plan for 16 of the 60 minutes left:
+          16 min  mount rust: 3 scans, as a trial
+      {iron_on_hold}
+
+      Next: check the name Iron, or else check iron, or else change samples, to rust.
+
+      """
+
+    finish_scan("rust", "west 2", 5, Recipe { seed: 5 })
+    expect plan_of(update).ends_with("\nNext: continue scanning rust at spot west 2.\n")
+  })
+}
+
 test "rejected scans that are written to one file are all listed, and make a hold" with scenarios {
   with_visit(() => {
     for minute in 0..3 {
