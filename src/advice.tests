@@ -136,3 +136,59 @@ test "whatever files follow, a sample is held just while its latest scans are re
     check_advice(iron_misses([1, 2, 4]) + drops, minutes, mounted)
   }
 }
+
+type Header = iron | gold | lead
+type Body = sound | missed | garbled | unfinished
+data Named { header: Header, body: Body, minute: Minute }
+type NamedFiles = List<Named> where it.size <= 5
+
+fn logbook_of(files: [Named]) -> Logbook {
+  var logbook = Logbook(), delivery = Delivery()
+  for at, file in files {
+    recipe = if file.body is :missed { missed(at) } else { Recipe { seed: at } }
+    text = recipe.file(file.header.name, "A", file.minute)
+    delivery.add(logbook, "{at}", match file.body {
+      :garbled => text.replace("irefer", "other")
+      :unfinished => text.trim_end()
+      else => text
+    })
+  }
+
+  _ = logbook.fold_in(visit_of([iron()]), delivery)
+  logbook
+}
+
+fn next_after(logbook: Logbook, take samples: List<Sample>) -> Text {
+  report.plan(advise(visit_of(samples), logbook, 60, none), logbook, 60).cut_text("Next: ").1
+    else panic("there's always a next step")
+}
+
+test "whatever files arrive, a name is to be checked just while it cost the latest scan" (
+  files: NamedFiles,
+) {
+  finished = files.filter(file => file.body is not :unfinished)
+  latest = finished.map(file => file.minute).max()
+  misnamed = finished.first_where(file => {
+    file.minute == latest and file.header is not :iron and file.body is not :garbled
+  })
+
+  next = next_after(logbook_of(files), [iron()])
+  if misnamed is some(file) {
+    expect next.starts_with("check the name {file.header.name}, or else ")
+  } else {
+    expect not next.contains("name")
+  }
+}
+
+test "a name is to be checked though its file has gone, until the name is listed" {
+  var logbook = logbook_of([Named { header: :gold, body: :sound, minute: 0 }])
+  _ = logbook.fold_in(visit_of([iron()]), Delivery())
+  expect next_after(logbook, [iron()]) == "check the name gold, or else change samples, to iron.\n"
+  expect next_after(logbook, [Sample { ..iron(), name: "gold" }])
+    == "continue scanning gold at spot A.\n"
+}
+
+test "a measured scan's name isn't to be checked when its sample leaves the list" {
+  logbook = logbook_of([Named { header: :iron, body: :sound, minute: 0 }])
+  expect next_after(logbook, [Sample { ..iron(), name: "gold" }]) == "change samples, to gold.\n"
+}
