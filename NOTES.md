@@ -55,6 +55,8 @@ Planning
 - With low enough noise but fewer than three averaged scans, a heading has `unconfirmed` in place of `met`, in `curve` too. Such a sample can go on hold.
 - Time on each sample is rounded up to whole minutes. The mounted sample comes first, and then the others by how much they gain in a minute. With no scans yet, nothing is mounted.
 - Start times are believed, however far apart. The advice to continue names the spot of the sample's latest scan, even a rejected or unfinished one. It says "at this spot" only for a sample with no scan on record.
+- While the latest finished scan of any sample, by start time, is rejected because its sample isn't listed, the advice begins with `check the name`, before any other check. In a tie it names the first such scan under "Rejected". The plan stays as it is.
+- That goes on after the scan's file is removed, but not once its name is listed. Repeats and files with no readable sample, spot or start time are passed over.
 
 Holds
 - A sample's latest scans go by start time, at whatever spots. Unfinished files, and files whose sample, spot or start time can't be read, are passed over.

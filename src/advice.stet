@@ -20,7 +20,8 @@ pub type Step =
   | stop(is_every_target_met: Bool)
 
 pub data Advice {
-  to_check: Text?,  // the sample in the beam, if it's on hold
+  name_to_check: Text?,  // that of the latest finished scan, if it was rejected for it
+  to_check: Text?,       // the sample in the beam, if it's on hold
   next: Step,
   plan: Plan,
   needs: List<Need>,
@@ -355,6 +356,49 @@ fn sample_in_beam(logbook: Logbook, named: Text?) -> Text? {
   named else logbook.exposures().last()?.sample
 }
 
+// No finished scan of any sample was started later than the one that was refused.
+spec fn is_latest_finished(refusal: Refusal, logbook: Logbook) -> Bool {
+  refusal.label is some(label)
+    and (every other in logbook.refusals {
+      other.is_unfinished or other.label is not some(its) or its.started <= label.started
+    })
+    and every _, series in logbook.series, scan in series.scans { scan.started <= label.started }
+}
+
+// There's a name just if a latest finished scan was rejected for its name, and it's such a scan's.
+spec fn is_name_to_check(name: Text?, beamtime: Beamtime, logbook: Logbook) -> Bool {
+  if name is none {
+    every refusal in logbook.refusals {
+      not (refusal.is_misnamed(beamtime) and is_latest_finished(refusal, logbook))
+    }
+  } else {
+    any refusal in logbook.refusals {
+      refusal.is_misnamed(beamtime)
+        and is_latest_finished(refusal, logbook)
+        and refusal.label?.sample == name
+    }
+  }
+}
+
+fn name_to_check(beamtime: Beamtime, logbook: Logbook) -> Text? {
+  claim is_name_to_check(result, beamtime, logbook)
+
+  misnamed = logbook.refusals
+    .filter(refusal => refusal.is_misnamed(beamtime))
+    .filter_map(refusal => refusal.label)
+
+  // In a tie this is the first, as they're listed.
+  latest = try misnamed.max_by(label => label.started)
+  is_outdated = logbook.series.any(
+    (_, series) => series.scans.any(scan => scan.started > latest.started)
+  )
+    or logbook.refusals.any(refusal => {
+      not refusal.is_unfinished and refusal.label is some(label) and label.started > latest.started
+    })
+
+  if is_outdated { none } else { latest.sample }
+}
+
 pub fn advise(beamtime: Beamtime, logbook: Logbook, minutes: Minutes, named: Text?) -> Advice {
   spec costs = Overheads {
     change_seconds: beamtime.sample_change_seconds,
@@ -412,6 +456,7 @@ pub fn advise(beamtime: Beamtime, logbook: Logbook, minutes: Minutes, named: Tex
       and result.needs[at].is_on_hold == is_held(sample, logbook)
   }
 
+  claim is_name_to_check(result.name_to_check, beamtime, logbook)
   claim result.to_check is none or result.to_check == in_beam
   claim (result.to_check is not none)
     == any sample in beamtime.samples { sample.name == in_beam and is_held(sample, logbook) }
@@ -428,5 +473,11 @@ pub fn advise(beamtime: Beamtime, logbook: Logbook, minutes: Minutes, named: Tex
 
   chosen = plan_around(mounted, needs, overheads, minutes)
   to_check = needs.first_where(need => need.sample == mounted and need.is_on_hold)?.sample
-  Advice { to_check, next: next_step(chosen, needs, logbook), plan: chosen, needs }
+  Advice {
+    name_to_check: name_to_check(beamtime, logbook),
+    to_check,
+    next: next_step(chosen, needs, logbook),
+    plan: chosen,
+    needs,
+  }
 }

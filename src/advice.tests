@@ -192,3 +192,14 @@ test "a measured scan's name isn't to be checked when its sample leaves the list
   logbook = logbook_of([Named { header: :iron, body: :sound, minute: 0 }])
   expect next_after(logbook, [Sample { ..iron(), name: "gold" }]) == "change samples, to gold.\n"
 }
+
+test "in a tie, the name to check is the first that's listed as rejected" {
+  (first, second) = each((Header.gold, Header.lead), (Header.lead, Header.gold))
+  logbook = logbook_of([Header.iron, first, second].map(header => Named {
+    header,
+    body: :sound,
+    minute: 0,
+  }))
+
+  expect next_after(logbook, [iron()]).starts_with("check the name {first.name}, or else ")
+}

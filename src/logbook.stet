@@ -27,6 +27,16 @@ pub Refusal is Bytes {
   }
 }
 
+// Saved refusals are recognized by these words, so they can't change without a new version.
+fn unlisted_reason(sample: Str) -> Text { "beamtime.json has no sample named {sample}" }
+
+// Whether the scan was rejected because its sample wasn't listed, and that's still so.
+pub fn Refusal.is_misnamed(self, beamtime: Beamtime) -> Bool {
+  @label is some(label)
+    and @reason == unlisted_reason(label.sample)
+    and beamtime.sample(label.sample) is none
+}
+
 data RefusalV1 { file: Text, reason: Text, label: Label? }
 pub RefusalV1 is Bytes
 
@@ -432,7 +442,7 @@ fn Logbook.take_in(edit self, beamtime: Beamtime, arrival: Arrival) -> Refusal? 
   }
 
   sample = beamtime.sample(label.sample)
-    else return Refusal { file, reason: "beamtime.json has no sample named {label.sample}", label }
+    else return Refusal { file, reason: unlisted_reason(label.sample), label }
   foil: read Foil? = @foils.first_where(each => each.edge_ev == sample.edge_ev)
   is_new_edge = foil is none
   measured = scan.measure(

@@ -173,8 +173,12 @@ pub fn plan(advice: Advice, logbook: Logbook, minutes: Minutes) -> Text {
   if advice.plan.stay is some(visit) { lines.push(visit_line(visit, false, logbook)) }
   for visit in advice.plan.changes { lines.push(visit_line(visit, true, logbook)) }
   lines.append(advice.needs.filter_map(need => shortfall_line(need, visits)))
-  check = if advice.to_check is some(sample) { "check {printable(sample)}, or else " } else { "" }
-  "\n{lines.join("\n")}\n\nNext: {check}{next_line(advice)}.\n"
+
+  var steps = List<Text>()
+  if advice.name_to_check is some(name) { steps.push("check the name {printable(name)}") }
+  if advice.to_check is some(sample) { steps.push("check {printable(sample)}") }
+  steps.push(next_line(advice))
+  "\n{lines.join("\n")}\n\nNext: {steps.join(", or else ")}.\n"
 }
 
 // An averaged curve, as columns for a plotting or fitting program.
