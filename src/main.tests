@@ -141,6 +141,14 @@ test "every file is listed with what became of it, unless it's hidden" with scen
   })
 }
 
+test "a Latin-1 degree sign in a header doesn't cost the scan" with scenarios {
+  with_visit(() => {
+    text = Recipe { seed: 0 }.file("iron", "A", 0)
+    write_file("visit/scans/warm.xdi", concat(["# Sample.temperature: 20 ", [0xb0], "C\n", text]))
+    expect output_of(update).starts_with("Took in 1 new scan.\n\niron: 1 scan averaged")
+  })
+}
+
 test "a folder that can't be read is listed, and doesn't hold up the rest" with scenarios {
   with_visit(() => {
     finish_scan("iron", "A", 0, Recipe { seed: 0 })
