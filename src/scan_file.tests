@@ -56,3 +56,29 @@ test "a malformed file is refused with its reason" {
   expect rows_of(whole.replace("7001", "7000.5")) fails :repeated_energy(_)
   expect ScanFile([0xff, '\n']) fails :not_text
 }
+
+type Word = List<u8> where it.size >= 1 and it.all(byte => byte > ' ')
+
+fn with_spot(spot: [u8]) -> List<u8> { whole.bytes.replace("A1", spot) }
+
+test "a header line is read as UTF-8 if it can be, and otherwise as Latin-1" (
+  note: List<u8>,
+  spot: Word,
+  has_byte_order_mark: Bool,
+) {
+  mark = if has_byte_order_mark { "\u{feff}" } else { "" }
+  contents = concat([mark, " # ", note.filter(byte => byte != '\n'), "\r\n", with_spot(spot)])
+  latin_1 = spot.map(byte => "{Char(byte)}").join("")
+  expect ScanFile(contents).label().spot == (spot.utf8() else latin_1[..])
+  expect ScanFile(contents).rows() == rows_of(whole)
+}
+
+test "each header line has its own encoding" {
+  label = ScanFile(with_spot([0xe9]).replace("ferritin", "ferritiné")).label()
+  expect (label.sample, label.spot) == ("ferritiné", "é")
+}
+
+test "outside the header, what isn't UTF-8 is refused" {
+  row = concat(["7001 1 4 2", each(" ", " # ", "\n"), [0xb0]])
+  expect ScanFile(whole.bytes.replace("7001 1 4 2", row)) fails :not_text
+}
