@@ -3,7 +3,6 @@
 ## Open questions
 - **Are rejected scans with the same readings but different start times copies?** For a hold they count separately, since a dead detector gives the same readings in every scan.
 - **Should coarse scans be given a wider tolerance?** With steps of 2 eV or more across a sharp edge, a drift of about 1 eV can pass for damage. So can a change of step size at one spot. Allowing for that would hide real damage of the same size. It wasn't seen with unchanged steps of 1 eV or less.
-- **Should a file that names a sample wrongly, or isn't UTF-8, stop the advice?** Each is listed as rejected, but none counts toward a listed sample's hold. So one Latin-1 degree sign in every header leaves the advice at "change samples" for ever.
 
 ## Rules that must always hold
 1. Each scan counts once in its sample's average, or is listed as rejected with a reason. Running the command again or copying a file never counts it twice.
@@ -20,6 +19,7 @@
 ## Other rules
 Files
 - Files whose names begin with a dot are ignored. Every other file in scans/ is read whole in each update, so large images belong elsewhere. Sample and spot names are compared exactly. A start time with no offset is taken as UTC.
+- A `#` line that isn't UTF-8 is read as Latin-1, each line by itself. Such bytes on any other line get the file rejected.
 - A scan is a repeat if its readings, or its sample and start time, were already taken. So editing a file that was taken only gets it listed as a repeat, until saved/ is removed.
 - A file that couldn't be measured is tried again in each run. If its header was readable, it stays on the list when the file is removed, or is overwritten by a scan with another start time. With the same start time, the file counts as mended.
 - A file or a subfolder that can't be read is listed as rejected. So is a link inside scans/.

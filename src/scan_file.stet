@@ -44,15 +44,20 @@ type Line { number: Int, text: Str }
 pub fn ScanFile.new(contents: [u8]) -> ScanFile {
   // A line that hasn't ended may stop in the middle of a number, so it doesn't count yet.
   end = if contents.find_last('\n') is some(at) { at + 1 } else { 0 }
-  text = contents[..end].utf8() else fail Problem.not_text
+  ended = contents[..end].strip_prefix("\u{feff}") else contents[..end]
 
   var fields = Map<Text, Text>(), lines = List<Line>()
-  for index, line in text.trim_prefix("\u{feff}").lines() {
+  var number = 0
+  for line in ended.split('\n') {
+    number += 1
     if line.trim().strip_prefix("#") is some(comment) {
-      (name, some(value)) = comment.cut(':') else continue
+      // Some beamline software writes its degree signs in Latin-1.
+      text = if comment.utf8() is some(valid) { copy valid } else { Text.from_latin1(comment) }
+      (name, some(value)) = text.cut(':') else continue
       fields[name.trim().lower_ascii()] = value.trim()
-    } else if not line.is_blank() {
-      lines.push(Line { number: index + 1, text: line })
+    } else {
+      text = line.utf8() else fail Problem.not_text
+      if not text.is_blank() { lines.push(Line { number, text }) }
     }
   }
 
