@@ -257,3 +257,17 @@ test "a large drift isn't damage, though it tilts the background of a short scan
 
   expect reviewed(recipes, tolerance: 0.01).damage.is_empty()
 }
+
+test "drift isn't damage after a first scan that's far noisier than the rest" {
+  (steps, ripples, first_seed) = (Steps {}, Ripples { height: 0.17 }, each(0..40))
+  var recipes = List.filled_by(8, at => Recipe {
+    seed: 100 + at,
+    noise: 0.002,
+    drift: -0.6 * F64(at),
+    steps,
+    ripples,
+  })
+
+  recipes[0] = Recipe { ..recipes[0], seed: first_seed, noise: 0.04 }
+  expect reviewed(recipes).damage.is_empty()
+}
