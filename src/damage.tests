@@ -79,7 +79,7 @@ fn curves_with(dropout: Dropout, stride: Stride, rate: F64) -> List<Curve> {
   // As in a visit, the first scan that can be measured is the standard for the rest.
   var first: scan.Measurement? = none, curves = List<Curve>()
   for readings in all_rows {
-    earlier = first.map(known => known.curve.points(known.energies))
+    earlier = first.map(known => known.curve.pattern(known.energies))
     measured = scan.measure(readings, iron(), first?.standard, earlier) catch _ { continue }
     curves.push(measured.curve)
     if first is none { first = measured }

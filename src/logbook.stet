@@ -449,7 +449,7 @@ fn Logbook.take_in(edit self, beamtime: Beamtime, arrival: Arrival) -> Refusal? 
     rows,
     sample,
     foil?.standard,
-    @series.get(sample.name)?.earliest_curve(),
+    @series.get(sample.name)?.pattern(),
   ) catch problem {
     return Refusal { file, reason: problem.message(), label }
   }

@@ -3,7 +3,7 @@ import bytes { Bytes }
 import ./alignment { Shift, Standard }
 import ./beamtime { Mode, Sample }
 import ./scan_file { Row }
-import ./spectrum { Point, Spectrum, is_near_edge, near_edge_start }
+import ./spectrum { Pattern, Point, Spectrum, is_near_edge, near_edge_start }
 import ./statistics { around, mean, median }
 
 // The stretch near the edge is cut into bands, each of which is watched for damage.
@@ -45,8 +45,9 @@ pub fn Curve.is_usable(self, energy_count: Int) -> Bool {
     )
 }
 
-pub fn Curve.points(self, energies: [F64]) -> List<Point> {
-  List.filled_by(energies.size, at => Point { energy: energies[at], value: @values[at] })
+pub fn Curve.pattern(self, energies: [F64]) -> Pattern {
+  points = List.filled_by(energies.size, at => Point { energy: energies[at], value: @values[at] })
+  Pattern { points, noise: @noise }
 }
 
 fn is_workable(value: F64) -> Bool { value.abs() < 1e100 }
@@ -83,7 +84,7 @@ pub fn measure(
   raw_rows: [Row],
   sample: Sample,
   known_standard: Standard?,
-  earlier: [Point]?,
+  earlier: Pattern?,
 ) -> Measurement {
   rows = mark_beam_dips(raw_rows)
   check_readings(rows, sample)
@@ -107,9 +108,9 @@ pub fn measure(
   }
 
   own_energies = signal.points.map(point => point.energy)
-  energies = earlier?.map(point => point.energy) else own_energies
+  energies = earlier?.points.map(point => point.energy) else own_energies
   if not covers_same_range(own_energies, energies) { fail Problem.other_range }
-  if earlier is some(points) { signal.scale_like(points) }
+  if earlier is some(pattern) { signal.scale_like(pattern) }
 
   curve = Curve {
     shift_ev: shift.ev,

@@ -8,7 +8,7 @@ fn first() -> Measurement {
 
 fn measure_later(rows: [Row], sample: Sample = iron()) -> Curve {
   known = first()
-  measure(rows, sample, known.standard, known.curve.points(known.energies)).curve
+  measure(rows, sample, known.standard, known.curve.pattern(known.energies)).curve
 }
 
 test "a drifted scan of a thinner spot lands on the first scan's curve" {

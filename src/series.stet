@@ -4,7 +4,7 @@ import ./average { Average }
 import ./damage as beam_damage
 import ./outliers
 import ./scan { Curve }
-import ./spectrum { Point, is_near_edge }
+import ./spectrum { Pattern, is_near_edge }
 
 pub data Scan { file: Text, spot: Text, started: Moment, curve: Curve }
 
@@ -63,7 +63,7 @@ pub Series is Bytes
 pub fn Series.new(take energies: List<F64>) -> Series { Series { energies } }
 
 // The curve that new scans are scaled to match.
-pub fn Series.earliest_curve(self) -> List<Point>? { @scans.first()?.curve.points(@energies) }
+pub fn Series.pattern(self) -> Pattern? { @scans.first()?.curve.pattern(@energies) }
 
 pub spec fn Series.scans_from(self, file: Str) -> Int { @scans.count(scan => scan.file == file) }
 

@@ -211,6 +211,7 @@ test "drift neither passes for damage nor hides it, with fine steps across the e
 ) {
   var recipes = drifting(setup, leap, last)
   expect reviewed(recipes).damage.is_empty()
+  expect reviewed([Recipe { ..recipes[0], noise: 0.03 }] + recipes[1..]).damage.is_empty()
 
   for at, edit recipe in recipes { recipe.damage = 0.018 * F64(at) }
   expect reviewed(recipes).damage.has("A")

@@ -29,6 +29,9 @@ const typical_bend = 0.1
 // The value is none for a glitch.
 pub data Point { energy: F64, value: F64? }
 
+// An earlier scan's scaled curve, which later ones are scaled to match.
+pub data Pattern { points: List<Point>, noise: F64 }
+
 pub table Problem | message: Str {
   too_few_points  | "has too few points below, near or above the edge"
   interrupted     | "drops out for several points in a row"
@@ -75,21 +78,22 @@ pub fn Spectrum.new(take points: List<Point>) -> Spectrum {
 // point more or less can change it by as much as damage does. This scales the spectrum again, so
 // that its lines match an earlier one's over the energies that both have. If glitches have left too
 // few of those, its own scale is the best there is.
-pub fn Spectrum.scale_like(edit self, earlier: [Point]) {
+pub fn Spectrum.scale_like(edit self, earlier: Pattern) {
   var ours = List<Point>(), theirs = List<Point>()
-  for point in earlier {
+  for point in earlier.points {
     energy = point.energy
     if is_near_edge(energy) { continue }
 
     // Reading between points flattens ripples. Halfway, it flattens both curves' alike.
     halfway = (energy + nearest(@points, energy).energy) / 2.0
     ours_there = value_near(@points, halfway) else continue
-    theirs_there = value_near(earlier, halfway) else continue
+    theirs_there = value_near(earlier.points, halfway) else continue
     ours.push(Point { energy, value: ours_there })
     theirs.push(Point { energy, value: theirs_there })
   }
 
-  (some(lines), some(wanted)) = (fit_lines(ours, @noise), fit_lines(theirs, @noise)) else return
+  lines = fit_lines(ours, @noise) else return
+  wanted = fit_lines(theirs, earlier.noise) else return
   gain = wanted.step() / lines.step()
   for edit point in @points {
     value = point.value else continue
@@ -98,8 +102,12 @@ pub fn Spectrum.scale_like(edit self, earlier: [Point]) {
 
   @noise = max(@noise * gain, min_noise)
   @kink = (@kink + lines.kink()) * gain - wanted.kink()
-  @error_below = max(@error_below, lines.error_below) * gain
-  @error_above = max(@error_above, lines.error_above) * gain
+
+  // Whatever has moved the earlier curve's lines from 0 and 1 may be its noise, up to their errors.
+  borrowed_below = min(wanted.below.value_at(0.0).abs(), wanted.error_below)
+  borrowed_above = min((wanted.above.value_at(0.0) - 1.0).abs(), wanted.error_above)
+  @error_below = (max(@error_below, lines.error_below) * gain).hypot(borrowed_below)
+  @error_above = (max(@error_above, lines.error_above) * gain).hypot(borrowed_above)
 }
 
 // The straight lines on each side of the edge, and their errors where they meet it.

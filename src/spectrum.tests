@@ -74,6 +74,6 @@ test "a spectrum keeps its own scale if it shares too few points with the earlie
   for edit point in earlier[each(0, 1)..40] { point.value = none }
 
   own = copy spectrum
-  spectrum.scale_like(earlier)
+  spectrum.scale_like(Pattern { points: earlier, noise: 0.001 })
   expect spectrum == own
 }

@@ -107,7 +107,7 @@ pub fn Recipe.rows(self) -> List<Row> {
 pub fn measure_all(recipes: [Recipe]) -> (List<F64>, List<Curve>) {
   first = scan.measure(recipes[0].rows(), iron(), none, none)
   curves = recipes.map(recipe => {
-    scan.measure(recipe.rows(), iron(), first.standard, first.curve.points(first.energies)).curve
+    scan.measure(recipe.rows(), iron(), first.standard, first.curve.pattern(first.energies)).curve
   })
 
   (first.energies, curves)
