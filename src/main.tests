@@ -328,6 +328,14 @@ test "rejected scans that are written to one file are all listed, and make a hol
   })
 }
 
+test "rejected scans with the same readings count separately if their start times differ"
+    with scenarios {
+  with_visit(() => {
+    for minute in 0..3 { finish_scan("iron", "A", minute, missed(0)) }
+    expect plan_of(update).contains(iron_on_hold)
+  })
+}
+
 test "half a copy of a rejected scan doesn't lift a hold" with scenarios {
   with_visit(() => {
     for minute in 0..3 { finish_scan("iron", "A", minute, missed(minute)) }
