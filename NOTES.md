@@ -1,8 +1,7 @@
 # Notes
 
 ## Open questions
-- **Are rejected scans with the same readings but different start times copies?** For a hold they count separately, since a dead detector gives the same readings in every scan.
-- **Should coarse scans be given a wider tolerance?** With steps of 2 eV or more across a sharp edge, a drift of about 1 eV can pass for damage. So can a change of step size at one spot. Allowing for that would hide real damage of the same size. It wasn't seen with unchanged steps of 1 eV or less.
+- **Should false damage that an earlier release recorded be cleared?** It stays, since damage is never forgotten, and saved scans keep the scale that they were given. Removing saved/ judges the files in scans/ afresh.
 
 ## Rules that must always hold
 1. Each scan counts once in its sample's average, or is listed as rejected with a reason. Running the command again or copying a file never counts it twice.
@@ -31,7 +30,6 @@ Measuring
 - Scans are shifted, by under 10 eV, to match the reference of the first good scan at their `edge_ev`, whichever sample that was. Energies aren't calibrated to a table.
 - A sample's first good scan sets its energies. A later scan is rejected if either end is over 15 eV from that one's, so a longer or shorter kind of scan needs a sample name of its own.
 - Curves are scaled to 0 below the edge and 1 above, with each side's straight-line background removed. A sample's first good scan is scaled by its own points. Each later one is scaled to match the earliest, over the energies that both measured.
-- Saved scans keep the scale that they were given. To be rid of false damage that an earlier release recorded, remove saved/.
 - A spike, a dip in the beam or an impossible reading only costs that point. A real peak that's just one or two points wide may be taken for a spike.
 - A scan is rejected for over 3 such points in a row, for over 5% of them, or for a sudden tenfold change in the beam.
 - A scan is rejected for a stuck detector if `itrans`, `irefer` or, in fluorescence, `ifluor` reads the same for 10 points in a row. Zeros that end within 20 eV above `edge_ev` are allowed.
@@ -41,10 +39,11 @@ Measuring
 Damage
 - Damage is a trend in some 5 eV band near the edge, over one spot's scans, that's beyond both the tolerance and five standard errors. It takes three scans, since the next scan has to confirm it.
 - A band's level is less certain where glitches were bridged, in the signal or the reference, so a change there has to be larger to count. The same goes for the part of an outer band that drift has moved onto the coarse steps outside the stretch near the edge.
+- Coarse scans get no wider tolerance, since that would hide real damage.
 - The scans that had already changed by more than the sample's tolerance when damage was detected leave the average too.
 - A scan takes no part in finding damage if it departs from its spot's others most away from the edge, or if it jumps there from most of them by over ten times its noise.
 - Scans that follow damage have no say in which of the spot's earlier scans are faulty, as long as the damage itself changed the curve most near the edge.
-- A spot's first sound scan is what the others are compared with. If a fault in it was taken for damage, remove its file and saved/ to recover.
+- A spot's first sound scan is what the others are compared with.
 - When a spot's earliest measured scan is rejected for departing, and a later one there is averaged, I'm told to check that spot. Those lines follow the sample's damage lines, in the order that those first scans were started. They change neither the average nor the advice.
 - After damage, every spot on that sample is planned for only as many scans as its worst spot gave. Rejected and unfinished scans use up a spot too, and the plan never goes back to an earlier spot.
 
@@ -61,6 +60,7 @@ Planning
 Holds
 - A sample's latest scans go by start time, at whatever spots. Unfinished files, and files whose sample, spot or start time can't be read, are passed over.
 - Files with the same sample and start time count as one scan. If one of them was measured, what became of that one decides.
+- Rejected scans with the same readings but different start times count separately, since a dead detector gives the same readings every time.
 - A file with no readable `Scan.points` is unfinished until it has a row. After that it counts as a rejected scan.
 - A rejected scan still counts when its file is removed, overwritten or cut short.
 - With an empty plan and a held sample, the advice is to stop, as no useful scan fits.

@@ -21,7 +21,11 @@ The report ends like this:
     Next: move to a fresh spot on ferritin.
 
 Run `update` again whenever scans finish. It takes the sample of the latest scan to be in the beam,
-unless you say `--mounted SAMPLE`.
+unless you say `--mounted SAMPLE`. When it says to continue, it names the spot of that sample's latest
+scan, as in `continue scanning ferritin at spot B`. Make sure that's where you are.
+
+A target is **met** when the noise meets it and at least three scans are averaged. With low enough
+noise but fewer scans it's **unconfirmed**, and the sample wants enough scans to make three.
 
 A sample that hasn't met its target is **on hold** while its three latest finished scans are all
 rejected, none of them for beam damage. The plan shares all the minutes among the others, and if the
@@ -32,6 +36,13 @@ held sample is in the beam, you're asked to check it. A later scan that's averag
       ferritin is on hold, as its last 3 scans were rejected. One good scan lifts the hold.
 
     Next: check ferritin, or else change samples, to soil.
+
+Two other things are yours to check. If the latest finished scan was rejected because its sample
+isn't in beamtime.json, the advice begins with `check the name P, or else`. And if a spot's first scan
+was rejected for departing while later ones there are averaged, the scans can't settle which to
+believe. The average and the advice go by the later ones, and the report warns you:
+
+      Check spot A: its first scan, p_0001.xdi, departs from the later ones, so they may be damaged.
 
 Two more commands print what the last update saved:
 
@@ -65,6 +76,7 @@ A sample may also have:
 **scans/** holds a file for each scan, and may be a link or have subfolders. Each file has this
 header, and then a row of numbers for each energy. The reference is ln(itrans/irefer), and only
 fluorescence needs an `ifluor` column. A scan is finished once it has all its points and a final newline.
+Files are in UTF-8, but a `#` line may be in Latin-1.
 
     # Sample.name: ferritin
     # Sample.spot: A
@@ -77,6 +89,21 @@ fluorescence needs an `ifluor` column. A scan is finished once it has all its po
 
 **saved/** is the program's own, and the only place where it can write. Remove it to start over from
 the files in scans/. NOTES.md has the finer rules.
+
+## Limits
+
+- **Coarse steps across the edge.** With steps of 2 eV or more from 20 eV below the edge to 40 above,
+  a drift of about 1 eV can pass for damage. So can a change of step size at one spot. Keep those
+  steps at 1 eV or less, and unchanged.
+- **Damage too quick for the noise.** If it's over in a scan or two of noisy data, or is largest away
+  from the edge, it can be missed, and the damaged scans are averaged. You're only told to check the
+  spot if its first scan is rejected.
+- **A faulty first scan.** A spot's other scans are compared with its first. A fault in that one can
+  look like damage, and then it alone is averaged. Remove its file and saved/ to recover.
+- **Wrong start times.** They're believed. A scan dated next year stays the latest, so its sample and
+  spot are taken to be in the beam, and no later slip in a name is pointed out.
+- **A noisy reference.** If it's ten times as noisy as the signal, the scans are lined up less well.
+  Some are then rejected for departing, and now and then that passes for damage.
 
 ## How sure it is
 
@@ -109,10 +136,15 @@ Proved, of the advice, going by the scans on record, their start times and the t
   a damaged spot gave is only tested.
 - The next step is the plan's first. It's to a fresh spot exactly when that sample's latest spot is
   damaged or used up, whether or not the sample has to be mounted.
-- The plan has no scans of a sample whose estimated noise meets its target.
+- The advice to continue has the spot of the sample's latest scan, if it has one, and that's never a
+  spot where damage was detected.
+- A sample has met its target exactly when its estimated noise meets it with at least three scans
+  averaged. The plan then has no scans of it. Until then, it wants at least enough to make three.
 - A sample is on hold exactly when the rule above says so, and the plan has no scans of it then.
   You're asked to check it exactly when it's also in the beam.
-- The advice is that every target is met exactly when each sample's estimated noise meets its target.
+- The advice is that every target is met exactly when each sample has met its target.
+- You're asked to check a name exactly when a latest finished scan was rejected for an unlisted one,
+  and it's that scan's. Telling such a rejection from others, and breaking a tie, are only tested.
 
 Only tested:
 - That a sound scan is accepted and that the plan isn't empty, since the proofs would allow rejecting
@@ -120,13 +152,16 @@ Only tested:
 - Reading files, telling which are unfinished, and the reason that's given for a rejection.
 - Alignment, glitches, damage, and the arithmetic of averages and noise. The tests use made-up scans
   whose true curve is known. It hasn't been tried on a real beamline's data. Damage can be missed, or
-  reported where there's none, in the cases at the top of NOTES.md.
-- The rest of the printed text. One test reads printed plans and acts them out.
+  reported where there's none, as Limits says.
+- That drift of up to 9.5 eV isn't taken for damage, with steps of 1 eV or less across the edge and up
+  to 10 eV outside it.
+- The rest of the printed text, including the spots to check. One test reads printed plans and acts
+  them out.
 - That the logbook reads back as it was saved, through crashes, a failing disk and several runs at
   once.
 
 Checked as it runs: it can't write outside saved/, and it refuses a saved logbook that has been
 damaged, or whose scans are repeated or out of order. The proofs are about runs that finish, and don't rule out a panic.
 
-Two days of one-minute scans, with 1,000 points each, take about 3 seconds to fold in at once, and a
-later update takes under a second.
+Two days of one-minute scans, with 1,000 points each, take about 4 seconds to fold in at once, and a
+later update takes about a second.
