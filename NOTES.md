@@ -1,7 +1,8 @@
 # Notes
 
 ## Open questions
-- **Should false damage that an earlier release recorded be cleared?** It stays, since damage is never forgotten, and saved scans keep the scale that they were given. Removing saved/ judges the files in scans/ afresh.
+- **Should skipping a channel rescue a scan whose header names it twice?** It doesn't, since the fault is in the header and not in the channel's columns.
+- **Should one channel's impossible reading cost the whole point?** It does, since the scan is measured as the plain sum. So many channels that each drop a different point can together get a scan rejected for glitches.
 
 ## Rules that must always hold
 1. Each scan counts once in its sample's average, or is listed as rejected with a reason. Running the command again or copying a file never counts it twice.
@@ -14,12 +15,16 @@
 8. I'm told that every target is met only when that's so.
 9. Drift that the reference shows isn't taken for damage, with unchanged steps of 1 eV or less across the edge.
 10. No target is called met on fewer than three averaged scans.
+11. Each channel of a measured scan is summed once, or is listed as left out and adds nothing to the average.
+12. Among channels that differ only in gain, straight background and noise, losing some neither passes for beam damage nor hides it.
 
 ## Other rules
 Files
 - Files whose names begin with a dot are ignored. Every other file in scans/ is read whole in each update, so large images belong elsewhere. Sample and spot names are compared exactly. A start time with no offset is taken as UTC.
 - A `#` line that isn't UTF-8 is read as Latin-1, each line by itself. Such bytes on any other line get the file rejected.
 - A scan is a repeat if its readings, or its sample and start time, were already taken. So editing a file that was taken only gets it listed as a repeat, until saved/ is removed.
+- That holds whatever `columns` and `skip_channels` have become, even if the copy can't be read by the new names. A copy is also a repeat if it differs only in skipped channels or, in transmission, in any channels.
+- A column's name is the first word of its header line, and its unit is the second. Case is ignored in `keV` too.
 - A file that couldn't be measured is tried again in each run. If its header was readable, it stays on the list when the file is removed, or is overwritten by a scan with another start time. With the same start time, the file counts as mended.
 - A file or a subfolder that can't be read is listed as rejected. So is a link inside scans/.
 - A sample's `edge_ev` and `mode` can't change once it has a scan. Its other settings can. A sample that leaves beamtime.json keeps its saved scans.
@@ -36,6 +41,16 @@ Measuring
 - Once there are three scans to compare, one that stands far from the rest is rejected. That's judged again in each run, so it may come back.
 - Quieter scans count for more. An average's noise is the typical error of its points above the edge, going by the noise within its scans or by their disagreement, whichever is larger.
 
+Channels
+- A channel's number is one or more digits, and may be 0. `skip_channels` may list channels that a scan doesn't have, and does nothing unless `ifluor` has a `#`.
+- A channel that isn't skipped needs a number in each of its cells, or the scan is rejected for that line. It also needs one `icr` and one `ocr` column, if those are named. A missing one is called `icr3`, or `icr#` if the header has none at all.
+- Faults in the beam or the reference come before every fault of the channels, including those in their header lines.
+- A channel has too many impossible readings at over 3 in a row or over 5%, counting dips in the beam. The live channels are those that aren't skipped, stuck or dead for that, and "most" is over half.
+- A live channel with no edge is summed unless most of the other live ones have one. It takes no part in finding departures.
+- A channel departs if, after the best gain and straight backgrounds, some ten points stand from the channels' median by over four times its noise and three times what's usual there. Near the edge it has to be over the sample's `damage_tolerance` too. Those that remain are compared again.
+- A channel with too many spikes for a scan departs, if at least three are left.
+- `channels` prints nothing for a listed sample that has no measured scans.
+
 Damage
 - Damage is a trend in some 5 eV band near the edge, over one spot's scans, that's beyond both the tolerance and five standard errors. It takes three scans, since the next scan has to confirm it.
 - A band's level is less certain where glitches were bridged, in the signal or the reference, so a change there has to be larger to count. The same goes for the part of an outer band that drift has moved onto the coarse steps outside the stretch near the edge.
@@ -43,6 +58,7 @@ Damage
 - The scans that had already changed by more than the sample's tolerance when damage was detected leave the average too.
 - A scan takes no part in finding damage if it departs from its spot's others most away from the edge, or if it jumps there from most of them by over ten times its noise.
 - Scans that follow damage have no say in which of the spot's earlier scans are faulty, as long as the damage itself changed the curve most near the edge.
+- Damage that an earlier release recorded stays, even if it was false, and saved scans keep the scale that they were given.
 - A spot's first sound scan is what the others are compared with.
 - When a spot's earliest measured scan is rejected for departing, and a later one there is averaged, I'm told to check that spot. Those lines follow the sample's damage lines, in the order that those first scans were started. They change neither the average nor the advice.
 - After damage, every spot on that sample is planned for only as many scans as its worst spot gave. Rejected and unfinished scans use up a spot too, and the plan never goes back to an earlier spot.
