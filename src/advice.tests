@@ -50,7 +50,10 @@ fn logbook_after(drops: [Drop]) -> Logbook {
   for last, drop in drops {
     if not drop.ends_run and last < drops.size - 1 { continue }
     var delivery = Delivery()
-    for at, each in drops[..last + 1] { delivery.add(logbook, "{at}", each.text()) }
+    for at, each in drops[..last + 1] {
+      delivery.add(visit_of(two_samples()), logbook, "{at}", each.text())
+    }
+
     _ = logbook.fold_in(visit_of(two_samples()), delivery)
   }
 
@@ -147,7 +150,7 @@ fn logbook_of(files: [Named]) -> Logbook {
   for at, file in files {
     recipe = if file.body is :missed { missed(at) } else { Recipe { seed: at } }
     text = recipe.file(file.header.name, "A", file.minute)
-    delivery.add(logbook, "{at}", match file.body {
+    delivery.add(visit_of([iron()]), logbook, "{at}", match file.body {
       :garbled => text.replace("irefer", "other")
       :unfinished => text.trim_end()
       else => text

@@ -26,10 +26,20 @@ pub data Sample {
   spots: SpotCount? = none,  // none if there's room for as many as it takes
 }
 
+// What the beamline calls its columns.
+pub data Columns {
+  energy: Text = "energy",
+  i0: Text = "i0",
+  itrans: Text = "itrans",
+  irefer: Text = "irefer",
+  ifluor: Text = "ifluor",
+}
+
 pub data Beamtime {
   sample_change_seconds: Seconds,
   spot_move_seconds: Seconds,
   samples: List<Sample>,
+  columns: Columns = Columns {},
 }
   where Set.of(samples.map(sample => sample.name)).size == samples.size,
     "two samples have the same name"

@@ -42,7 +42,7 @@ fn without_digest(saved: [u8]) -> [u8] {
 
 fn is_hidden(name: Str) -> Bool { name.starts_with(".") or name.contains("/.") }
 
-fn read_scans(folder: Path, logbook: Logbook) -> Delivery {
+fn read_scans(folder: Path, beamtime: Beamtime, logbook: Logbook) -> Delivery {
   var delivery = Delivery()
 
   // What's locked or has just gone shouldn't hold up the rest, but a failing disk does.
@@ -63,7 +63,7 @@ fn read_scans(folder: Path, logbook: Logbook) -> Delivery {
       continue
     }
 
-    delivery.add(logbook, entry.name, contents)
+    delivery.add(beamtime, logbook, entry.name, contents)
   }
 
   delivery
@@ -101,7 +101,8 @@ pub fn update(folder: Path, beamtime: Beamtime) -> (Logbook, Int) {
   _lock = io.lock("{folder}/saved/")
 
   var logbook = read_logbook(folder)
-  new_count = logbook.fold_in(beamtime, read_scans(folder, logbook)) catch SetupChanged(changed) {
+  delivery = read_scans(folder, beamtime, logbook)
+  new_count = logbook.fold_in(beamtime, delivery) catch SetupChanged(changed) {
     name = system.unquoted_line(changed.sample)
     fail error.other("{name}'s edge_ev or mode has changed since its first scan. {start_over}")
   }

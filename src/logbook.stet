@@ -121,7 +121,7 @@ pub fn Delivery.add_unreadable(edit self, file: Str, reason: Str) {
   @refusals.push(Refusal { file, reason, label: none })
 }
 
-pub fn Delivery.add(edit self, logbook: Logbook, file: Str, contents: [u8]) {
+pub fn Delivery.add(edit self, beamtime: Beamtime, logbook: Logbook, file: Str, contents: [u8]) {
   // A file is only passed over if it was taken before, by this name and with these contents.
   spec is_new = not logbook.taken_files.has((file, sha256.sha256(contents)))
   claim @files.has(file)
@@ -135,7 +135,7 @@ pub fn Delivery.add(edit self, logbook: Logbook, file: Str, contents: [u8]) {
 
   parsed = ScanFile(contents) catch problem { return @add_unreadable(file, problem.message()) }
   label = parsed.label() catch problem { return @add_unreadable(file, problem.message()) }
-  rows = parsed.rows() catch problem {
+  rows = parsed.rows(beamtime.columns) catch problem {
     is_unfinished = not parsed.is_finished()
     return @refusals.push(Refusal { file, reason: problem.message(), label, is_unfinished })
   }
@@ -451,7 +451,7 @@ fn Logbook.take_in(edit self, beamtime: Beamtime, arrival: Arrival) -> Refusal? 
     foil?.standard,
     @series.get(sample.name)?.pattern(),
   ) catch problem {
-    return Refusal { file, reason: problem.message(), label }
+    return Refusal { file, reason: problem.message(beamtime.columns), label }
   }
 
   edit series = @series.get_or_insert_by(sample.name, () => Series(measured.energies))

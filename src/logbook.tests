@@ -10,7 +10,7 @@ fn two_samples() -> Beamtime { beamtime_of([iron(), Sample { ..iron(), name: "ru
 // Folds in the files, and saves and loads the logbook as a run does.
 fn Logbook.run(edit self, files: [(Text, Text)], beamtime: Beamtime = two_samples()) -> Int {
   var delivery = Delivery()
-  for (name, text) in files { delivery.add(self, name, text) }
+  for (name, text) in files { delivery.add(beamtime, self, name, text) }
   count = @fold_in(beamtime, delivery)
   self = bytes.try_decode<Logbook>(bytes.encode(self)) else panic("a logbook reads back")
   count

@@ -103,6 +103,35 @@ test "a fluorescence scan is measured from its own column" with scenarios {
   })
 }
 
+// The settings, with more members in front.
+fn settings_with(members: Str, base: Str = settings) -> Text {
+  base.replace(`"samples"`, members + `, "samples"`)
+}
+
+test "a missing column is named as beamtime.json spells it" with scenarios {
+  with_visit(() => {
+    write_file(
+      "visit/beamtime.json",
+      settings_with(
+        `"columns": {"irefer": "Iref", "ifluor": "Diode"}`,
+        settings.replace("0.01", `0.01, "mode": "fluorescence"`),
+      ),
+    )
+    for minute, sample in ["iron", "rust"] {
+      text = Recipe { seed: minute }.file(sample, "A", minute)
+      write_file("visit/scans/{sample}.xdi", text.replace("irefer", "iREF"))
+    }
+
+    finish_scan("iron", "A", 2, Recipe { seed: 2 })
+    output = output_of(update)
+    expect output.starts_with("Took in 1 new scan.\n\niron: 1 scan averaged")
+    expect output.contains(
+      "Rejected:\n  iron-2.xdi: its header names no Iref column\n"
+        + "  rust.xdi: its header names no Diode column\n\n"
+    )
+  })
+}
+
 test "every file is listed with what became of it, unless it's hidden" with scenarios {
   with_visit(() => {
     for at in 0..3 {

@@ -45,7 +45,12 @@ fn logbook_after(exposures: [Exposure], beamtime: Beamtime) -> Logbook {
     damage = if at < opening.size { 0.018 * F64(at) } else { 0.0 }
     recipe = if exposure.kind is :missed { missed(at) } else { Recipe { seed: at, damage } }
     text = recipe.file(exposure.sample.name, exposure.spot.name, at)
-    delivery.add(logbook, "{at}", if exposure.kind is :unfinished { text.trim_end() } else { text })
+    delivery.add(
+      beamtime,
+      logbook,
+      "{at}",
+      if exposure.kind is :unfinished { text.trim_end() } else { text },
+    )
   }
 
   _ = logbook.fold_in(beamtime, delivery)
@@ -210,7 +215,7 @@ fn check_warnings(shots: [Shot]) -> Int {
       :missed => missed(minute)
     }
 
-    delivery.add(logbook, "{99 - at}", recipe.file("iron", shot.spot.name, minute))
+    delivery.add(beamtime, logbook, "{99 - at}", recipe.file("iron", shot.spot.name, minute))
   }
 
   _ = logbook.fold_in(beamtime, delivery)

@@ -1,7 +1,7 @@
 // Turns a scan's detector readings into an aligned, normalized curve that's ready to be averaged.
 import bytes { Bytes }
 import ./alignment { Shift, Standard }
-import ./beamtime { Mode, Sample }
+import ./beamtime { Columns, Mode, Sample }
 import ./scan_file { Row }
 import ./spectrum { Pattern, Point, Spectrum, is_near_edge, near_edge_start }
 import ./statistics { around, mean, median }
@@ -62,7 +62,7 @@ pub type Problem =
   | no_fluorescence
   | other_range
 
-pub fn Problem.message(self) -> Text {
+pub fn Problem.message(self, names: Columns) -> Text {
   match self {
     :reference(problem) => "its reference {problem.message}"
     :signal(problem) => "its signal {problem.message}"
@@ -71,7 +71,7 @@ pub fn Problem.message(self) -> Text {
     :energy_gap => "its energy leaps by over {max_energy_step} eV between two points"
     :stuck_detector =>
       "a detector reads the same for {stuck_run} points in a row, so it's stuck or saturated"
-    :no_fluorescence => "its header names no ifluor column"
+    :no_fluorescence => "its header names no {names.ifluor} column"
     :other_range => "it covers other energies than the sample's first scan"
   }
 }

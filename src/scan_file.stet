@@ -2,6 +2,8 @@
 // row of detector readings for each energy.
 import bytes { Bytes }
 import time
+import unicode
+import ./beamtime { Columns }
 
 // Says which scan this is, and where the beam was.
 pub data Label { sample: Text, spot: Text, started: Moment }
@@ -79,26 +81,39 @@ pub fn ScanFile.label(self) -> Label {
   Label { sample, spot, started }
 }
 
-// Returns the position of the column that a line such as `# Column.1: energy eV` names.
-fn ScanFile.find_column(self, name: Str) -> Int? {
-  for key, value in @fields {
-    number = key.strip_prefix("column.")?.to_int() else continue
-    if number >= 1 and value.lower_ascii().words().first() == name { return number - 1 }
-  }
+// What a line such as `# Column.1: energy eV` says. The name and the unit are in lower case.
+data Column { position: Int, name: Text, unit: Text? }
 
-  none
+fn ScanFile.columns(self) -> List<Column> {
+  @fields.filter_map((key, value) => {
+    number = try key.strip_prefix("column.")?.to_int()
+    if number < 1 { return none }
+    words = value.words().map(word => unicode.lower(word))
+    Column { position: number - 1, name: try words.first(), unit: words.get(1) }
+  })
 }
 
-fn ScanFile.column(self, name: Str) -> Int {
-  @find_column(name) else fail Problem.missing_column(name)
+fn find_column(header: [Column], name: Str) -> Column? {
+  wanted = unicode.lower(name)
+  header.first_where(column => column.name == wanted)
 }
 
-fn Line.reading(self, cells: [Str], column: Int) -> F64 {
-  cell = cells.get(column) else fail Problem.bad_row(@number)
+fn column_named(header: [Column], name: Str) -> Column {
+  find_column(header, name) else fail Problem.missing_column(name)
+}
+
+fn Line.reading(self, cells: [Str], column: Column) -> F64 {
+  cell = cells.get(column.position) else fail Problem.bad_row(@number)
 
   // Beamline software writes these when a detector drops out. That's a glitch, and not a bad file.
   if cell.lower_ascii() is "nan" | "-nan" | "inf" | "-inf" { return F64.nan() }
   cell.to_float() else fail Problem.bad_row(@number)
+}
+
+// The rounding makes 7.092 keV just what 7092 eV is, which a product may miss by a hair.
+fn Line.energy(self, cells: [Str], column: Column) -> F64 {
+  reading = @reading(cells, column)
+  if column.unit == "kev" { (reading * 1e9).round() / 1e6 } else { reading }
 }
 
 fn ScanFile.point_count(self) -> Int {
@@ -112,22 +127,23 @@ pub fn ScanFile.is_finished(self) -> Bool {
 }
 
 // Returns the rows of a finished scan, in order of rising energy.
-pub fn ScanFile.rows(self) -> List<Row> {
+pub fn ScanFile.rows(self, names: Columns) -> List<Row> {
   expected = @point_count()
   if @lines.size < expected { fail Problem.unfinished(@lines.size, expected) }
   if @lines.size > expected { fail Problem.extra_rows(@lines.size, expected) }
 
-  energy = @column("energy")
-  incident = @column("i0")
-  transmitted = @column("itrans")
-  reference = @column("irefer")
-  fluorescence = @find_column("ifluor")
+  header = @columns()
+  energy = column_named(header, names.energy)
+  incident = column_named(header, names.i0)
+  transmitted = column_named(header, names.itrans)
+  reference = column_named(header, names.irefer)
+  fluorescence = find_column(header, names.ifluor)
 
   var rows = List<Row>()
   for line in @lines {
     cells = line.text.words().list()
     row = Row {
-      energy: line.reading(cells, energy),
+      energy: line.energy(cells, energy),
       incident: line.reading(cells, incident),
       transmitted: line.reading(cells, transmitted),
       reference: line.reading(cells, reference),

@@ -13,7 +13,7 @@ const header = """
 
 const whole = "{header}\n7001 1 4 2\r\n\n7000.5\t3 6 5.25\n"
 
-fn rows_of(text: Str) -> List<Row> { ScanFile(text).rows() }
+fn rows_of(text: Str, names: Columns = Columns {}) -> List<Row> { ScanFile(text).rows(names) }
 
 test "the header says which scan it is" {
   label = ScanFile(whole).label()
@@ -29,6 +29,25 @@ test "columns are found by name, and rows are put in order" {
     Row { energy: 7000.5, incident: 6.0, transmitted: 5.25, reference: 3.0, fluorescence: none },
     Row { energy: 7001.0, incident: 4.0, transmitted: 2.0, reference: 1.0, fluorescence: none },
   ]
+}
+
+test "columns may have the beamline's own names, in any case" {
+  renamed = whole.replace("energy", "Énergie").replace("irefer", "IREF")
+  names = Columns { energy: "énergie", irefer: "Iref" }
+  expect rows_of(renamed, names) == rows_of(whole)
+  expect rows_of(renamed.replace("IREF", "irefer"), names) fails :missing_column("Iref")
+}
+
+type TenthsOfEv = Int where 10_000 <= it <= 1_000_000
+
+test "an energy in keV is exactly what it would be in eV" (tenths: TenthsOfEv) {
+  in_ev = "{tenths / 10}.{tenths % 10}"
+  in_kev = "{tenths / 10_000}.{(tenths % 10_000).zero_pad(4)}"
+  text = whole.replace("7000.5", "0")
+  for unit in ["keV", "KEV"] {
+    expect rows_of(text.replace("eV", unit).replace("7001", in_kev))
+      == rows_of(text.replace("7001", in_ev))
+  }
 }
 
 test "a detector may drop out" {
@@ -70,7 +89,7 @@ test "a header line is read as UTF-8 if it can be, and otherwise as Latin-1" (
   contents = concat([mark, " # ", note.filter(byte => byte != '\n'), "\r\n", with_spot(spot)])
   latin_1 = spot.map(byte => "{Char(byte)}").join("")
   expect ScanFile(contents).label().spot == (spot.utf8() else latin_1[..])
-  expect ScanFile(contents).rows() == rows_of(whole)
+  expect ScanFile(contents).rows(Columns {}) == rows_of(whole)
 }
 
 test "each header line has its own encoding" {
