@@ -26,20 +26,35 @@ pub data Sample {
   spots: SpotCount? = none,  // none if there's room for as many as it takes
 }
 
-// What the beamline calls its columns.
+pub type ChannelNumber = Size
+
+// What the beamline calls its columns. A # stands for the number of a detector's channel.
 pub data Columns {
   energy: Text = "energy",
   i0: Text = "i0",
   itrans: Text = "itrans",
   irefer: Text = "irefer",
   ifluor: Text = "ifluor",
+  icr: Text? = none,  // A channel's input and output count rates correct it for dead time.
+  ocr: Text? = none,
 }
+  where (icr is none) == (ocr is none), "has to have both icr and ocr, or neither",
+    icr is not some(input)
+      or ocr is not some(output)
+      or (ifluor.count("#") == 1 and input.count("#") == 1 and output.count("#") == 1),
+    "needs one # in each of ifluor, icr and ocr",
+    ifluor.count("#") <= 1, "can't have more than one # in ifluor",
+    not (energy.has('#') or i0.has('#') or itrans.has('#') or irefer.has('#')),
+    "can only have a # in ifluor, icr and ocr"
+
+pub fn Columns.has_channels(self) -> Bool { @ifluor.has('#') }
 
 pub data Beamtime {
   sample_change_seconds: Seconds,
   spot_move_seconds: Seconds,
   samples: List<Sample>,
   columns: Columns = Columns {},
+  skip_channels: List<ChannelNumber> = [],
 }
   where Set.of(samples.map(sample => sample.name)).size == samples.size,
     "two samples have the same name"

@@ -21,3 +21,32 @@ test "a mistake is refused" {
   )
   expect read_samples(mistake) fails json.Error { .. }
 }
+
+fn read_columns(columns: Str) -> Columns {
+  times = `"sample_change_seconds": 600, "spot_move_seconds": 60`
+  Beamtime.read("\{{times}, \"samples\": [], \"columns\": \{{columns}}}").columns
+}
+
+test "each column's name is optional" {
+  expect read_columns("") == Columns {}
+  expect read_columns(`"ifluor": "#"`) == Columns { ifluor: "#" }
+  expect read_columns(`"ifluor": "roi#", "icr": "c#_in", "ocr": "c#_out"`).ocr == "c#_out"
+}
+
+test "names that can't be told apart by channel are refused" {
+  columns = each(
+    `"ifluor": "roi#", "icr": "icr#"`,
+    `"ifluor": "roi#", "ocr": "ocr#"`,
+    `"icr": "icr#", "ocr": "ocr#"`,
+    `"ifluor": "roi#", "icr": "icr", "ocr": "ocr#"`,
+    `"ifluor": "roi#", "icr": "icr#", "ocr": "ocr"`,
+    `"ifluor": "roi#", "icr": "icr##", "ocr": "ocr#"`,
+    `"ifluor": "roi#", "icr": "icr#", "ocr": "#ocr#"`,
+    `"ifluor": "roi#_#"`,
+    `"energy": "mono#"`,
+    `"i0": "i#"`,
+    `"itrans": "i#"`,
+    `"irefer": "i#"`,
+  )
+  expect read_columns(columns) fails json.Error { path: "columns", .. }
+}

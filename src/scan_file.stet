@@ -3,7 +3,7 @@
 import bytes { Bytes }
 import time
 import unicode
-import ./beamtime { Columns }
+import ./beamtime { ChannelNumber, Columns }
 
 // Says which scan this is, and where the beam was.
 pub data Label { sample: Text, spot: Text, started: Moment }
@@ -13,11 +13,20 @@ pub Label is Bytes
 pub data Row { energy: F64, incident: F64, transmitted: F64, reference: F64, fluorescence: F64? }
 pub Row is Bytes
 
+// One channel of a fluorescence detector, with a reading for each row.
+pub data Channel {
+  number: ChannelNumber,
+  counts: List<F64> = [],
+  corrected: List<F64> = [],  // for dead time
+  problem: Problem? = none,   // why it can't be read, which only matters if it's to be used
+}
+
 pub type Problem =
   | not_text
   | missing_field(Text)
   | bad_field(Text)
   | missing_column(Text)
+  | repeated_channel(ChannelNumber)
   | bad_row(line_number: Int)
   | unfinished(found: Int, expected: Int)
   | extra_rows(found: Int, expected: Int)
@@ -29,6 +38,7 @@ pub fn Problem.message(self) -> Text {
     :missing_field(name) => "its header has no {name}"
     :bad_field(name) => "its header's {name} can't be read"
     :missing_column(name) => "its header names no {name} column"
+    :repeated_channel(number) => "its header names channel {number} twice"
     :bad_row(line_number) => "line {line_number} isn't a full row of numbers"
     :unfinished(found, expected) => "it's unfinished, with {found} of {expected} points"
     :extra_rows(found, expected) => "it has {found} points, but its header says {expected}"
@@ -102,6 +112,26 @@ fn column_named(header: [Column], name: Str) -> Column {
   find_column(header, name) else fail Problem.missing_column(name)
 }
 
+// Returns the columns that a name with a # stands for, lowest channel first.
+fn numbered_columns(header: [Column], name: Str) -> List<(ChannelNumber, Column)> {
+  wanted = unicode.lower(name)
+  (prefix, some(suffix)) = wanted.cut('#') else return []
+  header
+    .filter_map(column => {
+      digits = try column.name.strip_prefix(prefix)?.strip_suffix(suffix)
+      (try ChannelNumber.of(try digits.parse_digits(10)), column)
+    })
+    .sorted_by(found => found.0)
+}
+
+// Returns a channel's own, among the columns that a name with a # stands for.
+fn column_of(number: ChannelNumber, numbered: [(ChannelNumber, Column)], name: Str) -> Column {
+  if numbered.is_empty() { fail Problem.missing_column(name) }
+  own = numbered.filter(found => found.0 == number)
+  if own.size > 1 { fail Problem.repeated_channel(number) }
+  own.first()?.1 else fail Problem.missing_column(name.replace("#", "{number}"))
+}
+
 fn Line.reading(self, cells: [Str], column: Column) -> F64 {
   cell = cells.get(column.position) else fail Problem.bad_row(@number)
 
@@ -160,4 +190,55 @@ pub fn ScanFile.rows(self, names: Columns) -> List<Row> {
   }
 
   rows
+}
+
+// Returns the channels that the header names, lowest first. Their readings are in the order of
+// `rows`.
+pub fn ScanFile.channels(self, names: Columns) -> List<Channel> {
+  header = @columns()
+  counters = numbered_columns(header, names.ifluor)
+  if counters.is_empty() { fail Problem.missing_column(names.ifluor) }
+  for at in 1..counters.size {
+    if counters[at].0 == counters[at - 1].0 { fail Problem.repeated_channel(counters[at].0) }
+  }
+
+  energy = column_named(header, names.energy)
+  var table = @lines.map(line => {
+    cells = line.text.words().list()
+    SplitLine { line, energy: line.energy(cells, energy), cells }
+  })
+
+  table.sort_by(split => split.energy)
+  var channels = counters.map(((number, column)) => {
+    var channel = Channel { number }
+    channel.counts = channel.read_column(table, column)
+    channel.corrected = channel.counts
+    channel
+  })
+
+  (some(icr), some(ocr)) = (names.icr, names.ocr) else return channels
+  (inputs, outputs) = (numbered_columns(header, icr), numbered_columns(header, ocr))
+  for edit channel in channels {
+    number = channel.number
+    (input, output) = (column_of(number, inputs, icr), column_of(number, outputs, ocr)) catch e {
+      channel.problem = e
+      continue
+    }
+
+    // An output rate of 0 gives no finite number, and so is a glitch.
+    for at, rate in channel.read_column(table, input) { channel.corrected[at] *= rate }
+    for at, rate in channel.read_column(table, output) { channel.corrected[at] /= rate }
+  }
+
+  channels
+}
+
+type SplitLine { line: Line, energy: F64, cells: List<Str> }
+
+// A cell that can't be read becomes the channel's problem, if it's the first.
+fn Channel.read_column(edit self, table: [SplitLine], column: Column) -> List<F64> {
+  table.map(split => split.line.reading(split.cells, column) catch problem {
+    if @problem is none { @problem = problem }
+    F64.nan()
+  })
 }

@@ -101,3 +101,48 @@ test "outside the header, what isn't UTF-8 is refused" {
   row = concat(["7001 1 4 2", each(" ", " # ", "\n"), [0xb0]])
   expect ScanFile(whole.bytes.replace("7001 1 4 2", row)) fails :not_text
 }
+
+const with_rates = Columns { ifluor: "Roi#", icr: "C#in", ocr: "C#out" }
+
+// Adds columns to `whole`, with their cells at its higher and its lower energy.
+fn channels_of(added: Str, high: Str, low: Str, names: Columns = with_rates) -> List<Channel> {
+  lines = added.words().list()
+  more = List.filled_by(lines.size, at => "# Column.{5 + at}: {lines[at]}\n").join("")
+  ScanFile("{more}{header}\n7001 1 4 2 {high}\n7000.5 3 6 5 {low}\n").channels(names)
+}
+
+test "a scan has the channels that its header names, in order of number and of energy" {
+  names = Columns { ifluor: "Roi#" }
+  expect channels_of("roi10 ROI07 roi roi-1 roi1x roi0", "1 2 x x x 3", "4 5 x x x 6", names) == [
+    Channel { number: 0, counts: [6.0, 3.0], corrected: [6.0, 3.0] },
+    Channel { number: 7, counts: [5.0, 2.0], corrected: [5.0, 2.0] },
+    Channel { number: 10, counts: [4.0, 1.0], corrected: [4.0, 1.0] },
+  ]
+  expect channels_of("roi", "1", "1", names) fails :missing_column("Roi#")
+  expect channels_of("roi7 roi1 roi07", "1 1 1", "1 1 1", names) fails :repeated_channel(7)
+}
+
+test "each count is corrected by its own channel's rates at that point" {
+  [first, second] = channels_of(
+    "c2out roi1 roi2 c01in c2in c1out",
+    "0 10 20 6 9 4",
+    "3 30 40 8 9 2",
+  ) else panic("there are two")
+  expect first == Channel { number: 1, counts: [30.0, 10.0], corrected: [120.0, 15.0] }
+  expect second.corrected == [120.0, F64.infinity()]
+}
+
+fn problems_of(added: Str, cells: Str) -> List<Problem?> {
+  channels_of(added, cells, "1 1 1 1 1 1 1").map(channel => channel.problem)
+}
+
+test "a channel that can't be read doesn't spoil the others" {
+  both = "roi1 c1in c1out roi2 c2in c2out"
+  for cells in ["1 1 1 x 1 1", "1 1 1 1 1 x", "1 1 1"] {
+    expect problems_of(both, cells) == [none, :bad_row(17)]
+  }
+
+  expect problems_of(both.replace("c2in", "x"), "1 1 1 1 1 1") == [none, :missing_column("C2in")]
+  expect problems_of("{both} c02out", "1 1 1 1 1 1 1") == [none, :repeated_channel(2)]
+  expect problems_of("roi1 c1in", "1 1") == [:missing_column("C#out")]
+}
