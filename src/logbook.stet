@@ -3,6 +3,7 @@ import bytes { Bytes }
 import sha256
 import ./alignment { Standard }
 import ./beamtime { Beamtime, Mode, Sample }
+import ./channels { Verdict }
 import ./scan
 import ./scan_file { Label, Row, ScanFile }
 import ./series { AlreadyTaken, Scan, Series }
@@ -85,7 +86,32 @@ pub Logbook is Bytes { is_saved = true }
 pub data SetupChanged { sample: Text }
 
 // A finished scan that hasn't been measured yet.
-data Arrival { file: Text, digest: Digest, label: Label, rows: List<Row> }
+data Arrival { file: Text, digest: Digest, label: Label, readings: Readings }
+
+// A detector's channels are summed as each file is read, since a run's may not all fit in memory.
+data Readings {
+  rows: List<Row>,
+  verdicts: List<Verdict> = [],
+  channel_fault: scan.Problem? = none,  // why they couldn't be summed
+}
+
+fn readings_of(parsed: ScanFile, name: Str, beamtime: Beamtime) -> Readings {
+  rows = parsed.rows(beamtime.columns)
+  sample = beamtime.sample(name) else return Readings { rows }
+  if sample.mode is :transmission or not beamtime.columns.has_channels() {
+    return Readings { rows }
+  }
+
+  found = parsed.channels(beamtime.columns) catch problem {
+    return Readings { rows, channel_fault: :unreadable(problem) }
+  }
+
+  sum = channels.sum(rows, found, sample, beamtime.skip_channels) catch problem {
+    return Readings { rows, channel_fault: problem }
+  }
+
+  Readings { rows: sum.rows, verdicts: sum.verdicts }
+}
 
 // What one run found in the folder of scans.
 pub type Delivery {
@@ -135,12 +161,12 @@ pub fn Delivery.add(edit self, beamtime: Beamtime, logbook: Logbook, file: Str, 
 
   parsed = ScanFile(contents) catch problem { return @add_unreadable(file, problem.message()) }
   label = parsed.label() catch problem { return @add_unreadable(file, problem.message()) }
-  rows = parsed.rows(beamtime.columns) catch problem {
+  readings = readings_of(parsed, label.sample, beamtime) catch problem {
     is_unfinished = not parsed.is_finished()
     return @refusals.push(Refusal { file, reason: problem.message(), label, is_unfinished })
   }
 
-  @arrivals.push(Arrival { file, digest, label, rows })
+  @arrivals.push(Arrival { file, digest, label, readings })
 }
 
 pub fn Logbook.new() -> Logbook { Logbook {} }
@@ -435,9 +461,9 @@ fn Logbook.take_in(edit self, beamtime: Beamtime, arrival: Arrival) -> Refusal? 
       == scans_from(name, old @series) + Int(result is none and name == arrival.file)
   }
 
-  Arrival { file, digest, label, rows } = arrival
-  readings = sha256.sha256(bytes.encode(rows))
-  if @taken_readings.get(readings) is some(first) {
+  Arrival { file, digest, label, readings } = arrival
+  fingerprint = sha256.sha256(bytes.encode(readings.rows))
+  if @taken_readings.get(fingerprint) is some(first) {
     return Refusal { file, reason: "its readings were already taken from {first}", label: none }
   }
 
@@ -446,10 +472,11 @@ fn Logbook.take_in(edit self, beamtime: Beamtime, arrival: Arrival) -> Refusal? 
   foil: read Foil? = @foils.first_where(each => each.edge_ev == sample.edge_ev)
   is_new_edge = foil is none
   measured = scan.measure(
-    rows,
+    readings.rows,
     sample,
     foil?.standard,
     @series.get(sample.name)?.pattern(),
+    readings.channel_fault,
   ) catch problem {
     return Refusal { file, reason: problem.message(beamtime.columns), label }
   }
@@ -460,6 +487,7 @@ fn Logbook.take_in(edit self, beamtime: Beamtime, arrival: Arrival) -> Refusal? 
     spot: label.spot,
     started: label.started,
     curve: measured.curve,
+    channels: readings.verdicts,
   }) catch AlreadyTaken(first) {
     reason = "a scan with its start time was already taken from {first.file}"
     return Refusal { file, reason, label: none }
@@ -471,6 +499,6 @@ fn Logbook.take_in(edit self, beamtime: Beamtime, arrival: Arrival) -> Refusal? 
 
   @setups[sample.name] = setup_of(sample)
   @taken_files.add((file, digest))
-  @taken_readings[readings] = file
+  @taken_readings[fingerprint] = file
   none
 }

@@ -61,6 +61,8 @@ pub type Problem =
   | stuck_detector
   | no_fluorescence
   | other_range
+  | unreadable(scan_file.Problem)
+  | too_few_channels(summed: Int, wanted: Int)
 
 pub fn Problem.message(self, names: Columns) -> Text {
   match self {
@@ -73,6 +75,8 @@ pub fn Problem.message(self, names: Columns) -> Text {
       "a detector reads the same for {stuck_run} points in a row, so it's stuck or saturated"
     :no_fluorescence => "its header names no {names.ifluor} column"
     :other_range => "it covers other energies than the sample's first scan"
+    :unreadable(problem) => problem.message()
+    :too_few_channels(summed, wanted) => "too few of its channels are usable: {summed} of {wanted}"
   }
 }
 
@@ -80,14 +84,16 @@ pub fn Problem.message(self, names: Columns) -> Text {
 pub data Measurement { curve: Curve, standard: Standard, energies: List<F64> }
 
 // `earlier` is the curve of the sample's earliest scan, whose energies and scale this one takes.
+// `channel_fault` is why the rows have no sum of channels. The beam and the reference come first.
 pub fn measure(
   raw_rows: [Row],
   sample: Sample,
   known_standard: Standard?,
   earlier: Pattern?,
+  channel_fault: Problem? = none,
 ) -> Measurement {
   rows = mark_beam_dips(raw_rows)
-  check_readings(rows, sample)
+  check_readings(rows, sample, sample.mode is :fluorescence and channel_fault is none)
 
   reference = read_channel(
     rows,
@@ -99,6 +105,8 @@ pub fn measure(
 
   standard = known_standard else (Standard(reference) catch e { fail Problem.alignment(e) })
   shift = standard.align(reference) catch problem { fail Problem.alignment(problem) }
+  if channel_fault is some(problem) { fail problem }
+
   var signal = read_channel(
     rows,
     shift.ev - sample.edge_ev,
@@ -123,12 +131,11 @@ pub fn measure(
   Measurement { curve, standard, energies }
 }
 
-fn check_readings(rows: [Row], sample: Sample) {
+fn check_readings(rows: [Row], sample: Sample, is_fluorescence: Bool) {
   for at in 1..rows.size {
     if rows[at].energy - rows[at - 1].energy > max_energy_step { fail Problem.energy_gap }
   }
 
-  is_fluorescence = sample.mode is :fluorescence
   if is_fluorescence and rows.any(row => row.fluorescence is none) { fail Problem.no_fluorescence }
 
   if is_stuck(rows, sample, row => row.transmitted)
@@ -139,7 +146,7 @@ fn check_readings(rows: [Row], sample: Sample) {
 }
 
 // A weak detector may count nothing until the edge has risen, and isn't stuck for that.
-fn is_stuck(rows: [Row], sample: Sample, reading: fn(Row) -> F64?) -> Bool {
+pub fn is_stuck(rows: [Row], sample: Sample, reading: fn(Row) -> F64?) -> Bool {
   rows.chunks_by(reading).any(run => {
     is_below_edge = run[run.size - 1].energy - sample.edge_ev < latest_rise
     run.size >= stuck_run and not (reading(run[0]) == 0.0 and is_below_edge)
@@ -156,7 +163,7 @@ fn absorbance(before: F64, after: F64) -> F64? {
   if before > 0.0 and after > 0.0 { (before / after).ln() } else { none }
 }
 
-fn absorption(row: Row, mode: Mode) -> F64? {
+pub fn absorption(row: Row, mode: Mode) -> F64? {
   match mode {
     :transmission => absorbance(row.incident, row.transmitted)
     :fluorescence => (try row.fluorescence) / row.incident
@@ -168,7 +175,7 @@ const absurd_value = 1e30
 
 // Returns the rows with no incident reading wherever the beam dipped below a fifth of its strength.
 // The strength is a local one, since many scans count for longer as the energy rises.
-fn mark_beam_dips(rows: [Row]) -> List<Row> {
+pub fn mark_beam_dips(rows: [Row]) -> List<Row> {
   strengths = rows.map(row => if row.incident > 0.0 { row.incident } else { 0.0 })
   usual = List.filled_by(rows.size, at => median(around(strengths, at, min(9, rows.size))))
   for at in 1..rows.size {
@@ -182,16 +189,20 @@ fn mark_beam_dips(rows: [Row]) -> List<Row> {
   })
 }
 
-// A point is a glitch if it had no beam, or its reading is absurd.
 fn read_channel(rows: [Row], offset_ev: F64, value_of: fn(Row) -> F64?) -> Spectrum {
-  Spectrum(rows.map(row => {
+  Spectrum(points_of(rows, offset_ev, value_of))
+}
+
+// A point is a glitch if it had no beam, or its reading is absurd.
+pub fn points_of(rows: [Row], offset_ev: F64, value_of: fn(Row) -> F64?) -> List<Point> {
+  rows.map(row => {
     energy = row.energy + offset_ev
     if row.incident > 0.0 and value_of(row) is some(value) and value.abs() < absurd_value {
       Point { energy, value }
     } else {
       Point { energy, value: none }
     }
-  }))
+  })
 }
 
 pub fn band_center(band: Int) -> F64 { near_edge_start + band_width * (F64(band) + 0.5) }

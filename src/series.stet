@@ -1,12 +1,19 @@
 // All of one sample's measured scans, and their average.
 import bytes { Bytes }
 import ./average { Average }
+import ./channels { Verdict }
 import ./damage as beam_damage
 import ./outliers
 import ./scan { Curve }
 import ./spectrum { Pattern, is_near_edge }
 
-pub data Scan { file: Text, spot: Text, started: Moment, curve: Curve }
+pub data Scan {
+  file: Text,
+  spot: Text,
+  started: Moment,
+  curve: Curve,
+  channels: List<Verdict> = [],  // lowest first, and empty if it was measured without channels
+}
 
 pub data Damage {
   since: Moment,  // The spot's scans from this start time on are rejected.

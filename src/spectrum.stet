@@ -146,7 +146,7 @@ fn check_coverage(points: [Point]) {
   }
 }
 
-fn check_glitches(points: [Point]) {
+pub fn check_glitches(points: [Point]) {
   var run = 0
   for point in points {
     run = if point.value is none { run + 1 } else { 0 }

@@ -2,7 +2,7 @@
 import random
 import ./beamtime { Sample }
 import ./scan { Curve }
-import ./scan_file { Row }
+import ./scan_file { Channel, Row }
 
 // The step across the edge, in halves of an eV. With a longer one, a scan has too few points.
 pub type Stride = Int where 1 <= it <= 5
@@ -58,6 +58,8 @@ pub fn foil(energy: F64) -> F64 {
 pub fn iron() -> Sample {
   Sample { name: "iron", edge_ev: 7112.0, scan_seconds: 300, target_noise: 0.002 }
 }
+
+pub fn glowing() -> Sample { Sample { ..iron(), mode: :fluorescence } }
 
 // How to make a scan. Noise, damage and the jump are shares of the edge step.
 pub data Recipe {
@@ -134,6 +136,54 @@ pub fn file_of(readings: [Row], sample: Str, spot: Str, minute: Int) -> Text {
     text.add(
       "{row.energy} {row.incident} {row.transmitted.to_fixed(1)} {row.reference.to_fixed(1)}\n"
     )
+  }
+
+  text
+}
+
+// How to make one channel of a detector. All but the energies and the gain are shares of the edge
+// step that a gain of 1 gives.
+pub data Element {
+  gain: F64 = 1.0,
+  background: F64 = 0.2,
+  slope: F64 = 0.0,  // of the background, for each 100 eV
+  noise: F64 = 0.01,
+  peak: F64 = 0.0,  // from diffraction
+  peak_at: F64 = 100.0,
+  peak_width: F64 = 10.0,
+}
+
+// The channels are numbered from 1. One with no gain or background counts nothing at all.
+pub fn Recipe.channels(self, elements: [Element]) -> List<Channel> {
+  var rng = random.new(@seed + 1_000_000)
+  rows = Recipe { ..self, noise: 0.0 }.rows()
+  List.filled_by(elements.size, at => {
+    element = elements[at]
+    counts = rows.map(row => {
+      if element.gain == 0.0 and element.background == 0.0 { return 0.0 }
+      energy = row.energy - 7112.0
+      glow = row.fluorescence else panic("it's made up")
+      element.gain * glow + 0.001 * row.incident * (
+        element.background + element.slope * energy / 100.0 + element.noise * rng.normal()
+          + element.peak * peak(energy, element.peak_at, element.peak_width)
+      )
+    })
+
+    Channel { number: at + 1, counts, corrected: counts }
+  })
+}
+
+// As `file`, with a column for each channel: roi1, roi2 and so on.
+pub fn Recipe.channel_file(self, elements: [Element], sample: Str, spot: Str, minute: Int) -> Text {
+  channels = @channels(elements)
+  lines = @file(sample, spot, minute).lines().map(line => "{line}")
+  var text = lines[..8].join("\n") + "\n"
+  for channel in channels {
+    text.add("# Column.{4 + channel.number}: roi{channel.number}\n")
+  }
+
+  for at, line in lines[8..] {
+    text.add("{line} {channels.map(channel => channel.counts[at].to_fixed(2)).join(" ")}\n")
   }
 
   text
