@@ -18,9 +18,10 @@ data Options {
 }
 
 type Command =
-  | update(Update)       // take in newly finished scans, and print the averages and a plan
-  | curve(sample: Text)  // print a sample's saved average, as columns of numbers
-  | scans                // list every scan, and what became of it
+  | update(Update)          // take in newly finished scans, and print the averages and a plan
+  | curve(sample: Text)     // print a sample's saved average, as columns of numbers
+  | scans                   // list every scan, and what became of it
+  | channels(sample: Text)  // list which detector channels each of a sample's scans was summed from
 
 data Update {
   minutes_left: Minutes,  // the beam time that remains, from the start of the next scan
@@ -68,6 +69,13 @@ fn run_scans(path: Path) -> Text {
   report.scans(folder.read_logbook(path))
 }
 
+fn run_channels(path: Path, name: Str) -> Text {
+  _ = find_sample(folder.read_beamtime(path), name)
+  logbook = folder.read_logbook(path)
+  series = logbook.series.get(name) else return ""
+  series.scans.map(scan => report.channels_line(scan)).join("")
+}
+
 fn run(path: Path, command: Command) -> Text {
   claim if command is not :update(_) { folder.update never called }
 
@@ -75,6 +83,7 @@ fn run(path: Path, command: Command) -> Text {
     :update(update) => run_update(path, update)
     :curve(name) => run_curve(path, name)
     :scans => run_scans(path)
+    :channels(name) => run_channels(path, name)
   }
 }
 

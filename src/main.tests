@@ -165,6 +165,43 @@ test "scans with too few channels make a hold, until the dead ones are skipped" 
   })
 }
 
+test "the report counts the averaged scans that lost a channel, and `channels` lists them all"
+    with scenarios {
+  with_visit(() => {
+    skip_channels("4, 30")
+    expect output_of("visit channels iron") == ""
+
+    // The last two scans are damaged, so their dead channels aren't counted.
+    for minute, dead in [(10, 4), (10, 2), (3, 2), (4, 4)] {
+      elements =
+        List.filled_by(10, at => if at + 1 == dead.0 or at + 1 == dead.1 { silent } else { good })
+      finish_channels(8 + minute, elements, damage: 0.018 * F64(minute))
+    }
+
+    finish_scan("rust", "A", 0, Recipe { seed: 0 })
+    expect output_of(update).contains("""
+      of the edge step.
+        Channel 2 is left out of 1 averaged scan.
+        Channel 10 is left out of 2 averaged scans.
+
+      rust:
+      """)
+
+    // What was measured stays as it is.
+    skip_channels("1")
+    _ = output_of(update)
+    expect output_of("visit channels iron") == """
+      iron-8.xdi: summed 1 2 3 5 6 7 8 9; skipped 4; dead 10
+      iron-9.xdi: summed 1 3 5 6 7 8 9; skipped 4; dead 2 10
+      iron-10.xdi: summed 1 5 6 7 8 9 10; skipped 4; dead 2 3
+      iron-11.xdi: summed 1 2 3 5 6 7 8 9 10; skipped 4
+
+      """
+    expect output_of("visit channels rust") == "rust-0.xdi: no channels\n"
+    expect run_command("visit channels gold") == failure("beamtime.json has no sample named gold")
+  })
+}
+
 test "a scan with channels is rejected for its first fault" with scenarios {
   with_visit(() => {
     skip_channels("")

@@ -4,6 +4,7 @@ import unicode
 import ./advice { Advice, has_met_target, is_quiet_enough, rejections_for_hold }
 import ./average { Average }
 import ./beamtime { Beamtime, Minutes, Sample }
+import ./channels { Fate }
 import ./logbook { Logbook, Refusal }
 import ./plan { Need, Plan, Visit, total_minutes }
 import ./plot
@@ -101,6 +102,10 @@ pub fn summary(beamtime: Beamtime, logbook: Logbook, new_count: Int) -> Text {
 
     for spot, damage in series.damage { text.add("{damage_note(spot, damage, edge_ev)}\n") }
     for first in series.outvoted_first_scans() { text.add("{check_note(first)}\n") }
+    for (channel, count) in series.lost_channels() {
+      averaged = count.with_noun("averaged scan", "averaged scans")
+      text.add("  Channel {channel} is left out of {averaged}.\n")
+    }
   }
 
   rejected = rejections(logbook)
@@ -190,6 +195,16 @@ pub fn curve(sample: Sample, edge_ev: F64, average: Average) -> Text {
   }
 
   text
+}
+
+// What became of each of a scan's channels.
+pub fn channels_line(scan: Scan) -> Text {
+  groups = Fate.all.filter_map(fate => {
+    numbers = scan.channels.filter(each => each.fate == fate).map(each => "{each.channel}")
+    if numbers.is_empty() { none } else { "{fate.name} {numbers.join(" ")}" }
+  })
+
+  "{printable(scan.file)}: {if groups.is_empty() { "no channels" } else { groups.join("; ") }}\n"
 }
 
 // Every scan, and what became of it.

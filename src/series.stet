@@ -1,6 +1,7 @@
 // All of one sample's measured scans, and their average.
 import bytes { Bytes }
 import ./average { Average }
+import ./beamtime { ChannelNumber }
 import ./channels { Verdict }
 import ./damage as beam_damage
 import ./outliers
@@ -126,6 +127,18 @@ pub fn Series.outvoted_first_scans(self) -> List<Scan> {
       and not @scans.any(scan => scan.spot == first.spot and scan.started < first.started)
       and @scans.any(scan => scan.spot == first.spot and @outcome(scan) is :averaged)
   })
+}
+
+// For each channel that was dead or departing in some averaged scans, how many, lowest first.
+pub fn Series.lost_channels(self) -> List<(ChannelNumber, Int)> {
+  var counts = Map<ChannelNumber, Int>()
+  for scan in @averaged_scans() {
+    for verdict in scan.channels {
+      if verdict.fate is :dead | :departing { counts.increment(verdict.channel) }
+    }
+  }
+
+  counts.map((channel, count) => (channel, count)).sorted()
 }
 
 // The average is worked out from just the scans that aren't rejected.
