@@ -47,8 +47,8 @@ Channels
 - Faults in the beam or the reference come before every fault of the channels, including those in their header lines.
 - A channel has too many impossible readings at over 3 in a row or over 5%, counting dips in the beam. The live channels are those that aren't skipped, stuck or dead for that, and "most" is over half.
 - A live channel with no edge is summed unless most of the other live ones have one. It takes no part in finding departures.
-- A channel departs if, after the best gain and straight backgrounds, some ten points stand from the channels' median by over four times its noise and three times what's usual there. Near the edge it has to be over the sample's `damage_tolerance` too. Those that remain are compared again.
-- A channel with too many spikes for a scan departs, if at least three are left.
+- A channel departs if its worst ten points stand from the channels' median by over four times its noise, and three times what's usual at those energies. At least half of that has to remain after the gain and straight backgrounds that fit best. Near the edge it has to be over the sample's `damage_tolerance` too. Those that remain are compared again.
+- A channel with too many spikes for a scan departs, if at least two others have an edge.
 - `channels` prints nothing for a listed sample that has no measured scans.
 
 Damage

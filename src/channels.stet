@@ -1,6 +1,8 @@
 // Judges each channel of a fluorescence detector, and sums the good ones into one reading.
 import bytes { Bytes }
 import ./beamtime { ChannelNumber, Sample }
+import ./departures
+import ./outliers
 import ./scan { Problem }
 import ./scan_file { Channel, Row }
 import ./spectrum { Spectrum }
@@ -25,7 +27,7 @@ pub fn sum(rows: [Row], channels: [Channel], sample: Sample, skipped: [ChannelNu
     if skipped.has(channel.number) { Condition.skipped } else { condition_of(lit, channel, sample) }
   })
 
-  fates = judge(conditions)
+  fates = judge(conditions, sample.damage_tolerance)
   summed = fates.count(fate => fate is :summed)
   wanted = fates.count(fate => fate is not :skipped)
   if summed == 0 or 2 * summed < wanted { fail Problem.too_few_channels(summed, wanted) }
@@ -74,14 +76,22 @@ fn condition_of(rows: [Row], channel: Channel, sample: Sample) -> Condition {
   })
 }
 
-fn judge(conditions: [Condition]) -> List<Fate> {
+fn judge(conditions: [Condition], tolerance: F64) -> List<Fate> {
+  var with_edge = List<Int>(), spectra = List<Spectrum>()
+  for at, condition in conditions {
+    :edge(spectrum) = condition else continue
+    with_edge.push(at)
+    spectra.push(spectrum)
+  }
+
+  departing = departures.find(spectra, tolerance).map(seat => with_edge[seat])
   live = conditions.count(condition => condition is not (:skipped | :broken))
-  with_edge = conditions.count(condition => condition is :edge(_))
-  conditions.map(condition => match condition {
+  List.filled_by(conditions.size, at => match conditions[at] {
     :skipped => Fate.skipped
     :broken => :dead
     // If most have no edge, the beam missed the sample or only their sum is strong enough.
-    :no_edge => if 2 * with_edge > live - 1 { :dead } else { :summed }
-    :spiky | :edge(_) => :summed
+    :no_edge => if 2 * with_edge.size > live - 1 { :dead } else { :summed }
+    :spiky => if with_edge.size + 1 >= outliers.min_curves { :departing } else { :summed }
+    :edge(_) => if departing.has(at) { :departing } else { :summed }
   })
 }

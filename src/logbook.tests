@@ -1,5 +1,7 @@
 import codec
-import ./synthetic { Recipe, iron }
+import random
+import ./beamtime { Columns }
+import ./synthetic { Element, Recipe, glowing, iron }
 
 fn beamtime_of(take samples: List<Sample>) -> Beamtime {
   Beamtime { sample_change_seconds: 600, spot_move_seconds: 60, samples }
@@ -227,4 +229,41 @@ test "absurd numbers are glitches or refusals, and never reach the average" {
   average = logbook.series["iron"].average else panic("three scans are sound")
   expect average.scan_count >= 3 and 0.001 < average.noise < 0.004
   expect average.points.all(point => -0.1 < point.value < 1.6)
+}
+
+fn by_channels(take skip_channels: List<Size> = []) -> Beamtime {
+  Beamtime {
+    ..beamtime_of([glowing(), Sample { ..iron(), name: "rust" }]),
+    columns: Columns { ifluor: "roi#" },
+    skip_channels,
+  }
+}
+
+test "losing channels that differ in gain, background and noise neither fakes damage nor hides it" {
+  seed = each(0..20)
+  rate = each(0.0, 0.03)
+  var rng = random.new(seed), logbook = Logbook()
+  elements = List.filled_by(6, _ => synthetic.sound_element(edit rng))
+  for minute in 0..6 {
+    // Each scan has up to two channels that count nothing or see no edge, and one that's skipped.
+    var now = copy elements
+    now[rng.below(6)] = Element { gain: 0.0, background: 0.0 }
+    now[rng.below(6)] = Element { gain: 0.0 }
+    recipe = Recipe {
+      seed: 10 * seed + minute,
+      damage: rate * F64(minute),
+      drift: 0.1 * F64(minute),
+    }
+
+    file = ("{minute}", recipe.channel_file(now, "iron", "A", minute))
+    expect logbook.run([file], by_channels([rng.below(7)])) == 1
+  }
+
+  series = logbook.series["iron"]
+  expect series.damage.has("A") == (rate > 0.0)
+  expect if rate > 0.0 {
+    series.averaged_scans().size <= 2
+  } else {
+    series.averaged_scans().size == 6
+  }
 }

@@ -202,6 +202,25 @@ test "the report counts the averaged scans that lost a channel, and `channels` l
   })
 }
 
+test "a peak that grows in one of seven channels isn't beam damage, and isn't averaged"
+    with scenarios {
+  with_visit(() => {
+    skip_channels("")
+    for minute in 0..8 {
+      peaked = Element { peak: 0.08 * F64(minute), peak_at: 25.0, peak_width: 6.0 }
+      finish_channels(minute, [good, good, peaked, good, good, good, good])
+    }
+
+    output = output_of(update)
+    expect output.contains("iron: 8 scans averaged")
+    expect output.contains(" eV\n  Channel 3 is left out of 7 averaged scans.\n\n")
+    for line in output_of("visit curve iron").lines()[2..] {
+      row = line.words().filter_map(word => word.to_float())
+      expect (row[1] - synthetic.absorption(row[0] - 7112.0)).abs() < 0.009 + 4.0 * row[2]
+    }
+  })
+}
+
 test "a scan with channels is rejected for its first fault" with scenarios {
   with_visit(() => {
     skip_channels("")

@@ -21,8 +21,8 @@ const min_jump_in_steps = 5.0
 // To look for a jump, a curve is compared with this many, spread evenly among all of them.
 const panel_size = 7
 
-// Where a curve is farthest from the median, and how far.
-data Departure { energy: F64, size: F64 }
+// Where a stretch of a curve is, and how far from the median.
+pub data Departure { energy: F64, size: F64 }
 
 // For each curve that stands apart by more than `allowance`, returns the energy where it's worst.
 pub fn find(energies: [F64], curves: [Curve], allowance: F64) -> List<F64?> {
@@ -34,9 +34,14 @@ pub fn find(energies: [F64], curves: [Curve], allowance: F64) -> List<F64?> {
   departures = curves.map(curve => worst_departure(energies, curve, middle))
   usual = median(departures.map(departure => departure.size))
   List.filled_by(curves.size, at => {
-    limit = max(allowance, max(3.0 * usual, min_significance * curves[at].noise))
-    if departures[at].size > limit { departures[at].energy } else { none }
+    is_odd = departures[at].size > limit(allowance, usual, curves[at].noise)
+    if is_odd { departures[at].energy } else { none }
   })
+}
+
+// How far a curve with this noise may depart, among curves that depart by `usual`.
+pub fn limit(allowance: F64, usual: F64, noise: F64) -> F64 {
+  max(allowance, max(3.0 * usual, min_significance * noise))
 }
 
 // Returns the energy where two curves differ most, or none if they agree within their noise.
@@ -93,22 +98,27 @@ fn median_at(curves: [Curve], at: Int) -> F64? {
 
 fn worst_departure(energies: [F64], curve: Curve, middle: [F64?]) -> Departure {
   var worst = Departure { energy: 0.0, size: 0.0 }
+  for stretch in stretches(energies, at => (try curve.values[at]) - (try middle[at])) {
+    if stretch.size > worst.size { worst = stretch }
+  }
+
+  worst
+}
+
+// Returns the size of the differences in each stretch, which is 0 where there are none.
+pub fn stretches(energies: [F64], difference_at: fn(Int) -> F64?) -> List<Departure> {
+  var all = List<Departure>()
   for start in 0..energies.size by stretch_size {
     // The last stretch overlaps the one before, since a short one would be noisier.
     end = min(start + stretch_size, energies.size)
     var differences = List<F64>()
     for at in max(end - stretch_size, 0)..end {
-      if curve.values[at] is some(value) and middle[at] is some(usual) {
-        differences.push(value - usual)
-      }
+      if difference_at(at) is some(difference) { differences.push(difference) }
     }
 
-    if differences.is_empty() { continue }
-    size = root_mean_square(differences)
-    if size > worst.size {
-      worst = Departure { energy: energies[(start + end) / 2], size }
-    }
+    size = if differences.is_empty() { 0.0 } else { root_mean_square(differences) }
+    all.push(Departure { energy: energies[(start + end) / 2], size })
   }
 
-  worst
+  all
 }

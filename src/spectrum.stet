@@ -15,7 +15,7 @@ const max_glitch_run = 3
 const max_glitch_percent = 5
 
 // No real scan is quieter than this. It keeps the weight of a computed one finite.
-const min_noise = 1e-6
+pub const min_noise = 1e-6
 
 // A smaller step than this is rounding in the fit of a flat curve.
 const min_step = 1e-12
@@ -158,7 +158,7 @@ pub fn check_glitches(points: [Point]) {
   }
 }
 
-fn noise_above_edge(points: [Point], trusted: F64) -> F64 {
+pub fn noise_above_edge(points: [Point], trusted: F64) -> F64 {
   above = points.filter(point => point.energy > near_edge_end)
   point_noise(above.filter_map(point => point.value), trusted)
 }

@@ -153,6 +153,13 @@ pub data Element {
   peak_width: F64 = 10.0,
 }
 
+// A channel with any gain, straight background and noise, from 0.01% to 3% of its edge step.
+pub fn sound_element(edit rng: random.Rng) -> Element {
+  gain = 0.3 + 3.0 * rng.float()
+  noise = gain * 0.03 * F64(300).pow(-rng.float())
+  Element { gain, background: 1.0 + rng.float(), slope: 0.4 * rng.float() - 0.2, noise }
+}
+
 // The channels are numbered from 1. One with no gain or background counts nothing at all.
 pub fn Recipe.channels(self, elements: [Element]) -> List<Channel> {
   var rng = random.new(@seed + 1_000_000)
