@@ -1,4 +1,5 @@
 // What the scientist says about the visit, in beamtime.json.
+import bytes { Bytes }
 import json { Json }
 
 pub const two_days_in_minutes = 2880
@@ -46,6 +47,8 @@ pub data Columns {
     ifluor.count("#") <= 1, "can't have more than one # in ifluor",
     not (energy.has('#') or i0.has('#') or itrans.has('#') or irefer.has('#')),
     "can only have a # in ifluor, icr and ocr"
+
+pub Columns is Bytes
 
 pub fn Columns.has_channels(self) -> Bool { @ifluor.has('#') }
 

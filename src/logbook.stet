@@ -2,13 +2,11 @@
 import bytes { Bytes }
 import sha256
 import ./alignment { Standard }
-import ./beamtime { Beamtime, Mode, Sample }
-import ./channels { Verdict }
+import ./beamtime { Beamtime, Columns, Mode, Sample }
+import ./readings { Digest, Readings, fingerprints_by }
 import ./scan
-import ./scan_file { Label, Row, ScanFile }
+import ./scan_file { Label, ScanFile }
 import ./series { AlreadyTaken, Scan, Series }
-
-pub type Digest = [u8; 32]
 
 // A file that couldn't be measured. It's tried again in each run, since it may have been finished
 // or mended. It has a label if it stands for a scan of its own, which exposed a spot to the beam.
@@ -54,6 +52,9 @@ pub type Logbook {
   foils: List<Foil> = [],
   taken_files: Set<(Text, Digest)> = Set(),   // by name and contents
   taken_readings: Map<Digest, Text> = Map(),  // the file that each came from
+
+  // Every set of names that a scan was measured by. Earlier releases only had the default.
+  used_columns: List<Columns> = [Columns {}],
 }
   // No sample ever loses its series, nor a series its scans or its damage.
   claim every method { keeps_series(old @series, @series) }
@@ -87,31 +88,6 @@ pub data SetupChanged { sample: Text }
 
 // A finished scan that hasn't been measured yet.
 data Arrival { file: Text, digest: Digest, label: Label, readings: Readings }
-
-// A detector's channels are summed as each file is read, since a run's may not all fit in memory.
-data Readings {
-  rows: List<Row>,
-  verdicts: List<Verdict> = [],
-  channel_fault: scan.Problem? = none,  // why they couldn't be summed
-}
-
-fn readings_of(parsed: ScanFile, name: Str, beamtime: Beamtime) -> Readings {
-  rows = parsed.rows(beamtime.columns)
-  sample = beamtime.sample(name) else return Readings { rows }
-  if sample.mode is :transmission or not beamtime.columns.has_channels() {
-    return Readings { rows }
-  }
-
-  found = parsed.channels(beamtime.columns) catch problem {
-    return Readings { rows, channel_fault: :unreadable(problem) }
-  }
-
-  sum = channels.sum(rows, found, sample, beamtime.skip_channels) catch problem {
-    return Readings { rows, channel_fault: problem }
-  }
-
-  Readings { rows: sum.rows, verdicts: sum.verdicts }
-}
 
 // What one run found in the folder of scans.
 pub type Delivery {
@@ -161,7 +137,15 @@ pub fn Delivery.add(edit self, beamtime: Beamtime, logbook: Logbook, file: Str, 
 
   parsed = ScanFile(contents) catch problem { return @add_unreadable(file, problem.message()) }
   label = parsed.label() catch problem { return @add_unreadable(file, problem.message()) }
-  readings = readings_of(parsed, label.sample, beamtime) catch problem {
+  sample = beamtime.sample(label.sample)
+
+  // A repeat needs no rows, since its fingerprint gets it refused.
+  if logbook.taken_by_other_names(parsed, sample, beamtime) is some(fingerprint) {
+    readings = Readings { fingerprints: [fingerprint] }
+    return @arrivals.push(Arrival { file, digest, label, readings })
+  }
+
+  readings = Readings(parsed, sample, beamtime) catch problem {
     is_unfinished = not parsed.is_finished()
     return @refusals.push(Refusal { file, reason: problem.message(), label, is_unfinished })
   }
@@ -169,7 +153,21 @@ pub fn Delivery.add(edit self, beamtime: Beamtime, logbook: Logbook, file: Str, 
   @arrivals.push(Arrival { file, digest, label, readings })
 }
 
-pub fn Logbook.new() -> Logbook { Logbook {} }
+// A copy of a scan that was measured before `columns` changed is only recognized by the names of
+// that time. Returns the fingerprint that shows it.
+fn Logbook.taken_by_other_names(
+  self,
+  file: ScanFile,
+  sample: Sample?,
+  beamtime: Beamtime,
+) -> Digest? {
+  @used_columns
+    .filter(names => names != beamtime.columns)
+    .flat_map(names => fingerprints_by(names, file, sample, beamtime.skip_channels))
+    .first_where(fingerprint => @taken_readings.has(fingerprint))
+}
+
+pub fn Logbook.new() -> Logbook { Logbook { used_columns: [] } }
 
 // Whether the parts of a logbook that was read from a file fit together.
 pub fn Logbook.is_usable(self) -> Bool {
@@ -462,8 +460,8 @@ fn Logbook.take_in(edit self, beamtime: Beamtime, arrival: Arrival) -> Refusal? 
   }
 
   Arrival { file, digest, label, readings } = arrival
-  fingerprint = sha256.sha256(bytes.encode(readings.rows))
-  if @taken_readings.get(fingerprint) is some(first) {
+  for fingerprint in readings.fingerprints {
+    first = @taken_readings.get(fingerprint) else continue
     return Refusal { file, reason: "its readings were already taken from {first}", label: none }
   }
 
@@ -499,6 +497,7 @@ fn Logbook.take_in(edit self, beamtime: Beamtime, arrival: Arrival) -> Refusal? 
 
   @setups[sample.name] = setup_of(sample)
   @taken_files.add((file, digest))
-  @taken_readings[fingerprint] = file
+  for fingerprint in readings.fingerprints { @taken_readings[fingerprint] = file }
+  @used_columns.push_unique(beamtime.columns)
   none
 }

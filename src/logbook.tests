@@ -1,6 +1,5 @@
 import codec
 import random
-import ./beamtime { Columns }
 import ./synthetic { Element, Recipe, glowing, iron }
 
 fn beamtime_of(take samples: List<Sample>) -> Beamtime {
@@ -122,6 +121,7 @@ test "a logbook with the first version of refusals still tells which were unfini
     == ["a: it's unfinished, with 1 of 2 points", "b: its header names no energy column"]
   expect logbook.refusals.map(refusal => refusal.is_unfinished) == [true, false]
   expect logbook.exposures().size == 2
+  expect logbook.used_columns == [Columns {}]
 }
 
 test "samples at one edge share an energy scale" {
@@ -266,4 +266,79 @@ test "losing channels that differ in gain, background and noise neither fakes da
   } else {
     series.averaged_scans().size == 6
   }
+}
+
+type Fluorescence = first_channel | channels | corrected_channels | missing
+type Skip = Size where it <= 4
+type Skips = List<Skip> where it.size <= 4
+data Naming { fluorescence: Fluorescence, finds_reference: Bool, skips: Skips }
+
+fn Naming.beamtime(self) -> Beamtime {
+  columns = match @fluorescence {
+    :first_channel => Columns { ifluor: "roi1" }
+    :channels => Columns { ifluor: "roi#" }
+    :corrected_channels => Columns { ifluor: "roi#", icr: "roi#", ocr: "ROI#" }
+    :missing => Columns { ifluor: "mca#" }
+  }
+
+  Beamtime {
+    ..by_channels(@skips.map(skip => Size(skip))),
+    columns: if @finds_reference { columns } else { Columns { ..columns, irefer: "foil" } },
+  }
+}
+
+fn four_channels(sample: Str, minute: Int, last: Element = Element {}) -> Text {
+  coarse = Recipe { seed: 0, stride: 4 }
+  coarse.channel_file([Element {}, Element {}, Element {}, last], sample, "A", minute)
+}
+
+test "however the columns and the skipped channels change, a copy is a repeat" (
+  namings: [Naming; 3],
+  is_transmission: Bool,
+) {
+  var logbook = Logbook()
+  var files: List<(Text, Text)> = [
+    ("a", four_channels(if is_transmission { "rust" } else { "iron" }, 0)),
+  ]
+  for naming in namings {
+    if logbook.series.is_empty() {
+      _ = logbook.run(files, naming.beamtime())
+      continue
+    }
+
+    before = bytes.encode(logbook.series)
+    files.truncate(1)
+    files.push(("b", files[0].1))
+    files.push(("c", four_channels("iron", 1).replace(" 1000000 ", " 1e6 ")))
+    files.push(("d", four_channels("rust", 2)))
+    files.push(("e", four_channels("gold", 3)))
+    expect logbook.run(files, naming.beamtime()) == 0
+    expect logbook.reasons()
+      == ["b", "c", "d", "e"].map(file => "{file}: its readings were already taken from a")
+    expect bytes.encode(logbook.series) == before
+  }
+}
+
+test "a channel that's skipped or ignored can't make a copy look new, but any other does" {
+  (sample, skip, is_repeat) = each(("iron", 4, true), ("rust", 0, true), ("iron", 3, false))
+  var logbook = Logbook()
+  files: List<(Text, Text)> = [
+    ("a", four_channels(sample, 0)),
+    ("b", four_channels(sample, 1, last: Element { gain: 2.0 })),
+  ]
+  expect logbook.run(files, by_channels([skip])) == 2 - Int(is_repeat)
+}
+
+test "a copy of a scan that an earlier release measured is a repeat by any names" {
+  text = four_channels("rust", 0)
+  var logbook = Logbook {}
+  logbook.taken_readings[sha256.sha256(bytes.encode(ScanFile(text).rows(Columns {})))] = "a"
+  naming = Naming {
+    fluorescence: each(Fluorescence.all),
+    finds_reference: each(true, false),
+    skips: [],
+  }
+
+  expect logbook.run([("b", text)], naming.beamtime()) == 0
+  expect logbook.reasons() == ["b: its readings were already taken from a"]
 }
