@@ -15,7 +15,60 @@ pub Verdict is Bytes
 // The rows are as if one column held the sum of the summed channels' corrected counts.
 pub data Sum { rows: List<Row>, verdicts: List<Verdict> }
 
+// Adds up the corrected counts that the summed channels have at a point, each once.
+spec fn summed_counts(point: Int, channels: [Channel], verdicts: [Verdict]) -> F64 {
+  last = channels.last() else return 0.0
+  earlier = summed_counts(point, channels[..channels.size - 1], verdicts)
+  if verdicts.get(channels.size - 1)?.fate == :summed and last.corrected.get(point) is some(count) {
+    earlier + count
+  } else {
+    earlier
+  }
+}
+
+// Whatever a channel that's left out may hold, it adds nothing.
+pub proof fn left_out_adds_nothing(
+  point: Int,
+  ours: [Channel],
+  theirs: [Channel],
+  verdicts: [Verdict],
+) {
+  require ours.size == theirs.size and ours.size <= verdicts.size
+  require every at in 0..ours.size {
+    verdicts[at].fate is not :summed or identical(ours[at], theirs[at])
+  }
+
+  claim identical(summed_counts(point, ours, verdicts), summed_counts(point, theirs, verdicts))
+
+  if ours.size > 0 {
+    left_out_adds_nothing(point, ours[..ours.size - 1], theirs[..theirs.size - 1], verdicts)
+  }
+}
+
 pub fn sum(rows: [Row], channels: [Channel], sample: Sample, skipped: [ChannelNumber]) -> Sum {
+  // Each channel is listed once, and as skipped exactly if it's to be.
+  claim if succeeds {
+    result.verdicts.size == channels.size and every at, verdict in result.verdicts {
+      verdict.channel == channels[at].number
+        and (verdict.fate is :skipped) == skipped.has(verdict.channel)
+    }
+  }
+
+  claim if succeeds {
+    result.rows.size == rows.size and every point, row in result.rows {
+      identical(row, Row {
+        ..rows[point],
+        fluorescence: summed_counts(point, channels, result.verdicts),
+      })
+    }
+  }
+
+  // At least one is summed, and at least as many as are dead or departing.
+  claim if succeeds {
+    result.verdicts.count(verdict => verdict.fate is :summed)
+      >= max(1, result.verdicts.count(verdict => verdict.fate is :dead | :departing))
+  }
+
   for channel in channels {
     if channel.problem is some(problem) and not skipped.has(channel.number) {
       fail Problem.unreadable(problem)
@@ -23,26 +76,32 @@ pub fn sum(rows: [Row], channels: [Channel], sample: Sample, skipped: [ChannelNu
   }
 
   lit = scan.mark_beam_dips(rows)
-  conditions = channels.map(channel => {
-    if skipped.has(channel.number) { Condition.skipped } else { condition_of(lit, channel, sample) }
-  })
+  var conditions = List<Condition>()
+  for channel in channels {
+    is_skipped = skipped.has(channel.number)
+    conditions.push(if is_skipped { :skipped } else { condition_of(lit, channel, sample) })
+  }
 
   fates = judge(conditions, sample.damage_tolerance)
-  summed = fates.count(fate => fate is :summed)
-  wanted = fates.count(fate => fate is not :skipped)
-  if summed == 0 or 2 * summed < wanted { fail Problem.too_few_channels(summed, wanted) }
-
   verdicts = List.filled_by(channels.size, at => {
     Verdict { channel: channels[at].number, fate: fates[at] }
   })
+
+  summed = verdicts.count(verdict => verdict.fate is :summed)
+  lost = verdicts.count(verdict => verdict.fate is :dead | :departing)
+  if summed == 0 or summed < lost { fail Problem.too_few_channels(summed, summed + lost) }
 
   totals = List.filled_by(rows.size, point => total_at(point, channels, verdicts))
   Sum { rows: with_counts(rows, totals), verdicts }
 }
 
 fn total_at(point: Int, channels: [Channel], verdicts: [Verdict]) -> F64 {
+  claim identical(result, summed_counts(point, channels, verdicts))
+
   var total = 0.0
   for at, channel in channels {
+    invariant identical(total, summed_counts(point, channels[..at], verdicts))
+
     if verdicts[at].fate is :summed { total += channel.corrected[point] }
   }
 
@@ -58,6 +117,8 @@ type Condition = skipped | broken | no_edge | spiky | edge(Spectrum)
 
 // The channels of one scan share its drift, so they needn't be aligned.
 fn condition_of(rows: [Row], channel: Channel, sample: Sample) -> Condition {
+  claim if succeeds { result is not :skipped }
+
   if scan.is_stuck(with_counts(rows, channel.counts), sample, row => row.fluorescence) {
     return :broken
   }
@@ -77,6 +138,9 @@ fn condition_of(rows: [Row], channel: Channel, sample: Sample) -> Condition {
 }
 
 fn judge(conditions: [Condition], tolerance: F64) -> List<Fate> {
+  claim result.size == conditions.size
+  claim every at, fate in result { (fate is :skipped) == (conditions[at] is :skipped) }
+
   var with_edge = List<Int>(), spectra = List<Spectrum>()
   for at, condition in conditions {
     :edge(spectrum) = condition else continue

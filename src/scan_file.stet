@@ -195,6 +195,10 @@ pub fn ScanFile.rows(self, names: Columns) -> List<Row> {
 // Returns the channels that the header names, lowest first. Their readings are in the order of
 // `rows`.
 pub fn ScanFile.channels(self, names: Columns) -> List<Channel> {
+  claim if succeeds {
+    every at in 1..result.size { result[at - 1].number < result[at].number }
+  }
+
   header = @columns()
   counters = numbered_columns(header, names.ifluor)
   if counters.is_empty() { fail Problem.missing_column(names.ifluor) }
