@@ -75,7 +75,10 @@ pub fn sum(rows: [Row], channels: [Channel], sample: Sample, skipped: [ChannelNu
     }
   }
 
+  // A misread energy could overflow the fits that follow.
   lit = scan.mark_beam_dips(rows)
+  scan.check_readings(lit, sample, is_fluorescence: false)
+
   var conditions = List<Condition>()
   for channel in channels {
     is_skipped = skipped.has(channel.number)

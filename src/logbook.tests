@@ -342,3 +342,27 @@ test "a copy of a scan that an earlier release measured is a repeat by any names
   expect logbook.run([("b", text)], naming.beamtime()) == 0
   expect logbook.reasons() == ["b: its readings were already taken from a"]
 }
+
+test "absurd numbers in a scan with channels cost points, channels or the scan, and no more" {
+  absurd = each("0", "-1", "nan", "1e308", "-1e308", "1e-320", "1e25", "1e153", "-1e154")
+  columns = each((0, 1), (1, 2), (4, 5), (4, 7), (4, 8))
+  (start, end) = each((0, 1), (30, 32), (179, 180), (0, 180))
+
+  var lines = four_channels("iron", 0).lines().map(line => "{line}")
+  for edit line in lines[12 + start..12 + end] {
+    var cells = line.words().list().map(cell => "{cell}")
+    for edit cell in cells[columns.0..columns.1] { cell = absurd }
+    line = cells.join(" ")
+  }
+
+  var logbook = Logbook()
+  if logbook.run([("a", lines.join("\n") + "\n")], by_channels()) == 0 { return }
+  average = logbook.series["iron"].average else panic("it was measured")
+  expect logbook.is_usable()
+
+  // A dip that most channels share is in their sum, and on the edge it can't be told for a spike.
+  is_shared = columns.1 - columns.0 > 1
+  expect average.points.all(
+    point => -0.1 < point.value < 1.6 or (is_shared and -11.0 < point.energy < -7.0)
+  )
+}

@@ -131,7 +131,7 @@ pub fn measure(
   Measurement { curve, standard, energies }
 }
 
-fn check_readings(rows: [Row], sample: Sample, is_fluorescence: Bool) {
+pub fn check_readings(rows: [Row], sample: Sample, is_fluorescence: Bool) {
   for at in 1..rows.size {
     if rows[at].energy - rows[at - 1].energy > max_energy_step { fail Problem.energy_gap }
   }
