@@ -1,8 +1,9 @@
 #!/usr/bin/env python3
 """Makes up the first hours of a visit, to try the program on.
 
-    simulate.py FOLDER         a few scans of three samples, with the usual mishaps
-    simulate.py FOLDER --full  two days of one-minute scans of twelve samples
+    simulate.py FOLDER             a few scans of three samples, with the usual mishaps
+    simulate.py FOLDER --full      two days of one-minute scans of twelve samples
+    simulate.py FOLDER --channels  twenty scans by a detector with 100 channels, some of them bad
 """
 import json
 import math
@@ -47,11 +48,11 @@ class Beamline:
             + [45 + i + i * i / 1000 for i in range(points_above)]
         )
 
-    def describe(self, samples):
+    def describe(self, samples, **more):
         settings = {"sample_change_seconds": 600, "spot_move_seconds": 60, "samples": samples}
-        (self.folder / "beamtime.json").write_text(json.dumps(settings, indent=2) + "\n")
+        (self.folder / "beamtime.json").write_text(json.dumps({**settings, **more}, indent=2) + "\n")
 
-    def scan(self, sample, spot, noise, reduced=0, mishap=None):
+    def scan(self, sample, spot, noise, reduced=0, mishap=None, channels=0):
         self.count += 1
         drift = 0.8 * math.sin(self.count / 9)
         lines = [
@@ -62,6 +63,7 @@ class Beamline:
             f"# Scan.points: {len(self.energies)}",
         ]
         columns = ["energy eV", "i0", "itrans", "irefer", "ifluor"]
+        columns += [f"{name}{n}" for n in range(channels) for name in ["roi", "icr", "ocr"]]
         lines += [f"# Column.{i + 1}: {name}" for i, name in enumerate(columns)]
         for i, x in enumerate(self.energies):
             if mishap == "unfinished" and i == 200:
@@ -74,9 +76,19 @@ class Beamline:
             irefer = itrans * math.exp(-(0.3 + foil(x + drift) + self.random.gauss(0, 0.002)))
             ifluor = i0 * 0.01 * (0.1 + mu)
             lines.append(f"{EDGE + x:.3f} {i0:.1f} {itrans:.1f} {irefer:.1f} {ifluor:.2f}")
+            lines[-1] += "".join(self.channel(n, x, ifluor) for n in range(channels))
         name = f"{self.count:03}-{sample['name']}.xdi"
         (self.folder / "scans" / name).write_text("\n".join(lines) + "\n")
         self.clock += timedelta(seconds=sample["scan_seconds"])
+
+    def channel(self, number, x, ifluor):
+        """Channel 3 is dead and 7 has a diffraction peak. Each loses its own share to dead time."""
+        if number == 3:
+            return " 0 0 0"
+        true = ifluor + self.random.gauss(0, 100) + (number == 7) * 5000 * peak(x, 100, 10)
+        icr = (1 + number / 50) * true
+        ocr = icr / (1 + icr / 1e5)
+        return f" {ocr / 2:.0f} {icr:.0f} {ocr:.0f}"
 
 
 def sample(name, scan_seconds, target_noise, **more):
@@ -103,7 +115,19 @@ def two_days(folder):
         beamline.scan(samples[max(0, i // 40 - 60)], "A", 0.02)
 
 
+def many_channels(folder):
+    beamline = Beamline(folder, 850)
+    ferritin = sample("ferritin", 60, 0.0001, mode="fluorescence")
+    columns = {"ifluor": "roi#", "icr": "icr#", "ocr": "ocr#"}
+    beamline.describe([ferritin], columns=columns, skip_channels=[4])
+    for _ in range(20):
+        beamline.scan(ferritin, "A", 0, channels=100)
+
+
 if __name__ == "__main__":
     if len(sys.argv) < 2:
         sys.exit(__doc__)
-    (two_days if "--full" in sys.argv[2:] else first_hours)(sys.argv[1])
+    if "--channels" in sys.argv[2:]:
+        many_channels(sys.argv[1])
+    else:
+        (two_days if "--full" in sys.argv[2:] else first_hours)(sys.argv[1])
