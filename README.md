@@ -44,10 +44,11 @@ believe. The average and the advice go by the later ones, and the report warns y
 
       Check spot A: its first scan, p_0001.xdi, departs from the later ones, so they may be damaged.
 
-Two more commands print what the last update saved:
+Three more commands print what the last update saved:
 
     out/enough tmp/visit curve hematite        # the average, as columns of numbers
     out/enough tmp/visit scans                 # every scan, and what became of it
+    out/enough tmp/visit channels ferritin     # what became of each scan's detector channels
 
 It exits with 1 if it can't use the folder or find a sample, 2 for a wrong command line, and 3 if its
 output was lost. A rejected scan isn't an error.
@@ -90,6 +91,42 @@ Files are in UTF-8, but a `#` line may be in Latin-1.
 **saved/** is the program's own, and the only place where it can write. Remove it to start over from
 the files in scans/. NOTES.md has the finer rules.
 
+## Columns and channels
+
+beamtime.json may give your beamline's names for the columns, and channels to skip. All are optional,
+and the first five default to `energy`, `i0`, `itrans`, `irefer` and `ifluor`. Case is ignored, and
+energies whose unit is `keV` are converted.
+
+    "columns": {"energy": "mono", "i0": "I0", "itrans": "It", "irefer": "Iref",
+                "ifluor": "roi#", "icr": "icr#", "ocr": "ocr#"},
+    "skip_channels": [4]
+
+A `#` in `ifluor` stands for a channel's number, so roi7 and roi07 are channel 7. A scan has whichever
+channels its header names, each once. Transmission samples ignore them. `icr` and `ocr` correct each
+count for dead time, by its channel's icr/ocr at that point. They go together, and then all three
+names need one `#`. No other name may have one.
+
+Each scan's channels are judged once, when it's taken:
+
+| A channel is | if |
+|-|-|
+| skipped | it's in `skip_channels`. Nothing in its columns matters |
+| dead | its raw counts are stuck, it has too many impossible readings (such as an ocr of 0), or it shows no edge while most of the other live ones do |
+| departing | at least three are left, and its scaled curve stands far from theirs. Another gain, a straight background, plain noise or a lone spike doesn't count |
+| summed | it's none of those |
+
+The scan is measured from the sum. At least one channel has to be in it, and at least half of those
+that aren't skipped. Otherwise the scan is rejected, counts toward a hold, and is tried again in each
+run. You may change `columns` and `skip_channels` at any time. Scans that were measured stay as they
+are, and a copy of one is still a repeat.
+
+The report has a line for each channel that was dead or departing in an averaged scan, and `channels`
+has one for each measured scan:
+
+      Channel 2 is left out of 2 averaged scans.
+
+    p_0002.xdi: summed 1 3 8 9; skipped 4; dead 2; departing 10
+
 ## Limits
 
 - **Coarse steps across the edge.** With steps of 2 eV or more from 20 eV below the edge to 40 above,
@@ -104,6 +141,11 @@ the files in scans/. NOTES.md has the finer rules.
   spot are taken to be in the beam, and no later slip in a name is pointed out.
 - **A noisy reference.** If it's ten times as noisy as the signal, the scans are lined up less well.
   Some are then rejected for departing, and now and then that passes for damage.
+- **Departures that can't be outvoted.** They're missed with two channels, or when most share them,
+  or just half do. Those channels are summed, and one that doesn't share the departure may be left
+  out in their place. Skip the channels that you know are bad.
+- **Faint or narrow peaks in a channel.** One that's under about eight times the channel's noise, or
+  no more than three points wide, may be missed and summed.
 
 ## How sure it is
 
@@ -125,6 +167,13 @@ Proved, of scans:
   damage is only tested.
 - An update takes the lock before it reads the logbook, saves one that keeps all of its measured scans
   and damage, and advises from the one that it saved. No other command changes a file.
+
+Proved, of channels:
+- When a scan's channels are summed, each is listed once, and as skipped exactly if it's in
+  `skip_channels`. At each point the sum has the corrected count of each one that's listed as summed,
+  once, and nothing of the others. Correcting the counts, and carrying the sum and the list on to the
+  average and the printed lines, are only tested.
+- No sum is made of no channels, or of fewer than half of those that aren't skipped.
 
 Proved, of the advice, going by the scans on record, their start times and the times in beamtime.json:
 - The plan's scans, moves and sample changes fit in the minutes left. Each visit's minutes are its
@@ -155,6 +204,9 @@ Only tested:
   reported where there's none, as Limits says.
 - That drift of up to 9.5 eV isn't taken for damage, with steps of 1 eV or less across the edge and up
   to 10 eV outside it.
+- Which channels are dead or departing. That losing some, among channels that differ only in gain,
+  straight background and noise, neither passes for damage nor hides it. The sum is noisier for it, so
+  faint damage may take more scans to show.
 - The rest of the printed text, including the spots to check. One test reads printed plans and acts
   them out.
 - That the logbook reads back as it was saved, through crashes, a failing disk and several runs at
@@ -164,4 +216,5 @@ Checked as it runs: it can't write outside saved/, and it refuses a saved logboo
 damaged, or whose scans are repeated or out of order. The proofs are about runs that finish, and don't rule out a panic.
 
 Two days of one-minute scans, with 1,000 points each, take about 4 seconds to fold in at once, and a
-later update takes about a second.
+later update takes about a second. With 100 channels and their rates, such a scan takes about 30 ms
+to fold in, and a later update takes about a second for each 800 that are in scans/.
