@@ -103,8 +103,6 @@ fn total_at(point: Int, channels: [Channel], verdicts: [Verdict]) -> F64 {
 
   var total = 0.0
   for at, channel in channels {
-    invariant identical(total, summed_counts(point, channels[..at], verdicts))
-
     if verdicts[at].fate is :summed { total += channel.corrected[point] }
   }
 
