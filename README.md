@@ -144,7 +144,7 @@ has one for each measured scan:
 - **Departures that can't be outvoted.** They're missed with two channels, or when most share them,
   or just half do. Those channels are summed, and one that doesn't share the departure may be left
   out in their place. Skip the channels that you know are bad.
-- **Faint or narrow peaks in a channel.** One that's under about eight times the channel's noise, or
+- **Faint or narrow peaks in a channel.** One that's under about ten times the channel's noise, or
   no more than three points wide, may be missed and summed.
 
 ## How sure it is
