@@ -1,8 +1,7 @@
 # Notes
 
 ## Open questions
-- **Should skipping a channel rescue a scan whose header names it twice?** It doesn't, since the fault is in the header and not in the channel's columns.
-- **Should one channel's impossible reading cost the whole point?** It does, since the scan is measured as the plain sum. So many channels that each drop a different point can together get a scan rejected for glitches.
+- **Should dropping a scan undo damage that it helped to show?** It doesn't, since damage is never forgotten (rule 2). So if a bad scan passed for damage before it was dropped, the spot's later scans stay rejected until saved/ is removed.
 
 ## Rules that must always hold
 1. Each scan counts once in its sample's average, or is listed as rejected with a reason. Running the command again or copying a file never counts it twice.
@@ -17,6 +16,8 @@
 10. No target is called met on fewer than three averaged scans.
 11. Each channel of a measured scan is summed once, or is listed as left out and adds nothing to the average.
 12. Among channels that differ only in gain, straight background and noise, losing some neither passes for beam damage nor hides it.
+13. A dropped scan is in no average, and is listed once with its reason.
+14. Dropping a scan never loses it.
 
 ## Other rules
 Files
@@ -43,6 +44,8 @@ Measuring
 
 Channels
 - A channel's number is one or more digits, and may be 0. `skip_channels` may list channels that a scan doesn't have, and does nothing unless `ifluor` has a `#`.
+- A scan whose header names a channel twice is rejected, even if that channel is skipped.
+- One summed channel's impossible reading costs the whole point. So many channels that each lose a different point can together get a scan rejected for glitches.
 - A channel that isn't skipped needs a number in each of its cells, or the scan is rejected for that line. It also needs one `icr` and one `ocr` column, if those are named. A missing one is called `icr3`, or `icr#` if the header has none at all.
 - Faults in the beam or the reference come before every fault of the channels, including those in their header lines.
 - A channel has too many impossible readings at over 3 in a row or over 5%, counting dips in the beam. The live channels are those that aren't skipped, stuck or dead for that, and "most" is over half.
@@ -50,6 +53,13 @@ Channels
 - A channel departs if its worst ten points stand from the channels' median by over four times its noise, and three times what's usual at those energies. At least half of that has to remain after the gain and straight backgrounds that fit best. Near the edge it has to be over the sample's `damage_tolerance` too. Those that remain are compared again.
 - A channel with too many spikes for a scan departs, if at least two others have an edge.
 - `channels` prints nothing for a listed sample that has no measured scans.
+
+Dropping
+- A scan goes by the name that its file had when it was measured, so naming a copy or a renamed file drops nothing. Scans that were measured from one name are all dropped, whatever their samples.
+- A name with control characters may be given as `scans` prints it, or as it really is.
+- A sample that isn't in beamtime.json keeps the drops that it had. Its scans still count as measured, so their names get no "No measured scan" line. A name that's listed twice gets one line.
+- A dropped scan takes no part in finding damage. Damage that's on record stays, and the scans that followed its detection still can't outvote the earlier ones.
+- Like any rejected scan, a dropped one uses up its spot, and can be the latest scan, which says what's in the beam.
 
 Damage
 - Damage is a trend in some 5 eV band near the edge, over one spot's scans, that's beyond both the tolerance and five standard errors. It takes three scans, since the next scan has to confirm it.
@@ -60,7 +70,7 @@ Damage
 - Scans that follow damage have no say in which of the spot's earlier scans are faulty, as long as the damage itself changed the curve most near the edge.
 - Damage that an earlier release recorded stays, even if it was false, and saved scans keep the scale that they were given.
 - A spot's first sound scan is what the others are compared with.
-- When a spot's earliest measured scan is rejected for departing, and a later one there is averaged, I'm told to check that spot. Those lines follow the sample's damage lines, in the order that those first scans were started. They change neither the average nor the advice.
+- When a spot's earliest measured scan that isn't dropped is rejected for departing, and a later one there is averaged, I'm told to check that spot. Those lines follow the sample's damage lines, in the order that those first scans were started. They change neither the average nor the advice.
 - After damage, every spot on that sample is planned for only as many scans as its worst spot gave. Rejected and unfinished scans use up a spot too, and the plan never goes back to an earlier spot.
 
 Planning
@@ -74,7 +84,7 @@ Planning
 - That goes on after the scan's file is removed, but not once its name is listed. Repeats and files with no readable sample, spot or start time are passed over.
 
 Holds
-- A sample's latest scans go by start time, at whatever spots. Unfinished files, and files whose sample, spot or start time can't be read, are passed over.
+- A sample's latest scans go by start time, at whatever spots. Dropped scans, unfinished files, and files whose sample, spot or start time can't be read, are passed over.
 - Files with the same sample and start time count as one scan. If one of them was measured, what became of that one decides.
 - Rejected scans with the same readings but different start times count separately, since a dead detector gives the same readings every time.
 - A file with no readable `Scan.points` is unfinished until it has a row. After that it counts as a rejected scan.
