@@ -72,6 +72,7 @@ fn model_history(sample: Str, drops: [Drop], logbook: Logbook) -> Text {
         :averaged => "a"
         :damaged => "d"
         :odd(_) => "r"
+        :dropped => ""
       })
     } else if drops.any(drop => {
       drop.sample() == sample

@@ -58,6 +58,7 @@ pub data Beamtime {
   samples: List<Sample>,
   columns: Columns = Columns {},
   skip_channels: List<ChannelNumber> = [],
+  drop_scans: List<Text> = [],  // file names, as `scans` prints them
 }
   where Set.of(samples.map(sample => sample.name)).size == samples.size,
     "two samples have the same name"

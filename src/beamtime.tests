@@ -50,3 +50,24 @@ test "names that can't be told apart by channel are refused" {
   )
   expect read_columns(columns) fails json.Error { path: "columns", .. }
 }
+
+fn read_drops(drops: Str) -> List<Text> {
+  times = `"sample_change_seconds": 600, "spot_move_seconds": 60`
+  Beamtime.read("\{{times}, \"samples\": [], \"drop_scans\": {drops}}").drop_scans
+}
+
+test "the scans to drop are any list of strings" {
+  expect read_samples(iron).drop_scans == []
+  expect read_drops("[]") == []
+  expect read_drops(`["night/a.xdi", "", " a", " a"]`) == ["night/a.xdi", "", " a", " a"]
+}
+
+test "anything else in drop_scans is refused, by that name" {
+  drops = each(`"a"`, "null", "1", "true", `{}`, "[1]", "[null]", `["a", ["b"]]`)
+  _ = read_drops(drops) catch json.Error(problem) {
+    expect "{problem}".contains("drop_scans")
+    return
+  }
+
+  panic("{drops} wasn't refused")
+}

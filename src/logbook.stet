@@ -329,7 +329,7 @@ pub fn Logbook.fold_in(edit self, beamtime: Beamtime, delivery: Delivery) -> Int
   new_count = delivery.arrivals.size - refused.size
   @list_refusals(delivery, delivery.refusals + refused)
   spec unreviewed = @series
-  @review(beamtime.samples)
+  @review(beamtime.samples, beamtime.drop_scans)
   proof kept_in_turn(old @series, unreviewed, @series)
   new_count
 }
@@ -408,7 +408,7 @@ spec fn has_same_scans(before: Map<Text, Series>, after: Map<Text, Series>) -> B
   }
 }
 
-fn Logbook.review(edit self, samples: [Sample]) {
+fn Logbook.review(edit self, samples: [Sample], drop_scans: [Text]) {
   claim identical(self, Logbook { ..old self, series: @series })
   claim has_same_scans(old @series, @series) and scan_count(@series) == scan_count(old @series)
   claim every file: Text { scans_from(file, @series) == scans_from(file, old @series) }
@@ -427,7 +427,9 @@ fn Logbook.review(edit self, samples: [Sample]) {
       if is_listed(name, samples[..at]) { series.is_reviewed() }
     }
 
-    if edit @series.get(sample.name) is some(series) { series.review(sample.damage_tolerance) }
+    if edit @series.get(sample.name) is some(series) {
+      series.review(sample.damage_tolerance, drop_scans)
+    }
   }
 }
 

@@ -57,6 +57,7 @@ fn rejection_reason(outcome: Outcome, edge_ev: F64) -> Text? {
   match outcome {
     :averaged => none
     :damaged => "the beam had damaged its spot"
+    :dropped => "it's in drop_scans"
     :odd(energy) => "it departs from the other scans near {(edge_ev + energy).to_fixed(0)} eV"
   }
 }

@@ -25,7 +25,7 @@ pub data Damage {
 }
 
 // An odd scan's energy is where it's farthest from the others.
-pub type Outcome = averaged | odd(energy: F64) | damaged
+pub type Outcome = averaged | odd(energy: F64) | damaged | dropped
 
 // The scan in this file is the same one.
 pub data AlreadyTaken { file: Text }
@@ -36,6 +36,7 @@ pub type Series {
   pub readonly damage: Map<Text, Damage> = Map(),  // by spot
   odd_scans: Map<Moment, F64> = Map(),  // by start time, with the energy where each is worst
   pub readonly average: Average? = none,
+  dropped_files: Set<Text> = Set(),  // those that drop_scans named at the last review
 }
   // No scan is here twice, and they're in the order that they were taken.
   claim every i in 1..@scans.size { @scans[i - 1].started < @scans[i].started }
@@ -97,11 +98,18 @@ pub fn Series.add(edit self, take scan: Scan) {
   @scans.insert(at, scan)
 }
 
-pub fn Series.outcome(self, scan: Scan) -> Outcome {
-  claim (result is :damaged)
-    == any spot, damage in @damage { spot == scan.spot and damage.since <= scan.started }
-  claim (result is :averaged) == (result is not :damaged and not @odd_scans.has(scan.started))
+pub fn Series.is_dropped(self, scan: Scan) -> Bool { @dropped_files.has(scan.file) }
 
+pub fn Series.outcome(self, scan: Scan) -> Outcome {
+  claim (result is :dropped) == @dropped_files.has(scan.file)
+  claim (result is :damaged)
+    == (result is not :dropped
+      and any spot, damage in @damage { spot == scan.spot and damage.since <= scan.started })
+
+  claim (result is :averaged)
+    == (result is not :dropped | :damaged and not @odd_scans.has(scan.started))
+
+  if @is_dropped(scan) { return :dropped }
   if @damage.get(scan.spot) is some(damage) and scan.started >= damage.since { return :damaged }
   if @odd_scans.get(scan.started) is some(energy) { :odd(energy) } else { :averaged }
 }
@@ -121,10 +129,13 @@ pub fn Series.averaged_scans(self) -> List<Scan> {
 
 // The scans that were the first at their spots, and were rejected as odd while later ones there are
 // averaged, oldest first. Either such a scan was faulty, or it's the spot's only undamaged one.
+// Dropped scans are passed over.
 pub fn Series.outvoted_first_scans(self) -> List<Scan> {
   @scans.filter(first => {
     @outcome(first) is :odd(_)
-      and not @scans.any(scan => scan.spot == first.spot and scan.started < first.started)
+      and not @scans.any(scan => {
+        scan.spot == first.spot and scan.started < first.started and not @is_dropped(scan)
+      })
       and @scans.any(scan => scan.spot == first.spot and @outcome(scan) is :averaged)
   })
 }
@@ -160,8 +171,8 @@ spec fn is_dated_in_time(
 }
 
 // Judges every scan again in the light of the others, and brings the average up to date. Scans may
-// differ by `tolerance`, as a share of the edge step.
-pub fn Series.review(edit self, tolerance: F64) {
+// differ by `tolerance`, as a share of the edge step. Those that `drop_scans` names have no say.
+pub fn Series.review(edit self, tolerance: F64, drop_scans: [Text] = []) {
   claim identical(@scans, old @scans)
   claim @is_reviewed()
 
@@ -173,8 +184,10 @@ pub fn Series.review(edit self, tolerance: F64) {
   }
 
   proof neighbors_give_order(@scans)
+  names = Set.of(drop_scans)
+  @dropped_files = Set.of(@scans.map(scan => scan.file).filter(file => names.has(file)))
   @odd_scans.clear()
-  for spot, scans in @scans.group_by(scan => scan.spot) {
+  for spot, scans in @scans.filter(scan => not @is_dropped(scan)).group_by(scan => scan.spot) {
     invariant is_dated_in_time(@damage, old @damage, @scans)
 
     prove is_in_order(scans)

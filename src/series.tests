@@ -39,6 +39,7 @@ fn Series.outcomes(self) -> Text {
       :averaged => "a"
       :odd(_) => "o"
       :damaged => "d"
+      :dropped => "x"
     })
     .join("")
 }
@@ -271,4 +272,63 @@ test "drift isn't damage after a first scan that's far noisier than the rest" {
 
   recipes[0] = Recipe { ..recipes[0], seed: first_seed, noise: 0.04 }
   expect reviewed(recipes).damage.is_empty()
+}
+
+test "a scan that was outvoted comes back when the others are dropped, until they're put back" {
+  var series =
+    reviewed([Recipe { seed: 0 }, Recipe { seed: 1, jump: 0.2 }, Recipe { seed: 2, jump: 0.2 }])
+  before = bytes.encode(series)
+  expect series.outcomes() == "oaa"
+
+  series.review(0.02, ["1.xdi", "2.xdi"])
+  expect series.outcomes() == "axx"
+  expect series.average == average.combine(series.energies, curves_of(series.scans[..1]))
+
+  series.review(0.02)
+  expect bytes.encode(series) == before
+}
+
+test "dropping the scans that showed damage doesn't undo it" {
+  var series = reviewed(List.filled_by(5, at => Recipe {
+    seed: at,
+    damage: if at < 4 { 0.018 * F64(at) } else { 0.0 },
+  }))
+
+  damage = series.damage
+  series.review(0.02, ["2.xdi", "3.xdi"])
+  expect series.outcomes() == "aaxxd"
+  expect series.damage == damage
+}
+
+type Flaw = sound | jumpy | changed | ruined
+data Taken { flaw: Flaw, is_moved: Bool, is_dropped: Bool }
+type Takings = List<Taken> where it.size <= 8
+
+test "the other scans are judged as if the dropped ones had never been taken" (takings: Takings) {
+  (energies, curves) = measure_all(
+    [Recipe { seed: 99 }] + List.filled_by(takings.size, at => {
+      Recipe {
+        seed: at,
+        damage: if takings[at].flaw is :changed | :ruined { 0.03 * F64(at) } else { 0.0 },
+        jump: if takings[at].flaw is :jumpy | :ruined { 0.3 } else { 0.0 },
+      }
+    })
+  )
+
+  var series = Series(energies), without = Series(energies), names = List<Text>()
+  for at, taken in takings {
+    scan = scans_of(if taken.is_moved { "B" } else { "A" }, at, [curves[at + 1]])[0]
+    series.add(scan)
+    if taken.is_dropped { names.push(scan.file) } else { without.add(scan) }
+  }
+
+  without.review(0.02)
+  for _ in 0..2 {
+    series.review(0.02, names)
+    expect series.outcomes().chars.list().map(letter => letter == 'x')
+      == takings.map(taken => taken.is_dropped)
+    expect series.outcomes().replace("x", "") == without.outcomes()
+    expect (series.average, series.damage) == (without.average, without.damage)
+    expect series.outvoted_first_scans() == without.outvoted_first_scans()
+  }
 }
