@@ -183,13 +183,17 @@ spec fn has_finished_refusal(refusals: [Refusal], sample: Str, started: Moment) 
   }
 }
 
-// A finished scan with this start time was rejected, and none from then on was averaged or was
-// rejected for beam damage.
+// A finished scan with this start time was rejected but not dropped, and none from then on was
+// averaged or was rejected for beam damage.
 spec fn is_latest_rejection(sample: Str, logbook: Logbook, started: Moment) -> Bool {
   is_refused = has_finished_refusal(logbook.refusals, sample, started)
   series = logbook.series.get(sample) else return is_refused
   (is_refused or any scan in series.scans { scan.started == started })
-    and every scan in series.scans { scan.started < started or series.outcome(scan) is :odd(_) }
+    and every scan in series.scans {
+      scan.started < started
+        or series.outcome(scan) is :odd(_)
+        or (scan.started > started and series.outcome(scan) is :dropped)
+    }
 }
 
 spec fn ends_in_three_rejections(sample: Str, logbook: Logbook) -> Bool {
@@ -217,7 +221,7 @@ spec fn is_wanted(visit: Visit, beamtime: Beamtime, logbook: Logbook) -> Bool {
 }
 
 // Counts the sample's finished scans since the last that was averaged or rejected for beam damage.
-// A copy has the start time of its scan, so the two count as one.
+// A copy has the start time of its scan, so the two count as one, or as none if it's dropped.
 fn rejected_in_a_row(sample: Str, logbook: Logbook) -> Size {
   claim (result >= 3) == ends_in_three_rejections(sample, logbook)
 
@@ -233,7 +237,10 @@ fn rejected_in_a_row(sample: Str, logbook: Logbook) -> Size {
 
   if logbook.series.get(sample) is some(series) {
     starts.extend(series.scans.map(scan => scan.started))
-    if series.scans.last_where(scan => series.outcome(scan) is not :odd(_)) is some(last) {
+    starts.remove_all(
+      Set.of(series.scans.filter(scan => series.is_dropped(scan)).map(scan => scan.started))
+    )
+    if series.scans.last_where(scan => series.outcome(scan) is :averaged | :damaged) is some(last) {
       starts.retain(started => started > last.started)
     }
   }

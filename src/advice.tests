@@ -13,6 +13,7 @@ data Drop {
   is_rust: Bool = false,
   is_moved: Bool = false,
   ends_run: Bool = false,
+  is_in_drop_scans: Bool = false,
 }
 
 fn Drop.sample(self) -> Text {
@@ -46,22 +47,22 @@ fn visit_of(take samples: List<Sample>) -> Beamtime {
 fn two_samples() -> List<Sample> { [iron(), Sample { ..iron(), name: "rust" }] }
 
 fn logbook_after(drops: [Drop]) -> Logbook {
-  var logbook = Logbook()
+  var logbook = Logbook(), beamtime = visit_of(two_samples())
   for last, drop in drops {
+    if drop.is_in_drop_scans { beamtime.drop_scans.push("{last}") }
     if not drop.ends_run and last < drops.size - 1 { continue }
     var delivery = Delivery()
-    for at, each in drops[..last + 1] {
-      delivery.add(visit_of(two_samples()), logbook, "{at}", each.text())
-    }
+    for at, each in drops[..last + 1] { delivery.add(beamtime, logbook, "{at}", each.text()) }
 
-    _ = logbook.fold_in(visit_of(two_samples()), delivery)
+    _ = logbook.fold_in(beamtime, delivery)
   }
 
   logbook
 }
 
 // Returns a letter for each of the sample's finished scans, oldest first: a if it was averaged, d
-// if it was rejected for beam damage, and r if it was rejected for anything else.
+// if it was rejected for beam damage, and r if it was rejected for anything else. A dropped scan
+// has none.
 fn model_history(sample: Str, drops: [Drop], logbook: Logbook) -> Text {
   var history = ""
   for minute in 0..=5 {
@@ -121,6 +122,17 @@ fn iron_misses(minutes: [Minute]) -> List<Drop> {
 test "after two rejected scans, only a third puts a sample on hold" {
   drop = Drop { kind: each(Kind.all), minute: each(0, 3, 4), is_moved: each(false, true) }
   check_advice(iron_misses([1, 3]) + [drop], 60, "iron")
+}
+
+test "a dropped scan neither counts toward a hold nor lifts one, and nor does a broken copy of it" {
+  dropped = Drop { kind: :sound, minute: each(0, 2, 5), is_in_drop_scans: true }
+  copies: List<Drop> = each([], [Drop { ..dropped, kind: :garbled }])
+  for misses in 2..=3 {
+    drops = iron_misses([1, 3, 4]).first_items(misses) + [dropped] + copies
+    advised = advise(visit_of(two_samples()), logbook_after(drops), 60, none)
+    expect (advised.to_check == "iron") == (misses == 3)
+    check_advice(drops, 60, "iron")
+  }
 }
 
 test "a hold outlives the rejected files" {

@@ -792,6 +792,21 @@ test "a dropped scan still says what's in the beam, and uses up its spot" with s
   })
 }
 
+test "a scan at a damaged spot no longer lifts a hold once it's dropped" with scenarios {
+  with_visit(() => {
+    for at in 0..3 {
+      finish_scan("iron", "A", at, Recipe { seed: at, damage: 0.1 * F64(at) })
+    }
+
+    for at in 3..6 { finish_scan("iron", "A", at, missed(at)) }
+    finish_scan("iron", "A", 6, Recipe { seed: 6 })
+    expect not plan_of(update).contains("hold")
+
+    drop_scans(["iron-6.xdi"])
+    expect plan_of(update).contains(iron_on_hold)
+  })
+}
+
 test "mistakes are explained" with scenarios {
   with_visit(() => {
     expect run_command("visit curve gold") == failure("beamtime.json has no sample named gold")
