@@ -182,6 +182,13 @@ pub fn Logbook.is_usable(self) -> Bool {
 // The edge that a sample's saved energies are counted from. The sample has to have a series.
 pub fn Logbook.edge_ev(self, sample: Str) -> F64 { @setups[sample].edge_ev }
 
+// The file of each scan that was measured, whether or not its sample is still listed.
+pub fn Logbook.measured_files(self) -> List<Text> {
+  var files = List<Text>()
+  for _, series in @series { files.append(series.scans.map(scan => scan.file)) }
+  files
+}
+
 spec fn Logbook.was_refused(self, label: Label) -> Bool {
   any refusal in @refusals { refusal.label == label }
 }

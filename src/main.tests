@@ -807,6 +807,46 @@ test "a scan at a damaged spot no longer lifts a hold once it's dropped" with sc
   })
 }
 
+test "each name that no measured scan has gets one line, until there is one" with scenarios {
+  with_visit(() => {
+    finish_scan("iron", "A", 0, Recipe { seed: 0 })
+    finish_scan("iron", "A", 1, missed(1))
+    drop_scans(["iron-2.xdi", "iron-0.xdi", "iron-1.xdi", "iron-2.xdi", "IRON-0.xdi"])
+    expect output_of(update).starts_with("""
+      Took in 1 new scan.
+      No measured scan is named iron-2.xdi, so it isn't dropped.
+      No measured scan is named iron-1.xdi, so it isn't dropped.
+      No measured scan is named IRON-0.xdi, so it isn't dropped.
+
+      iron: no scans averaged yet
+      """)
+
+    for at in 1..3 { finish_scan("iron", "A", at, Recipe { seed: at }) }
+    expect output_of(update).starts_with("""
+      Took in 2 new scans.
+      No measured scan is named IRON-0.xdi, so it isn't dropped.
+
+      iron: no scans averaged yet
+      """)
+  })
+}
+
+test "a file with a control character is dropped by its printed name, or its own" with scenarios {
+  with_visit(() => {
+    write_file("visit/scans/a\tb", Recipe { seed: 0 }.file("iron", "A", 0))
+    _ = output_of(update)
+    printed = "{output_of("visit scans").lines()[1].cut(' ').0}"
+
+    for name in [printed[..], `a\tb`] {
+      drop_scans([name, `x\ny`])
+      output = output_of(update)
+      expect output.lines()[1..3]
+        == ["No measured scan is named x\u{FFFD}y, so it isn't dropped.", ""]
+      expect output.contains("Rejected:\n  {printed}: it's in drop_scans\n\n")
+    }
+  })
+}
+
 test "mistakes are explained" with scenarios {
   with_visit(() => {
     expect run_command("visit curve gold") == failure("beamtime.json has no sample named gold")

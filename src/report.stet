@@ -1,17 +1,14 @@
 // The text that the commands print.
-import printf
 import unicode
 import ./advice { Advice, has_met_target, is_quiet_enough, rejections_for_hold }
 import ./average { Average }
 import ./beamtime { Beamtime, Minutes, Sample }
 import ./channels { Fate }
 import ./logbook { Logbook, Refusal }
+import ./names { printable }
 import ./plan { Need, Plan, Visit, total_minutes }
 import ./plot
 import ./series { Damage, Outcome, Scan, Series }
-
-// Names come from files that other people's software wrote, so they can't be trusted on a terminal.
-fn printable(text: Str) -> Text { printf.replace_control_chars(text).replace("\n", " ") }
 
 // Shows a small number to three significant digits.
 fn three_digits(value: F64) -> Text {
@@ -93,6 +90,10 @@ fn rejections(logbook: Logbook) -> List<Text> {
 
 pub fn summary(beamtime: Beamtime, logbook: Logbook, new_count: Int) -> Text {
   var text = "Took in {new_count.with_noun("new scan", "new scans")}.\n"
+  for name in names.unmatched(beamtime.drop_scans, logbook.measured_files()) {
+    text.add("No measured scan is named {printable(name)}, so it isn't dropped.\n")
+  }
+
   for sample in beamtime.samples {
     text.add("\n{sample_heading(sample, logbook.series.get(sample.name)?.average)}\n")
     series = logbook.series.get(sample.name) else continue

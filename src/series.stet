@@ -4,6 +4,7 @@ import ./average { Average }
 import ./beamtime { ChannelNumber }
 import ./channels { Verdict }
 import ./damage as beam_damage
+import ./names { is_named_in }
 import ./outliers
 import ./scan { Curve }
 import ./spectrum { Pattern, is_near_edge }
@@ -184,8 +185,8 @@ pub fn Series.review(edit self, tolerance: F64, drop_scans: [Text] = []) {
   }
 
   proof neighbors_give_order(@scans)
-  names = Set.of(drop_scans)
-  @dropped_files = Set.of(@scans.map(scan => scan.file).filter(file => names.has(file)))
+  listed = Set.of(drop_scans)
+  @dropped_files = Set.of(@scans.map(scan => scan.file).filter(file => is_named_in(file, listed)))
   @odd_scans.clear()
   for spot, scans in @scans.filter(scan => not @is_dropped(scan)).group_by(scan => scan.spot) {
     invariant is_dated_in_time(@damage, old @damage, @scans)
