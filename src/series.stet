@@ -194,16 +194,23 @@ pub fn Series.review(edit self, tolerance: F64, drop_scans: [Text] = []) {
     prove is_in_order(scans)
 
     // Faulty scans are set aside first, so that they can't pass for damage.
-    faults = find_faults(@energies, up_to_damage(@energies, scans, tolerance))
-    for started, energy in faults.odd { @odd_scans[started] = energy }
-
+    var faults = find_faults(@energies, up_to_damage(@energies, scans, tolerance))
     sound = scans.filter(scan => not faults.include(scan))
     prove every scan in scans { scan.spot == spot }
     prove every scan in scans {
       any other in @scans { identical(scan, other) }
     }
 
-    if find_damage(sound, tolerance) is some(damage) { @record_damage(spot, damage) }
+    found = find_damage(sound, tolerance)
+    if found is some(damage) { @record_damage(spot, damage) }
+
+    // What's left after a drop may no longer show the damage that's on record. The scans that
+    // followed it still mustn't outvote the good ones.
+    if found?.since != @damage.get(spot)?.since and @detected_with_dropped(spot) is some(detected) {
+      faults = find_faults(@energies, scans.filter(scan => scan.started <= detected))
+    }
+
+    for started, energy in faults.odd { @odd_scans[started] = energy }
   }
 
   for started, energy in find_odd(@energies, @averaged_scans(), tolerance) {
@@ -211,6 +218,21 @@ pub fn Series.review(edit self, tolerance: F64, drop_scans: [Text] = []) {
   }
 
   @average = average.combine(@energies, curves_of(@averaged_scans()))
+}
+
+// The start time of the scan that showed the spot's damage, if it or an earlier one there is
+// dropped.
+fn Series.detected_with_dropped(self, spot: Str) -> Moment? {
+  damage = try @damage.get(spot)
+  shown_by = try @scans.first_where(scan => {
+    scan.spot == spot and scan.file == damage.detected_in and scan.started > damage.since
+  })
+
+  has_dropped = @scans.any(scan => {
+    scan.spot == spot and scan.started <= shown_by.started and @is_dropped(scan)
+  })
+
+  if has_dropped { shown_by.started } else { none }
 }
 
 fn Series.record_damage(edit self, spot: Str, take damage: Damage) {

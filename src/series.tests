@@ -332,3 +332,36 @@ test "the other scans are judged as if the dropped ones had never been taken" (t
     expect series.outvoted_first_scans() == without.outvoted_first_scans()
   }
 }
+
+// Two good scans, two that show damage, and a night of ruined ones.
+fn ruined_spot() -> Series {
+  reviewed(List.filled_by(10, at => {
+    if at < 4 {
+      Recipe { seed: at, damage: 0.018 * F64(at) }
+    } else {
+      Recipe { seed: at, damage: 0.06, jump: 0.3 }
+    }
+  }))
+}
+
+test "whichever scans showed the damage are dropped, the ruined ones can't outvote the good" {
+  is_dropped = List.filled_by(10, at => at < 5 and each(false, true))
+  var series = ruined_spot()
+  names = List.filled_by(10, at => at).filter(at => is_dropped[at]).map(at => "{at}.xdi")
+  expected = List.filled_by(10, at => if is_dropped[at] { "x" } else if at < 2 { "a" } else { "d" })
+  for _ in 0..2 {
+    series.review(0.02, names)
+    expect series.outcomes() == expected.join("")
+  }
+}
+
+test "a faulty scan from before the damage stays out when the one that showed it is dropped" {
+  var series = reviewed(
+    [Recipe { seed: 9, jump: 0.3 }]
+      + List.filled_by(4, at => { Recipe { seed: at, damage: 0.018 * F64(at) } })
+  )
+
+  expect series.outcomes() == "oaadd"
+  series.review(0.02, ["1.xdi", "4.xdi"])
+  expect series.outcomes() == "oxadx"
+}
