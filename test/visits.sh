@@ -1,5 +1,5 @@
 #!/bin/sh
-# The owner's own cases of named columns and channels, in visits/, with exactly what they print.
+# The owner's own cases of named columns, channels and dropped scans, in visits/, with exactly what they print.
 set -eu
 
 cp -R "$(dirname "$0")/visits/." .
@@ -11,6 +11,17 @@ expect_output() {
   shift
   "$PROGRAM" "$@" > output
   diff "$expected" output
+}
+
+# Takes a word that the error has to have, and then the arguments.
+expect_refusal() {
+  word=$1
+  shift
+  status=0
+  "$PROGRAM" "$@" > output 2> errors || status=$?
+  [ "$status" = 1 ]
+  [ ! -s output ]
+  grep -F "$word" errors
 }
 
 expect_output named/update.txt named update --minutes-left 120
@@ -27,8 +38,20 @@ expect_output too_few/skipping.txt too_few update --minutes-left 60
 expect_output damage/update.txt damage update --minutes-left 60
 
 cp -R damage/scans half_rates/
-status=0
-"$PROGRAM" half_rates update --minutes-left 60 > output 2> errors || status=$?
-[ "$status" = 1 ]
-[ ! -s output ]
-grep -F columns errors
+expect_refusal columns half_rates update --minutes-left 60
+
+expect_output dropped/update.txt dropped update --minutes-left 120
+expect_output dropped/scans.txt dropped scans
+cp dropped/changed.json dropped/beamtime.json
+expect_output dropped/changed.txt dropped update --minutes-left 120
+
+expect_output outvoted/update.txt outvoted update --minutes-left 120
+"$PROGRAM" outvoted channels p > channels
+cp outvoted/dropping.json outvoted/beamtime.json
+expect_output outvoted/dropping.txt outvoted update --minutes-left 120
+expect_output channels outvoted channels p
+
+expect_output held/update.txt held update --minutes-left 120
+expect_refusal averaged held curve q
+
+expect_refusal drop_scans not_a_list update --minutes-left 120
