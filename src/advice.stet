@@ -4,7 +4,7 @@ import ./beamtime { Beamtime, Minutes, Sample }
 import ./logbook { Logbook, Refusal }
 import ./plan { Need, Overheads, Plan, Visit, Wear }
 import ./scan_file { Label }
-import ./series { Damage }
+import ./series { Damage, Series }
 
 // It takes this many scans to show a faulty one, or quick damage. So a sample that hasn't been
 // measured gets them as a trial, and no target is met with fewer.
@@ -220,6 +220,31 @@ spec fn is_wanted(visit: Visit, beamtime: Beamtime, logbook: Logbook) -> Bool {
   }
 }
 
+fn dropped_starts(series: Series) -> Set<Moment> {
+  claim every started: Moment {
+    result.has(started)
+      == any scan in series.scans { scan.started == started and series.outcome(scan) is :dropped }
+  }
+
+  Set.of(series.scans.filter(scan => series.is_dropped(scan)).map(scan => scan.started))
+}
+
+// The start time of the latest scan that was averaged or rejected for beam damage.
+fn latest_to_lift_hold(series: Series) -> Moment? {
+  claim every scan in series.scans {
+    series.outcome(scan) is :odd(_) | :dropped
+      or (result is some(latest) and scan.started <= latest)
+  }
+
+  claim if result is some(latest) {
+    any scan in series.scans {
+      scan.started == latest and series.outcome(scan) is :averaged | :damaged
+    }
+  }
+
+  series.scans.last_where(scan => series.outcome(scan) is :averaged | :damaged)?.started
+}
+
 // Counts the sample's finished scans since the last that was averaged or rejected for beam damage.
 // A copy has the start time of its scan, so the two count as one, or as none if it's dropped.
 fn rejected_in_a_row(sample: Str, logbook: Logbook) -> Size {
@@ -237,11 +262,45 @@ fn rejected_in_a_row(sample: Str, logbook: Logbook) -> Size {
 
   if logbook.series.get(sample) is some(series) {
     starts.extend(series.scans.map(scan => scan.started))
-    starts.remove_all(
-      Set.of(series.scans.filter(scan => series.is_dropped(scan)).map(scan => scan.started))
-    )
-    if series.scans.last_where(scan => series.outcome(scan) is :averaged | :damaged) is some(last) {
-      starts.retain(started => started > last.started)
+    prove every started: Moment {
+      if is_latest_rejection(sample, logbook, started) { starts.has(started) }
+    }
+
+    dropped = dropped_starts(series)
+    prove every started: Moment {
+      if is_latest_rejection(sample, logbook, started) { not dropped.has(started) }
+    }
+
+    starts.retain(started => not dropped.has(started))
+    if latest_to_lift_hold(series) is some(latest) {
+      prove every started: Moment {
+        if is_latest_rejection(sample, logbook, started) { started > latest }
+      }
+
+      starts.retain(started => started > latest)
+    }
+
+    prove every started: Moment {
+      if is_latest_rejection(sample, logbook, started) { starts.has(started) }
+    }
+
+    prove every started: Moment {
+      if starts.has(started) {
+        has_finished_refusal(logbook.refusals, sample, started)
+          or any scan in series.scans { scan.started == started }
+      }
+    }
+
+    prove every scan in series.scans {
+      if starts.has(scan.started) { series.outcome(scan) is not :dropped }
+    }
+
+    prove every started: Moment {
+      every scan in series.scans {
+        if starts.has(started) and scan.started >= started {
+          series.outcome(scan) is :odd(_) | :dropped
+        }
+      }
     }
   }
 

@@ -91,7 +91,16 @@ pub fn update(folder: Path, beamtime: Beamtime) -> (Logbook, Int) {
 
   claim if succeeds {
     every sample in beamtime.samples {
-      result.0.series.get(sample.name) is not some(series) or series.is_reviewed()
+      result.0.series.get(sample.name) is not some(series)
+        or (series.is_reviewed() and series.drops_just(beamtime.drop_scans))
+    }
+  }
+
+  // Nothing that I asked to drop is in what's averaged.
+  claim if succeeds {
+    every sample in beamtime.samples {
+      result.0.series.get(sample.name) is not some(series)
+        or every scan in series.averaged_scans() { not beamtime.drop_scans.has(scan.file) }
     }
   }
 

@@ -319,7 +319,7 @@ pub fn Logbook.fold_in(edit self, beamtime: Beamtime, delivery: Delivery) -> Int
   claim if succeeds {
     every name, series in @series {
       if is_listed(name, beamtime.samples) {
-        series.is_reviewed()
+        series.is_reviewed() and series.drops_just(beamtime.drop_scans)
       } else {
         identical((old @series).get(name), some(series))
       }
@@ -421,7 +421,7 @@ fn Logbook.review(edit self, samples: [Sample], drop_scans: [Text]) {
   claim every file: Text { scans_from(file, @series) == scans_from(file, old @series) }
   claim changes_only(samples, old @series, @series)
   claim every name, series in @series {
-    if is_listed(name, samples) { series.is_reviewed() }
+    if is_listed(name, samples) { series.is_reviewed() and series.drops_just(drop_scans) }
   }
 
   for at, sample in samples {
@@ -431,7 +431,7 @@ fn Logbook.review(edit self, samples: [Sample], drop_scans: [Text]) {
       and scan_count(@series) == scan_count(old @series)
     invariant every file: Text { scans_from(file, @series) == scans_from(file, old @series) }
     invariant every name, series in @series {
-      if is_listed(name, samples[..at]) { series.is_reviewed() }
+      if is_listed(name, samples[..at]) { series.is_reviewed() and series.drops_just(drop_scans) }
     }
 
     if edit @series.get(sample.name) is some(series) {

@@ -51,6 +51,8 @@ fn check_note(first: Scan) -> Text {
 
 // Returns none for a scan that's in the average.
 fn rejection_reason(outcome: Outcome, edge_ev: F64) -> Text? {
+  claim if outcome is :dropped { result == "it's in drop_scans" }
+
   match outcome {
     :averaged => none
     :damaged => "the beam had damaged its spot"

@@ -4,7 +4,7 @@ import ./average { Average }
 import ./beamtime { ChannelNumber }
 import ./channels { Verdict }
 import ./damage as beam_damage
-import ./names { is_named_in }
+import ./names { is_named_in, printable }
 import ./outliers
 import ./scan { Curve }
 import ./spectrum { Pattern, is_near_edge }
@@ -128,6 +128,15 @@ pub fn Series.averaged_scans(self) -> List<Scan> {
   @scans.filter(scan => @outcome(scan) is :averaged)
 }
 
+// The spot's scans that aren't dropped.
+fn Series.remaining_at(self, spot: Str) -> List<Scan> {
+  claim every scan in result { @has(scan) and scan.spot == spot and not @is_dropped(scan) }
+  claim is_in_order(result)
+
+  proof neighbors_give_order(@scans)
+  @scans.filter(scan => scan.spot == spot and not @is_dropped(scan))
+}
+
 // The scans that were the first at their spots, and were rejected as odd while later ones there are
 // averaged, oldest first. Either such a scan was faulty, or it's the spot's only undamaged one.
 // Dropped scans are passed over.
@@ -159,6 +168,14 @@ pub spec fn Series.is_reviewed(self) -> Bool {
     and (@average?.scan_count else 0) == @scans.count(scan => @outcome(scan) is :averaged)
 }
 
+// A scan is dropped just if the list has its file's name, as it's printed or as it is.
+pub spec fn Series.drops_just(self, drop_scans: [Text]) -> Bool {
+  every scan in @scans {
+    (@outcome(scan) is :dropped)
+      == (drop_scans.has(scan.file) or drop_scans.has(printable(scan.file)))
+  }
+}
+
 spec fn is_dated_in_time(
   damage: Map<Text, Damage>,
   known: Map<Text, Damage>,
@@ -176,6 +193,7 @@ spec fn is_dated_in_time(
 pub fn Series.review(edit self, tolerance: F64, drop_scans: [Text] = []) {
   claim identical(@scans, old @scans)
   claim @is_reviewed()
+  claim @drops_just(drop_scans)
 
   // New damage is dated from before the scan that showed it, so that scan and all later ones at its
   // spot are rejected.
@@ -184,13 +202,13 @@ pub fn Series.review(edit self, tolerance: F64, drop_scans: [Text] = []) {
     any Series.record_damage(_, _, recorded) returned _ { recorded.since == found.since }
   }
 
-  proof neighbors_give_order(@scans)
   listed = Set.of(drop_scans)
   @dropped_files = Set.of(@scans.map(scan => scan.file).filter(file => is_named_in(file, listed)))
   @odd_scans.clear()
-  for spot, scans in @scans.filter(scan => not @is_dropped(scan)).group_by(scan => scan.spot) {
+  for spot in Set.of(@scans.map(scan => scan.spot)) {
     invariant is_dated_in_time(@damage, old @damage, @scans)
 
+    scans = @remaining_at(spot)
     prove is_in_order(scans)
 
     // Faulty scans are set aside first, so that they can't pass for damage.
