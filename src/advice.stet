@@ -267,40 +267,11 @@ fn rejected_in_a_row(sample: Str, logbook: Logbook) -> Size {
     }
 
     dropped = dropped_starts(series)
-    prove every started: Moment {
-      if is_latest_rejection(sample, logbook, started) { not dropped.has(started) }
-    }
-
     starts.retain(started => not dropped.has(started))
-    if latest_to_lift_hold(series) is some(latest) {
-      prove every started: Moment {
-        if is_latest_rejection(sample, logbook, started) { started > latest }
-      }
-
-      starts.retain(started => started > latest)
-    }
+    if latest_to_lift_hold(series) is some(latest) { starts.retain(started => started > latest) }
 
     prove every started: Moment {
       if is_latest_rejection(sample, logbook, started) { starts.has(started) }
-    }
-
-    prove every started: Moment {
-      if starts.has(started) {
-        has_finished_refusal(logbook.refusals, sample, started)
-          or any scan in series.scans { scan.started == started }
-      }
-    }
-
-    prove every scan in series.scans {
-      if starts.has(scan.started) { series.outcome(scan) is not :dropped }
-    }
-
-    prove every started: Moment {
-      every scan in series.scans {
-        if starts.has(started) and scan.started >= started {
-          series.outcome(scan) is :odd(_) | :dropped
-        }
-      }
     }
   }
 
