@@ -30,6 +30,7 @@ noise but fewer scans it's **unconfirmed**, and the sample wants enough scans to
 A sample that hasn't met its target is **on hold** while its three latest finished scans are all
 rejected, none of them for beam damage. The plan shares all the minutes among the others, and if the
 held sample is in the beam, you're asked to check it. A later scan that's averaged lifts the hold.
+Scans that you've dropped are passed over.
 
     Plan for 25 of the 460 minutes left:
         25 min  mount soil: 3 scans, as a trial
@@ -91,6 +92,27 @@ Files are in UTF-8, but a `#` line may be in Latin-1.
 **saved/** is the program's own, and the only place where it can write. Remove it to start over from
 the files in scans/. NOTES.md has the finer rules.
 
+## Dropping a scan
+
+If you know that a scan is bad, list its file in beamtime.json, exactly as `scans` prints it:
+
+    "drop_scans": ["p_0002.xdi", "night/p_0003.xdi"]
+
+At the next update, every measured scan with one of those names is dropped, new or old, if its sample
+is in beamtime.json. It leaves the average, and is rejected with this reason in place of any other:
+
+      p_0002.xdi: it's in drop_scans
+
+The sample's other scans are judged again without it, so one that it outvoted may come back. "Check
+spot" and holds pass over it. It still counts in "Took in", keeps its place and numbers in `scans` and
+`channels`, and uses up its spot. Take its name off the list, and it's judged like any other again,
+even if its file has gone.
+
+A file that couldn't be measured keeps its own reason. The report points out each name that no
+measured scan has:
+
+    No measured scan is named p_9.xdi, so it isn't dropped.
+
 ## Columns and channels
 
 beamtime.json may give your beamline's names for the columns, and channels to skip. All are optional,
@@ -136,7 +158,11 @@ has one for each measured scan:
   from the edge, it can be missed, and the damaged scans are averaged. You're only told to check the
   spot if its first scan is rejected.
 - **A faulty first scan.** A spot's other scans are compared with its first. A fault in that one can
-  look like damage, and then it alone is averaged. Remove its file and saved/ to recover.
+  look like damage, and then it alone is averaged. To recover, drop it and remove saved/.
+- **What a drop doesn't undo.** If a dropped scan set its sample's energies or scale, or the reference
+  that its edge's scans are aligned to, it still does. So later scans can be rejected for not matching
+  it. To be rid of that, remove its file and saved/. Damage that was detected stays too, even if a
+  dropped scan showed it, until you remove saved/.
 - **Wrong start times.** They're believed. A scan dated next year stays the latest, so its sample and
   spot are taken to be in the beam, and no later slip in a name is pointed out.
 - **A noisy reference.** If it's ten times as noisy as the signal, the scans are lined up less well.
@@ -162,6 +188,10 @@ Proved, of scans:
 - After an update, the average of each sample in beamtime.json is worked out from just its scans that
   weren't rejected, and other samples are as they were. The report has as many Rejected lines as there
   are scans left out and files refused.
+- After an update, a scan of a sample in beamtime.json is dropped exactly if its file's name, as it is
+  or as it's printed, is in `drop_scans`. It's then one of those rejected scans, and is kept like any
+  other. That it's printed with its name and reason, and has no say in judging the others, is only
+  tested. So are the lines for names that no scan has.
 - Damage that's detected is recorded from before the scan that showed it, and no scan at that spot
   from then on is averaged. The record is never removed, or moved to a later time. Detecting the
   damage is only tested.
