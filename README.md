@@ -175,75 +175,80 @@ has one for each measured scan:
 
 ## How sure it is
 
+The proofs are about what the program works out and saves. Reading your files, beamtime.json among
+them, and printing the answers are only tested.
+
 Proved, of scans:
-- Each file that an update finds becomes one new scan or one rejected file, unless it's marked as
-  taken, which only happens to a file as it gives a scan. Finding the files, and telling a file whose
-  contents have changed since, are only tested.
+- Each file that an update finds becomes one new scan or one rejected file, unless it has already
+  given a scan. Finding the files, and noticing that one has changed since, are only tested.
 - A scan is kept under the sample, spot and start time that were read from its file, and a sample
-  never has two with the same start time. So a rerun or a copy never counts a scan twice. Reading the
-  header, and spotting a copy whose header was changed, are only tested.
-- No update loses or changes a measured scan. A rejected one that's on the list by its sample, spot
-  and start time stays there when its file is removed or overwritten, until that scan is measured or
-  its file is mended.
-- After an update, the average of each sample in beamtime.json is worked out from just its scans that
-  weren't rejected, and other samples are as they were. The report has as many Rejected lines as there
-  are scans left out and files refused.
-- After an update, a scan of a sample in beamtime.json is dropped exactly if its file's name, as it is
-  or as it's printed, is in `drop_scans`. It's then one of those rejected scans, and is kept like any
-  other. That it's printed with its name and reason, and has no say in judging the others, is only
-  tested. So are the lines for names that no scan has.
-- Damage that's detected is recorded from before the scan that showed it, and no scan at that spot
-  from then on is averaged. The record is never removed, or moved to a later time. Detecting the
-  damage is only tested.
-- An update takes the lock before it reads the logbook, saves one that keeps all of its measured scans
-  and damage, and advises from the one that it saved. No other command changes a file.
+  never has two with the same start time. So a rerun or a copy never counts a scan twice. Spotting a
+  copy whose header was changed is only tested.
+- No update loses or changes a measured scan. A scan that couldn't be measured stays listed when its
+  file is removed or overwritten, until it's measured or mended. That's only so if its sample, spot and
+  start time could be read.
+- After an update, each sample in beamtime.json has an average of just its scans that weren't
+  rejected, and other samples are as they were. A rejected or dropped scan may still have set the
+  energies, scale or reference that the others go by.
+- The list of rejections has as many lines as there are scans and files left out.
+- After an update, a measured scan of a sample in beamtime.json is dropped exactly if its name is in
+  `drop_scans`. It's then in no average, but is still saved. That it has no say in judging the others
+  is only tested.
+- Once damage is detected, neither the scan that showed it nor any later one at that spot is averaged.
+  Damage is never forgotten, or moved to a later time. Detecting it is only tested.
+- An update locks saved/ before it reads it, keeps every measured scan and all damage when it saves,
+  and advises from what it saved. No other command changes a file. That the lock is held until the
+  save is only tested.
 
 Proved, of channels:
 - When a scan's channels are summed, each is listed once, and as skipped exactly if it's in
-  `skip_channels`. At each point the sum has the corrected count of each one that's listed as summed,
-  once, and nothing of the others. Correcting the counts, and carrying the sum and the list on to the
-  average and the printed lines, are only tested.
+  `skip_channels`. The sum has each summed channel once, and nothing of the others. Correcting for
+  dead time, and carrying the sum on to the average, are only tested.
 - No sum is made of no channels, or of fewer than half of those that aren't skipped.
 
-Proved, of the advice, going by the scans on record, their start times and the times in beamtime.json:
+The advice believes the start times, and the times in beamtime.json. It takes no account of a file
+whose sample, spot or start time can't be read, so such files never put a sample on hold.
+
+Proved, of the advice:
 - The plan's scans, moves and sample changes fit in the minutes left. Each visit's minutes are its
   time rounded up, and their sum, which heads the printed plan, fits too.
-- It only stays on the sample in the beam, which is the one that you named or else that of the latest
-  scan. Every other visit allows for a sample change, and no sample is visited twice.
-- Each visit has the fewest moves that put no scan on a damaged spot, and no more on any spot than
-  the sample's worst one gave. It needs no more fresh spots than the sample has left. How many scans
-  a damaged spot gave is only tested.
+- The plan allows time to mount every sample but the one in the beam, which is the one that you named
+  or else that of the latest scan. No sample is visited twice.
+- The plan puts no scan on a damaged spot, and no more on any spot than the sample's worst damaged
+  one gave. It has no more moves than that takes, or than there are fresh spots. Counting the scans
+  that a damaged spot gave is only tested.
 - The next step is the plan's first. It's to a fresh spot exactly when that sample's latest spot is
   damaged or used up, whether or not the sample has to be mounted.
 - The advice to continue has the spot of the sample's latest scan, if it has one, and that's never a
   spot where damage was detected.
 - A sample has met its target exactly when its estimated noise meets it with at least three scans
   averaged. The plan then has no scans of it. Until then, it wants at least enough to make three.
-- A sample is on hold exactly when the rule above says so, and the plan has no scans of it then.
-  You're asked to check it exactly when it's also in the beam.
+- A sample is on hold exactly when it's short of its target and its three latest finished scans, apart
+  from dropped ones, were rejected, none for damage. The plan then has no scans of it. You're asked to
+  check it exactly when it's also in the beam.
 - The advice is that every target is met exactly when each sample has met its target.
-- You're asked to check a name exactly when a latest finished scan was rejected for an unlisted one,
-  and it's that scan's. Telling such a rejection from others, and breaking a tie, are only tested.
+- You're asked to check a name exactly when the latest finished scan was rejected because that name
+  isn't in beamtime.json. Telling such a rejection from others, and breaking a tie, are only tested.
 
 Only tested:
 - That a sound scan is accepted and that the plan isn't empty, since the proofs would allow rejecting
   every scan and planning nothing. Nor is it proved that no other plan does better.
-- Reading files, telling which are unfinished, and the reason that's given for a rejection.
+- Which files are unfinished, and the reason that's given for a rejection.
 - Alignment, glitches, damage, and the arithmetic of averages and noise. The tests use made-up scans
   whose true curve is known. It hasn't been tried on a real beamline's data. Damage can be missed, or
-  reported where there's none, as Limits says.
+  reported where there's none, as Limits and REVIEWS.md say.
 - That drift of up to 9.5 eV isn't taken for damage, with steps of 1 eV or less across the edge and up
-  to 10 eV outside it.
+  to 10 eV outside it. That's for broad peaks only: with a tall one 3 eV wide or less, drift of under
+  1 eV can pass for damage.
 - Which channels are dead or departing. That losing some, among channels that differ only in gain,
   straight background and noise, neither passes for damage nor hides it. The sum is noisier for it, so
   faint damage may take more scans to show.
-- The rest of the printed text, including the spots to check. One test reads printed plans and acts
-  them out.
-- That the logbook reads back as it was saved, through crashes, a failing disk and several runs at
-  once.
+- Which spots you're told to check.
+- That saved/ reads back as it was saved, through crashes, a failing disk and several runs at once.
 
-Checked as it runs: it can't write outside saved/, and it refuses a saved logbook that has been
-damaged, or whose scans are repeated or out of order. The proofs are about runs that finish, and don't rule out a panic.
+Checked as it runs: it can't write outside saved/, and it refuses saved data that has been damaged, or
+whose scans are repeated or out of order. The proofs are about runs that finish, and don't rule out a
+crash.
 
 Two days of one-minute scans, with 1,000 points each, take about 4 seconds to fold in at once, and a
 later update takes about a second. With 100 channels and their rates, such a scan takes about 30 ms
