@@ -95,3 +95,95 @@ visit("bug2", 0.5, [iron(0)] * 10, noise=lambda x: 0.03 / math.sqrt(1 + 24 * max
 visit("bug3", 1, [lambda x: edge(x - 7) + 2 * peak(x, 8, 2)] * 8, lost=(0, 8))
 visit("bug4", 0.5, [iron(r) for r in [0, 0, 0, 0.06, 0.12, 0.18]] + [iron(0.18, 0.1)] * 10)
 ```
+
+## 2027-01-09, at e48d0f8: a second look
+
+**Tried,** on the built program, where the review above didn't look: missed damage, one sample's effect
+on another, spots that disagree, spikes, whether the printed noise is true, and files that come late.
+Four more bugs turned up, numbered on from those above. Nothing was wrong with drift of up to 3 eV
+against broad references or in short scans, large damage, losing channels that have counted noise,
+absurd numbers in each column, odd start times, CRLF, one visit inside another, the program's output
+in scans/, 5,760 spots or rejected files, or scans of 50,000 points (a second or less for each).
+
+### Bugs, worst first
+
+The script at the end makes each input.
+
+5. **One noisy reference hides damage in other samples at that edge.** The visit's first scan is of
+   sample q, and its reference has noise 0.04, as it may behind a thick sample. Then come 20 scans of p,
+   with noise 0.002 in signal and reference, which the beam steadily changes: in the end by 3% of the
+   edge step over a 5 eV band, and by 20% at the worst point. Damage should be reported, and without
+   q's file it is, with 8 scans averaged. With it the program finds none, averages 19, and calls the
+   target met. (Both reports have a "Check spot" line.) Damage was missed in 19 of 20 tries, and in
+   none with q's reference at 0.03. README.md's limit on a noisy reference names only false damage.
+6. **One spike on the edge, in a spot's first scan, passes for damage.** Six scans of an unchanging
+   sample have noise 0.002 and 1 eV steps. The first has one point 0.2 too high, at 7120 eV. NOTES.md
+   says that a spike "only costs that point", so all six should be averaged. The program counts no
+   glitch, reports damage, and averages only the spiked scan, spike and all. That happens at each energy
+   from 7117 to 7127 eV, and at 4 of those with 0.5 eV steps. In the fourth scan, the same spike gets
+   that whole scan rejected. Unlike bug 3, it needs no tall peak. README.md warns of a faulty first
+   scan, but a lone spike is what the program is meant to set aside.
+7. **The curve's own ripples are counted as noise when the steps above the edge are coarse.** Six scans
+   have noise 0.001, with 0.5 eV steps across the edge and 10 eV above it. Their average's true error
+   there is 0.0004, measured over ten such visits, so the target of 0.0005 is met. With 1 eV steps the
+   program says so. Here it says `noise 0.00196`, and plans 87 more scans, which take 435 minutes. With
+   stronger ripples, 5 eV steps tripled the noise. README.md limits only the steps across the edge.
+8. **Good scans that arrive late don't count toward what a spot can stand.** A spot has five good scans
+   and three damaged ones, and the sample has room for 4 spots. Files 2 to 5 arrive one update after the
+   rest. All five good scans are then averaged, so by NOTES.md each fresh spot is planned for five. The
+   plan stays at `3 scans (up to 1 a spot at 3 fresh spots)`, and leaves the sample `9 scans short, for
+   lack of fresh spots`. The same files in one update give 12 scans, up to 5 a spot, and no shortfall.
+
+### For the owner to decide
+
+These follow from the written rules, but can hurt. The first is worse than any bug above.
+
+- **A second spot that's already damaged outvotes the good scans** (`overlap` in the script). Spot A
+  gives two good scans and three damaged ones, and damage is reported. The move to B is too short, so
+  its three scans look just like A's last. The two good scans are rejected for departing, the average
+  is all damaged sample, and the advice is `stop, as every target is met`. No spot is to be checked.
+- **Spots that disagree in equal numbers are averaged with no warning.** Three scans at A and three at B
+  differed by half the edge step at the worst point near the edge. None was rejected, and the target
+  was met, since the printed noise only looks above the edge.
+- **A glitch at the same energy in every scan hides damage.** A monochromator makes those. With 1 eV
+  steps and the beam dipping at 7119 to 7121 eV, a change of 12% over a 5 eV band, in ten scans, was
+  missed in 5 of 5 tries. The target was met, with at most a "Check spot" line. Without the dips, the
+  damage was found, and two scans were averaged. NOTES.md has the rule, but README.md's Limits don't.
+- **A sudden change that's within the tolerance can count as damage.** One of 1.6%, after five of ten
+  quiet scans, did so in 5 of 5 tries with a tolerance of 2%. README.md says the curve may change that much.
+
+### The inputs
+
+Run this from the project's top, and then `tmp/main tmp/bug5 update -m 600`, and so on. For bug 8, move
+p_0002.xdi to p_0005.xdi out of scans/, update, put them back, and update again.
+
+```python
+import math, random, sys
+sys.path.insert(0, "demo")
+from simulate import Beamline, foil, iron_compound, sample
+
+def scan(reduced=0, name="p", spot="A", ref_noise=0.002, spike=None):
+    return reduced, name, spot, ref_noise, spike
+
+def visit(folder, scans, near=0.5, far=1, noise=0.002, target=0.001, seed=1, **more):
+    beamline, rng = Beamline(f"tmp/{folder}", 0), random.Random(seed)
+    names = sorted({each[1] for each in scans})
+    beamline.describe([sample(name, 300, target, **more) for name in names])
+    xs = [*range(-120, -20, 5), *(-20 + near * i for i in range(int(60 / near))), *range(40, 341, far)]
+    for n, (reduced, name, spot, ref_noise, spike) in enumerate(scans):
+        text = f"# Sample.name: {name}\n# Sample.spot: {spot}\n"
+        text += f"# Scan.start_time: 2027-01-09T{n:02}:00:00\n# Scan.points: {len(xs)}\n"
+        text += "# Column.1: energy\n# Column.2: i0\n# Column.3: itrans\n# Column.4: irefer\n"
+        for x in xs:
+            mu = iron_compound(x, reduced) + 0.2 * (x == spike) + rng.gauss(0, noise)
+            itrans = 1e6 * math.exp(-0.8 - 0.6 * mu)
+            irefer = itrans * math.exp(-0.3 - foil(x) - rng.gauss(0, ref_noise))
+            text += f"{7112 + x:.3f} 1e6 {itrans:.1f} {irefer:.1f}\n"
+        (beamline.folder / f"scans/{name}_{n + 1:04}.xdi").write_text(text)
+
+visit("bug5", [scan(name="q", ref_noise=0.04)] + [scan(0.01 * n) for n in range(20)])
+visit("bug6", [scan(spike=8)] + [scan()] * 5, near=1)
+visit("bug7", [scan()] * 6, far=10, noise=0.001, target=0.0005)
+visit("bug8", [scan(r) for r in [0, 0, 0, 0, 0, 0.2, 0.3, 0.4]], target=0.0005, spots=4)
+visit("overlap", [scan(r) for r in [0, 0, 0.1, 0.2, 0.3]] + [scan(0.3, spot="B")] * 3, target=0.002)
+```
