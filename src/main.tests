@@ -76,6 +76,15 @@ test "the printed curve is the sample's true one, however the scans drifted" wit
   })
 }
 
+test "a shift that rounds to zero is printed without a sign" with scenarios {
+  with_visit(() => {
+    for minute in 0..9 { finish_scan("iron", "A", minute, Recipe { seed: minute }) }
+    _ = output_of(update)
+    shifts = output_of("visit scans").lines().filter_map(line => line.words().get(3))
+    expect shifts.has("0.00") and not shifts.has("-0.00")
+  })
+}
+
 test "a fluorescence scan is measured from its own column" with scenarios {
   with_visit(() => {
     write_file("visit/beamtime.json", settings.replace("0.002", `0.002, "mode": "fluorescence"`))

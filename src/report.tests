@@ -1,4 +1,5 @@
 // Reads a printed plan as a scientist would, and acts it out.
+import ./average
 import ./logbook { Delivery }
 import ./synthetic { Recipe, iron, missed }
 
@@ -246,4 +247,10 @@ test "spots to check follow the damage, oldest first" {
 test "a spot's first scan is never dropped for later ones without a warning" (shots: Shots) {
   _ = check_warnings(shots)
   _ = check_warnings([Shot { spot: :c, shape: :changed }] + shots)
+}
+
+test "a curve's value that rounds to zero is printed without a sign" {
+  points = [average.Point { energy: -50.0, value: -1e-17, error: 0.001, scan_count: 1 }]
+  expect curve(iron(), 7112.0, Average { scan_count: 1, noise: 0.001, points })
+    .ends_with("\n7062.000 0.0000000 0.0010000 1\n")
 }
