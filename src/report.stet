@@ -195,7 +195,8 @@ pub fn curve(sample: Sample, edge_ev: F64, average: Average) -> Text {
   var text = "# {sample_heading(sample, average)}\n# energy_ev absorption error scans\n"
   for point in average.points {
     energy = (edge_ev + point.energy).to_fixed(3)
-    text.add("{energy} {point.value.to_fixed(7)} {point.error.to_fixed(7)} {point.scan_count}\n")
+    value = point.value.round_to(7).to_fixed(7)
+    text.add("{energy} {value} {point.error.to_fixed(7)} {point.scan_count}\n")
   }
 
   text
@@ -223,7 +224,7 @@ pub fn scans(logbook: Logbook) -> Text {
         scan.file,
         name,
         scan.spot,
-        scan.curve.shift_ev.to_fixed(2),
+        scan.curve.shift_ev.round_to(2).to_fixed(2),
         three_digits(scan.curve.noise),
         "{scan.curve.glitch_count}",
         if reason is some(why) { "rejected: {why}" } else { "averaged" },
