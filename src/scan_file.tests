@@ -24,6 +24,11 @@ test "the header says which scan it is" {
   expect ScanFile(whole.replace("10:00:00", "ten")).label() fails :bad_field("Scan.start_time")
 }
 
+test "a comment after the header's fields doesn't replace the spot" {
+  commented = whole.replace("#----", "# ///\n# Sample.spot: D next\n#----")
+  expect ScanFile(commented).label().spot == "A1"
+}
+
 test "columns are found by name, and rows are put in order" {
   expect rows_of(whole) == [
     Row { energy: 7000.5, incident: 6.0, transmitted: 5.25, reference: 3.0, fluorescence: none },
