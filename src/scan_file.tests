@@ -29,6 +29,30 @@ test "a comment after the header's fields doesn't replace the spot" {
   expect ScanFile(commented).label().spot == "A1"
 }
 
+type FieldLine = Int where 1 <= it <= 8
+type Slashes = Int where 3 <= it <= 20
+
+// Each comment has the name of one of the header's fields.
+test "whatever comments follow the header's fields, the scan reads as it does without them" (
+  comments: List<(FieldLine, Text)>,
+  slashes: Slashes,
+  is_spaced: Bool,
+) {
+  var ending = "#{if is_spaced { " " } else { "" }}{"/".repeat(slashes)}\r\n"
+  for (line, value) in comments {
+    ending.add("{header.lines()[line].cut(':').0}: {value.replace("\n", " ")}\n")
+  }
+
+  commented = whole.replace("#----", "{ending}# Column.5: ifluor\n#----")
+  expect ScanFile(commented).label() == ScanFile(whole).label()
+  expect rows_of(commented) == rows_of(whole)
+}
+
+test "a line that only has slashes in it somewhere doesn't end the fields" {
+  noted = "# {each("//", "Scan.folder: ///", "///data/visit")}\n{whole}"
+  expect ScanFile(noted).label() == ScanFile(whole).label()
+}
+
 test "columns are found by name, and rows are put in order" {
   expect rows_of(whole) == [
     Row { energy: 7000.5, incident: 6.0, transmitted: 5.25, reference: 3.0, fluorescence: none },
