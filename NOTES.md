@@ -23,6 +23,7 @@
 Files
 - Files whose names begin with a dot are ignored. Every other file in scans/ is read whole in each update, so large images belong elsewhere. Sample and spot names are compared exactly. A start time with no offset is taken as UTC.
 - A `#` line that isn't UTF-8 is read as Latin-1, each line by itself. Such bytes on any other line get the file rejected.
+- The header's fields end at a `#` line that holds just three or more slashes.
 - A scan is a repeat if its readings, or its sample and start time, were already taken. So editing a file that was taken only gets it listed as a repeat, until saved/ is removed.
 - That holds whatever `columns` and `skip_channels` have become, even if the copy can't be read by the new names. A copy is also a repeat if it differs only in skipped channels or, in transmission, in any channels.
 - A column's name is the first word of its header line, and its unit is the second. Case is ignored in `keV` too.

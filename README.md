@@ -78,7 +78,7 @@ A sample may also have:
 **scans/** holds a file for each scan, and may be a link or have subfolders. Each file has this
 header, and then a row of numbers for each energy. The reference is ln(itrans/irefer), and only
 fluorescence needs an `ifluor` column. A scan is finished once it has all its points and a final newline.
-Files are in UTF-8, but a `#` line may be in Latin-1.
+Files are in UTF-8, but a `#` line may be in Latin-1. After a `# ///` line, `#` lines are only comments.
 
     # Sample.name: ferritin
     # Sample.spot: A

@@ -59,10 +59,13 @@ pub fn ScanFile.new(contents: [u8]) -> ScanFile {
   ended = contents[..end].strip_prefix("\u{feff}") else contents[..end]
 
   var fields = Map<Text, Text>(), lines = List<Line>()
-  var number = 0
+  var number = 0, is_past_fields = false
   for line in ended.split('\n') {
     number += 1
     if line.trim().strip_prefix("#") is some(comment) {
+      if ends_fields(comment.trim()) { is_past_fields = true }
+      if is_past_fields { continue }
+
       // Some beamline software writes its degree signs in Latin-1.
       text = if comment.utf8() is some(valid) { copy valid } else { Text.from_latin1(comment) }
       (name, some(value)) = text.cut(':') else continue
@@ -75,6 +78,9 @@ pub fn ScanFile.new(contents: [u8]) -> ScanFile {
 
   ScanFile { fields, lines }
 }
+
+// In XDI, a line of three or more slashes comes between the fields and the free comments.
+fn ends_fields(comment: [u8]) -> Bool { comment.size >= 3 and comment.all(byte => byte == '/') }
 
 fn ScanFile.field(self, name: Str) -> Text {
   value = @fields.get(name.lower_ascii()) else fail Problem.missing_field(name)
