@@ -423,6 +423,20 @@ test "a damaged sample is only planned for while it has fresh spots" with scenar
   })
 }
 
+test "good scans that arrive after their spot's damage count toward what a spot can stand"
+    with scenarios {
+  with_visit(() => {
+    write_file("visit/beamtime.json", only_iron.replace("0.002", `0.001, "spots": 4`))
+    for at in [0, 5, 6, 7] {
+      finish_scan("iron", "A", at, Recipe { seed: at, damage: 0.1 * F64(max(at - 4, 0)) })
+    }
+
+    expect plan_of(update).contains("(up to 1 a spot at 3 fresh spots)")
+    for at in 1..5 { finish_scan("iron", "A", at, Recipe { seed: at }) }
+    expect plan_of(update).contains("(up to 5 a spot at 3 fresh spots)")
+  })
+}
+
 const iron_on_hold =
   "  iron is on hold, as its last 3 scans were rejected. One good scan lifts the hold."
 
