@@ -365,3 +365,33 @@ test "a faulty scan from before the damage stays out when the one that showed it
   series.review(0.02, ["1.xdi", "4.xdi"])
   expect series.outcomes() == "oxadx"
 }
+
+type Presence = present | late | dropped
+type Rounds = List<[Presence; 4]> where it.size <= 4
+
+// A spot has five good scans and three damaged ones. Each round is an update, and says what has
+// become of the second to the fifth. One that's late stays away only if it hasn't come yet.
+test "a damaged spot counts the most good scans that it has had, however they come and go" (
+  rounds: Rounds,
+) {
+  (energies, curves) =
+    measure_all(List.filled_by(8, at => Recipe { seed: at, damage: 0.1 * F64(max(at - 4, 0)) }))
+  scans = scans_of("A", 0, curves)
+  var series = Series(energies), most = 0
+  for at in [0, 5, 6, 7] { series.add(scans[at]) }
+
+  for round in rounds + [[Presence.present; 4]] {
+    var names = List<Text>()
+    for at, presence in round {
+      scan = scans[at + 1]
+      if presence is not :late and not series.scans.has(scan) { series.add(scan) }
+      if presence is :dropped { names.push(scan.file) }
+    }
+
+    series.review(0.02, names)
+    most = max(most, series.outcomes().count("a"))
+    expect series.damage["A"].scans_before == most
+  }
+
+  expect most == 5
+}
