@@ -72,7 +72,7 @@ Damage
 - Damage that an earlier release recorded stays, even if it was false, and saved scans keep the scale that they were given.
 - A spot's first sound scan is what the others are compared with.
 - When a spot's earliest measured scan that isn't dropped is rejected for departing, and a later one there is averaged, I'm told to check that spot. Those lines follow the sample's damage lines, in the order that those first scans were started. They change neither the average nor the advice.
-- After damage, every spot on that sample is planned for only as many scans as its worst spot gave. Rejected and unfinished scans use up a spot too, and the plan never goes back to an earlier spot.
+- After damage, every spot on that sample is planned for only as many scans as its worst spot gave. That count rises when good scans arrive late or come off `drop_scans`, and dropping one doesn't lower it. Rejected and unfinished scans use up a spot too, and the plan never goes back to an earlier spot.
 
 Planning
 - A sample's progress is its signal-to-noise ratio as a share of its target's, up to 100%. The plan makes the sum of those as large as it can, so all samples count equally.

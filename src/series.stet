@@ -18,8 +18,8 @@ pub data Scan {
 }
 
 pub data Damage {
-  since: Moment,  // The spot's scans from this start time on are rejected.
-  scans_before: beam_damage.LaterScan,
+  since: Moment,                        // The spot's scans from this start time on are rejected.
+  scans_before: beam_damage.LaterScan,  // the most sound ones that it has had
   detected_in: Text,
   energy: F64,
   change: F64,
@@ -176,13 +176,19 @@ pub spec fn Series.drops_just(self, drop_scans: [Text]) -> Bool {
   }
 }
 
+// It's the same damage, and no fewer scans came before it.
+spec fn is_recount(was: Damage, now: Damage) -> Bool {
+  identical(now, Damage { ..was, scans_before: now.scans_before })
+    and now.scans_before >= was.scans_before
+}
+
 spec fn is_dated_in_time(
   damage: Map<Text, Damage>,
   known: Map<Text, Damage>,
   scans: [Scan],
 ) -> Bool {
   every spot, now in damage {
-    identical(known.get(spot), some(now)) or any scan in scans {
+    (known.get(spot) is some(was) and is_recount(was, now)) or any scan in scans {
       scan.spot == spot and scan.file == now.detected_in and now.since < scan.started
     }
   }
@@ -229,6 +235,7 @@ pub fn Series.review(edit self, tolerance: F64, drop_scans: [Text] = []) {
     }
 
     for started, energy in faults.odd { @odd_scans[started] = energy }
+    @recount(spot, scans.filter(scan => not faults.include(scan)))
   }
 
   for started, energy in find_odd(@energies, @averaged_scans(), tolerance) {
@@ -261,6 +268,17 @@ fn Series.record_damage(edit self, spot: Str, take damage: Damage) {
 
   if @damage.get(spot) is some(known) and known.since <= damage.since { return }
   @damage[spot] = damage
+}
+
+// Sound scans from before a spot's damage may arrive after it was recorded, or be put back.
+fn Series.recount(edit self, spot: Str, sound: [Scan]) {
+  claim every other, now in @damage {
+    (old @damage).get(other) is some(was) and is_recount(was, now)
+  }
+
+  edit damage = @damage.get(spot) else return
+  count = sound.count(scan => scan.started < damage.since)
+  if count > damage.scans_before { damage.scans_before = count }
 }
 
 fn find_damage(scans: [Scan], tolerance: F64) -> Damage? {
