@@ -395,3 +395,70 @@ test "a damaged spot counts the most good scans that it has had, however they co
 
   expect most == 5
 }
+
+// Scans that are taken at a spot, each with this much damage. Ruined ones have a jump too.
+data Run { spot: Text, losses: List<F64>, is_ruined: Bool = false }
+
+// The series is reviewed after each run.
+fn visited(runs: [Run]) -> Series {
+  var recipes = List<Recipe>()
+  for run in runs {
+    for damage in run.losses {
+      jump = if run.is_ruined { 0.3 } else { 0.0 }
+      recipes.push(Recipe { seed: recipes.size, noise: 0.002, damage, jump })
+    }
+  }
+
+  (energies, curves) = measure_all(recipes)
+  var series = Series(energies)
+  for run in runs {
+    done = series.scans.size
+    for scan in scans_of(run.spot, done, curves[done..done + run.losses.size]) { series.add(scan) }
+    series.review(0.02)
+  }
+
+  series
+}
+
+type Thousandths = Int where 12 <= it <= 150
+type OtherSpot = b | c | d
+
+// A run of scans that are like one of spot A's last four, which are damaged.
+data Overlap { spot: OtherSpot, like: Place, scans: Repeats, is_ruined: Bool }
+type Overlaps = List<Overlap> where it.size <= 3
+
+type TolerancePercent = Int where 2 <= it <= 10
+
+test "scans like a spot's damaged ones never outvote the good ones from before" (
+  rate: Thousandths,
+  overlaps: Overlaps,
+  later_tolerance: TolerancePercent,
+) {
+  losses = List.filled_by(7, at => F64(rate * max(at - 1, 0)) / 1000.0)
+  var runs: List<Run> = [
+    Run { spot: "A", losses },
+    Run { spot: "A", losses: List.filled(8, losses[6]), is_ruined: true },
+  ]
+
+  good = visited(runs).averaged_scans()
+  expect 2 <= good.size <= 5
+  for overlap in overlaps {
+    loss = losses[min(good.size + overlap.like, 6)]
+    runs.push(Run {
+      spot: overlap.spot.name,
+      losses: List.filled(overlap.scans, loss),
+      is_ruined: overlap.is_ruined,
+    })
+  }
+
+  var series = visited(runs)
+  expect series.averaged_scans().first_items(good.size) == good
+
+  // Nothing is averaged that has lost twice the tolerance more than the good scans had.
+  for at, loss in runs.flat_map(run => run.losses) {
+    expect loss < losses[good.size - 1] + 0.04 or series.outcome(series.scans[at]) is not :averaged
+  }
+
+  series.review(F64(later_tolerance) / 100.0)
+  expect series.averaged_scans().first_items(good.size) == good
+}
