@@ -1,7 +1,7 @@
 # Notes
 
 ## Open questions
-- **Should dropping a scan undo damage that it helped to show?** It doesn't, since damage is never forgotten (rule 2). So if a bad scan passed for damage before it was dropped, the spot's later scans stay rejected until saved/ is removed.
+None.
 
 ## Rules that must always hold
 1. Each scan counts once in its sample's average, or is listed as rejected with a reason. Running the command again or copying a file never counts it twice.
@@ -18,6 +18,7 @@
 12. Among channels that differ only in gain, straight background and noise, losing some neither passes for beam damage nor hides it.
 13. A dropped scan is in no average, and is listed once with its reason.
 14. Dropping a scan never loses it.
+15. Scans that look like a spot's damaged ones never outvote the good ones that I took before.
 
 ## Other rules
 Files
@@ -73,6 +74,13 @@ Damage
 - A spot's first sound scan is what the others are compared with.
 - When a spot's earliest measured scan that isn't dropped is rejected for departing, and a later one there is averaged, I'm told to check that spot. Those lines follow the sample's damage lines, in the order that those first scans were started. They change neither the average nor the advice.
 - After damage, every spot on that sample is planned for only as many scans as its worst spot gave. That count rises when good scans arrive late or come off `drop_scans`, and dropping one doesn't lower it. Rejected and unfinished scans use up a spot too, and the plan never goes back to an earlier spot.
+
+Scans that look like damaged ones
+- They're compared by the 5 eV bands that damage is found in. "Beyond the noise" is five standard errors in some band, and "nearer" goes by all the bands together.
+- The good scans from before a spot's damage are those at any spot that aren't dropped, damaged, faulty at their own spot or like earlier damage. If there are three or more, any that differs from their median near the edge is left out too.
+- A dropped scan isn't one of a spot's damaged scans, so if those are all dropped, no scan looks like them.
+- A later scan that's nearer to a damaged one, but within the tolerance or the noise of the good ones' average, may be averaged. It has no vote on the scans from before that damage.
+- A scan that's rejected for its looks still takes part in finding damage at its own spot, and gets no "Check spot" line.
 
 Planning
 - A sample's progress is its signal-to-noise ratio as a share of its target's, up to 100%. The plan makes the sum of those as large as it can, so all samples count equally.

@@ -45,6 +45,14 @@ believe. The average and the advice go by the later ones, and the report warns y
 
       Check spot A: its first scan, p_0001.xdi, departs from the later ones, so they may be damaged.
 
+If the move from a damaged spot was too short, the next one may be damaged already. So a later scan at
+another spot is compared with the sample's good scans from before the damage. It's rejected if, near the
+edge, it differs from their average beyond both the tolerance and the noise, and is nearer to one of the
+damaged scans. It outvotes none, counts toward a hold, and is judged again in each run. If several spots
+fit, the one that was damaged first is named:
+
+      p_0006.xdi: it looks like the damaged scans at spot A
+
 Three more commands print what the last update saved:
 
     out/enough tmp/visit curve hematite        # the average, as columns of numbers
@@ -158,7 +166,9 @@ has one for each measured scan:
   from the edge, it can be missed, and the damaged scans are averaged. You're only told to check the
   spot if its first scan is rejected.
 - **A faulty first scan.** A spot's other scans are compared with its first. A fault in that one can
-  look like damage, and then it alone is averaged. To recover, drop it and remove saved/.
+  look like damage, and then it alone is averaged. Sound scans at other spots are then rejected too, as
+  they look like the "damaged" ones, until you drop it. To get its own spot's scans back as well, drop it
+  and remove saved/.
 - **What a drop doesn't undo.** If a dropped scan set its sample's energies or scale, or the reference
   that its edge's scans are aligned to, it still does. So later scans can be rejected for not matching
   it. To be rid of that, remove its file and saved/. Damage that was detected stays too, even if a

@@ -191,7 +191,7 @@ spec fn is_latest_rejection(sample: Str, logbook: Logbook, started: Moment) -> B
   (is_refused or any scan in series.scans { scan.started == started })
     and every scan in series.scans {
       scan.started < started
-        or series.outcome(scan) is :odd(_)
+        or series.outcome(scan) is :odd(_) | :lookalike(_)
         or (scan.started > started and series.outcome(scan) is :dropped)
     }
 }
@@ -232,7 +232,7 @@ fn dropped_starts(series: Series) -> Set<Moment> {
 // The start time of the latest scan that was averaged or rejected for beam damage.
 fn latest_to_lift_hold(series: Series) -> Moment? {
   claim every scan in series.scans {
-    series.outcome(scan) is :odd(_) | :dropped
+    series.outcome(scan) is :odd(_) | :lookalike(_) | :dropped
       or (result is some(latest) and scan.started <= latest)
   }
 

@@ -72,7 +72,7 @@ fn model_history(sample: Str, drops: [Drop], logbook: Logbook) -> Text {
       history.add(match series.outcome(scan) {
         :averaged => "a"
         :damaged => "d"
-        :odd(_) => "r"
+        :odd(_) | :lookalike(_) => "r"
         :dropped => ""
       })
     } else if drops.any(drop => {

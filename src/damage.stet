@@ -5,7 +5,7 @@ import ./statistics { LineFit, median }
 
 // How many standard errors from zero a trend has to be. It's high because every band is tested
 // again after every scan.
-const min_significance = 5.0
+pub const min_significance = 5.0
 
 // A change is taken to have begun with the first scan, unless a later start fits better by this
 // much in chi-squared, which is three standard errors.

@@ -57,6 +57,7 @@ fn rejection_reason(outcome: Outcome, edge_ev: F64) -> Text? {
     :averaged => none
     :damaged => "the beam had damaged its spot"
     :dropped => "it's in drop_scans"
+    :lookalike(spot) => "it looks like the damaged scans at spot {spot}"
     :odd(energy) => "it departs from the other scans near {(edge_ev + energy).to_fixed(0)} eV"
   }
 }

@@ -4,6 +4,7 @@ import ./average { Average }
 import ./beamtime { ChannelNumber }
 import ./channels { Verdict }
 import ./damage as beam_damage
+import ./lookalikes { Profile }
 import ./names { is_named_in, printable }
 import ./outliers
 import ./scan { Curve }
@@ -25,8 +26,12 @@ pub data Damage {
   change: F64,
 }
 
-// An odd scan's energy is where it's farthest from the others.
-pub type Outcome = averaged | odd(energy: F64) | damaged | dropped
+pub type Outcome =
+  | averaged
+  | odd(energy: F64)       // where it's farthest from the others
+  | lookalike(spot: Text)  // the other spot whose damaged scans it looks like
+  | damaged
+  | dropped
 
 // The scan in this file is the same one.
 pub data AlreadyTaken { file: Text }
@@ -37,7 +42,8 @@ pub type Series {
   pub readonly damage: Map<Text, Damage> = Map(),  // by spot
   odd_scans: Map<Moment, F64> = Map(),  // by start time, with the energy where each is worst
   pub readonly average: Average? = none,
-  dropped_files: Set<Text> = Set(),  // those that drop_scans named at the last review
+  dropped_files: Set<Text> = Set(),            // those that drop_scans named at the last review
+  lookalike_scans: Map<Moment, Text> = Map(),  // by start time, with the damaged spot
 }
   // No scan is here twice, and they're in the order that they were taken.
   claim every i in 1..@scans.size { @scans[i - 1].started < @scans[i].started }
@@ -108,10 +114,13 @@ pub fn Series.outcome(self, scan: Scan) -> Outcome {
       and any spot, damage in @damage { spot == scan.spot and damage.since <= scan.started })
 
   claim (result is :averaged)
-    == (result is not :dropped | :damaged and not @odd_scans.has(scan.started))
+    == (result is not :dropped | :damaged
+      and not @lookalike_scans.has(scan.started)
+      and not @odd_scans.has(scan.started))
 
   if @is_dropped(scan) { return :dropped }
   if @damage.get(scan.spot) is some(damage) and scan.started >= damage.since { return :damaged }
+  if @lookalike_scans.get(scan.started) is some(spot) { return :lookalike(spot) }
   if @odd_scans.get(scan.started) is some(energy) { :odd(energy) } else { :averaged }
 }
 
@@ -238,11 +247,78 @@ pub fn Series.review(edit self, tolerance: F64, drop_scans: [Text] = []) {
     @recount(spot, scans.filter(scan => not faults.include(scan)))
   }
 
-  for started, energy in find_odd(@energies, @averaged_scans(), tolerance) {
+  leaning = @find_lookalikes(tolerance)
+  @discount_lookalikes()
+  for started, energy in find_outvoted(@energies, @averaged_scans(), leaning, tolerance) {
     @odd_scans[started] = energy
   }
 
   @average = average.combine(@energies, curves_of(@averaged_scans()))
+}
+
+// Marks the scans that look like another spot's damaged ones. Returns those that only lean that
+// way, by start time, each with the time of that damage.
+fn Series.find_lookalikes(edit self, tolerance: F64) -> Map<Moment, Moment> {
+  @lookalike_scans.clear()
+  var leaning = Map<Moment, Moment>()
+  positions = List.filled_by(@scans.size, at => at)
+
+  // In this order, a damage's earlier scans have already been compared with all damage before it.
+  for (since, spot) in @damage.map((spot, damage) => (damage.since, copy spot)).sorted() {
+    outcomes = @scans.map(scan => @outcome(scan))
+    good = positions.filter(at => @scans[at].started < since and outcomes[at] is :averaged)
+    if good.is_empty() { continue }
+
+    damaged = positions.filter(at => @scans[at].spot == spot and outcomes[at] is :damaged)
+    later =
+      positions.filter(at => @scans[at].started > since and outcomes[at] is :averaged | :odd(_))
+    likenesses =
+      lookalikes.compare(@profiles(good), @profiles(damaged), @profiles(later), tolerance)
+    for seat, at in later {
+      match likenesses[seat] {
+        :alike => @lookalike_scans[@scans[at].started] = spot
+        :leaning => leaning[@scans[at].started] = since
+        :unlike => {}
+      }
+    }
+  }
+
+  leaning
+}
+
+fn Series.profiles(self, positions: [Int]) -> List<Profile> {
+  positions.map(at => Profile { bands: @scans[at].curve.bands, noise: @scans[at].curve.noise })
+}
+
+// Clears the scans that only seemed faulty because of lookalikes at their spots.
+fn Series.discount_lookalikes(edit self) {
+  for spot in Set.of(
+    @scans.filter(scan => @outcome(scan) is :lookalike(_)).map(scan => scan.spot)
+  ) {
+    voters = @remaining_at(spot).filter(scan => @outcome(scan) is :averaged | :odd(_))
+    faults = find_faults(@energies, voters)
+    for scan in voters {
+      if not faults.odd.has(scan.started) { _ = @odd_scans.swap_remove(scan.started) }
+    }
+  }
+}
+
+// A scan that leans toward a spot's damaged ones has no vote on the scans from before that damage.
+fn find_outvoted(
+  energies: [F64],
+  scans: [Scan],
+  leaning: Map<Moment, Moment>,
+  tolerance: F64,
+) -> Map<Moment, F64> {
+  var odd = find_odd(energies, scans, tolerance)
+  latest_damage = leaning.values().max() else return odd
+  if odd.is_empty() { return odd }
+
+  still_odd = find_odd(energies, scans.filter(scan => not leaning.has(scan.started)), tolerance)
+  odd.retain(
+    (started, _) => started > latest_damage or leaning.has(started) or still_odd.has(started)
+  )
+  odd
 }
 
 // The start time of the scan that showed the spot's damage, if it or an earlier one there is

@@ -38,6 +38,7 @@ fn Series.outcomes(self) -> Text {
     .map(scan => match @outcome(scan) {
       :averaged => "a"
       :odd(_) => "o"
+      :lookalike(_) => "l"
       :damaged => "d"
       :dropped => "x"
     })
@@ -461,4 +462,82 @@ test "scans like a spot's damaged ones never outvote the good ones from before" 
 
   series.review(F64(later_tolerance) / 100.0)
   expect series.averaged_scans().first_items(good.size) == good
+}
+
+fn damaged_at(spot: Str, last_loss: F64 = 0.3) -> Run {
+  Run { spot, losses: [0.0, 0.0, last_loss / 3.0, last_loss / 1.5, last_loss] }
+}
+
+test "a later scan is a lookalike if it's far from the good ones, and nearer to a damaged one" {
+  losses = [0.0, 0.1, -0.1, 0.5, 0.04, 0.01]
+  var series =
+    visited([damaged_at("A")] + losses.map(loss => Run { spot: "{loss}", losses: [loss] }))
+  expect series.outcomes() == "aaddd" + "aloloa"
+
+  series.review(0.5)
+  expect series.outcomes() == "aaddd" + "aaaaaa"
+}
+
+test "a scan that's like the damaged ones only by its noise isn't rejected" {
+  recipes = List.filled_by(25, at => if at < 5 {
+    Recipe { seed: at, noise: 0.002, damage: 0.02 * F64(at) }
+  } else {
+    Recipe { seed: at, noise: 0.05 }
+  })
+
+  (energies, curves) = measure_all(recipes)
+  var series = Series(energies)
+  for scan in scans_of("A", 0, curves[..5]) + scans_of("B", 5, curves[5..]) { series.add(scan) }
+  series.review(0.02)
+  expect series.outcomes() == "aaddd" + "a".repeat(20)
+}
+
+test "a lookalike names the spot that was damaged first, and its own spot's damage comes before" {
+  (energies, curves) = measure_all(List.filled_by(11, at => Recipe {
+    seed: at,
+    damage: if at < 10 { damaged_at("").losses[at % 5] } else { 0.3 },
+  }))
+
+  var series = Series(energies)
+  for scan in scans_of("A", 5, curves[5..10]) + scans_of("C", 10, curves[10..]) { series.add(scan) }
+  series.review(0.02)
+  expect series.outcome(series.scans[5]) == :lookalike("A")
+
+  for scan in scans_of("Z", 0, curves[..5]) { series.add(scan) }
+  series.review(0.02)
+  expect series.outcomes() == "aadddaadddl"
+  expect series.outcome(series.scans[10]) == :lookalike("Z")
+}
+
+test "a lookalike is judged again when it, the good scans or the damaged ones are dropped" {
+  var series = visited([damaged_at("A"), Run { spot: "B", losses: [0.3, 0.3] }])
+  series.review(0.02, ["0.xdi", "5.xdi"])
+  expect series.outcomes() == "xadddxl"
+  series.review(0.02, ["0.xdi", "1.xdi"])
+  expect series.outcomes() == "xxdddaa"
+  series.review(0.02, ["2.xdi", "3.xdi", "4.xdi"])
+  expect not series.outcomes().contains("l")
+  series.review(0.02)
+  expect series.outcomes() == "aadddll"
+}
+
+test "a scan from before the damage isn't a lookalike, and a faulty one doesn't make any" {
+  faulty = Run { spot: "Z", losses: [each(-0.6, 0.3)] }
+  series = visited([faulty, damaged_at("A"), Run { spot: "B", losses: [0.0, 0.0] }])
+  expect series.outcomes() == "oaadddaa"
+}
+
+test "lookalikes don't outvote a sound scan at their own spot" {
+  ruined = Run { spot: "B", losses: [0.3, 0.3, 0.3], is_ruined: true }
+  series = visited([damaged_at("A"), ruined, Run { spot: "B", losses: [0.0] }])
+  expect series.outcomes() == "aadddllla"
+  expect series.outvoted_first_scans().is_empty()
+}
+
+test "after a faulty first scan has passed for damage, sound scans wait for it to be dropped" {
+  var series =
+    visited([Run { spot: "A", losses: [0.1, 0.0, 0.0] }, Run { spot: "B", losses: [0.0] }])
+  expect series.outcomes() == "addl"
+  series.review(0.02, ["0.xdi"])
+  expect series.outcomes() == "xdda"
 }
