@@ -237,9 +237,9 @@ pub fn Series.review(edit self, tolerance: F64, drop_scans: [Text] = []) {
     found = find_damage(sound, tolerance)
     if found is some(damage) { @record_damage(spot, damage) }
 
-    // What's left after a drop may no longer show the damage that's on record. The scans that
-    // followed it still mustn't outvote the good ones.
-    if found?.since != @damage.get(spot)?.since and @detected_with_dropped(spot) is some(detected) {
+    // After a drop, or with a wider tolerance, the scans may no longer show the damage that's on
+    // record. Those that followed it still mustn't outvote the good ones.
+    if found?.since != @damage.get(spot)?.since and @detected_at(spot) is some(detected) {
       faults = find_faults(@energies, scans.filter(scan => scan.started <= detected))
     }
 
@@ -321,19 +321,12 @@ fn find_outvoted(
   odd
 }
 
-// The start time of the scan that showed the spot's damage, if it or an earlier one there is
-// dropped.
-fn Series.detected_with_dropped(self, spot: Str) -> Moment? {
+// The start time of the scan that showed the spot's damage.
+fn Series.detected_at(self, spot: Str) -> Moment? {
   damage = try @damage.get(spot)
-  shown_by = try @scans.first_where(scan => {
+  @scans.first_where(scan => {
     scan.spot == spot and scan.file == damage.detected_in and scan.started > damage.since
-  })
-
-  has_dropped = @scans.any(scan => {
-    scan.spot == spot and scan.started <= shown_by.started and @is_dropped(scan)
-  })
-
-  if has_dropped { shown_by.started } else { none }
+  })?.started
 }
 
 fn Series.record_damage(edit self, spot: Str, take damage: Damage) {
