@@ -1,5 +1,5 @@
 import random
-import ./synthetic { Recipe, Ripples, Steps, measure_all }
+import ./synthetic { Counting, Recipe, Ripples, Steps, measure_all }
 
 fn scans_of(spot: Str, first_minute: Int, curves: [Curve]) -> List<Scan> {
   List.filled_by(curves.size, at => {
@@ -540,4 +540,10 @@ test "after a faulty first scan has passed for damage, sound scans wait for it t
   expect series.outcomes() == "addl"
   series.review(0.02, ["0.xdi"])
   expect series.outcomes() == "xdda"
+}
+
+test "counting for 25 times as long above the edge isn't damage" {
+  (counting, first_seed) = (Counting { factor: 25.0 }, 10 * each(0..10))
+  recipes = List.filled_by(10, at => Recipe { seed: first_seed + at, noise: 0.03, counting })
+  expect reviewed(recipes).outcomes() == "aaaaaaaaaa"
 }

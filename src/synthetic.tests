@@ -35,6 +35,13 @@ pub fn Ripples.at(self, energy: F64) -> F64 {
   @height * wave * (-max(energy, 0.0) / 100.0).exp() * edge(energy - 25.0)
 }
 
+// From `start` on, the counting time rises steadily over `span` eV, to `factor` times as long.
+pub data Counting { factor: F64 = 1.0, start: F64 = 40.0, span: F64 = 300.0 }
+
+fn Counting.quieting(self, energy: F64) -> F64 {
+  (1.0 + (@factor - 1.0) * ((energy - @start) / @span).clamp(0.0, 1.0)).sqrt()
+}
+
 fn peak(energy: F64, center: F64, width: F64) -> F64 {
   (-((energy - center) / width).powi(2)).exp()
 }
@@ -65,6 +72,8 @@ pub fn glowing() -> Sample { Sample { ..iron(), mode: :fluorescence } }
 pub data Recipe {
   seed: Int,
   noise: F64 = 0.005,
+  reference_noise: F64 = 0.002,
+  counting: Counting = Counting {},
   drift: F64 = 0.0,   // The true energy is this far above the one in the file.
   damage: F64 = 0.0,  // The tall peak at 8 eV is this much lower.
   jump: F64 = 0.0,    // The signal steps up by this much at `jump_at`.
@@ -90,16 +99,17 @@ pub fn Recipe.rows(self) -> List<Row> {
     shape = absorption(energy)
       + @ripples.at(energy)
       - @damage * peak(energy, 8.0, 4.0)
-      + @noise * rng.normal()
+      + @noise * rng.normal() / @counting.quieting(nominal)
       + if energy > @jump_at { @jump } else { 0.0 }
     foil_shape = foil(energy) + @foil_ripples.at(energy)
+    foil_noise = @reference_noise * rng.normal() / @counting.quieting(nominal)
     incident = 1e6 - 100.0 * nominal
     transmitted = incident * (-@thickness * (0.5 - 0.0005 * energy + shape)).exp()
     Row {
       energy: 7112.0 + nominal,
       incident: if nominal == lost { 0.0 } else { incident },
       transmitted,
-      reference: transmitted * (-(0.3 + foil_shape + 0.002 * rng.normal())).exp(),
+      reference: transmitted * (-(0.3 + foil_shape + foil_noise)).exp(),
       fluorescence: incident * @thickness * 0.001 * (0.2 + shape),
     }
   })
