@@ -547,3 +547,37 @@ test "counting for 25 times as long above the edge isn't damage" {
   recipes = List.filled_by(10, at => Recipe { seed: first_seed + at, noise: 0.03, counting })
   expect reviewed(recipes).outcomes() == "aaaaaaaaaa"
 }
+
+type CountingFactor = Int where 1 <= it <= 100
+type CountingStart = Int where -2 <= it <= 4  // in tens of eV
+type NoisePercent = Int where 1 <= it <= 4
+
+data Timing {
+  factor: CountingFactor,
+  start: CountingStart,
+  is_sudden: Bool,
+  percent: NoisePercent,
+  has_noisy_reference: Bool,
+  has_half_steps: Bool,
+}
+
+fn Timing.recipe(self, seed: Int, damage: F64) -> Recipe {
+  span = if @is_sudden { 1.0 } else { 300.0 }
+  noise = F64(@percent) / 100.0
+  Recipe {
+    seed,
+    noise,
+    reference_noise: if @has_noisy_reference { noise / 2.0 } else { 0.002 },
+    counting: Counting { factor: F64(@factor), start: F64(10 * @start), span },
+    steps: Steps { across: if @has_half_steps { 0.5 } else { 1.0 }, above: 2.0, end: 340.0 },
+    damage,
+  }
+}
+
+test "uneven counting times neither pass for damage nor hide it" (timing: Timing, seed: Place) {
+  expect reviewed(List.filled_by(10, at => timing.recipe(10 * seed + at, 0.0))).outcomes()
+    == "aaaaaaaaaa"
+
+  damaged = reviewed(List.filled_by(10, at => timing.recipe(10 * seed + at, 0.04 * F64(at))))
+  expect damaged.outcomes().ends_with("ddddddd")
+}
