@@ -66,6 +66,7 @@ Dropping
 Damage
 - Damage is a trend in some 5 eV band near the edge, over one spot's scans, that's beyond both the tolerance and five standard errors. It takes three scans, since the next scan has to confirm it.
 - A band's level is less certain where glitches were bridged, in the signal or the reference, so a change there has to be larger to count. The same goes for the part of an outer band that drift has moved onto the coarse steps outside the stretch near the edge.
+- Those standard errors go by a scan's noise near the edge and below it, where that's over one and a half times its noise above the edge. The printed noise and the scans' weights don't.
 - Coarse scans get no wider tolerance, since that would hide real damage.
 - The scans that had already changed by more than the sample's tolerance when damage was detected leave the average too.
 - A scan takes no part in finding damage if it departs from its spot's others most away from the edge, or if it jumps there from most of them by over ten times its noise.

@@ -177,6 +177,9 @@ has one for each measured scan:
   spot are taken to be in the beam, and no later slip in a name is pointed out.
 - **A noisy reference.** If it's ten times as noisy as the signal, the scans are lined up less well.
   Some are then rejected for departing, and now and then that passes for damage.
+- **Noise that neighboring points share,** as after smoothing or with a slow amplifier. Noise is measured
+  from point to point, so this kind is underrated, and can pass for damage. Give the program unsmoothed
+  readings, or raise `damage_tolerance` to about five times the true noise.
 - **Departures that can't be outvoted.** They're missed with two channels, or when most share them,
   or just half do. Those channels are summed, and one that doesn't share the departure may be left
   out in their place. Skip the channels that you know are bad.

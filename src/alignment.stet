@@ -12,6 +12,9 @@ const max_lag = 100
 // The share of the standard's variation that a matching reference has to explain.
 const min_match = 0.95
 
+// A foil's edge takes about this many eV to rise.
+const typical_edge_width = 15.0
+
 pub table Problem | message: Str {
   misplaced_edge  | "has no clear edge at the sample's edge_ev"
   no_match        | "doesn't match the first scan's reference within 10 eV"
@@ -22,7 +25,11 @@ pub type Standard { values: List<F64> }
 pub Standard is Bytes
 
 // Adding `ev` to a scan's energies puts them on the standard's scale.
-pub data Shift { ev: F64, error: F64 }
+pub data Shift {
+  ev: F64,
+  error: F64,       // going by how well the reference matches
+  full_error: F64,  // or by its own noise, since a standard's own reference matches it exactly
+}
 
 fn near_count() -> Int {
   ((near_edge_end - near_edge_start) / spacing).round().to_int() else panic("it's 600")
@@ -74,10 +81,13 @@ pub fn Standard.align(self, reference: Spectrum) -> Shift {
 
   measured_points = reference.points.count(point => is_near_edge(point.energy))
   noise_error = spacing * (lowest / (curvature * F64(measured_points))).sqrt()
+  error = noise_error.hypot(glitch_error(reference, values[max_lag..max_lag + @values.size]))
+  step = (near_edge_end - near_edge_start) / F64(measured_points)
   pull = @background_pull(values[best..best + @values.size], best - max_lag, reference.kink)
   Shift {
     ev: spacing * (F64(max_lag - best) - offset) - pull,
-    error: noise_error.hypot(glitch_error(reference, values[max_lag..max_lag + @values.size])),
+    error,
+    full_error: max(error, reference.noise_near_edge() * (step * typical_edge_width).sqrt()),
   }
 }
 

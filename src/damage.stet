@@ -39,8 +39,8 @@ pub fn detect(curves: [Curve], tolerance: F64) -> Finding? {
 fn detect_in_band(history: [Band], energy: F64, tolerance: F64) -> Finding? {
   claim if result is some(finding) { finding.first_changed < finding.detected < history.size }
 
-  var smoothed: List<Band> = [try history.first()], trend = LineFit()
-  add_band(edit trend, 0, smoothed[0])
+  var smoothed: List<Band> = [try history.first()], trend = Trend {}
+  trend.add(0, smoothed[0])
 
   for latest in 2..history.size {
     // The median of three keeps a steady change as it is, and removes one stray scan. So a change
@@ -49,13 +49,14 @@ fn detect_in_band(history: [Band], energy: F64, tolerance: F64) -> Finding? {
     middle = Band {
       level: median(three.map(band => band.level)),
       error: median(three.map(band => band.error)),
+      widening: median(three.map(band => band.widening)),
     }
 
     smoothed.push(middle)
-    add_band(edit trend, latest - 1, middle)
+    trend.add(latest - 1, middle)
 
     change = trend.slope() * F64(latest - 1)
-    if change.abs() > tolerance and significance(trend) > min_significance {
+    if change.abs() > tolerance and trend.significance() > min_significance {
       first_changed = find_first_changed(smoothed, tolerance)
       return Finding { first_changed, detected: latest, energy, change }
     }
@@ -64,16 +65,25 @@ fn detect_in_band(history: [Band], energy: F64, tolerance: F64) -> Finding? {
   none
 }
 
-fn add_band(edit trend: LineFit, position: Int, band: Band) {
-  trend.add(F64(position), band.level, 1.0 / band.error.powi(2))
+// A band's full error is only roughly known. So it has no say in how large a change is, but the
+// change has to stand out from it too.
+data Trend { line: LineFit = LineFit(), wary_line: LineFit = LineFit() }
+
+fn Trend.add(edit self, position: Int, band: Band) {
+  @line.add(F64(position), band.level, 1.0 / band.error.powi(2))
+  @wary_line.add(F64(position), band.level, 1.0 / band.full_error().powi(2))
 }
 
-fn significance(trend: LineFit) -> F64 { trend.slope().abs() / trend.slope_error() }
+fn Trend.slope(self) -> F64 { @line.slope() }
+
+fn Trend.significance(self) -> F64 { min(significance(@line), significance(@wary_line)) }
+
+fn significance(line: LineFit) -> F64 { line.slope().abs() / line.slope_error() }
 
 // Fits a level that stays flat until the scan at `onset`, and changes steadily from there.
-fn trend_from(history: [Band], onset: Int) -> LineFit {
-  var trend = LineFit()
-  for at, band in history { add_band(edit trend, max(at - onset, 0), band) }
+fn trend_from(history: [Band], onset: Int) -> Trend {
+  var trend = Trend {}
+  for at, band in history { trend.add(max(at - onset, 0), band) }
   trend
 }
 
@@ -83,7 +93,7 @@ fn find_first_changed(history: [Band], tolerance: F64) -> LaterScan {
 
   last = history.size - 1
   scores = List.filled_by(last, onset => {
-    significance(trend_from(history, onset)).powi(2)
+    trend_from(history, onset).significance().powi(2)
       - if onset > 0 { late_onset_penalty } else { 0.0 }
   })
 

@@ -38,7 +38,7 @@ fn without_strays(curves: [Profile], tolerance: F64) -> List<Profile> {
 
   middle = List.filled_by(band_count, at => Band {
     level: median(curves.map(curve => curve.bands[at].level)),
-    error: median(curves.map(curve => curve.bands[at].error)),
+    error: median(curves.map(curve => curve.bands[at].full_error())),
   })
 
   agreeing = curves.filter(curve => not differs(curve.bands, middle, tolerance))
@@ -53,7 +53,7 @@ fn average_of(curves: [Profile]) -> List<Band> {
     for curve in curves {
       share = 1.0 / curve.noise.powi(2) / total
       level += share * curve.bands[at].level
-      variance += (share * curve.bands[at].error).powi(2)
+      variance += (share * curve.bands[at].full_error()).powi(2)
     }
 
     Band { level, error: variance.sqrt() }
@@ -62,7 +62,7 @@ fn average_of(curves: [Profile]) -> List<Band> {
 
 fn differs(ours: [Band], theirs: [Band], tolerance: F64) -> Bool {
   for at, band in ours {
-    noise = band.error.hypot(theirs[at].error)
+    noise = band.full_error().hypot(theirs[at].full_error())
     if (band.level - theirs[at].level).abs() > max(tolerance, min_significance * noise) {
       return true
     }

@@ -23,7 +23,18 @@ const stuck_run = 10
 const latest_rise = 20.0
 
 // The mean height of the curve in a band, and its standard error.
-pub data Band { level: F64, error: F64 }
+pub data Band {
+  level: F64,
+  error: F64,           // going by the noise above the edge
+  widening: F64 = 1.0,  // how many times larger that is with the noise near the edge and below it
+}
+
+pub fn Band.full_error(self) -> F64 { @error * @widening }
+
+fn Band.is_usable(self) -> Bool {
+  is_workable(@level)
+    and [@error, @full_error()].all(error => is_workable(error) and is_workable(1.0 / error))
+}
 
 pub data Curve {
   shift_ev: F64,
@@ -40,9 +51,7 @@ pub fn Curve.is_usable(self, energy_count: Int) -> Bool {
   @values.size == energy_count
     and @bands.size == band_count
     and @values.all(value => is_workable(value else 0.0))
-    and @bands.all(
-      band => is_workable(band.level) and is_workable(1.0 / band.error) and is_workable(band.error)
-    )
+    and @bands.all(band => band.is_usable())
 }
 
 pub fn Curve.pattern(self, energies: [F64]) -> Pattern {
@@ -219,6 +228,9 @@ fn measure_band(signal: Spectrum, shift: Shift, band: Int) -> Band {
   point_error = signal.noise / F64(max(point_count, 1)).sqrt()
   slope = (signal.estimated_at(end) - signal.estimated_at(start)) / band_width
   noise_error = point_error.hypot(signal.baseline_error(level)).hypot(slope * shift.error)
+  full_noise_error = (point_error * signal.excess_near)
+    .hypot(signal.full_baseline_error(level))
+    .hypot(slope * shift.full_error)
 
   // The level is partly a guess where there were glitches, and where drift has brought in the steps
   // from outside the stretch near the edge, which may be much coarser.
@@ -230,5 +242,6 @@ fn measure_band(signal: Spectrum, shift: Shift, band: Int) -> Band {
     }
   }))
 
-  Band { level, error: noise_error.hypot(guess_error) }
+  error = noise_error.hypot(guess_error)
+  Band { level, error, widening: full_noise_error.hypot(guess_error) / error }
 }

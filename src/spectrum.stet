@@ -1,6 +1,6 @@
 // One channel of one scan: its glitches are set aside, and it's scaled so that it's 0 below the
 // absorption edge and 1 above. Energies here are in eV above the edge.
-import ./statistics { LineFit, around, median, point_noise }
+import ./statistics { LineFit, around, calm_noise, median, min_calm_values, point_noise }
 
 // The stretch around the edge, where chemical changes show. Lines are fitted outside it.
 pub const near_edge_start = -20.0
@@ -26,6 +26,11 @@ const slight_drift = 0.25
 // How sharply a curve may bend near the edge: its second derivative, in edge steps per square eV.
 const typical_bend = 0.1
 
+// A stretch's noise is measured over at least this many points. It counts as more than that above
+// the edge from this many times as much, since less could be chance.
+const min_noise_points = 30
+const min_noise_excess = 1.5
+
 // The value is none for a glitch.
 pub data Point { energy: F64, value: F64? }
 
@@ -45,6 +50,10 @@ pub type Spectrum {
   pub readonly kink: F64,  // how much steeper the background that it lost is above the edge
   error_below: F64,  // of the line that's fitted below the edge, where it meets the edge
   error_above: F64,
+
+  // How many times noisier it is below the edge, and near it, than above it.
+  excess_below: F64,
+  pub readonly excess_near: F64,
 }
 
 pub fn is_near_edge(energy: F64) -> Bool { near_edge_start <= energy <= near_edge_end }
@@ -65,12 +74,16 @@ pub fn Spectrum.new(take points: List<Point>) -> Spectrum {
     point.value = (value - lines.background(point.energy)) / step
   }
 
+  scaled_noise = max(noise / step, min_noise)
+  (excess_below, excess_near) = noise_excesses(points, scaled_noise)
   Spectrum {
     points,
-    noise: max(noise / step, min_noise),
+    noise: scaled_noise,
     kink: lines.kink() / step,
     error_below: lines.error_below / step,
     error_above: lines.error_above / step,
+    excess_below,
+    excess_near,
   }
 }
 
@@ -163,6 +176,29 @@ pub fn noise_above_edge(points: [Point], trusted: F64) -> F64 {
   point_noise(above.filter_map(point => point.value), trusted)
 }
 
+// Many scans count for longer above the edge, where their noise is measured. Returns how many times
+// that noise they have below the edge, and in the noisier half of the stretch near it.
+fn noise_excesses(points: [Point], noise: F64) -> (F64, F64) {
+  good = points.filter(point => point.value is not none)
+  values = good.filter_map(point => point.value)
+  start = good.count(point => point.energy < near_edge_start)
+  end = good.count(point => point.energy <= near_edge_end)
+
+  // Glitches may have left few points on one side.
+  middle = ((start + end) / 2).clamp(min_calm_values, values.size - min_calm_values)
+
+  below = point_noise(values.first_items(max(start, min_noise_points / 2)), trusted: 0.5)
+  lower = calm_noise(values[..middle].last_items(max(middle - start, min_noise_points)))
+  upper = calm_noise(values[middle..].first_items(max(end - middle, min_noise_points)))
+  (excess_of(max(below, lower), noise), excess_of(max(lower, upper), noise))
+}
+
+fn excess_of(local_noise: F64, noise: F64) -> F64 {
+  if local_noise > min_noise_excess * noise { local_noise / noise } else { 1.0 }
+}
+
+pub fn Spectrum.noise_near_edge(self) -> F64 { @noise * @excess_near }
+
 // A spike is a point, or two in a row, that stands far from its neighbors. Where the curve itself
 // is changing quickly it has to stand farther, so that the edge and real peaks are kept.
 fn set_aside_spikes(edit points: List<Point>) {
@@ -188,6 +224,11 @@ fn set_aside_spikes(edit points: List<Point>) {
 // How far noise in the fitted lines may have moved a point near the edge that has this value.
 pub fn Spectrum.baseline_error(self, value: F64) -> F64 {
   ((1.0 - value) * @error_below).hypot(value * @error_above)
+}
+
+// The same, if the points that are nearest the edge have more noise than those far above it.
+pub fn Spectrum.full_baseline_error(self, value: F64) -> F64 {
+  ((1.0 - value) * @error_below * @excess_below).hypot(value * @error_above * @excess_near)
 }
 
 pub fn Spectrum.glitch_count(self) -> Size { @points.count(point => point.value is none) }

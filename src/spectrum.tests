@@ -31,6 +31,36 @@ test "noise is a share of the edge step, and isn't taken for glitches" {
   expect spectrum.glitch_count() == 0
 }
 
+test "the noise near the edge is the scan's own, unless there's clearly more" {
+  var rng = random.new(each(0..10))
+  factor = each(0.2, 1.0, 5.0)
+  spectrum = Spectrum(energies().map(energy => {
+    noise = if energy < near_edge_end { 0.01 * factor } else { 0.01 }
+    Point { energy, value: absorption(energy) + noise * rng.normal() }
+  }))
+
+  expect 0.007 < spectrum.noise < 0.013
+  expect 0.7 < spectrum.noise_near_edge() / (0.01 * max(factor, 1.0)) < 1.6
+}
+
+test "the noise is measured though glitches leave few points below and near the edge" {
+  grid = List.filled_by(5, i => -45.0 + 5.0 * F64(i))
+    + List.filled_by(20, i => -19.0 + 3.0 * F64(i))
+    + List.filled_by(400, i => 41.0 + F64(i))
+  points = List.filled_by(grid.size, at => {
+    Point {
+      energy: grid[at],
+      value: if at < 25 and at % 4 != 0 {
+        none
+      } else {
+        ((grid[at] + 45.0) / 90.0).clamp(0.0, 1.0)
+      },
+    }
+  })
+
+  expect Spectrum(points).noise_near_edge() < 0.1
+}
+
 test "a spike is set aside, and isn't interpolated into its neighbors" {
   var points = noisy_points(0.002)
   at = each(0, 10, 150, 250, 298)

@@ -62,13 +62,30 @@ pub fn LineFit.variance_at(self, x: F64) -> F64 {
 pub fn point_noise(values: [F64], trusted: F64) -> F64 {
   require values.size >= 5
 
-  var sizes = List<F64>()
-  for i in 2..values.size - 2 {
-    difference =
-      values[i - 2] + values[i + 2] - 4.0 * (values[i - 1] + values[i + 1]) + 6.0 * values[i]
-    sizes.push(difference.abs() / F64(1 + 16 + 36 + 16 + 1).sqrt())
-  }
+  typical_size(List.filled_by(values.size - 4, at => wiggle(values[at..at + 5])), trusted)
+}
 
+// The fourth difference of five values, scaled so that noise of 1 typically gives 1.
+fn wiggle(five: [F64]) -> F64 {
+  difference = five[0] + five[4] - 4.0 * (five[1] + five[3]) + 6.0 * five[2]
+  difference.abs() / F64(1 + 16 + 36 + 16 + 1).sqrt()
+}
+
+fn typical_size(sizes: [F64], trusted: F64) -> F64 {
   limit = 3.0 * quantile(sizes, trusted) / trusted  // about 4 to 5.5 standard deviations
   root_mean_square(sizes.filter(size => size <= limit))
+}
+
+pub const min_calm_values = 9
+
+// As `point_noise`, for a curve whose own shape would pass for noise in places. It goes by the
+// three fifths where the curve is changing least.
+pub fn calm_noise(values: [F64]) -> F64 {
+  require values.size >= min_calm_values
+
+  rises = List.filled_by(values.size - 4, at => (values[at + 4] - values[at]).abs())
+  unrest = List.filled_by(rises.size, at => around(rises, at, 5).sum())
+  by_calm = List.filled_by(rises.size, at => at).sorted_by(at => unrest[at])
+  calmest = by_calm.first_items((3 * rises.size).ceil_div(5))
+  typical_size(calmest.map(at => wiggle(values[at..at + 5])), trusted: 0.5)
 }
