@@ -1,5 +1,5 @@
 import random
-import ./synthetic { Counting, Recipe, Ripples, Steps, measure_all }
+import ./synthetic { Counting, Peak, Recipe, Ripples, Steps, measure_all }
 
 fn scans_of(spot: Str, first_minute: Int, curves: [Curve]) -> List<Scan> {
   List.filled_by(curves.size, at => {
@@ -580,4 +580,12 @@ test "uneven counting times neither pass for damage nor hide it" (timing: Timing
 
   damaged = reviewed(List.filled_by(10, at => timing.recipe(10 * seed + at, 0.04 * F64(at))))
   expect damaged.outcomes().ends_with("ddddddd")
+}
+
+test "a drift of 1 eV isn't damage, though the peak is three edge steps high and 3 eV wide" {
+  (steps, peak) =
+    (Steps { across: 1.0, above: 1.0 }, Peak { height: 3.0, center: F64(each(0..16)) })
+  recipes =
+    List.filled_by(8, at => Recipe { seed: at, noise: 0.002, drift: F64(at) / 7.0, steps, peak })
+  expect reviewed(recipes).outcomes() == "aaaaaaaa"
 }

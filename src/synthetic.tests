@@ -35,6 +35,14 @@ pub fn Ripples.at(self, energy: F64) -> F64 {
   @height * wave * (-max(energy, 0.0) / 100.0).exp() * edge(energy - 25.0)
 }
 
+// A peak on the edge. Its width is at half its height.
+pub data Peak { height: F64 = 0.0, center: F64 = 8.0, width: F64 = 3.0, has_tails: Bool = true }
+
+pub fn Peak.at(self, energy: F64) -> F64 {
+  square = (2.0 * (energy - @center) / @width).powi(2)
+  @height * if @has_tails { 1.0 / (1.0 + square) } else { F64(2).pow(-square) }
+}
+
 // From `start` on, the counting time rises steadily over `span` eV, to `factor` times as long.
 pub data Counting { factor: F64 = 1.0, start: F64 = 40.0, span: F64 = 300.0 }
 
@@ -82,6 +90,7 @@ pub data Recipe {
   points: Size = 300,  // With fewer, the scan ends at a lower energy.
   stride: Stride = 1,
   steps: Steps? = none,  // in place of `points` and `stride`
+  peak: Peak = Peak {},
   ripples: Ripples = Ripples {},
   foil_ripples: Ripples = Ripples {},
   lost_at: F64? = none,  // The first point from this energy on has no incident reading.
@@ -97,6 +106,7 @@ pub fn Recipe.rows(self) -> List<Row> {
   grid.map(nominal => {
     energy = nominal + @drift
     shape = absorption(energy)
+      + @peak.at(energy)
       + @ripples.at(energy)
       - @damage * peak(energy, 8.0, 4.0)
       + @noise * rng.normal() / @counting.quieting(nominal)
