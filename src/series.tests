@@ -589,3 +589,45 @@ test "a drift of 1 eV isn't damage, though the peak is three edge steps high and
     List.filled_by(8, at => Recipe { seed: at, noise: 0.002, drift: F64(at) / 7.0, steps, peak })
   expect reviewed(recipes).outcomes() == "aaaaaaaa"
 }
+
+type PeakHeight = Int where 1 <= it <= 20     // in halves of the edge step
+type PeakCenter = Int where -50 <= it <= 250  // in tenths of an eV
+type PeakWidth = Int where 6 <= it <= 12      // in halves of a step
+
+data Narrow {
+  height: PeakHeight,
+  center: PeakCenter,
+  width: PeakWidth,
+  has_tails: Bool,
+  has_half_steps: Bool,
+}
+
+fn Narrow.recipe(self, seed: Int, drift: F64) -> Recipe {
+  steps = Steps { across: if @has_half_steps { 0.5 } else { 1.0 }, above: 1.0 }
+  peak = Peak {
+    height: F64(@height) / 2.0,
+    center: F64(@center) / 10.0,
+    width: steps.across * F64(@width) / 2.0,
+    has_tails: @has_tails,
+  }
+
+  Recipe { seed, noise: 0.002, drift, steps, peak }
+}
+
+test "with any peak that's three steps wide, drift costs no point or scan, and hides no damage" (
+  narrow: Narrow,
+  leap: TenthsOfEv,
+  last: TenthsOfEv,
+) {
+  var recipes = List.filled_by(8, at => {
+    tenths = if at == 0 { 0.0 } else { F64(leap) + F64((last - leap) * (at - 1)) / 6.0 }
+    narrow.recipe(at, tenths / 10.0)
+  })
+
+  series = reviewed(recipes)
+  expect series.outcomes() == "aaaaaaaa"
+  expect series.scans.all(scan => scan.curve.glitch_count == 0)
+
+  for at, edit recipe in recipes { recipe.peak.height *= 1.0 - 0.05 * F64(at) }
+  expect reviewed(recipes).damage.has("A")
+}
