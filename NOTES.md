@@ -12,7 +12,7 @@ None.
 6. A crash, a full disk or two runs at once never lose or spoil the saved averages, and my scan files are never changed.
 7. I'm never advised to spend time on a sample that's on hold.
 8. I'm told that every target is met only when that's so.
-9. Drift that the reference shows isn't taken for damage, with unchanged steps of 1 eV or less across the edge.
+9. Drift that the reference shows isn't taken for damage, with unchanged steps of 1 eV or less across the edge, and peaks at least three steps wide.
 10. No target is called met on fewer than three averaged scans.
 11. Each channel of a measured scan is summed once, or is listed as left out and adds nothing to the average.
 12. Among channels that differ only in gain, straight background and noise, losing some neither passes for beam damage nor hides it.
@@ -41,7 +41,7 @@ Measuring
 - A spike, a dip in the beam or an impossible reading only costs that point. A real peak that's just one or two points wide may be taken for a spike.
 - A scan is rejected for over 3 such points in a row, for over 5% of them, or for a sudden tenfold change in the beam.
 - A scan is rejected for a stuck detector if `itrans`, `irefer` or, in fluorescence, `ifluor` reads the same for 10 points in a row. Zeros that end within 20 eV above `edge_ev` are allowed.
-- Once there are three scans to compare, one that stands far from the rest is rejected. That's judged again in each run, so it may come back.
+- Once there are three scans to compare, one that stands far from the rest is rejected. That's judged again in each run, so it may come back. Near the edge, a scan that has drifted is let off what reading between its points could explain.
 - Quieter scans count for more. An average's noise is the typical error of its points above the edge, going by the noise within its scans or by their disagreement, whichever is larger.
 
 Channels

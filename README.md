@@ -162,6 +162,8 @@ has one for each measured scan:
 - **Coarse steps across the edge.** With steps of 2 eV or more from 20 eV below the edge to 40 above,
   a drift of about 1 eV can pass for damage. So can a change of step size at one spot. Keep those
   steps at 1 eV or less, and unchanged.
+- **Peaks under three steps wide** at half their height. The top of one may be taken for a spike, and
+  drift can then pass for damage. Use finer steps.
 - **Damage too quick for the noise.** If it's over in a scan or two of noisy data, or is largest away
   from the edge, it can be missed, and the damaged scans are averaged. You're only told to check the
   spot if its first scan is rejected.
@@ -251,8 +253,7 @@ Only tested:
   whose true curve is known. It hasn't been tried on a real beamline's data. Damage can be missed, or
   reported where there's none, as Limits and REVIEWS.md say.
 - That drift of up to 9.5 eV isn't taken for damage, with steps of 1 eV or less across the edge and up
-  to 10 eV outside it. That's for broad peaks only: with a tall one 3 eV wide or less, drift of under
-  1 eV can pass for damage.
+  to 10 eV outside it. That's with peaks at least three steps wide, and up to ten edge steps high.
 - Which channels are dead or departing. That losing some, among channels that differ only in gain,
   straight background and noise, neither passes for damage nor hides it. The sum is noisier for it, so
   faint damage may take more scans to show.

@@ -1,8 +1,8 @@
 // Finds whole scans that went wrong, as when a shutter stuck or the beam jumped, by comparing each
 // with the median of them all.
 import ./scan { Curve }
-import ./spectrum { near_edge_end, near_edge_start }
-import ./statistics { around, mean, median, root_mean_square }
+import ./spectrum { is_near_edge, near_edge_end, near_edge_start }
+import ./statistics { around, bend, mean, median, root_mean_square }
 
 // With fewer curves than this, there's no telling which one is wrong.
 pub const min_curves = 3
@@ -33,10 +33,39 @@ pub fn find(energies: [F64], curves: [Curve], allowance: F64) -> List<F64?> {
   middle = List.filled_by(energies.size, at => median_at(curves, at))
   departures = curves.map(curve => worst_departure(energies, curve, middle))
   usual = median(departures.map(departure => departure.size))
+  usual_shift = median(curves.map(curve => curve.shift_ev))
+  usual_drift = median(curves.map(curve => (curve.shift_ev - usual_shift).abs()))
   List.filled_by(curves.size, at => {
-    is_odd = departures[at].size > limit(allowance, usual, curves[at].noise)
-    if is_odd { departures[at].energy } else { none }
+    curve = curves[at]
+    most = limit(allowance, usual, curve.noise)
+    if departures[at].size <= most { return none }
+
+    drift = (curve.shift_ev - usual_shift).abs() + usual_drift
+    unexplained = worst_of(stretches(energies, point => {
+      difference = (try curve.values[point]) - (try middle[point])
+      max(difference.abs() - blur(energies, middle, point, drift), 0.0)
+    }))
+
+    if unexplained.size > most { unexplained.energy } else { none }
   })
+}
+
+// A scan that has drifted is read between its points, which flattens a narrow peak. Returns how far
+// that may set it apart from these values, at a point near the edge.
+fn blur(energies: [F64], values: [F64?], at: Int, drift: F64) -> F64 {
+  if not is_near_edge(energies[at]) { return 0.0 }
+
+  var most = 0.0
+  for i in max(at - 1, 1)..min(at + 2, energies.size - 1) {
+    (some(a), some(b), some(c)) = (values[i - 1], values[i], values[i + 1]) else continue
+    sharpness = bend((energies[i - 1], a), (energies[i], b), (energies[i + 1], c)).abs()
+
+    // This is twice what a parabola would lose, since these values may have been flattened too.
+    step = (energies[i + 1] - energies[i - 1]) / 2.0
+    most = max(most, sharpness * step * min(drift, step / 4.0))
+  }
+
+  most
 }
 
 // How far a curve with this noise may depart, among curves that depart by `usual`.
@@ -97,8 +126,12 @@ fn median_at(curves: [Curve], at: Int) -> F64? {
 }
 
 fn worst_departure(energies: [F64], curve: Curve, middle: [F64?]) -> Departure {
+  worst_of(stretches(energies, at => (try curve.values[at]) - (try middle[at])))
+}
+
+fn worst_of(departures: [Departure]) -> Departure {
   var worst = Departure { energy: 0.0, size: 0.0 }
-  for stretch in stretches(energies, at => (try curve.values[at]) - (try middle[at])) {
+  for stretch in departures {
     if stretch.size > worst.size { worst = stretch }
   }
 

@@ -27,3 +27,10 @@ test "scans that differ only in noise, drift and thickness all agree" {
 
   expect odd_ones(recipes) == []
 }
+
+test "drift doesn't excuse a scan that differs near the edge" {
+  var recipes = List.filled_by(6, at => Recipe { seed: at, stride: 2, drift: 0.3 * F64(at) })
+  at = each(0..6)
+  recipes[at].damage = 0.08
+  expect odd_ones(recipes, allowance: 0.02) == [at]
+}

@@ -199,11 +199,13 @@ fn reviewed(recipes: [Recipe], tolerance: F64 = 0.02) -> Series {
 type TenthsOfEv = Int where -95 <= it <= 95
 
 // The energy scale leaps after the first scan, and then creeps on until the eighth.
+fn drift_of(at: Int, leap: TenthsOfEv, last: TenthsOfEv) -> F64 {
+  tenths = if at == 0 { 0.0 } else { F64(leap) + F64((last - leap) * (at - 1)) / 6.0 }
+  tenths / 10.0
+}
+
 fn drifting(setup: Setup, leap: TenthsOfEv, last: TenthsOfEv) -> List<Recipe> {
-  List.filled_by(8, at => {
-    tenths = if at == 0 { 0.0 } else { F64(leap) + F64((last - leap) * (at - 1)) / 6.0 }
-    setup.recipe(at, tenths / 10.0)
-  })
+  List.filled_by(8, at => setup.recipe(at, drift_of(at, leap, last)))
 }
 
 test "drift neither passes for damage nor hides it, with fine steps across the edge" (
@@ -614,20 +616,33 @@ fn Narrow.recipe(self, seed: Int, drift: F64) -> Recipe {
   Recipe { seed, noise: 0.002, drift, steps, peak }
 }
 
-test "with any peak that's three steps wide, drift costs no point or scan, and hides no damage" (
+fn Narrow.drifting(self, leap: TenthsOfEv, last: TenthsOfEv) -> List<Recipe> {
+  List.filled_by(8, at => @recipe(at, drift_of(at, leap, last)))
+}
+
+test "with any peak that's three steps wide, drift neither passes for damage nor hides it" (
   narrow: Narrow,
   leap: TenthsOfEv,
   last: TenthsOfEv,
 ) {
-  var recipes = List.filled_by(8, at => {
-    tenths = if at == 0 { 0.0 } else { F64(leap) + F64((last - leap) * (at - 1)) / 6.0 }
-    narrow.recipe(at, tenths / 10.0)
-  })
-
-  series = reviewed(recipes)
-  expect series.outcomes() == "aaaaaaaa"
-  expect series.scans.all(scan => scan.curve.glitch_count == 0)
+  var recipes = narrow.drifting(leap, last)
+  expect reviewed(recipes).damage.is_empty()
 
   for at, edit recipe in recipes { recipe.peak.height *= 1.0 - 0.05 * F64(at) }
   expect reviewed(recipes).damage.has("A")
+}
+
+// A longer drift takes the coarse steps below the edge onto the peak's tail.
+test "with any peak that's three steps wide, a drift of up to 2 eV costs no scan or point" (
+  narrow: Narrow,
+  leap: SteadyDrift,
+  last: SteadyDrift,
+) {
+  series = reviewed(narrow.drifting(leap, last))
+  expect series.outcomes() == "aaaaaaaa"
+
+  // The small peak at -9 eV may lose its top, since it's only 2 eV wide.
+  points = series.average?.points else panic("they're averaged")
+  expect points.count(point => -7.0 < point.energy <= 40.0 and point.scan_count == 8)
+    == series.energies.count(energy => -7.0 < energy <= 40.0)
 }

@@ -26,6 +26,9 @@ const slight_drift = 0.25
 // How sharply a curve may bend near the edge: its second derivative, in edge steps per square eV.
 const typical_bend = 0.1
 
+// A real peak has shoulders: the steps before those onto its top are at least this share of them.
+const min_shoulder = 0.4
+
 // A stretch's noise is measured over at least this many points. It counts as more than that above
 // the edge from this many times as much, since less could be chance.
 const min_noise_points = 30
@@ -206,19 +209,35 @@ fn set_aside_spikes(edit points: List<Point>) {
   values = points.filter_map(point => point.value)
   steps = List.filled_by(values.size - 1, i => (values[i + 1] - values[i]).abs())
 
-  var at = 0
-  for edit point in points {
-    value = point.value else continue
-    excess = (value - median(around(values, at, 5))).abs() - 4.0 * noise
+  stands_out = List.filled_by(values.size, at => {
+    excess = (values[at] - median(around(values, at, 5))).abs() - 4.0 * noise
 
     // Near an end, the neighbors are all on one side, so a plain slope sets a point apart too.
     allowed_steps = if 2 <= at < values.size - 2 { 3.0 } else { 5.0 }
-    if excess > 0.0 and excess > allowed_steps * median(around(steps, at, 10)) {
+    excess > 0.0 and excess > allowed_steps * median(around(steps, at, 10))
+  })
+
+  var at = 0
+  for edit point in points {
+    if point.value is none { continue }
+    if stands_out[at] and not (is_near_edge(point.energy) and is_peak(values, stands_out, at)) {
       point.value = none
     }
 
     at += 1
   }
+}
+
+// Whether the run of points that stand out here is the top of a real peak. Adding up both sides
+// cancels the slope that it's on.
+fn is_peak(values: [F64], stands_out: [Bool], at: Int) -> Bool {
+  left = stands_out[..at].find_last_where(is_out => not is_out) else return false
+  right = at + (stands_out[at..].find(false) else return false)
+  if left == 0 or right == values.size - 1 { return false }
+
+  top = values[left + 1] - values[left] + values[right - 1] - values[right]
+  shoulders = values[left] - values[left - 1] + values[right] - values[right + 1]
+  shoulders / top > min_shoulder
 }
 
 // How far noise in the fitted lines may have moved a point near the edge that has this value.

@@ -56,6 +56,13 @@ pub fn LineFit.variance_at(self, x: F64) -> F64 {
   1.0 / @weight + (x - @mean_x).powi(2) / @spread_xx
 }
 
+// The second derivative of the parabola through three points, each an x and a y.
+pub fn bend(a: (F64, F64), b: (F64, F64), c: (F64, F64)) -> F64 {
+  2.0 * ((c.1 - b.1) / (c.0 - b.0) - (b.1 - a.1) / (b.0 - a.0)) / (c.0 - a.0)
+}
+
+expect bend((0.0, 0.0), (1.0, 3.0), (3.0, 27.0)) == 6.0
+
 // Estimates the standard deviation of the noise on a smooth curve. Fourth differences cancel the
 // curve itself, and those far above the `trusted` share of them are left out so that spikes don't
 // count. A low share withstands more spikes, and a high one a longer stretch that's falsely quiet.
