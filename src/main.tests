@@ -4,7 +4,7 @@ import server/scenarios {
   CommandResult, check_all_or_nothing, check_concurrent, read_file, read_file_bytes, run_command,
   write_file,
 }
-import ./synthetic { Element, Recipe, Ripples, Steps, missed }
+import ./synthetic { Element, Recipe, Ripples, Spike, Steps, missed }
 
 const settings = `
   {"sample_change_seconds": 600, "spot_move_seconds": 60, "samples": [
@@ -671,6 +671,25 @@ test "one lost reading in a spot's first scan isn't beam damage" with scenarios 
     output = output_of(update)
     expect output.contains("iron: 4 scans averaged")
     expect output.ends_with("Next: continue scanning iron at spot A.\n")
+  })
+}
+
+test "one spike on the edge only costs that point" with scenarios {
+  (spiked, energy) = (each(0, 3), each(-1, 2))
+  with_visit(() => {
+    for at in 0..6 {
+      spike = Spike { energy: F64(energy), height: if at == spiked { 0.2 } else { 0.0 } }
+      finish_scan("iron", "A", at, Recipe { seed: at, noise: 0.002, stride: 2, spike })
+    }
+
+    expect output_of(update).contains("iron: 6 scans averaged")
+    glitches =
+      output_of("visit scans").lines()[1..].filter_map(line => line.words().get(5)?.to_int())
+    expect glitches == List.filled_by(6, at => Int(at == spiked))
+    row = output_of("visit curve iron")
+      .lines()
+      .first_where(line => line.starts_with("{7112 + energy}."))
+    expect row?.words().get(3) == "5"
   })
 }
 

@@ -43,6 +43,13 @@ pub fn Peak.at(self, energy: F64) -> F64 {
   @height * if @has_tails { 1.0 / (1.0 + square) } else { F64(2).pow(-square) }
 }
 
+// One reading, at this energy in the file, that's off by this much.
+pub data Spike { energy: F64 = 0.0, height: F64 = 0.0 }
+
+fn Spike.at(self, nominal: F64) -> F64 {
+  if nominal == @energy { @height } else { 0.0 }
+}
+
 // From `start` on, the counting time rises steadily over `span` eV, to `factor` times as long.
 pub data Counting { factor: F64 = 1.0, start: F64 = 40.0, span: F64 = 300.0 }
 
@@ -93,6 +100,8 @@ pub data Recipe {
   peak: Peak = Peak {},
   ripples: Ripples = Ripples {},
   foil_ripples: Ripples = Ripples {},
+  spike: Spike = Spike {},
+  foil_spike: Spike = Spike {},
   lost_at: F64? = none,  // The first point from this energy on has no incident reading.
 }
 
@@ -108,10 +117,11 @@ pub fn Recipe.rows(self) -> List<Row> {
     shape = absorption(energy)
       + @peak.at(energy)
       + @ripples.at(energy)
+      + @spike.at(nominal)
       - @damage * peak(energy, 8.0, 4.0)
       + @noise * rng.normal() / @counting.quieting(nominal)
       + if energy > @jump_at { @jump } else { 0.0 }
-    foil_shape = foil(energy) + @foil_ripples.at(energy)
+    foil_shape = foil(energy) + @foil_ripples.at(energy) + @foil_spike.at(nominal)
     foil_noise = @reference_noise * rng.normal() / @counting.quieting(nominal)
     incident = 1e6 - 100.0 * nominal
     transmitted = incident * (-@thickness * (0.5 - 0.0005 * energy + shape)).exp()
