@@ -1,5 +1,5 @@
 import random
-import ./synthetic { Counting, Peak, Recipe, Ripples, Steps, measure_all }
+import ./synthetic { Counting, Peak, Recipe, Ripples, Spike, Steps, measure_all }
 
 fn scans_of(spot: Str, first_minute: Int, curves: [Curve]) -> List<Scan> {
   List.filled_by(curves.size, at => {
@@ -645,4 +645,50 @@ test "with any peak that's three steps wide, a drift of up to 2 eV costs no scan
   points = series.average?.points else panic("they're averaged")
   expect points.count(point => -7.0 < point.energy <= 40.0 and point.scan_count == 8)
     == series.energies.count(energy => -7.0 < energy <= 40.0)
+}
+
+type EdgePoint = Int where -10 <= it <= 15  // in steps
+type SpikePercent = Int where 1 <= it <= 40
+
+// A spike is in the signal, in the reference, or in the detector that they share.
+type Detector = signal | reference | shared
+
+data Spiking {
+  scan: Place,
+  point: EdgePoint,
+  percent: SpikePercent,
+  is_huge: Bool,
+  is_down: Bool,
+  detector: Detector,
+  has_half_steps: Bool,
+  has_narrow_peak: Bool,
+}
+
+fn Spiking.recipes(self, rate: F64) -> List<Recipe> {
+  steps = Steps { across: if @has_half_steps { 0.5 } else { 1.0 }, above: 2.0 }
+  peak = Peak { height: if @has_narrow_peak { 3.0 } else { 0.0 }, center: 3.3 }
+  var recipes = List.filled_by(6, at => {
+    Recipe { seed: at, noise: 0.002, steps, peak, damage: rate * F64(at) }
+  })
+
+  size = F64(@percent) / if @is_huge { 10.0 } else { 100.0 }
+  spike = Spike { energy: steps.across * F64(@point), height: if @is_down { -size } else { size } }
+  if @detector is not :reference { recipes[@scan].spike = spike }
+  if @detector is not :signal {
+    recipes[@scan].foil_spike = Spike { ..spike, height: -spike.height }
+  }
+
+  recipes
+}
+
+test "one spike neither passes for damage nor hides it, and costs no scan" (spiking: Spiking) {
+  series = reviewed(spiking.recipes(0.0))
+  expect series.outcomes() == "aaaaaa"
+  expect reviewed(spiking.recipes(0.05)).outcomes().ends_with("ddd")
+
+  // Less than the tolerance is left of it in the average.
+  clean = reviewed(Spiking { ..spiking, percent: 1, is_huge: false }.recipes(0.0))
+  for at, point in series.average?.points else panic("they're averaged") {
+    expect (point.value - (clean.average?.points[at].value else 9.0)).abs() < 0.02
+  }
 }
