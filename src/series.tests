@@ -692,3 +692,10 @@ test "one spike neither passes for damage nor hides it, and costs no scan" (spik
     expect (point.value - (clean.average?.points[at].value else 9.0)).abs() < 0.02
   }
 }
+
+test "one lost reading on a tall peak isn't damage" {
+  (steps, peak) = (Steps { across: 1.0 }, Peak { height: 3.0, has_tails: each(true, false) })
+  var recipes = List.filled_by(8, at => Recipe { seed: at, noise: 0.002, steps, peak })
+  recipes[0].lost_at = F64(each(5..12))
+  expect reviewed(recipes).outcomes() == "aaaaaaaa"
+}

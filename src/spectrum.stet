@@ -1,6 +1,8 @@
 // One channel of one scan: its glitches are set aside, and it's scaled so that it's 0 below the
 // absorption edge and 1 above. Energies here are in eV above the edge.
-import ./statistics { LineFit, around, calm_noise, median, min_calm_values, point_noise }
+import ./statistics {
+  LineFit, around, bend, calm_noise, median, min_calm_values, misfit, point_noise,
+}
 
 // The stretch around the edge, where chemical changes show. Lines are fitted outside it.
 pub const near_edge_start = -20.0
@@ -23,11 +25,17 @@ const min_step = 1e-12
 // Away from the edge, a curve hardly changes over this many eV.
 const slight_drift = 0.25
 
-// How sharply a curve may bend near the edge: its second derivative, in edge steps per square eV.
+// How sharply any curve may bend near the edge: its second derivative, in edge steps per square eV.
 const typical_bend = 0.1
 
 // A real peak has shoulders: the steps before those onto its top are at least this share of them.
 const min_shoulder = 0.4
+
+// A spike on a slope is at least this share of the edge step, since a smaller one does no harm at
+// the usual tolerance. It's also this many times the noise, and the misfit of the points around it.
+const min_slope_spike = 0.06
+const min_slope_spike_in_noise = 6.0
+const min_slope_spike_in_misfit = 4.0
 
 // A stretch's noise is measured over at least this many points. It counts as more than that above
 // the edge from this many times as much, since less could be chance.
@@ -79,6 +87,9 @@ pub fn Spectrum.new(take points: List<Point>) -> Spectrum {
 
   scaled_noise = max(noise / step, min_noise)
   (excess_below, excess_near) = noise_excesses(points, scaled_noise)
+  set_aside_slope_spikes(edit points, scaled_noise * excess_near)
+  check_glitches(points)
+
   Spectrum {
     points,
     noise: scaled_noise,
@@ -240,6 +251,32 @@ fn is_peak(values: [F64], stands_out: [Bool], at: Int) -> Bool {
   shoulders / top > min_shoulder
 }
 
+pub fn least_slope_spike(noise: F64) -> F64 {
+  max(min_slope_spike, min_slope_spike_in_noise * noise)
+}
+
+// On the edge, a spike may be no larger than the steps beside it. It's still the one point that's
+// off a smooth curve through the rest. The points have been scaled.
+fn set_aside_slope_spikes(edit points: List<Point>, noise: F64) {
+  good = readings_of(points)
+  for at in 4..good.size - 4 {
+    energy = good[at].0
+    if not is_near_edge(energy) { continue }
+    height = misfit(good[at - 2..at + 3])
+    if height <= least_slope_spike(noise) { continue }
+
+    rest = good[at - 4..at] + good[at + 1..at + 5]
+    if [0, 1, 2, 3].all(i => height > min_slope_spike_in_misfit * misfit(rest[i..i + 5])) {
+      points[points.partition_point(point => point.energy < energy)].value = none
+    }
+  }
+}
+
+// The energy and the value of each point that isn't a glitch.
+fn readings_of(points: [Point]) -> List<(F64, F64)> {
+  points.filter_map(point => (point.energy, try point.value))
+}
+
 // How far noise in the fitted lines may have moved a point near the edge that has this value.
 pub fn Spectrum.baseline_error(self, value: F64) -> F64 {
   ((1.0 - value) * @error_below).hypot(value * @error_above)
@@ -299,18 +336,34 @@ pub fn Spectrum.estimated_at(self, energy: F64) -> F64 {
   value else panic("most points aren't glitches")
 }
 
-// How far a straight line between the neighbors is from a curve with the typical bend.
+// How far a straight line between the neighbors is from a curve with a bend of 1.
 fn Spectrum.sag(self, energy: F64, counts: fn(Point) -> Bool) -> F64 {
   (some(left), some(right)) = @neighbors(energy, counts) else return 0.0
-  typical_bend * (energy - left.energy) * (right.energy - energy) / 2.0
+  (energy - left.energy) * (right.energy - energy) / 2.0
+}
+
+// The typical bend, or that of the two good points on each side if it's sharper.
+fn Spectrum.bend_at(self, energy: F64) -> F64 {
+  at = @points.partition_point(point => point.energy < energy)
+  reach = 2 * (max_glitch_run + 1)
+  nearby = readings_of(@points[..at].last_items(reach)).last_items(2)
+    + readings_of(@points[at..].first_items(reach)).first_items(2)
+
+  var sharpest = typical_bend
+  for i in 2..nearby.size {
+    sharpest = max(sharpest, bend(nearby[i - 2], nearby[i - 1], nearby[i]).abs())
+  }
+
+  sharpest
 }
 
 // How far off `estimated_at` may be, for the gap between the points that it goes by.
 pub fn Spectrum.gap_error(self, energy: F64) -> F64 {
-  @sag(energy, point => point.value is not none)
+  @bend_at(energy) * @sag(energy, point => point.value is not none)
 }
 
 // The part of that which is due to glitches. It's 0 away from them.
 pub fn Spectrum.bridge_error(self, energy: F64) -> F64 {
-  @gap_error(energy) - @sag(energy, _ => true)
+  added = @sag(energy, point => point.value is not none) - @sag(energy, _ => true)
+  if added > 0.0 { @bend_at(energy) * added } else { 0.0 }
 }

@@ -63,6 +63,25 @@ pub fn bend(a: (F64, F64), b: (F64, F64), c: (F64, F64)) -> F64 {
 
 expect bend((0.0, 0.0), (1.0, 3.0), (3.0, 27.0)) == 6.0
 
+// How far the middle one of five points is from the cubic through the other four.
+pub fn misfit(five: [(F64, F64)]) -> F64 {
+  others = [0, 1, 3, 4]
+  (x, y) = five[2]
+  var cubic = 0.0
+  for at in others {
+    var term = five[at].1
+    for other in others {
+      if other != at { term *= (x - five[other].0) / (five[at].0 - five[other].0) }
+    }
+
+    cubic += term
+  }
+
+  (y - cubic).abs()
+}
+
+expect (misfit([(0.0, 0.0), (1.0, 1.0), (2.0, 5.0), (4.0, 64.0), (5.0, 125.0)]) - 3.0).abs() < 1e-9
+
 // Estimates the standard deviation of the noise on a smooth curve. Fourth differences cancel the
 // curve itself, and those far above the `trusted` share of them are left out so that spikes don't
 // count. A low share withstands more spikes, and a high one a longer stretch that's falsely quiet.
