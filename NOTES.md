@@ -1,7 +1,7 @@
 # Notes
 
 ## Open questions
-None.
+- **Is one gap in rule 16 acceptable?** A spike on a feature that's only a few steps wide can't be told from the feature in one scan, nor from drift in several. So in the first scan of a spot that's also drifting, it can pass for damage. Ignoring such changes hid real damage that was sudden and narrow, which seemed worse. README.md has the limit.
 
 ## Rules that must always hold
 1. Each scan counts once in its sample's average, or is listed as rejected with a reason. Running the command again or copying a file never counts it twice.
@@ -19,6 +19,7 @@ None.
 13. A dropped scan is in no average, and is listed once with its reason.
 14. Dropping a scan never loses it.
 15. Scans that look like a spot's damaged ones never outvote the good ones that I took before.
+16. One spike, or uneven counting time, doesn't pass for damage, and real damage is still found.
 
 ## Other rules
 Files
@@ -39,6 +40,7 @@ Measuring
 - A sample's first good scan sets its energies. A later scan is rejected if either end is over 15 eV from that one's, so a longer or shorter kind of scan needs a sample name of its own.
 - Curves are scaled to 0 below the edge and 1 above, with each side's straight-line background removed. A sample's first good scan is scaled by its own points. Each later one is scaled to match the earliest, over the energies that both measured.
 - A spike, a dip in the beam or an impossible reading only costs that point. A real peak that's just one or two points wide may be taken for a spike.
+- Near the edge, a spike may only show beside the scans before and after it. That takes three scans, and is judged again in each run. The point then leaves the average, but `scans` doesn't count it as a glitch.
 - A scan is rejected for over 3 such points in a row, for over 5% of them, or for a sudden tenfold change in the beam.
 - A scan is rejected for a stuck detector if `itrans`, `irefer` or, in fluorescence, `ifluor` reads the same for 10 points in a row. Zeros that end within 20 eV above `edge_ev` are allowed.
 - Once there are three scans to compare, one that stands far from the rest is rejected. That's judged again in each run, so it may come back. Near the edge, a scan that has drifted is let off what reading between its points could explain.

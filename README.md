@@ -164,6 +164,10 @@ has one for each measured scan:
   steps at 1 eV or less, and unchanged.
 - **Peaks under three steps wide** at half their height. The top of one may be taken for a spike, and
   drift can then pass for damage. Use finer steps.
+- **A spike on a sharp feature,** one that's only a few steps wide. If it's small beside the feature, or
+  is in the reference, it may cost its scan. So may two spiked points in a row on the edge. In a spot's
+  first scan, two such points can pass for damage, and so can one on a sharp feature if the scans also
+  drift by 0.1 eV or so. A sudden change that's just one point wide may be taken for a spike.
 - **Damage too quick for the noise.** If it's over in a scan or two of noisy data, or is largest away
   from the edge, it can be missed, and the damaged scans are averaged. You're only told to check the
   spot if its first scan is rejected.

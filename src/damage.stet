@@ -39,7 +39,11 @@ pub fn detect(curves: [Curve], tolerance: F64) -> Finding? {
 fn detect_in_band(history: [Band], energy: F64, tolerance: F64) -> Finding? {
   claim if result is some(finding) { finding.first_changed < finding.detected < history.size }
 
-  var smoothed: List<Band> = [try history.first()], trend = Trend {}
+  [first, second, third, ..] = history else return none
+
+  // A fault in the first scan's reference may only show in how badly the later ones match it.
+  doubt = max(first.full_error(), min(second.full_error(), third.full_error()))
+  var smoothed: List<Band> = [Band { ..first, widening: doubt / first.error }], trend = Trend {}
   trend.add(0, smoothed[0])
 
   for latest in 2..history.size {

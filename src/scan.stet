@@ -8,7 +8,7 @@ import ./statistics { around, mean, median }
 
 // The stretch near the edge is cut into bands, each of which is watched for damage.
 pub const band_count = 12
-const band_width = 5.0
+pub const band_width = 5.0
 
 // A scan's ends may be this many eV from those of the sample's first scan.
 const max_range_difference = 15.0

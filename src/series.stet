@@ -9,6 +9,7 @@ import ./names { is_named_in, printable }
 import ./outliers
 import ./scan { Curve }
 import ./spectrum { Pattern, is_near_edge }
+import ./spikes
 
 pub data Scan {
   file: Text,
@@ -173,7 +174,7 @@ pub fn Series.lost_channels(self) -> List<(ChannelNumber, Int)> {
 
 // The average is worked out from just the scans that aren't rejected.
 pub spec fn Series.is_reviewed(self) -> Bool {
-  identical(@average, average.combine(@energies, curves_of(@averaged_scans())))
+  identical(@average, average.combine(@energies, curves_of(@energies, @averaged_scans())))
     and (@average?.scan_count else 0) == @scans.count(scan => @outcome(scan) is :averaged)
 }
 
@@ -213,7 +214,7 @@ pub fn Series.review(edit self, tolerance: F64, drop_scans: [Text] = []) {
   // New damage is dated from before the scan that showed it, so that scan and all later ones at its
   // spot are rejected.
   claim is_dated_in_time(@damage, old @damage, @scans)
-  claim after find_damage(_, _) returned some(found) {
+  claim after find_damage(_, _, _) returned some(found) {
     any Series.record_damage(_, _, recorded) returned _ { recorded.since == found.since }
   }
 
@@ -234,7 +235,7 @@ pub fn Series.review(edit self, tolerance: F64, drop_scans: [Text] = []) {
       any other in @scans { identical(scan, other) }
     }
 
-    found = find_damage(sound, tolerance)
+    found = find_damage(@energies, sound, tolerance)
     if found is some(damage) { @record_damage(spot, damage) }
 
     // After a drop, or with a wider tolerance, the scans may no longer show the damage that's on
@@ -253,7 +254,7 @@ pub fn Series.review(edit self, tolerance: F64, drop_scans: [Text] = []) {
     @odd_scans[started] = energy
   }
 
-  @average = average.combine(@energies, curves_of(@averaged_scans()))
+  @average = average.combine(@energies, curves_of(@energies, @averaged_scans()))
 }
 
 // Marks the scans that look like another spot's damaged ones. Returns those that only lean that
@@ -261,23 +262,32 @@ pub fn Series.review(edit self, tolerance: F64, drop_scans: [Text] = []) {
 fn Series.find_lookalikes(edit self, tolerance: F64) -> Map<Moment, Moment> {
   @lookalike_scans.clear()
   var leaning = Map<Moment, Moment>()
-  positions = List.filled_by(@scans.size, at => at)
+  if @damage.is_empty() { return leaning }
+
+  scans = @scans.filter(scan => not @is_dropped(scan))
+  curves = curves_of(@energies, scans)
+  positions = List.filled_by(scans.size, at => at)
 
   // In this order, a damage's earlier scans have already been compared with all damage before it.
   for (since, spot) in @damage.map((spot, damage) => (damage.since, copy spot)).sorted() {
-    outcomes = @scans.map(scan => @outcome(scan))
-    good = positions.filter(at => @scans[at].started < since and outcomes[at] is :averaged)
+    outcomes = scans.map(scan => @outcome(scan))
+    good = positions.filter(at => scans[at].started < since and outcomes[at] is :averaged)
     if good.is_empty() { continue }
 
-    damaged = positions.filter(at => @scans[at].spot == spot and outcomes[at] is :damaged)
+    damaged = positions.filter(at => scans[at].spot == spot and outcomes[at] is :damaged)
     later =
-      positions.filter(at => @scans[at].started > since and outcomes[at] is :averaged | :odd(_))
-    likenesses =
-      lookalikes.compare(@profiles(good), @profiles(damaged), @profiles(later), tolerance)
+      positions.filter(at => scans[at].started > since and outcomes[at] is :averaged | :odd(_))
+    likenesses = lookalikes.compare(
+      profiles(curves, good),
+      profiles(curves, damaged),
+      profiles(curves, later),
+      tolerance,
+    )
+
     for seat, at in later {
       match likenesses[seat] {
-        :alike => @lookalike_scans[@scans[at].started] = spot
-        :leaning => leaning[@scans[at].started] = since
+        :alike => @lookalike_scans[scans[at].started] = spot
+        :leaning => leaning[scans[at].started] = since
         :unlike => {}
       }
     }
@@ -286,8 +296,8 @@ fn Series.find_lookalikes(edit self, tolerance: F64) -> Map<Moment, Moment> {
   leaning
 }
 
-fn Series.profiles(self, positions: [Int]) -> List<Profile> {
-  positions.map(at => Profile { bands: @scans[at].curve.bands, noise: @scans[at].curve.noise })
+fn profiles(curves: [Curve], positions: [Int]) -> List<Profile> {
+  positions.map(at => Profile { bands: curves[at].bands, noise: curves[at].noise })
 }
 
 // Clears the scans that only seemed faulty because of lookalikes at their spots.
@@ -350,7 +360,7 @@ fn Series.recount(edit self, spot: Str, sound: [Scan]) {
   if count > damage.scans_before { damage.scans_before = count }
 }
 
-fn find_damage(scans: [Scan], tolerance: F64) -> Damage? {
+fn find_damage(energies: [F64], scans: [Scan], tolerance: F64) -> Damage? {
   proved require is_in_order(scans)
 
   claim if result is some(damage) {
@@ -359,7 +369,7 @@ fn find_damage(scans: [Scan], tolerance: F64) -> Damage? {
     }
   }
 
-  finding = try beam_damage.detect(curves_of(scans), tolerance)
+  finding = try beam_damage.detect(curves_of(energies, scans), tolerance)
   Damage {
     since: scans[finding.first_changed].started,
     scans_before: finding.first_changed,
@@ -379,7 +389,7 @@ fn Faults.include(self, scan: Scan) -> Bool { @odd.has(scan.started) or @jumps.h
 // does one with a jump, though that spoils its scaling and may make it worst near the edge too.
 fn find_faults(energies: [F64], scans: [Scan]) -> Faults {
   var jumps = Set<Moment>(), odd = find_odd(energies, scans, 0.0)
-  for at, has_jump in outliers.find_jumps(energies, curves_of(scans)) {
+  for at, has_jump in outliers.find_jumps(energies, curves_of(energies, scans)) {
     if has_jump { jumps.add(scans[at].started) }
   }
 
@@ -396,9 +406,10 @@ fn up_to_damage(energies: [F64], scans: [Scan], tolerance: F64) -> [Scan] {
     outliers.compare(energies, first.curve, scan.curve) is not some(energy) or is_near_edge(energy)
   })
 
-  finding = beam_damage.detect(curves_of(alike), tolerance) else return scans
+  finding = beam_damage.detect(curves_of(energies, alike), tolerance) else return scans
   early = scans[..scans.count(scan => scan.started <= alike[finding.detected].started)]
-  is_damaged = beam_damage.detect(curves_of(without_faults(energies, early)), tolerance) is not none
+  is_damaged =
+    beam_damage.detect(curves_of(energies, without_faults(energies, early)), tolerance) is not none
   if is_damaged { early } else { scans }
 }
 
@@ -407,16 +418,17 @@ fn without_faults(energies: [F64], scans: [Scan]) -> List<Scan> {
   scans.filter(scan => not faults.include(scan))
 }
 
-fn curves_of(scans: [Scan]) -> List<Curve> {
+// The scans' curves, without the spikes that show once they're side by side.
+fn curves_of(energies: [F64], scans: [Scan]) -> List<Curve> {
   claim result.size == scans.size
-  claim every at, scan in scans { identical(result[at], scan.curve) }
+  claim every at, scan in scans { spikes.is_cut_from(result[at], scan.curve) }
 
-  scans.map(scan => scan.curve)
+  spikes.set_aside(energies, scans.map(scan => scan.curve))
 }
 
 fn find_odd(energies: [F64], scans: [Scan], allowance: F64) -> Map<Moment, F64> {
   var odd = Map<Moment, F64>()
-  for at, finding in outliers.find(energies, curves_of(scans), allowance) {
+  for at, finding in outliers.find(energies, curves_of(energies, scans), allowance) {
     if finding is some(energy) { odd[scans[at].started] = energy }
   }
 

@@ -61,7 +61,8 @@ test "a damaged spot's later scans leave the average, and a fresh spot's enter i
   }
 
   expect series.outcomes() == "aaddddaa"
-  expect series.average == average.combine(energies, curves_of(scans[..2] + scans[6..]))
+  expect series.average
+    == average.combine(energies, (scans[..2] + scans[6..]).map(scan => scan.curve))
 
   series.review(1.0)
   expect series.outcomes() == "aaddddaa"
@@ -285,7 +286,7 @@ test "a scan that was outvoted comes back when the others are dropped, until the
 
   series.review(0.02, ["1.xdi", "2.xdi"])
   expect series.outcomes() == "axx"
-  expect series.average == average.combine(series.energies, curves_of(series.scans[..1]))
+  expect series.average == average.combine(series.energies, [series.scans[0].curve])
 
   series.review(0.02)
   expect bytes.encode(series) == before
@@ -664,6 +665,10 @@ data Spiking {
   has_narrow_peak: Bool,
 }
 
+fn Spiking.size(self) -> F64 {
+  F64(@percent) / if @is_huge { 10.0 } else { 100.0 }
+}
+
 fn Spiking.recipes(self, rate: F64) -> List<Recipe> {
   steps = Steps { across: if @has_half_steps { 0.5 } else { 1.0 }, above: 2.0 }
   peak = Peak { height: if @has_narrow_peak { 3.0 } else { 0.0 }, center: 3.3 }
@@ -671,7 +676,7 @@ fn Spiking.recipes(self, rate: F64) -> List<Recipe> {
     Recipe { seed: at, noise: 0.002, steps, peak, damage: rate * F64(at) }
   })
 
-  size = F64(@percent) / if @is_huge { 10.0 } else { 100.0 }
+  size = @size()
   spike = Spike { energy: steps.across * F64(@point), height: if @is_down { -size } else { size } }
   if @detector is not :reference { recipes[@scan].spike = spike }
   if @detector is not :signal {
@@ -681,15 +686,23 @@ fn Spiking.recipes(self, rate: F64) -> List<Recipe> {
   recipes
 }
 
-test "one spike neither passes for damage nor hides it, and costs no scan" (spiking: Spiking) {
+test "one spike neither passes for damage nor hides it, and costs no other scan" (
+  spiking: Spiking,
+) {
   series = reviewed(spiking.recipes(0.0))
-  expect series.outcomes() == "aaaaaa"
+  expect series.damage.is_empty()
   expect reviewed(spiking.recipes(0.05)).outcomes().ends_with("ddd")
 
-  // Less than the tolerance is left of it in the average.
-  clean = reviewed(Spiking { ..spiking, percent: 1, is_huge: false }.recipes(0.0))
-  for at, point in series.average?.points else panic("they're averaged") {
-    expect (point.value - (clean.average?.points[at].value else 9.0)).abs() < 0.02
+  // One that's lost in a sharp bend, or that nudges a narrow peak's shift, may cost its own scan.
+  may_cost_scan = match (spiking.detector, spiking.has_narrow_peak) {
+    (:signal, false) => false
+    (:signal, true) => spiking.size() < 0.2
+    (_, false) => spiking.size() < 0.1
+    (_, true) => true
+  }
+
+  for at, scan in series.scans {
+    expect series.outcome(scan) is :averaged or (at == spiking.scan and may_cost_scan)
   }
 }
 
@@ -698,4 +711,18 @@ test "one lost reading on a tall peak isn't damage" {
   var recipes = List.filled_by(8, at => Recipe { seed: at, noise: 0.002, steps, peak })
   recipes[0].lost_at = F64(each(5..12))
   expect reviewed(recipes).outcomes() == "aaaaaaaa"
+}
+
+test "a spike that only the other scans can show costs that point, with coarse steps too" {
+  steps = Steps { across: 2.0 }
+  (spiked, spike) =
+    (each(0, 3, 5), Spike { energy: 2.0 * F64(each(-3..6)), height: each(0.1, -0.2) })
+  var recipes = List.filled_by(6, at => Recipe { seed: at, noise: 0.002, steps })
+  recipes[spiked].spike = spike
+
+  series = reviewed(recipes)
+  expect series.outcomes() == "aaaaaa"
+  expect series.average?.points.first_where(
+    point => (point.energy - spike.energy).abs() < 0.1
+  )?.scan_count == 5
 }

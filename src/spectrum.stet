@@ -31,9 +31,10 @@ const typical_bend = 0.1
 // A real peak has shoulders: the steps before those onto its top are at least this share of them.
 const min_shoulder = 0.4
 
-// A spike on a slope is at least this share of the edge step, since a smaller one does no harm at
-// the usual tolerance. It's also this many times the noise, and the misfit of the points around it.
-const min_slope_spike = 0.06
+// A spike on a slope is at least this share of the edge step, for each eV of a step that's over 1
+// eV. A smaller one may be a real peak. It's also this many times the noise, and the misfit around
+// it.
+const min_slope_spike = 0.04
 const min_slope_spike_in_noise = 6.0
 const min_slope_spike_in_misfit = 4.0
 
@@ -251,10 +252,6 @@ fn is_peak(values: [F64], stands_out: [Bool], at: Int) -> Bool {
   shoulders / top > min_shoulder
 }
 
-pub fn least_slope_spike(noise: F64) -> F64 {
-  max(min_slope_spike, min_slope_spike_in_noise * noise)
-}
-
 // On the edge, a spike may be no larger than the steps beside it. It's still the one point that's
 // off a smooth curve through the rest. The points have been scaled.
 fn set_aside_slope_spikes(edit points: List<Point>, noise: F64) {
@@ -263,7 +260,10 @@ fn set_aside_slope_spikes(edit points: List<Point>, noise: F64) {
     energy = good[at].0
     if not is_near_edge(energy) { continue }
     height = misfit(good[at - 2..at + 3])
-    if height <= least_slope_spike(noise) { continue }
+    step = (good[at + 1].0 - good[at - 1].0) / 2.0
+    if height <= max(min_slope_spike * max(step, 1.0), min_slope_spike_in_noise * noise) {
+      continue
+    }
 
     rest = good[at - 4..at] + good[at + 1..at + 5]
     if [0, 1, 2, 3].all(i => height > min_slope_spike_in_misfit * misfit(rest[i..i + 5])) {
