@@ -130,6 +130,32 @@ test "samples at one edge share an energy scale" {
   expect (logbook.series["rust"].scans[0].curve.shift_ev - 1.5).abs() < 0.05
 }
 
+// Iron's twenty scans, in each of which the edge is `rate` eV lower than in the last.
+fn fading_iron(rate: F64, first_seed: Int = 0) -> List<(Text, Text)> {
+  List.filled_by(20, at => {
+    recipe = Recipe { seed: first_seed + at, noise: 0.002, reduction: rate * F64(at) }
+    ("{at}", recipe.file("iron", "A", at + 1))
+  })
+}
+
+fn noisy_rust(reference_noise: F64, seed: Int = 99) -> List<(Text, Text)> {
+  [("rust", Recipe { seed, reference_noise }.file("rust", "A", 0))]
+}
+
+// How many of iron's scans are averaged, or none if no damage is found.
+fn good_iron_scans(files: [(Text, Text)]) -> Int? {
+  var logbook = Logbook()
+  _ = logbook.run(files)
+  series = logbook.series["iron"]
+  if series.damage.is_empty() { none } else { series.averaged_scans().size }
+}
+
+test "one sample's noisy reference doesn't hide another's damage" {
+  alone = good_iron_scans(fading_iron(0.012)) else panic("it's damaged")
+  expect good_iron_scans(noisy_rust(0.04) + fading_iron(0.012)) is some(count)
+    and (count - alone).abs() <= 2
+}
+
 test "curves that were measured in different ways aren't mixed" {
   var logbook = Logbook()
   _ = logbook.run([("a", scan_text(0))])

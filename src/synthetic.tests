@@ -89,9 +89,10 @@ pub data Recipe {
   noise: F64 = 0.005,
   reference_noise: F64 = 0.002,
   counting: Counting = Counting {},
-  drift: F64 = 0.0,   // The true energy is this far above the one in the file.
-  damage: F64 = 0.0,  // The tall peak at 8 eV is this much lower.
-  jump: F64 = 0.0,    // The signal steps up by this much at `jump_at`.
+  drift: F64 = 0.0,      // The true energy is this far above the one in the file.
+  damage: F64 = 0.0,     // The tall peak at 8 eV is this much lower.
+  reduction: F64 = 0.0,  // The edge is this many eV lower.
+  jump: F64 = 0.0,       // The signal steps up by this much at `jump_at`.
   jump_at: F64 = 200.0,
   thickness: F64 = 1.0,
   points: Size = 300,  // With fewer, the scan ends at a lower energy.
@@ -114,7 +115,7 @@ pub fn Recipe.rows(self) -> List<Row> {
   lost = grid.first_where(nominal => @lost_at is some(energy) and nominal >= energy)
   grid.map(nominal => {
     energy = nominal + @drift
-    shape = absorption(energy)
+    shape = absorption(energy + @reduction)
       + @peak.at(energy)
       + @ripples.at(energy)
       + @spike.at(nominal)
