@@ -156,6 +156,22 @@ test "one sample's noisy reference doesn't hide another's damage" {
     and (count - alone).abs() <= 2
 }
 
+type Quietness = Int where 0 <= it <= 8  // in halves of a percent of noise, below 4.5%
+type FadeRate = Int where 0 <= it <= 4   // or 0 for no damage
+type Seed = Int where 0 <= it <= 9
+
+test "however noisy the visit's first reference is, another sample is judged as it is alone" (
+  quietness: Quietness,
+  rate: FadeRate,
+  seed: Seed,
+) {
+  files = fading_iron(if rate == 0 { 0.0 } else { 0.008 + 0.004 * F64(rate) }, 100 * seed)
+  alone = good_iron_scans(files)
+  after_rust = good_iron_scans(noisy_rust(0.045 - 0.005 * F64(quietness), 50 + seed) + files)
+  expect (alone is none) == (rate == 0) and (after_rust is none) == (rate == 0)
+  expect ((alone else 0) - (after_rust else 0)).abs() <= 2
+}
+
 test "curves that were measured in different ways aren't mixed" {
   var logbook = Logbook()
   _ = logbook.run([("a", scan_text(0))])
