@@ -37,6 +37,7 @@ Files
 Measuring
 - "Near the edge" is from 20 eV below `edge_ev` to 40 eV above. A scan needs 5 points below that, 20 in it and 20 above, with no step of over 100 eV.
 - Scans are shifted, by under 10 eV, to match the reference of the first good scan at their `edge_ev`, whichever sample that was. Energies aren't calibrated to a table.
+- If that reference has noise of over about 0.005, the first that's twice as quiet takes its place, for that scan's sample and for samples that are yet to be scanned. The scale of energies stays, as far as the noisy one can tell it: in a new sample, a shift of under three standard errors counts as none.
 - A sample's first good scan sets its energies. A later scan is rejected if either end is over 15 eV from that one's, so a longer or shorter kind of scan needs a sample name of its own.
 - Curves are scaled to 0 below the edge and 1 above, with each side's straight-line background removed. A sample's first good scan is scaled by its own points. Each later one is scaled to match the earliest, over the energies that both measured.
 - A spike, a dip in the beam or an impossible reading only costs that point. A real peak that's just one or two points wide may be taken for a spike.

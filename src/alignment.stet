@@ -3,7 +3,7 @@
 import bytes { Bytes }
 import math
 import ./spectrum { Spectrum, is_near_edge, near_edge_end, near_edge_start }
-import ./statistics { mean }
+import ./statistics { mean, point_noise, root_mean_square }
 
 // Curves are compared every tenth of an eV, and slid by up to 10 eV each way.
 const spacing = 0.1
@@ -15,13 +15,25 @@ const min_match = 0.95
 // A foil's edge takes about this many eV to rise.
 const typical_edge_width = 15.0
 
+// A standard that's rougher than this, as a share of its rise, gives way to one that's this many
+// times smoother.
+const max_roughness = 0.005
+const min_improvement = 2.0
+
+// A shift of up to this many standard errors may be due to noise alone.
+const max_chance_shift = 3.0
+
 pub table Problem | message: Str {
   misplaced_edge  | "has no clear edge at the sample's edge_ev"
   no_match        | "doesn't match the first scan's reference within 10 eV"
 }
 
 // The reference that later scans are lined up with. Its values have mean 0 and length 1.
-pub type Standard { values: List<F64> }
+pub type Standard {
+  values: List<F64>,
+  shift_ev: F64 = 0.0,  // from its own energies to those of the first standard at its edge
+}
+
 pub Standard is Bytes
 
 // Adding `ev` to a scan's energies puts them on the standard's scale.
@@ -55,6 +67,31 @@ pub fn Standard.new(reference: Spectrum) -> Standard {
   Standard { values: values.map(value => (value - center) / length) }
 }
 
+// A standard's noise makes every shift uncertain, which hides damage. Returns the standard to use
+// from this reference on, which has the same scale of energies.
+pub fn Standard.improved_by(self, reference: Spectrum, is_new_sample: Bool) -> Standard {
+  roughness = @roughness()
+  if roughness <= max_roughness { return self }
+  own = Standard(reference) catch _ { return self }
+  if roughness <= min_improvement * own.roughness() { return self }
+
+  // A new sample isn't moved by what may only be the old standard's noise. One that has scans has
+  // to keep to their scale, right or wrong.
+  shift = @align(reference)
+  is_chance = is_new_sample and (shift.ev - @shift_ev).abs() <= max_chance_shift * shift.error
+  Standard { ..own, shift_ev: if is_chance { @shift_ev } else { shift.ev } }
+}
+
+// The noise in values that are 1 eV apart. Those between two readings are smoother, so it's
+// measured from several starts.
+fn Standard.roughness(self) -> F64 {
+  noises = [0, 2, 5, 7].map(start => {
+    point_noise(List.filled_by(@values.size / 10, i => @values[start + 10 * i]), trusted: 0.5)
+  })
+
+  root_mean_square(noises) / (@values[@values.size - 1] - @values[0])
+}
+
 pub fn Standard.is_usable(self) -> Bool { @values.size == near_count() }
 
 // Returns the share of the standard's variation that no gain and offset of `values` can explain.
@@ -85,7 +122,7 @@ pub fn Standard.align(self, reference: Spectrum) -> Shift {
   step = (near_edge_end - near_edge_start) / F64(measured_points)
   pull = @background_pull(values[best..best + @values.size], best - max_lag, reference.kink)
   Shift {
-    ev: spacing * (F64(max_lag - best) - offset) - pull,
+    ev: @shift_ev + spacing * (F64(max_lag - best) - offset) - pull,
     error,
     full_error: max(error, reference.noise_near_edge() * (step * typical_edge_width).sqrt()),
   }

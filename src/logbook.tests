@@ -172,6 +172,32 @@ test "however noisy the visit's first reference is, another sample is judged as 
   expect ((alone else 0) - (after_rust else 0)).abs() <= 2
 }
 
+test "after a noisy reference, later samples still share a scale, and earlier ones keep theirs" {
+  beamtime = beamtime_of(["iron", "rust", "soil"].map(name => Sample { ..iron(), name }))
+  drift = each(0.0, 1.5)
+  var logbook = Logbook()
+  _ = logbook.run(noisy_rust(0.04, each(0..5)), beamtime)
+  for at, (sample, more) in [("iron", 0.0), ("soil", 0.1), ("rust", 0.0), ("rust", 0.1)] {
+    text = Recipe { seed: 10 + at, drift: drift + more }.file(sample, "A", 1 + at)
+    _ = logbook.run([("{at}", text)], beamtime)
+  }
+
+  shifts = ["iron", "soil", "rust"].flat_map(name => {
+    logbook.series[name].scans.map(scan => scan.curve.shift_ev)
+  })
+
+  [of_iron, of_soil, _, of_rust, later] = shifts else panic("there are five")
+  expect (of_iron - drift).abs() < 0.3 and (of_rust - drift).abs() < 0.3
+  expect (of_soil - of_iron - 0.1).abs() < 0.04 and (later - of_rust - 0.1).abs() < 0.04
+}
+
+test "a noisy reference in a sample's own first scan neither passes for damage nor hides it" {
+  recipe = Recipe { seed: 1000 + each(0..5), noise: 0.002, reference_noise: 0.04 }
+  first: List<(Text, Text)> = [("first", recipe.file("iron", "A", 0))]
+  expect good_iron_scans(first + fading_iron(0.0)) is none
+  expect good_iron_scans(first + fading_iron(0.02)) is not none
+}
+
 test "curves that were measured in different ways aren't mixed" {
   var logbook = Logbook()
   _ = logbook.run([("a", scan_text(0))])

@@ -90,6 +90,7 @@ pub fn Problem.message(self, names: Columns) -> Text {
 }
 
 // The standard and the energies are the ones that were given, or this scan's own if it's the first.
+// So is the standard if this scan's reference is far quieter.
 pub data Measurement { curve: Curve, standard: Standard, energies: List<F64> }
 
 // `earlier` is the curve of the sample's earliest scan, whose energies and scale this one takes.
@@ -112,7 +113,13 @@ pub fn measure(
     fail Problem.reference(problem)
   }
 
-  standard = known_standard else (Standard(reference) catch e { fail Problem.alignment(e) })
+  standard = match known_standard {
+    some(known) => known.improved_by(reference, is_new_sample: earlier is none)
+    none => Standard(reference)
+  } catch problem {
+    fail Problem.alignment(problem)
+  }
+
   shift = standard.align(reference) catch problem { fail Problem.alignment(problem) }
   if channel_fault is some(problem) { fail problem }
 
