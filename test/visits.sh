@@ -1,5 +1,5 @@
 #!/bin/sh
-# The owner's own cases of named columns, channels and dropped scans, in visits/, with exactly what they print.
+# The owner's own cases from the tickets, in visits/, with exactly what they print.
 set -eu
 
 cp -R "$(dirname "$0")/visits/." .
@@ -55,3 +55,17 @@ expect_output held/update.txt held update --minutes-left 120
 expect_refusal averaged held curve q
 
 expect_refusal drop_scans not_a_list update --minutes-left 120
+
+expect_output overlap/update.txt overlap update --minutes-left 120
+cp overlap/later/* overlap/scans/
+expect_output overlap/moved.txt overlap update --minutes-left 110
+expect_output overlap/scans.txt overlap scans
+cp overlap/dropping.json overlap/beamtime.json
+expect_output overlap/dropping.txt overlap update --minutes-left 110
+
+expect_output spike/update.txt spike update --minutes-left 60
+expect_output counting/update.txt counting update --minutes-left 60
+
+expect_output late/update.txt late update --minutes-left 120
+cp late/later/* late/scans/
+expect_output late/later.txt late update --minutes-left 120
