@@ -188,7 +188,10 @@ pub spec fn Series.drops_just(self, drop_scans: [Text]) -> Bool {
 
 // It's the same damage, and no fewer scans came before it.
 spec fn is_recount(was: Damage, now: Damage) -> Bool {
-  identical(now, Damage { ..was, scans_before: now.scans_before })
+  now.since == was.since
+    and now.detected_in == was.detected_in
+    and identical(now.energy, was.energy)
+    and identical(now.change, was.change)
     and now.scans_before >= was.scans_before
 }
 
@@ -204,12 +207,34 @@ spec fn is_dated_in_time(
   }
 }
 
+spec fn are_recounts(before: Map<Text, Damage>, after: Map<Text, Damage>) -> Bool {
+  every spot, now in after { before.get(spot) is some(was) and is_recount(was, now) }
+}
+
+proof fn recount_keeps_dates(
+  known: Map<Text, Damage>,
+  before: Map<Text, Damage>,
+  after: Map<Text, Damage>,
+  scans: [Scan],
+) {
+  require is_dated_in_time(before, known, scans), are_recounts(before, after)
+  claim is_dated_in_time(after, known, scans)
+}
+
+// A scan is only said to look like the damaged ones of a spot that was damaged before it was taken.
+spec fn Series.blames_earlier_damage(self) -> Bool {
+  every started, spot in @lookalike_scans {
+    @damage.get(spot) is some(damage) and damage.since < started
+  }
+}
+
 // Judges every scan again in the light of the others, and brings the average up to date. Scans may
 // differ by `tolerance`, as a share of the edge step. Those that `drop_scans` names have no say.
 pub fn Series.review(edit self, tolerance: F64, drop_scans: [Text] = []) {
   claim identical(@scans, old @scans)
   claim @is_reviewed()
   claim @drops_just(drop_scans)
+  claim @blames_earlier_damage()
 
   // New damage is dated from before the scan that showed it, so that scan and all later ones at its
   // spot are rejected.
@@ -223,6 +248,7 @@ pub fn Series.review(edit self, tolerance: F64, drop_scans: [Text] = []) {
   @odd_scans.clear()
   for spot in Set.of(@scans.map(scan => scan.spot)) {
     invariant is_dated_in_time(@damage, old @damage, @scans)
+    invariant keeps_damage(old @damage, @damage)
 
     scans = @remaining_at(spot)
     prove is_in_order(scans)
@@ -237,6 +263,7 @@ pub fn Series.review(edit self, tolerance: F64, drop_scans: [Text] = []) {
 
     found = find_damage(@energies, sound, tolerance)
     if found is some(damage) { @record_damage(spot, damage) }
+    prove is_dated_in_time(@damage, old @damage, @scans)
 
     // After a drop, or with a wider tolerance, the scans may no longer show the damage that's on
     // record. Those that followed it still mustn't outvote the good ones.
@@ -245,7 +272,9 @@ pub fn Series.review(edit self, tolerance: F64, drop_scans: [Text] = []) {
     }
 
     for started, energy in faults.odd { @odd_scans[started] = energy }
+    spec uncounted = @damage
     @recount(spot, scans.filter(scan => not faults.include(scan)))
+    proof recount_keeps_dates(old @damage, uncounted, @damage, @scans)
   }
 
   leaning = @find_lookalikes(tolerance)
@@ -260,6 +289,9 @@ pub fn Series.review(edit self, tolerance: F64, drop_scans: [Text] = []) {
 // Marks the scans that look like another spot's damaged ones. Returns those that only lean that
 // way, by start time, each with the time of that damage.
 fn Series.find_lookalikes(edit self, tolerance: F64) -> Map<Moment, Moment> {
+  claim identical(self, Series { ..old self, lookalike_scans: @lookalike_scans })
+  claim @blames_earlier_damage()
+
   @lookalike_scans.clear()
   var leaning = Map<Moment, Moment>()
   if @damage.is_empty() { return leaning }
@@ -302,9 +334,10 @@ fn profiles(curves: [Curve], positions: [Int]) -> List<Profile> {
 
 // Clears the scans that only seemed faulty because of lookalikes at their spots.
 fn Series.discount_lookalikes(edit self) {
-  for spot in Set.of(
-    @scans.filter(scan => @outcome(scan) is :lookalike(_)).map(scan => scan.spot)
-  ) {
+  claim identical(self, Series { ..old self, odd_scans: @odd_scans })
+
+  spots = @scans.filter(scan => @outcome(scan) is :lookalike(_)).map(scan => scan.spot)
+  for spot in Set.of(spots) {
     voters = @remaining_at(spot).filter(scan => @outcome(scan) is :averaged | :odd(_))
     faults = find_faults(@energies, voters)
     for scan in voters {
@@ -351,9 +384,7 @@ fn Series.record_damage(edit self, spot: Str, take damage: Damage) {
 
 // Sound scans from before a spot's damage may arrive after it was recorded, or be put back.
 fn Series.recount(edit self, spot: Str, sound: [Scan]) {
-  claim every other, now in @damage {
-    (old @damage).get(other) is some(was) and is_recount(was, now)
-  }
+  claim are_recounts(old @damage, @damage)
 
   edit damage = @damage.get(spot) else return
   count = sound.count(scan => scan.started < damage.since)
