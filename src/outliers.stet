@@ -52,7 +52,7 @@ pub fn find(energies: [F64], curves: [Curve], allowance: F64) -> List<F64?> {
 
 // A scan that has drifted is read between its points, which flattens a narrow peak. Returns how far
 // that may set it apart from these values, at a point near the edge.
-fn blur(energies: [F64], values: [F64?], at: Int, drift: F64) -> F64 {
+pub fn blur(energies: [F64], values: [F64?], at: Int, drift: F64) -> F64 {
   if not is_near_edge(energies[at]) { return 0.0 }
 
   var most = 0.0

@@ -61,6 +61,9 @@ fn find(energies: [F64], curve: Curve, one: Curve, other: Curve) -> Spike? {
   noise = max(curve.noise, min(one.noise, other.noise))
   if worst.height <= max(min_spike, min_spike_in_noise * noise) { return none }
 
+  drift = max((curve.shift_ev - one.shift_ev).abs(), (curve.shift_ev - other.shift_ev).abs())
+  if worst.height <= outliers.blur(energies, one.values, worst.at, drift) { return none }
+
   disagreement = ((try one.values[worst.at]) - (try other.values[worst.at])).abs()
   rest = max(runner_up, disagreement) - chance_in_noise * noise
   if worst.height > min_spike_in_others * rest { worst } else { none }
