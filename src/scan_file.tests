@@ -115,7 +115,7 @@ test "a header line is read as UTF-8 if it can be, and otherwise as Latin-1" (
   has_byte_order_mark: Bool,
 ) {
   mark = if has_byte_order_mark { "\u{feff}" } else { "" }
-  contents = concat([mark, " # ", note.filter(byte => byte != '\n'), "\r\n", with_spot(spot)])
+  contents = concat([mark, " # - ", note.filter(byte => byte != '\n'), "\r\n", with_spot(spot)])
   latin_1 = spot.map(byte => "{Char(byte)}").join("")
   expect ScanFile(contents).label().spot == (spot.utf8() else latin_1[..])
   expect ScanFile(contents).rows(Columns {}) == rows_of(whole)

@@ -427,7 +427,7 @@ fn visited(runs: [Run]) -> Series {
 type Thousandths = Int where 12 <= it <= 150
 type OtherSpot = b | c | d
 
-// A run of scans that are like one of spot A's last four, which are damaged.
+// A run of scans that are like one of spot A's damaged ones, or like its ruined ones.
 data Overlap { spot: OtherSpot, like: Place, scans: Repeats, is_ruined: Bool }
 type Overlaps = List<Overlap> where it.size <= 3
 
@@ -447,7 +447,7 @@ test "scans like a spot's damaged ones never outvote the good ones from before" 
   good = visited(runs).averaged_scans()
   expect 2 <= good.size <= 5
   for overlap in overlaps {
-    loss = losses[min(good.size + overlap.like, 6)]
+    loss = if overlap.is_ruined { losses[6] } else { losses[min(good.size + overlap.like, 6)] }
     runs.push(Run {
       spot: overlap.spot.name,
       losses: List.filled(overlap.scans, loss),
