@@ -3,6 +3,7 @@
 
     simulate.py FOLDER             a few scans of three samples, with the usual mishaps
     simulate.py FOLDER --full      two days of one-minute scans of twelve samples
+    simulate.py FOLDER --spots     two days of one sample, whose spots each stand two scans
     simulate.py FOLDER --channels  twenty scans by a detector with 100 channels, some of them bad
 """
 import json
@@ -115,6 +116,16 @@ def two_days(folder):
         beamline.scan(samples[max(0, i // 40 - 60)], "A", 0.02)
 
 
+def many_spots(folder):
+    """Every tenth move is too short, so that spot is already damaged."""
+    beamline = Beamline(folder, 850)
+    ferritin = sample("ferritin", 60, 0.00001)
+    beamline.describe([ferritin])
+    for spot in range(720):
+        for reduced in [0.3] * 4 if spot % 10 == 5 else [0, 0, 0.2, 0.3]:
+            beamline.scan(ferritin, f"S{spot}", 0.003, reduced)
+
+
 def many_channels(folder):
     beamline = Beamline(folder, 850)
     ferritin = sample("ferritin", 60, 0.0001, mode="fluorescence")
@@ -129,5 +140,7 @@ if __name__ == "__main__":
         sys.exit(__doc__)
     if "--channels" in sys.argv[2:]:
         many_channels(sys.argv[1])
+    elif "--spots" in sys.argv[2:]:
+        many_spots(sys.argv[1])
     else:
         (two_days if "--full" in sys.argv[2:] else first_hours)(sys.argv[1])
