@@ -633,6 +633,13 @@ test "with any peak that's three steps wide, drift neither passes for damage nor
   expect reviewed(recipes).damage.has("A")
 }
 
+test "small peaks that crowd the edge aren't taken for noise, which would hide their damage" {
+  narrow = Narrow { height: 1, center: -48, width: 6, has_tails: false, has_half_steps: false }
+  var recipes = narrow.drifting(0, 0)
+  for at, edit recipe in recipes { recipe.peak.height *= 1.0 - 0.05 * F64(at) }
+  expect reviewed(recipes).outcomes() == "aaaddddd"
+}
+
 // A longer drift takes the coarse steps below the edge onto the peak's tail.
 test "with any peak that's three steps wide, a drift of up to 2 eV costs no scan or point" (
   narrow: Narrow,

@@ -203,7 +203,13 @@ fn noise_excesses(points: [Point], noise: F64) -> (F64, F64) {
   middle = ((start + end) / 2).clamp(min_calm_values, values.size - min_calm_values)
 
   below = point_noise(values.first_items(max(start, min_noise_points / 2)), trusted: 0.5)
-  lower = calm_noise(values[..middle].last_items(max(middle - start, min_noise_points)))
+
+  // Small peaks can crowd the lower half, and leave little of it calm but the points before it.
+  lower = min(
+    calm_noise(values[..middle].last_items(max(middle - start, min_noise_points))),
+    calm_noise(values[..middle]),
+  )
+
   upper = calm_noise(values[middle..].first_items(max(end - middle, min_noise_points)))
   (excess_of(max(below, lower), noise), excess_of(max(lower, upper), noise))
 }
