@@ -278,6 +278,22 @@ test "drift isn't damage after a first scan that's far noisier than the rest" {
   expect reviewed(recipes).damage.is_empty()
 }
 
+test "a long drift isn't damage, though each scan is scaled by other points of a noisy first one" {
+  setup = Setup {
+    percent: 15,
+    half_radians: 10,
+    foil_half_radians: 0,
+    is_sparse_below: true,
+    has_half_steps: true,
+    step_above: 2,
+    steps_above: 40,
+  }
+
+  var recipes = drifting(setup, -91, 0)
+  recipes[0].noise = 0.03
+  expect reviewed(recipes).damage.is_empty()
+}
+
 test "a scan that was outvoted comes back when the others are dropped, until they're put back" {
   var series =
     reviewed([Recipe { seed: 0 }, Recipe { seed: 1, jump: 0.2 }, Recipe { seed: 2, jump: 0.2 }])
