@@ -66,6 +66,11 @@ pub type Spectrum {
   // How many times noisier it is below the edge, and near it, than above it.
   excess_below: F64,
   pub readonly excess_near: F64,
+
+  // How far an earlier curve's noise may have moved each line, in a scan that matched only part of
+  // it.
+  doubt_below: F64 = 0.0,
+  doubt_above: F64 = 0.0,
 }
 
 pub fn is_near_edge(energy: F64) -> Bool { near_edge_start <= energy <= near_edge_end }
@@ -136,6 +141,11 @@ pub fn Spectrum.scale_like(edit self, earlier: Pattern) {
   borrowed_above = min((wanted.above.value_at(0.0) - 1.0).abs(), wanted.error_above)
   @error_below = (max(@error_below, lines.error_below) * gain).hypot(borrowed_below)
   @error_above = (max(@error_above, lines.error_above) * gain).hypot(borrowed_above)
+
+  // Ripples may also have happened to cancel that noise.
+  whole = fit_lines(earlier.points, earlier.noise) else return
+  @doubt_below = max(wanted.error_below.powi(2) - whole.error_below.powi(2), 0.0).sqrt()
+  @doubt_above = max(wanted.error_above.powi(2) - whole.error_above.powi(2), 0.0).sqrt()
 }
 
 // The straight lines on each side of the edge, and their errors where they meet it.
@@ -288,9 +298,11 @@ pub fn Spectrum.baseline_error(self, value: F64) -> F64 {
   ((1.0 - value) * @error_below).hypot(value * @error_above)
 }
 
-// The same, if the points that are nearest the edge have more noise than those far above it.
+// The same, with any further noise in the points nearest the edge, and in the earlier curve.
 pub fn Spectrum.full_baseline_error(self, value: F64) -> F64 {
-  ((1.0 - value) * @error_below * @excess_below).hypot(value * @error_above * @excess_near)
+  below = (@error_below * @excess_below).hypot(@doubt_below)
+  above = (@error_above * @excess_near).hypot(@doubt_above)
+  ((1.0 - value) * below).hypot(value * above)
 }
 
 pub fn Spectrum.glitch_count(self) -> Size { @points.count(point => point.value is none) }
