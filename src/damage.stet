@@ -28,7 +28,7 @@ pub fn detect(curves: [Curve], tolerance: F64) -> Finding? {
   claim if result is some(finding) { finding.first_changed < finding.detected < curves.size }
 
   findings = List.filled_by(band_count, band => {
-    detect_in_band(curves.map(curve => curve.bands[band]), band_center(band), tolerance)
+    detect_in_band(history_of(curves, band), band_center(band), tolerance)
   })
 
   findings
@@ -36,14 +36,24 @@ pub fn detect(curves: [Curve], tolerance: F64) -> Finding? {
     .min_by(finding => (finding.detected, -finding.change.abs()))
 }
 
+// A fault in the first scan's reference may only show in how badly the later ones match it. So the
+// first is as uncertain as the next two, apart from any more noise that they have.
+fn history_of(curves: [Curve], band: Int) -> List<Band> {
+  claim result.size == curves.size
+
+  var history = curves.map(curve => curve.bands[band])
+  if curves.size < 3 { return history }
+
+  doubts = [1, 2].map(at => history[at].full_error() * min(curves[0].noise / curves[at].noise, 1.0))
+  edit first = history[0]
+  first.widening = max(first.widening, min(doubts[0], doubts[1]) / first.error)
+  history
+}
+
 fn detect_in_band(history: [Band], energy: F64, tolerance: F64) -> Finding? {
   claim if result is some(finding) { finding.first_changed < finding.detected < history.size }
 
-  [first, second, third, ..] = history else return none
-
-  // A fault in the first scan's reference may only show in how badly the later ones match it.
-  doubt = max(first.full_error(), min(second.full_error(), third.full_error()))
-  var smoothed: List<Band> = [Band { ..first, widening: doubt / first.error }], trend = Trend {}
+  var smoothed: List<Band> = [try history.first()], trend = Trend {}
   trend.add(0, smoothed[0])
 
   for latest in 2..history.size {

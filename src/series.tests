@@ -294,6 +294,23 @@ test "a long drift isn't damage, though each scan is scaled by other points of a
   expect reviewed(recipes).damage.is_empty()
 }
 
+// With these steps, the ripples pass for noise in all but the first scan.
+test "damage is found against a first scan that's far quieter than the rest" {
+  setup = Setup {
+    percent: 15,
+    half_radians: 1,
+    foil_half_radians: 0,
+    is_sparse_below: false,
+    has_half_steps: false,
+    step_above: 10,
+    steps_above: 25,
+  }
+
+  var recipes = drifting(setup, 20, 21)
+  for at, edit recipe in recipes { recipe.damage = 0.018 * F64(at) }
+  expect reviewed(recipes).outcomes() == "aadddddd"
+}
+
 test "a scan that was outvoted comes back when the others are dropped, until they're put back" {
   var series =
     reviewed([Recipe { seed: 0 }, Recipe { seed: 1, jump: 0.2 }, Recipe { seed: 2, jump: 0.2 }])
