@@ -673,6 +673,12 @@ test "small peaks that crowd the edge aren't taken for noise, which would hide t
   expect reviewed(recipes).outcomes() == "aaaddddd"
 }
 
+test "the top of a narrow peak isn't a spike for being flattened in the other scans" {
+  narrow = Narrow { height: 1, center: 249, width: 6, has_tails: true, has_half_steps: false }
+  points = reviewed(narrow.drifting(5, 1)).average?.points else panic("they're averaged")
+  expect points.all(point => not (20.0 < point.energy < 30.0) or point.scan_count == 8)
+}
+
 // A longer drift takes the coarse steps below the edge onto the peak's tail.
 test "with any peak that's three steps wide, a drift of up to 2 eV costs no scan or point" (
   narrow: Narrow,

@@ -1,6 +1,6 @@
 // Finds a spike near the edge by comparing a curve with those before and after it. Where a curve
 // bends sharply from point to point, one scan alone can't show it.
-import ./outliers
+import ./outliers { blur }
 import ./scan { Curve, band_center, band_width }
 import ./spectrum { is_near_edge }
 
@@ -62,7 +62,12 @@ fn find(energies: [F64], curve: Curve, one: Curve, other: Curve) -> Spike? {
   if worst.height <= max(min_spike, min_spike_in_noise * noise) { return none }
 
   drift = max((curve.shift_ev - one.shift_ev).abs(), (curve.shift_ev - other.shift_ev).abs())
-  if worst.height <= outliers.blur(energies, one.values, worst.at, drift) { return none }
+  if worst.height <= max(
+    blur(energies, curve.values, worst.at, drift),
+    blur(energies, one.values, worst.at, drift),
+  ) {
+    return none
+  }
 
   disagreement = ((try one.values[worst.at]) - (try other.values[worst.at])).abs()
   rest = max(runner_up, disagreement) - chance_in_noise * noise
