@@ -1,7 +1,7 @@
 # Notes
 
 ## Open questions
-- **Is one gap in rule 16 acceptable?** A spike on a feature that's only a few steps wide can't be told from the feature in one scan, nor from drift in several. So in the first scan of a spot that's also drifting, it can pass for damage. Ignoring such changes hid real damage that was sudden and narrow, which seemed worse. README.md has the limit.
+- **Is one gap in rule 16 acceptable?** A spike on a feature that's only a few steps wide can't be told from the feature in one scan, nor from drift in several. So in a spot's first scan it can pass for damage, mostly if the scans also drift. Ignoring such changes hid real damage that was sudden and narrow, which seemed worse. README.md has the limit.
 
 ## Rules that must always hold
 1. Each scan counts once in its sample's average, or is listed as rejected with a reason. Running the command again or copying a file never counts it twice.
@@ -75,7 +75,7 @@ Damage
 - A scan takes no part in finding damage if it departs from its spot's others most away from the edge, or if it jumps there from most of them by over ten times its noise.
 - Scans that follow damage have no say in which of the spot's earlier scans are faulty, as long as the damage itself changed the curve most near the edge.
 - Damage that an earlier release recorded stays, even if it was false, and saved scans keep the scale that they were given.
-- A spot's first sound scan is what the others are compared with.
+- A spot's first sound scan is what the others are compared with. It counts as no more certain than the next two, apart from any more noise that they have.
 - When a spot's earliest measured scan that isn't dropped is rejected for departing, and a later one there is averaged, I'm told to check that spot. Those lines follow the sample's damage lines, in the order that those first scans were started. They change neither the average nor the advice.
 - After damage, every spot on that sample is planned for only as many scans as its worst spot gave. That count rises when good scans arrive late or come off `drop_scans`, and dropping one doesn't lower it. Rejected and unfinished scans use up a spot too, and the plan never goes back to an earlier spot.
 

@@ -167,7 +167,8 @@ has one for each measured scan:
 - **A spike on a sharp feature,** one that's only a few steps wide. If it's small beside the feature, or
   is in the reference, it may cost its scan. So may two spiked points in a row on the edge. In a spot's
   first scan, two such points can pass for damage, and so can one on a sharp feature if the scans also
-  drift by 0.1 eV or so. A sudden change that's just one point wide may be taken for a spike.
+  drift by 0.1 eV or so, or rarely if they don't. A sudden change that's just one point wide may be
+  taken for a spike.
 - **Damage too quick for the noise.** If it's over in a scan or two of noisy data, or is largest away
   from the edge, it can be missed, and the damaged scans are averaged. You're only told to check the
   spot if its first scan is rejected.
@@ -182,7 +183,11 @@ has one for each measured scan:
 - **Wrong start times.** They're believed. A scan dated next year stays the latest, so its sample and
   spot are taken to be in the beam, and no later slip in a name is pointed out.
 - **A noisy reference.** If it's ten times as noisy as the signal, the scans are lined up less well.
-  Some are then rejected for departing, and now and then that passes for damage.
+  Some are then rejected for departing, and faint damage takes longer to show or is missed. That only
+  affects the scans that have it. But if it's the first at its edge, its sample's energies may be up to
+  about 0.3 eV from the other samples'.
+- **Scans that an earlier release measured** keep their shifts, their glitches and how sure it was of
+  them. So they can still show false damage or hide real damage, until you remove saved/.
 - **Noise that neighboring points share,** as after smoothing or with a slow amplifier. Noise is measured
   from point to point, so this kind is underrated, and can pass for damage. Give the program unsmoothed
   readings, or raise `damage_tolerance` to about five times the true noise.
@@ -207,14 +212,17 @@ Proved, of scans:
   file is removed or overwritten, until it's measured or mended. That's only so if its sample, spot and
   start time could be read.
 - After an update, each sample in beamtime.json has an average of just its scans that weren't
-  rejected, and other samples are as they were. A rejected or dropped scan may still have set the
-  energies, scale or reference that the others go by.
+  rejected, and other samples are as they were. A scan may have points left out as spikes, and which
+  those are is only tested. A rejected or dropped scan may still have set the energies, scale or
+  reference that the others go by.
 - The list of rejections has as many lines as there are scans and files left out.
 - After an update, a measured scan of a sample in beamtime.json is dropped exactly if its name is in
   `drop_scans`. It's then in no average, but is still saved. That it has no say in judging the others
   is only tested.
 - Once damage is detected, neither the scan that showed it nor any later one at that spot is averaged.
   Damage is never forgotten, or moved to a later time. Detecting it is only tested.
+- A scan is only said to look like a spot's damaged ones if that spot's damage dates from before it.
+  It's then in no average. Which scans look so, and that they outvote none, are only tested.
 - An update locks saved/ before it reads it, keeps every measured scan and all damage when it saves,
   and advises from what it saved. No other command changes a file. That the lock is held until the
   save is only tested.
@@ -258,6 +266,8 @@ Only tested:
   reported where there's none, as Limits and REVIEWS.md say.
 - That drift of up to 9.5 eV isn't taken for damage, with steps of 1 eV or less across the edge and up
   to 10 eV outside it. That's with peaks at least three steps wide, and up to ten edge steps high.
+- That one spike, uneven counting time, or a noisy reference in another sample neither passes for damage
+  nor hides it, within the limits above.
 - Which channels are dead or departing. That losing some, among channels that differ only in gain,
   straight background and noise, neither passes for damage nor hides it. The sum is noisier for it, so
   faint damage may take more scans to show.

@@ -1,5 +1,8 @@
 # Reviews
 
+Of the numbered bugs, only 7 is still open. Noise that neighboring points share, from bug 2, is now in
+README.md's Limits. The already damaged second spot and the comment that replaced a field are mended too.
+
 ## 2027-01-09, at b9c1b9c
 
 **Tried,** on the built program with made-up scans: tall and narrow peaks with drift and lost
