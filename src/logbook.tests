@@ -191,6 +191,17 @@ test "after a noisy reference, later samples still share a scale, and earlier on
   expect (of_soil - of_iron - 0.1).abs() < 0.04 and (later - of_rust - 0.1).abs() < 0.04
 }
 
+test "a sample whose standard an earlier release didn't save keeps to its edge's first" {
+  var logbook = Logbook()
+  _ = logbook.run(noisy_rust(0.04))
+  first = logbook.standards["rust"]
+  logbook.standards.clear()
+
+  _ = logbook.run([("iron", scan_text(1))])
+  expect logbook.latest_standard(7112.0) != first
+  expect logbook.standard_for(Sample { ..iron(), name: "rust" }) == first
+}
+
 test "a noisy reference in a sample's own first scan neither passes for damage nor hides it" {
   recipe = Recipe { seed: 1000 + each(0..5), noise: 0.002, reference_noise: 0.04 }
   first: List<(Text, Text)> = [("first", recipe.file("iron", "A", 0))]

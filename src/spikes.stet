@@ -4,8 +4,8 @@ import ./outliers { blur }
 import ./scan { Curve, band_center, band_width }
 import ./spectrum { is_near_edge }
 
-// A spike is this many times whatever else sets the curves apart. Damage and drift always change
-// the points beside their worst one by more than that.
+// A spike is this many times whatever else sets the curves apart. Damage and drift change the
+// points beside their worst one by more than that.
 const min_spike_in_others = 6.0
 
 // It's also this share of the edge step, since less does no harm at the usual tolerance, and this
