@@ -160,8 +160,8 @@ has one for each measured scan:
 ## Limits
 
 - **Coarse steps across the edge.** With steps of 2 eV or more from 20 eV below the edge to 40 above,
-  a drift of about 1 eV can pass for damage. So can a change of step size at one spot. Keep those
-  steps at 1 eV or less, and unchanged.
+  a drift of about 1 eV can pass for damage. So can a change of step size at one spot, and now and then
+  uneven counting time. Keep those steps at 1 eV or less, and unchanged.
 - **Peaks under three steps wide** at half their height. The top of one may be taken for a spike, and
   drift can then pass for damage. Use finer steps.
 - **A spike on a sharp feature,** one that's only a few steps wide. If it's small beside the feature, or
