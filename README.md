@@ -83,6 +83,8 @@ A sample may also have:
 | `damage_tolerance` | how much the curve may change before it counts as damage | 0.02 |
 | `spots` | how many spots there's room for in all | no limit |
 
+"Near the edge" means from 20 eV below `edge_ev` to 40 eV above it.
+
 **scans/** holds a file for each scan, and may be a link or have subfolders. Each file has this
 header, and then a row of numbers for each energy. The reference is ln(itrans/irefer), and only
 fluorescence needs an `ifluor` column. A scan is finished once it has all its points and a final newline.
