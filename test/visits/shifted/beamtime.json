@@ -1,0 +1,1 @@
+{"sample_change_seconds": 600, "spot_move_seconds": 60, "samples": [{"name": "p", "edge_ev": 7112, "scan_seconds": 300, "target_noise": 0.003, "mode": "fluorescence"}, {"name": "q", "edge_ev": 7112, "scan_seconds": 300, "target_noise": 0.002, "mode": "fluorescence"}]}
