@@ -4,7 +4,8 @@ import ./beamtime { Beamtime, Minutes, Sample }
 import ./logbook { Logbook, Refusal }
 import ./plan { Need, Overheads, Plan, Visit, Wear }
 import ./scan_file { Label }
-import ./series { Damage, Series }
+import ./series { Series }
+import ./spots { Damage }
 
 // It takes this many scans to show a faulty one, or quick damage. So a sample that hasn't been
 // measured gets them as a trial, and no target is met with fewer.

@@ -2,30 +2,12 @@
 import bytes { Bytes }
 import ./average { Average }
 import ./beamtime { ChannelNumber }
-import ./channels { Verdict }
-import ./damage as beam_damage
 import ./lookalikes { Profile }
+import ./measured_scan { Scan, curves_of, find_odd, is_in_order }
 import ./names { is_named_in, printable }
-import ./outliers
 import ./scan { Curve }
-import ./spectrum { Pattern, is_near_edge }
-import ./spikes
-
-pub data Scan {
-  file: Text,
-  spot: Text,
-  started: Moment,
-  curve: Curve,
-  channels: List<Verdict> = [],  // lowest first, and empty if it was measured without channels
-}
-
-pub data Damage {
-  since: Moment,                        // The spot's scans from this start time on are rejected.
-  scans_before: beam_damage.LaterScan,  // the most sound ones that it has had
-  detected_in: Text,
-  energy: F64,
-  change: F64,
-}
+import ./spectrum { Pattern }
+import ./spots { Damage, examine, find_faults, is_recount }
 
 pub type Outcome =
   | averaged
@@ -60,10 +42,6 @@ pub spec fn Series.keeps(self, before: Series) -> Bool {
   identical(@energies, before.energies)
     and (every scan in before.scans { @has(scan) })
     and keeps_damage(before.damage, @damage)
-}
-
-spec fn is_in_order(scans: [Scan]) -> Bool {
-  every i in 0..scans.size, j in i + 1..scans.size { scans[i].started < scans[j].started }
 }
 
 proof fn neighbors_give_order(scans: [Scan]) {
@@ -186,15 +164,6 @@ pub spec fn Series.drops_just(self, drop_scans: [Text]) -> Bool {
   }
 }
 
-// It's the same damage, and no fewer scans came before it.
-spec fn is_recount(was: Damage, now: Damage) -> Bool {
-  now.since == was.since
-    and now.detected_in == was.detected_in
-    and identical(now.energy, was.energy)
-    and identical(now.change, was.change)
-    and now.scans_before >= was.scans_before
-}
-
 spec fn is_dated_in_time(
   damage: Map<Text, Damage>,
   known: Map<Text, Damage>,
@@ -205,20 +174,6 @@ spec fn is_dated_in_time(
       scan.spot == spot and scan.file == now.detected_in and now.since < scan.started
     }
   }
-}
-
-spec fn are_recounts(before: Map<Text, Damage>, after: Map<Text, Damage>) -> Bool {
-  every spot, now in after { before.get(spot) is some(was) and is_recount(was, now) }
-}
-
-proof fn recount_keeps_dates(
-  known: Map<Text, Damage>,
-  before: Map<Text, Damage>,
-  after: Map<Text, Damage>,
-  scans: [Scan],
-) {
-  require is_dated_in_time(before, known, scans), are_recounts(before, after)
-  claim is_dated_in_time(after, known, scans)
 }
 
 // A scan is only said to look like the damaged ones of a spot that was damaged before it was taken.
@@ -239,8 +194,12 @@ pub fn Series.review(edit self, tolerance: F64, drop_scans: [Text] = []) {
   // New damage is dated from before the scan that showed it, so that scan and all later ones at its
   // spot are rejected.
   claim is_dated_in_time(@damage, old @damage, @scans)
-  claim after find_damage(_, _, _) returned some(found) {
-    any Series.record_damage(_, _, recorded) returned _ { recorded.since == found.since }
+
+  // Whatever damage is found goes on record.
+  claim every spots.find_damage(_, scans, _) returned found {
+    found is not some(damage) or any scan in scans {
+      @damage.get(scan.spot) is some(now) and now.since <= damage.since
+    }
   }
 
   listed = Set.of(drop_scans)
@@ -250,31 +209,10 @@ pub fn Series.review(edit self, tolerance: F64, drop_scans: [Text] = []) {
     invariant is_dated_in_time(@damage, old @damage, @scans)
     invariant keeps_damage(old @damage, @damage)
 
-    scans = @remaining_at(spot)
-    prove is_in_order(scans)
-
-    // Faulty scans are set aside first, so that they can't pass for damage.
-    var faults = find_faults(@energies, up_to_damage(@energies, scans, tolerance))
-    sound = scans.filter(scan => not faults.include(scan))
-    prove every scan in scans { scan.spot == spot }
-    prove every scan in scans {
-      any other in @scans { identical(scan, other) }
-    }
-
-    found = find_damage(@energies, sound, tolerance)
-    if found is some(damage) { @record_damage(spot, damage) }
-    prove is_dated_in_time(@damage, old @damage, @scans)
-
-    // After a drop, or with a wider tolerance, the scans may no longer show the damage that's on
-    // record. Those that followed it still mustn't outvote the good ones.
-    if found?.since != @damage.get(spot)?.since and @detected_at(spot) is some(detected) {
-      faults = find_faults(@energies, scans.filter(scan => scan.started <= detected))
-    }
-
-    for started, energy in faults.odd { @odd_scans[started] = energy }
-    spec uncounted = @damage
-    @recount(spot, scans.filter(scan => not faults.include(scan)))
-    proof recount_keeps_dates(old @damage, uncounted, @damage, @scans)
+    taken = @scans.filter(scan => scan.spot == spot)
+    findings = examine(@energies, taken, @dropped_files, @damage.get(spot), tolerance)
+    if findings.damage is some(damage) { @damage[spot] = damage }
+    for started, energy in findings.faulty { @odd_scans[started] = energy }
   }
 
   leaning = @find_lookalikes(tolerance)
@@ -361,107 +299,5 @@ fn find_outvoted(
   odd.retain(
     (started, _) => started > latest_damage or leaning.has(started) or still_odd.has(started)
   )
-  odd
-}
-
-// The start time of the scan that showed the spot's damage.
-fn Series.detected_at(self, spot: Str) -> Moment? {
-  damage = try @damage.get(spot)
-  @scans.first_where(scan => {
-    scan.spot == spot and scan.file == damage.detected_in and scan.started > damage.since
-  })?.started
-}
-
-fn Series.record_damage(edit self, spot: Str, take damage: Damage) {
-  claim @damage.get(spot) is some(now) and now.since <= (old damage).since
-  claim every other, now in @damage {
-    identical((old @damage).get(other), some(now)) or (other == spot and identical(now, old damage))
-  }
-
-  if @damage.get(spot) is some(known) and known.since <= damage.since { return }
-  @damage[spot] = damage
-}
-
-// Sound scans from before a spot's damage may arrive after it was recorded, or be put back.
-fn Series.recount(edit self, spot: Str, sound: [Scan]) {
-  claim are_recounts(old @damage, @damage)
-
-  edit damage = @damage.get(spot) else return
-  count = sound.count(scan => scan.started < damage.since)
-  if count > damage.scans_before { damage.scans_before = count }
-}
-
-fn find_damage(energies: [F64], scans: [Scan], tolerance: F64) -> Damage? {
-  proved require is_in_order(scans)
-
-  claim if result is some(damage) {
-    any scan in scans {
-      scan.file == damage.detected_in and damage.since < scan.started
-    }
-  }
-
-  finding = try beam_damage.detect(curves_of(energies, scans), tolerance)
-  Damage {
-    since: scans[finding.first_changed].started,
-    scans_before: finding.first_changed,
-    detected_in: scans[finding.detected].file,
-    energy: finding.energy,
-    change: finding.change,
-  }
-}
-
-// A spot's scans with faults other than damage, by start time. Where as many scans jump as don't,
-// all of them seem to, so a scan with a jump is only rejected if it's odd too.
-data Faults { odd: Map<Moment, F64>, jumps: Set<Moment> }
-
-fn Faults.include(self, scan: Scan) -> Bool { @odd.has(scan.started) or @jumps.has(scan.started) }
-
-// Damage shows most near the edge, so a scan that's at its worst elsewhere has some other fault. So
-// does one with a jump, though that spoils its scaling and may make it worst near the edge too.
-fn find_faults(energies: [F64], scans: [Scan]) -> Faults {
-  var jumps = Set<Moment>(), odd = find_odd(energies, scans, 0.0)
-  for at, has_jump in outliers.find_jumps(energies, curves_of(energies, scans)) {
-    if has_jump { jumps.add(scans[at].started) }
-  }
-
-  odd.retain((started, energy) => not is_near_edge(energy) or jumps.has(started))
-  Faults { odd, jumps }
-}
-
-// A damaged spot may go on to give any number of ruined scans, which mustn't outvote the good ones.
-// So if the scans that are like its first sound one show damage, this leaves out all that follow.
-fn up_to_damage(energies: [F64], scans: [Scan], tolerance: F64) -> [Scan] {
-  opening = without_faults(energies, scans.first_items(outliers.min_curves))
-  first = opening.first() else return scans
-  alike = scans.filter(scan => {
-    outliers.compare(energies, first.curve, scan.curve) is not some(energy) or is_near_edge(energy)
-  })
-
-  finding = beam_damage.detect(curves_of(energies, alike), tolerance) else return scans
-  early = scans[..scans.count(scan => scan.started <= alike[finding.detected].started)]
-  is_damaged =
-    beam_damage.detect(curves_of(energies, without_faults(energies, early)), tolerance) is not none
-  if is_damaged { early } else { scans }
-}
-
-fn without_faults(energies: [F64], scans: [Scan]) -> List<Scan> {
-  faults = find_faults(energies, scans)
-  scans.filter(scan => not faults.include(scan))
-}
-
-// The scans' curves, without the spikes that show once they're side by side.
-fn curves_of(energies: [F64], scans: [Scan]) -> List<Curve> {
-  claim result.size == scans.size
-  claim every at, scan in scans { spikes.is_cut_from(result[at], scan.curve) }
-
-  spikes.set_aside(energies, scans.map(scan => scan.curve))
-}
-
-fn find_odd(energies: [F64], scans: [Scan], allowance: F64) -> Map<Moment, F64> {
-  var odd = Map<Moment, F64>()
-  for at, finding in outliers.find(energies, curves_of(energies, scans), allowance) {
-    if finding is some(energy) { odd[scans[at].started] = energy }
-  }
-
   odd
 }
