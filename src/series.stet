@@ -1,13 +1,15 @@
-// All of one sample's measured scans, and their average.
+// Keeps all of one sample's measured scans, what became of each, and their average. judging.stet
+// decides what becomes of them.
 import bytes { Bytes }
 import ./average { Average }
 import ./beamtime { ChannelNumber }
-import ./lookalikes { Profile }
-import ./measured_scan { Scan, curves_of, find_odd, is_in_order }
+import ./judging { has_all_found, is_dated_in_time, judge, keeps_damage }
+import ./lookalikes { blames_earlier_damage }
+import ./measured_scan { Scan, curves_of, is_in_order }
 import ./names { is_named_in, printable }
 import ./scan { Curve }
 import ./spectrum { Pattern }
-import ./spots { Damage, examine, find_faults, is_recount }
+import ./spots { Damage, is_damaged }
 
 pub type Outcome =
   | averaged
@@ -47,10 +49,6 @@ pub spec fn Series.keeps(self, before: Series) -> Bool {
 proof fn neighbors_give_order(scans: [Scan]) {
   require every i in 1..scans.size { scans[i - 1].started < scans[i].started }
   claim is_in_order(scans)
-}
-
-spec fn keeps_damage(before: Map<Text, Damage>, after: Map<Text, Damage>) -> Bool {
-  every spot, was in before { after.get(spot) is some(now) and now.since <= was.since }
 }
 
 pub Series is Bytes
@@ -98,7 +96,7 @@ pub fn Series.outcome(self, scan: Scan) -> Outcome {
       and not @odd_scans.has(scan.started))
 
   if @is_dropped(scan) { return :dropped }
-  if @damage.get(scan.spot) is some(damage) and scan.started >= damage.since { return :damaged }
+  if is_damaged(scan, @damage) { return :damaged }
   if @lookalike_scans.get(scan.started) is some(spot) { return :lookalike(spot) }
   if @odd_scans.get(scan.started) is some(energy) { :odd(energy) } else { :averaged }
 }
@@ -114,15 +112,6 @@ pub fn Series.averaged_scans(self) -> List<Scan> {
 
   proof neighbors_give_order(@scans)
   @scans.filter(scan => @outcome(scan) is :averaged)
-}
-
-// The spot's scans that aren't dropped.
-fn Series.remaining_at(self, spot: Str) -> List<Scan> {
-  claim every scan in result { @has(scan) and scan.spot == spot and not @is_dropped(scan) }
-  claim is_in_order(result)
-
-  proof neighbors_give_order(@scans)
-  @scans.filter(scan => scan.spot == spot and not @is_dropped(scan))
 }
 
 // The scans that were the first at their spots, and were rejected as odd while later ones there are
@@ -164,140 +153,26 @@ pub spec fn Series.drops_just(self, drop_scans: [Text]) -> Bool {
   }
 }
 
-spec fn is_dated_in_time(
-  damage: Map<Text, Damage>,
-  known: Map<Text, Damage>,
-  scans: [Scan],
-) -> Bool {
-  every spot, now in damage {
-    (known.get(spot) is some(was) and is_recount(was, now)) or any scan in scans {
-      scan.spot == spot and scan.file == now.detected_in and now.since < scan.started
-    }
-  }
-}
-
-// A scan is only said to look like the damaged ones of a spot that was damaged before it was taken.
-spec fn Series.blames_earlier_damage(self) -> Bool {
-  every started, spot in @lookalike_scans {
-    @damage.get(spot) is some(damage) and damage.since < started
-  }
-}
-
 // Judges every scan again in the light of the others, and brings the average up to date. Scans may
 // differ by `tolerance`, as a share of the edge step. Those that `drop_scans` names have no say.
 pub fn Series.review(edit self, tolerance: F64, drop_scans: [Text] = []) {
   claim identical(@scans, old @scans)
   claim @is_reviewed()
   claim @drops_just(drop_scans)
-  claim @blames_earlier_damage()
+  claim blames_earlier_damage(@lookalike_scans, @damage)
 
   // New damage is dated from before the scan that showed it, so that scan and all later ones at its
   // spot are rejected.
   claim is_dated_in_time(@damage, old @damage, @scans)
-
-  // Whatever damage is found goes on record.
-  claim every spots.find_damage(_, scans, _) returned found {
-    found is not some(damage) or any scan in scans {
-      @damage.get(scan.spot) is some(now) and now.since <= damage.since
-    }
-  }
+  claim has_all_found(@damage)
 
   listed = Set.of(drop_scans)
   @dropped_files = Set.of(@scans.map(scan => scan.file).filter(file => is_named_in(file, listed)))
-  @odd_scans.clear()
-  for spot in Set.of(@scans.map(scan => scan.spot)) {
-    invariant is_dated_in_time(@damage, old @damage, @scans)
-    invariant keeps_damage(old @damage, @damage)
 
-    taken = @scans.filter(scan => scan.spot == spot)
-    findings = examine(@energies, taken, @dropped_files, @damage.get(spot), tolerance)
-    if findings.damage is some(damage) { @damage[spot] = damage }
-    for started, energy in findings.faulty { @odd_scans[started] = energy }
-  }
-
-  leaning = @find_lookalikes(tolerance)
-  @discount_lookalikes()
-  for started, energy in find_outvoted(@energies, @averaged_scans(), leaning, tolerance) {
-    @odd_scans[started] = energy
-  }
-
+  proof neighbors_give_order(@scans)
+  judgement = judge(@energies, @scans, @dropped_files, @damage, tolerance)
+  @damage = judgement.damage
+  @lookalike_scans = judgement.lookalikes
+  @odd_scans = judgement.odd
   @average = average.combine(@energies, curves_of(@energies, @averaged_scans()))
-}
-
-// Marks the scans that look like another spot's damaged ones. Returns those that only lean that
-// way, by start time, each with the time of that damage.
-fn Series.find_lookalikes(edit self, tolerance: F64) -> Map<Moment, Moment> {
-  claim identical(self, Series { ..old self, lookalike_scans: @lookalike_scans })
-  claim @blames_earlier_damage()
-
-  @lookalike_scans.clear()
-  var leaning = Map<Moment, Moment>()
-  if @damage.is_empty() { return leaning }
-
-  scans = @scans.filter(scan => not @is_dropped(scan))
-  curves = curves_of(@energies, scans)
-  positions = List.filled_by(scans.size, at => at)
-
-  // In this order, a damage's earlier scans have already been compared with all damage before it.
-  for (since, spot) in @damage.map((spot, damage) => (damage.since, copy spot)).sorted() {
-    outcomes = scans.map(scan => @outcome(scan))
-    good = positions.filter(at => scans[at].started < since and outcomes[at] is :averaged)
-    if good.is_empty() { continue }
-
-    damaged = positions.filter(at => scans[at].spot == spot and outcomes[at] is :damaged)
-    later =
-      positions.filter(at => scans[at].started > since and outcomes[at] is :averaged | :odd(_))
-    likenesses = lookalikes.compare(
-      profiles(curves, good),
-      profiles(curves, damaged),
-      profiles(curves, later),
-      tolerance,
-    )
-
-    for seat, at in later {
-      match likenesses[seat] {
-        :alike => @lookalike_scans[scans[at].started] = spot
-        :leaning => leaning[scans[at].started] = since
-        :unlike => {}
-      }
-    }
-  }
-
-  leaning
-}
-
-fn profiles(curves: [Curve], positions: [Int]) -> List<Profile> {
-  positions.map(at => Profile { bands: curves[at].bands, noise: curves[at].noise })
-}
-
-// Clears the scans that only seemed faulty because of lookalikes at their spots.
-fn Series.discount_lookalikes(edit self) {
-  claim identical(self, Series { ..old self, odd_scans: @odd_scans })
-
-  spots = @scans.filter(scan => @outcome(scan) is :lookalike(_)).map(scan => scan.spot)
-  for spot in Set.of(spots) {
-    voters = @remaining_at(spot).filter(scan => @outcome(scan) is :averaged | :odd(_))
-    faults = find_faults(@energies, voters)
-    for scan in voters {
-      if not faults.odd.has(scan.started) { _ = @odd_scans.swap_remove(scan.started) }
-    }
-  }
-}
-
-// A scan that leans toward a spot's damaged ones has no vote on the scans from before that damage.
-fn find_outvoted(
-  energies: [F64],
-  scans: [Scan],
-  leaning: Map<Moment, Moment>,
-  tolerance: F64,
-) -> Map<Moment, F64> {
-  var odd = find_odd(energies, scans, tolerance)
-  latest_damage = leaning.values().max() else return odd
-  if odd.is_empty() { return odd }
-
-  still_odd = find_odd(energies, scans.filter(scan => not leaning.has(scan.started)), tolerance)
-  odd.retain(
-    (started, _) => started > latest_damage or leaning.has(started) or still_odd.has(started)
-  )
-  odd
 }

@@ -13,6 +13,12 @@ pub data Damage {
   change: F64,
 }
 
+pub type DamageBySpot = Map<Text, Damage>
+
+pub fn is_damaged(scan: Scan, damage: DamageBySpot) -> Bool {
+  damage.get(scan.spot) is some(here) and scan.started >= here.since
+}
+
 pub data Findings {
   damage: Damage?,  // the earliest, of what was on record and what the scans show now
   faulty: OddScans,
@@ -42,6 +48,13 @@ pub fn examine(
   claim if result.damage is some(now) {
     (on_record is some(was) and is_recount(was, now))
       or any scan in taken { scan.file == now.detected_in and now.since < scan.started }
+  }
+
+  // Damage is only looked for in these scans, and what's found isn't lost.
+  claim every find_damage(_, sound, _) returned shown {
+    (every scan in sound {
+      any other in taken { other.spot == scan.spot }
+    }) and (shown is not some(new) or (result.damage is some(now) and now.since <= new.since))
   }
 
   scans = taken.filter(scan => not dropped_files.has(scan.file))
