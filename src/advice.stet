@@ -4,8 +4,7 @@ import ./beamtime { Beamtime, Minutes, Sample }
 import ./logbook { Logbook, Refusal }
 import ./plan { Need, Overheads, Plan, Visit, Wear }
 import ./scan_file { Label }
-import ./series { Series }
-import ./spots { Damage }
+import ./series { Damage, Series }
 
 // It takes this many scans to show a faulty one, or quick damage. So a sample that hasn't been
 // measured gets them as a trial, and no target is met with fewer.

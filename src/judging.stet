@@ -1,7 +1,8 @@
 // Judges all of a sample's scans in the light of each other. `judge` has the stages, and says which
 // scans vote in each.
+import ./comparison { OddScans, find_odd }
 import ./lookalikes { Matches, blames_earlier_damage }
-import ./measured_scan { OddScans, Scan, find_odd, is_in_order }
+import ./series { Scan, is_in_order }
 import ./spots { DamageBySpot, examine, find_faults, is_damaged, is_recount }
 
 // Only the damage carries over to the next judgement. The scans go by start time.

@@ -3,11 +3,10 @@ import bytes { Bytes }
 import sha256
 import ./alignment { Standard }
 import ./beamtime { Beamtime, Columns, Mode, Sample }
-import ./measured_scan { Scan }
 import ./readings { Digest, Readings, fingerprints_by }
 import ./scan
 import ./scan_file { Label, ScanFile }
-import ./series { AlreadyTaken, Series }
+import ./series { AlreadyTaken, Scan, Series }
 
 // A file that couldn't be measured. It's tried again in each run, since it may have been finished
 // or mended. It has a label if it stands for a scan of its own, which exposed a spot to the beam.

@@ -1,9 +1,10 @@
 // Compares scans at other spots with a damaged spot's, since the move from it may have been too
 // short. Curves are compared by their bands near the edge.
+import ./comparison { OddScans, curves_of }
 import ./damage { min_significance }
-import ./measured_scan { OddScans, Scan, curves_of }
 import ./outliers
 import ./scan { Band, Curve, band_count }
+import ./series { Scan }
 import ./spots { DamageBySpot, is_damaged }
 import ./statistics { median }
 

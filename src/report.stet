@@ -5,12 +5,10 @@ import ./average { Average }
 import ./beamtime { Beamtime, Minutes, Sample }
 import ./channels { Fate }
 import ./logbook { Logbook, Refusal }
-import ./measured_scan { Scan }
 import ./names { printable }
 import ./plan { Need, Plan, Visit, total_minutes }
 import ./plot
-import ./series { Outcome, Series }
-import ./spots { Damage }
+import ./series { Damage, Outcome, Scan, Series }
 
 // Shows a small number to three significant digits.
 fn three_digits(value: F64) -> Text {

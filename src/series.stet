@@ -3,13 +3,31 @@
 import bytes { Bytes }
 import ./average { Average }
 import ./beamtime { ChannelNumber }
+import ./channels { Verdict }
+import ./comparison { curves_of }
+import ./damage as beam_damage
 import ./judging { has_all_found, is_dated_in_time, judge, keeps_damage }
 import ./lookalikes { blames_earlier_damage }
-import ./measured_scan { Scan, curves_of, is_in_order }
 import ./names { is_named_in, printable }
 import ./scan { Curve }
 import ./spectrum { Pattern }
-import ./spots { Damage, is_damaged }
+import ./spots { is_damaged }
+
+pub data Scan {
+  file: Text,
+  spot: Text,
+  started: Moment,
+  curve: Curve,
+  channels: List<Verdict> = [],  // lowest first, and empty if it was measured without channels
+}
+
+pub data Damage {
+  since: Moment,                        // The spot's scans from this start time on are rejected.
+  scans_before: beam_damage.LaterScan,  // the most sound ones that it has had
+  detected_in: Text,
+  energy: F64,
+  change: F64,
+}
 
 pub type Outcome =
   | averaged
@@ -44,6 +62,10 @@ pub spec fn Series.keeps(self, before: Series) -> Bool {
   identical(@energies, before.energies)
     and (every scan in before.scans { @has(scan) })
     and keeps_damage(before.damage, @damage)
+}
+
+pub spec fn is_in_order(scans: [Scan]) -> Bool {
+  every i in 0..scans.size, j in i + 1..scans.size { scans[i].started < scans[j].started }
 }
 
 proof fn neighbors_give_order(scans: [Scan]) {

@@ -1,17 +1,10 @@
 // Judges the scans of one spot by each other: whether the beam has damaged it, and which of them
 // have some other fault.
+import ./comparison { OddScans, curves_of, find_odd }
 import ./damage as beam_damage
-import ./measured_scan { OddScans, Scan, curves_of, find_odd, is_in_order }
 import ./outliers
+import ./series { Damage, Scan, is_in_order }
 import ./spectrum { is_near_edge }
-
-pub data Damage {
-  since: Moment,                        // The spot's scans from this start time on are rejected.
-  scans_before: beam_damage.LaterScan,  // the most sound ones that it has had
-  detected_in: Text,
-  energy: F64,
-  change: F64,
-}
 
 pub type DamageBySpot = Map<Text, Damage>
 
@@ -67,7 +60,7 @@ pub fn examine(
     else return Findings { damage: none, faulty: faults.odd }
 
   // After a drop, or with a wider tolerance, only the record may still say where the voters end.
-  if found?.since != damage.since and damage.detected_at(taken) is some(detected) {
+  if found?.since != damage.since and detected_at(damage, taken) is some(detected) {
     faults = find_faults(energies, voters(scans, detected))
   }
 
@@ -127,8 +120,10 @@ fn earlier_of(on_record: Damage?, found: Damage?) -> Damage? {
 }
 
 // The start time of the scan that showed the damage, among its spot's scans.
-fn Damage.detected_at(self, taken: [Scan]) -> Moment? {
-  taken.first_where(scan => scan.file == @detected_in and scan.started > @since)?.started
+fn detected_at(damage: Damage, taken: [Scan]) -> Moment? {
+  taken.first_where(
+    scan => scan.file == damage.detected_in and scan.started > damage.since
+  )?.started
 }
 
 // A spot's scans with faults other than damage, by start time. Where as many scans jump as don't,

@@ -1,23 +1,11 @@
-// A scan as it's kept once it has been measured, and its curve as it's compared with others.
-import ./channels { Verdict }
+// Sets a sample's scans side by side, as every stage of judging and the average do.
 import ./outliers
 import ./scan { Curve }
+import ./series { Scan }
 import ./spikes
-
-pub data Scan {
-  file: Text,
-  spot: Text,
-  started: Moment,
-  curve: Curve,
-  channels: List<Verdict> = [],  // lowest first, and empty if it was measured without channels
-}
 
 // Scans that depart from others, by start time, each with the energy where it's worst.
 pub type OddScans = Map<Moment, F64>
-
-pub spec fn is_in_order(scans: [Scan]) -> Bool {
-  every i in 0..scans.size, j in i + 1..scans.size { scans[i].started < scans[j].started }
-}
 
 // The scans' curves, without the spikes that show once they're side by side.
 pub fn curves_of(energies: [F64], scans: [Scan]) -> List<Curve> {
