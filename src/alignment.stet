@@ -4,6 +4,7 @@ import bytes { Bytes }
 import math
 import ./spectrum { Spectrum, is_near_edge, near_edge_end, near_edge_start }
 import ./statistics { mean, point_noise, root_mean_square }
+import ./uncertainty { Uncertainty }
 
 // Curves are compared every tenth of an eV, and slid by up to 10 eV each way.
 const spacing = 0.1
@@ -37,11 +38,7 @@ pub type Standard {
 pub Standard is Bytes
 
 // Adding `ev` to a scan's energies puts them on the standard's scale.
-pub data Shift {
-  ev: F64,
-  error: F64,       // going by how well the reference matches
-  full_error: F64,  // or by its own noise, since a standard's own reference matches it exactly
-}
+pub data Shift { ev: F64, uncertainty: Uncertainty }
 
 fn near_count() -> Int {
   ((near_edge_end - near_edge_start) / spacing).round().to_int() else panic("it's 600")
@@ -78,7 +75,8 @@ pub fn Standard.improved_by(self, reference: Spectrum, is_new_sample: Bool) -> S
   // A new sample isn't moved by what may only be the old standard's noise. One that has scans has
   // to keep to their scale, right or wrong.
   shift = @align(reference)
-  is_chance = is_new_sample and (shift.ev - @shift_ev).abs() <= max_chance_shift * shift.error
+  is_chance =
+    is_new_sample and (shift.ev - @shift_ev).abs() <= max_chance_shift * shift.uncertainty.plain
   Standard { ..own, shift_ev: if is_chance { @shift_ev } else { shift.ev } }
 }
 
@@ -118,13 +116,16 @@ pub fn Standard.align(self, reference: Spectrum) -> Shift {
 
   measured_points = reference.points.count(point => is_near_edge(point.energy))
   noise_error = spacing * (lowest / (curvature * F64(measured_points))).sqrt()
-  error = noise_error.hypot(glitch_error(reference, values[max_lag..max_lag + @values.size]))
+  plain = noise_error.hypot(glitch_error(reference, values[max_lag..max_lag + @values.size]))
+
+  // A standard's own reference matches it exactly, so the full grade goes by its noise too.
   step = (near_edge_end - near_edge_start) / F64(measured_points)
+  full = max(plain, reference.noise_near_edge() * (step * typical_edge_width).sqrt())
+
   pull = @background_pull(values[best..best + @values.size], best - max_lag, reference.kink)
   Shift {
     ev: @shift_ev + spacing * (F64(max_lag - best) - offset) - pull,
-    error,
-    full_error: max(error, reference.noise_near_edge() * (step * typical_edge_width).sqrt()),
+    uncertainty: Uncertainty { plain, full },
   }
 }
 

@@ -39,8 +39,8 @@ test "a drift is found closely, whatever the foil's ripples and the scan's lengt
 
 test "a noisy reference says how far off its shift may be" {
   shift = standard().align(measure(each(1..30), 0.03, energy => foil(energy + 0.7)))
-  expect (shift.ev - 0.7).abs() < 4.0 * shift.error
-  expect shift.error < 0.15
+  expect (shift.ev - 0.7).abs() < 4.0 * shift.uncertainty.plain
+  expect shift.uncertainty.plain < 0.15
 }
 
 test "a reference that's too far off, or of something else, isn't forced to fit" {

@@ -1,7 +1,7 @@
 // Watches the scans of one spot for a steady change near the edge, which suggests that the beam is
 // altering the sample.
-import ./scan { Band, Curve, band_center, band_count }
-import ./statistics { LineFit, median }
+import ./scan { Band, Curve, band_center, band_count, median_band }
+import ./statistics { LineFit }
 
 // How many standard errors from zero a trend has to be. It's high because every band is tested
 // again after every scan.
@@ -44,9 +44,11 @@ fn history_of(curves: [Curve], band: Int) -> List<Band> {
   var history = curves.map(curve => curve.bands[band])
   if curves.size < 3 { return history }
 
-  doubts = [1, 2].map(at => history[at].full_error() * min(curves[0].noise / curves[at].noise, 1.0))
-  edit first = history[0]
-  first.widening = max(first.widening, min(doubts[0], doubts[1]) / first.error)
+  doubts = [1, 2].map(at => {
+    history[at].uncertainty().full * min(curves[0].noise / curves[at].noise, 1.0)
+  })
+
+  history[0].widen_to(min(doubts[0], doubts[1]))
   history
 }
 
@@ -59,13 +61,7 @@ fn detect_in_band(history: [Band], energy: F64, tolerance: F64) -> Finding? {
   for latest in 2..history.size {
     // The median of three keeps a steady change as it is, and removes one stray scan. So a change
     // only counts once the next scan has confirmed it.
-    three = history[latest - 2..latest + 1]
-    middle = Band {
-      level: median(three.map(band => band.level)),
-      error: median(three.map(band => band.error)),
-      widening: median(three.map(band => band.widening)),
-    }
-
+    middle = median_band(history[latest - 2..latest + 1])
     smoothed.push(middle)
     trend.add(latest - 1, middle)
 
@@ -79,18 +75,18 @@ fn detect_in_band(history: [Band], energy: F64, tolerance: F64) -> Finding? {
   none
 }
 
-// A band's full error is only roughly known. So it has no say in how large a change is, but the
-// change has to stand out from it too.
-data Trend { line: LineFit = LineFit(), wary_line: LineFit = LineFit() }
+// A line through a band's levels, weighted by each grade of their uncertainty.
+data Trend { plain: LineFit = LineFit(), full: LineFit = LineFit() }
 
 fn Trend.add(edit self, position: Int, band: Band) {
-  @line.add(F64(position), band.level, 1.0 / band.error.powi(2))
-  @wary_line.add(F64(position), band.level, 1.0 / band.full_error().powi(2))
+  uncertainty = band.uncertainty()
+  @plain.add(F64(position), band.level, 1.0 / uncertainty.plain.powi(2))
+  @full.add(F64(position), band.level, 1.0 / uncertainty.full.powi(2))
 }
 
-fn Trend.slope(self) -> F64 { @line.slope() }
+fn Trend.slope(self) -> F64 { @plain.slope() }
 
-fn Trend.significance(self) -> F64 { min(significance(@line), significance(@wary_line)) }
+fn Trend.significance(self) -> F64 { min(significance(@plain), significance(@full)) }
 
 fn significance(line: LineFit) -> F64 { line.slope().abs() / line.slope_error() }
 

@@ -1,5 +1,6 @@
 import random
 import ./synthetic { Recipe, Stride, iron, measure_all }
+import ./uncertainty { Uncertainty }
 
 // Each scan's tall peak is lower by this much. Its band sees about four fifths of that.
 fn detect_losses(losses: [F64], noise: F64 = 0.005) -> Finding? {
@@ -50,7 +51,7 @@ test "one stray scan, or a change within the tolerance, isn't damage" {
 test "noise alone isn't damage, even over a long night" {
   var rng = random.new(1)
   for _ in 0..200 {
-    history = List.filled_by(200, _ => Band { level: 0.05 * rng.normal(), error: 0.05 })
+    history = List.filled_by(200, _ => Band(0.05 * rng.normal(), Uncertainty(0.05)))
     expect detect_in_band(history, 0.0, 0.001) is none
   }
 

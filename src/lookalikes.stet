@@ -7,6 +7,7 @@ import ./scan { Band, Curve, band_count }
 import ./series { Scan }
 import ./spots { DamageBySpot, is_damaged }
 import ./statistics { median }
+import ./uncertainty { Uncertainty }
 
 // The scans go by start time.
 pub data Matches {
@@ -110,9 +111,9 @@ fn compare(
 fn without_strays(curves: [Profile], tolerance: F64) -> List<Profile> {
   if curves.size < outliers.min_curves { return copy curves }
 
-  middle = List.filled_by(band_count, at => Band {
-    level: median(curves.map(curve => curve.bands[at].level)),
-    error: median(curves.map(curve => curve.bands[at].full_error())),
+  middle = List.filled_by(band_count, at => {
+    error = median(curves.map(curve => curve.bands[at].uncertainty().full))
+    Band(median(curves.map(curve => curve.bands[at].level)), Uncertainty(error))
   })
 
   agreeing = curves.filter(curve => not differs(curve.bands, middle, tolerance))
@@ -127,16 +128,16 @@ fn average_of(curves: [Profile]) -> List<Band> {
     for curve in curves {
       share = 1.0 / curve.noise.powi(2) / total
       level += share * curve.bands[at].level
-      variance += (share * curve.bands[at].full_error()).powi(2)
+      variance += (share * curve.bands[at].uncertainty().full).powi(2)
     }
 
-    Band { level, error: variance.sqrt() }
+    Band(level, Uncertainty(variance.sqrt()))
   })
 }
 
 fn differs(ours: [Band], theirs: [Band], tolerance: F64) -> Bool {
   for at, band in ours {
-    noise = band.full_error().hypot(theirs[at].full_error())
+    noise = band.uncertainty().full.hypot(theirs[at].uncertainty().full)
     if (band.level - theirs[at].level).abs() > max(tolerance, min_significance * noise) {
       return true
     }

@@ -1,14 +1,13 @@
 // Turns a scan's detector readings into an aligned, normalized curve that's ready to be averaged.
+part band
+
 import bytes { Bytes }
 import ./alignment { Shift, Standard }
 import ./beamtime { Columns, Mode, Sample }
 import ./scan_file { Row }
 import ./spectrum { Pattern, Point, Spectrum, is_near_edge, near_edge_start }
 import ./statistics { around, mean, median }
-
-// The stretch near the edge is cut into bands, each of which is watched for damage.
-pub const band_count = 12
-pub const band_width = 5.0
+import ./uncertainty { Uncertainty }
 
 // A scan's ends may be this many eV from those of the sample's first scan.
 const max_range_difference = 15.0
@@ -21,20 +20,6 @@ const stuck_run = 10
 
 // A compound's edge may rise as late as this many eV above its sample's `edge_ev`.
 const latest_rise = 20.0
-
-// The mean height of the curve in a band, and its standard error.
-pub data Band {
-  level: F64,
-  error: F64,           // going by the noise above the edge
-  widening: F64 = 1.0,  // how many times larger that is with the noise near the edge and below it
-}
-
-pub fn Band.full_error(self) -> F64 { @error * @widening }
-
-fn Band.is_usable(self) -> Bool {
-  is_workable(@level)
-    and [@error, @full_error()].all(error => is_workable(error) and is_workable(1.0 / error))
-}
 
 pub data Curve {
   shift_ev: F64,
@@ -219,36 +204,4 @@ pub fn points_of(rows: [Row], offset_ev: F64, value_of: fn(Row) -> F64?) -> List
       Point { energy, value: none }
     }
   })
-}
-
-pub fn band_center(band: Int) -> F64 { near_edge_start + band_width * (F64(band) + 0.5) }
-
-fn measure_band(signal: Spectrum, shift: Shift, band: Int) -> Band {
-  start = band_center(band) - band_width / 2.0
-  end = start + band_width
-  energies = List.filled_by(20, i => start + band_width * (F64(i) + 0.5) / 20.0)
-  level = mean(energies.map(energy => signal.estimated_at(energy)))
-
-  // Noise reaches the level through the band's own points, the normalization and the alignment.
-  point_count =
-    signal.points.count(point => start <= point.energy < end and point.value is not none)
-  point_error = signal.noise / F64(max(point_count, 1)).sqrt()
-  slope = (signal.estimated_at(end) - signal.estimated_at(start)) / band_width
-  noise_error = point_error.hypot(signal.baseline_error(level)).hypot(slope * shift.error)
-  full_noise_error = (point_error * signal.excess_near)
-    .hypot(signal.full_baseline_error(level))
-    .hypot(slope * shift.full_error)
-
-  // The level is partly a guess where there were glitches, and where drift has brought in the steps
-  // from outside the stretch near the edge, which may be much coarser.
-  guess_error = mean(energies.map(energy => {
-    if is_near_edge(energy - shift.ev) {
-      signal.bridge_error(energy)
-    } else {
-      signal.gap_error(energy)
-    }
-  }))
-
-  error = noise_error.hypot(guess_error)
-  Band { level, error, widening: full_noise_error.hypot(guess_error) / error }
 }

@@ -28,7 +28,10 @@ test "a band's error is an honest measure of its scatter" {
   truth = first().curve.bands
   scores = List.filled_by(40, seed => {
     bands = measure_later(Recipe { seed: seed + 1, noise: 0.02 }.rows()).bands
-    List.filled_by(band_count, at => (bands[at].level - truth[at].level) / bands[at].error)
+    List.filled_by(
+      band_count,
+      at => (bands[at].level - truth[at].level) / bands[at].uncertainty().plain,
+    )
   })
 
   for at in 0..band_count {

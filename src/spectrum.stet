@@ -3,6 +3,7 @@
 import ./statistics {
   LineFit, around, bend, calm_noise, median, min_calm_values, misfit, point_noise,
 }
+import ./uncertainty { Uncertainty }
 
 // The stretch around the edge, where chemical changes show. Lines are fitted outside it.
 pub const near_edge_start = -20.0
@@ -60,18 +61,15 @@ pub type Spectrum {
   pub readonly points: List<Point>,  // in order of rising energy
   pub readonly noise: F64,  // of one point, as a share of the edge step
   pub readonly kink: F64,  // how much steeper the background that it lost is above the edge
-  error_below: F64,  // of the line that's fitted below the edge, where it meets the edge
-  error_above: F64,
+  excess: Excess,
 
-  // How many times noisier it is below the edge, and near it, than above it.
-  excess_below: F64,
-  pub readonly excess_near: F64,
-
-  // How far an earlier curve's noise may have moved each line, in a scan that matched only part of
-  // it.
-  doubt_below: F64 = 0.0,
-  doubt_above: F64 = 0.0,
+  // Of the line that's fitted on each side of the edge, where it meets the edge.
+  line_below: Uncertainty,
+  line_above: Uncertainty,
 }
+
+// How many times noisier a curve is below the edge, and near it, than above it.
+data Excess { below: F64, near: F64 }
 
 pub fn is_near_edge(energy: F64) -> Bool { near_edge_start <= energy <= near_edge_end }
 
@@ -92,19 +90,24 @@ pub fn Spectrum.new(take points: List<Point>) -> Spectrum {
   }
 
   scaled_noise = max(noise / step, min_noise)
-  (excess_below, excess_near) = noise_excesses(points, scaled_noise)
-  set_aside_slope_spikes(edit points, scaled_noise * excess_near)
+  excess = excess_noise(points, scaled_noise)
+  set_aside_slope_spikes(edit points, scaled_noise * excess.near)
   check_glitches(points)
 
   Spectrum {
     points,
     noise: scaled_noise,
     kink: lines.kink() / step,
-    error_below: lines.error_below / step,
-    error_above: lines.error_above / step,
-    excess_below,
-    excess_near,
+    excess,
+    line_below: graded(lines.error_below / step, excess.below),
+    line_above: graded(lines.error_above / step, excess.near),
   }
+}
+
+// `error` goes by the noise above the edge. The full grade has the excess noise where it arises,
+// and any further `doubt`.
+fn graded(error: F64, excess: F64, doubt: F64 = 0.0) -> Uncertainty {
+  Uncertainty { plain: error, full: (error * excess).hypot(doubt) }
 }
 
 // Ripples pull on the lines, so the scale depends on just which energies they're fitted at, and one
@@ -139,13 +142,15 @@ pub fn Spectrum.scale_like(edit self, earlier: Pattern) {
   // Whatever has moved the earlier curve's lines from 0 and 1 may be its noise, up to their errors.
   borrowed_below = min(wanted.below.value_at(0.0).abs(), wanted.error_below)
   borrowed_above = min((wanted.above.value_at(0.0) - 1.0).abs(), wanted.error_above)
-  @error_below = (max(@error_below, lines.error_below) * gain).hypot(borrowed_below)
-  @error_above = (max(@error_above, lines.error_above) * gain).hypot(borrowed_above)
+  error_below = (max(@line_below.plain, lines.error_below) * gain).hypot(borrowed_below)
+  error_above = (max(@line_above.plain, lines.error_above) * gain).hypot(borrowed_above)
 
-  // Ripples may also have happened to cancel that noise.
-  whole = fit_lines(earlier.points, earlier.noise) else return
-  @doubt_below = max(wanted.error_below.powi(2) - whole.error_below.powi(2), 0.0).sqrt()
-  @doubt_above = max(wanted.error_above.powi(2) - whole.error_above.powi(2), 0.0).sqrt()
+  // Ripples may also have happened to cancel that noise, if only part of that curve was matched.
+  whole = fit_lines(earlier.points, earlier.noise) else wanted
+  doubt_below = max(wanted.error_below.powi(2) - whole.error_below.powi(2), 0.0).sqrt()
+  doubt_above = max(wanted.error_above.powi(2) - whole.error_above.powi(2), 0.0).sqrt()
+  @line_below = graded(error_below, @excess.below, doubt_below)
+  @line_above = graded(error_above, @excess.near, doubt_above)
 }
 
 // The straight lines on each side of the edge, and their errors where they meet it.
@@ -201,9 +206,9 @@ pub fn noise_above_edge(points: [Point], trusted: F64) -> F64 {
   point_noise(above.filter_map(point => point.value), trusted)
 }
 
-// Many scans count for longer above the edge, where their noise is measured. Returns how many times
-// that noise they have below the edge, and in the noisier half of the stretch near it.
-fn noise_excesses(points: [Point], noise: F64) -> (F64, F64) {
+// Many scans count for longer above the edge, where their `noise` is measured. Near the edge,
+// this goes by the noisier half of that stretch.
+fn excess_noise(points: [Point], noise: F64) -> Excess {
   good = points.filter(point => point.value is not none)
   values = good.filter_map(point => point.value)
   start = good.count(point => point.energy < near_edge_start)
@@ -221,14 +226,14 @@ fn noise_excesses(points: [Point], noise: F64) -> (F64, F64) {
   )
 
   upper = calm_noise(values[middle..].first_items(max(end - middle, min_noise_points)))
-  (excess_of(max(below, lower), noise), excess_of(max(lower, upper), noise))
+  Excess { below: excess_of(max(below, lower), noise), near: excess_of(max(lower, upper), noise) }
 }
 
 fn excess_of(local_noise: F64, noise: F64) -> F64 {
   if local_noise > min_noise_excess * noise { local_noise / noise } else { 1.0 }
 }
 
-pub fn Spectrum.noise_near_edge(self) -> F64 { @noise * @excess_near }
+pub fn Spectrum.noise_near_edge(self) -> F64 { @noise * @excess.near }
 
 // A spike is a point, or two in a row, that stands far from its neighbors. Where the curve itself
 // is changing quickly it has to stand farther, so that the edge and real peaks are kept.
@@ -294,15 +299,13 @@ fn readings_of(points: [Point]) -> List<(F64, F64)> {
 }
 
 // How far noise in the fitted lines may have moved a point near the edge that has this value.
-pub fn Spectrum.baseline_error(self, value: F64) -> F64 {
-  ((1.0 - value) * @error_below).hypot(value * @error_above)
+pub fn Spectrum.baseline_uncertainty(self, value: F64) -> Uncertainty {
+  @line_below.times(1.0 - value).plus(@line_above.times(value))
 }
 
-// The same, with any further noise in the points nearest the edge, and in the earlier curve.
-pub fn Spectrum.full_baseline_error(self, value: F64) -> F64 {
-  below = (@error_below * @excess_below).hypot(@doubt_below)
-  above = (@error_above * @excess_near).hypot(@doubt_above)
-  ((1.0 - value) * below).hypot(value * above)
+// How far their own noise may have moved the mean of this many points near the edge.
+pub fn Spectrum.uncertainty_of_mean(self, point_count: Int) -> Uncertainty {
+  graded(@noise / F64(point_count).sqrt(), @excess.near)
 }
 
 pub fn Spectrum.glitch_count(self) -> Size { @points.count(point => point.value is none) }

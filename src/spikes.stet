@@ -82,7 +82,7 @@ fn remove(spike: Spike, energies: [F64], edit curve: Curve) {
   end = energies[min(spike.at + 1, energies.size - 1)]
   for at, edit band in curve.bands {
     if start - band_width / 2.0 < band_center(at) < end + band_width / 2.0 {
-      band.error = band.error.hypot(spike.height * (end - start) / 2.0 / band_width)
+      band.add_error(spike.height * (end - start) / 2.0 / band_width)
     }
   }
 }
