@@ -2,7 +2,8 @@
 // that of an earlier scan.
 import bytes { Bytes }
 import math
-import ./spectrum { Spectrum, is_near_edge, near_edge_end, near_edge_start }
+import ./points { is_near_edge, near_edge_end, near_edge_start }
+import ./spectrum { Spectrum }
 import ./statistics { mean, point_noise, root_mean_square }
 import ./uncertainty { Uncertainty }
 

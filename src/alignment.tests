@@ -1,5 +1,5 @@
 import random
-import ./spectrum { Point }
+import ./points { Point }
 import ./synthetic { Ripples, Steps, absorption, energies, foil }
 
 fn measure(seed: Int, noise: F64, shape: fn(F64) -> F64) -> Spectrum {

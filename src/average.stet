@@ -1,7 +1,7 @@
 // Averages a sample's curves, and estimates how much noise is left.
 import bytes { Bytes }
+import ./points { near_edge_end }
 import ./scan { Curve }
-import ./spectrum { near_edge_end }
 import ./statistics { mean, root_mean_square }
 
 // The energy is in eV above the edge.

@@ -12,7 +12,7 @@ pub fn curves_of(energies: [F64], scans: [Scan]) -> List<Curve> {
   claim result.size == scans.size
   claim every at, scan in scans { spikes.is_cut_from(result[at], scan.curve) }
 
-  spikes.set_aside(energies, scans.map(scan => scan.curve))
+  spikes.set_aside_by_other_scans(energies, scans.map(scan => scan.curve))
 }
 
 // The voters that stand apart from the rest of them by more than `allowance`.

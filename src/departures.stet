@@ -1,8 +1,10 @@
 // Finds the channels of one scan whose scaled curves stand far from the others', as when a
 // diffraction peak falls on one. Their spectra all have the same energies.
 import math
+import ./noise { min_noise, noise_above_edge }
 import ./outliers { Departure }
-import ./spectrum { Point, Spectrum, is_near_edge, min_noise, near_edge_end, noise_above_edge }
+import ./points { Point, is_near_edge, near_edge_end }
+import ./spectrum { Spectrum }
 import ./statistics { median, point_noise }
 
 // A lone spike is this many times a point's noise, and this many times its neighbors.

@@ -1,7 +1,7 @@
 // Finds whole scans that went wrong, as when a shutter stuck or the beam jumped, by comparing each
 // with the median of them all.
+import ./points { is_near_edge, near_edge_end, near_edge_start }
 import ./scan { Curve }
-import ./spectrum { is_near_edge, near_edge_end, near_edge_start }
 import ./statistics { around, bend, mean, median, root_mean_square }
 
 // With fewer curves than this, there's no telling which one is wrong.

@@ -4,8 +4,9 @@ part band
 import bytes { Bytes }
 import ./alignment { Shift, Standard }
 import ./beamtime { Columns, Mode, Sample }
+import ./points { Point, is_near_edge, near_edge_start }
 import ./scan_file { Row }
-import ./spectrum { Pattern, Point, Spectrum, is_near_edge, near_edge_start }
+import ./spectrum { Pattern, Spectrum }
 import ./statistics { around, mean, median }
 import ./uncertainty { Uncertainty }
 

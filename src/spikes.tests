@@ -12,7 +12,7 @@ fn losses(added: fn(Int) -> List<F64>) -> List<Int> {
     }
   }
 
-  kept = set_aside(energies, curves)
+  kept = set_aside_by_other_scans(energies, curves)
   List.filled_by(5, at => {
     kept[at].values.count(value => value is none) - whole[at].values.count(value => value is none)
   })

@@ -3,8 +3,8 @@
 import ./comparison { OddScans, curves_of, find_odd }
 import ./damage as beam_damage
 import ./outliers
+import ./points { is_near_edge }
 import ./series { Damage, Scan, is_in_order }
-import ./spectrum { is_near_edge }
 
 pub type DamageBySpot = Map<Text, Damage>
 
