@@ -1,4 +1,6 @@
 // Everything that's saved between runs, and how a run's files are folded into it.
+part standards
+
 import bytes { Bytes }
 import sha256
 import ./alignment { Standard }
@@ -42,22 +44,18 @@ pub RefusalV1 is Bytes
 // A sample's curves only mean something with the settings that they were measured by.
 data Setup { edge_ev: F64, mode: Mode }
 
-// The samples at one edge share a standard, so that their curves can be compared. If it's noisy, a
-// quieter one may follow it.
-data Foil { edge_ev: F64, standard: Standard }
-
 pub type Logbook {
   pub readonly series: Map<Text, Series> = Map(),
   pub readonly refusals: List<Refusal> = [],
   setups: Map<Text, Setup> = Map(),
-  foils: List<Foil> = [],
+  foils: List<Foil> = [],                     // each edge's standards, oldest first
   taken_files: Set<(Text, Digest)> = Set(),   // by name and contents
   taken_readings: Map<Digest, Text> = Map(),  // the file that each came from
 
   // Every set of names that a scan was measured by. Earlier releases only had the default.
   used_columns: List<Columns> = [Columns {}],
 
-  // The one that each sample's latest scan was lined up with. Earlier releases didn't save it.
+  // Each sample's own standard. standards.stet says how it and `foils` are used.
   standards: Map<Text, Standard> = Map(),
 }
   // No sample ever loses its series, nor a series its scans or its damage.
@@ -175,14 +173,12 @@ pub fn Logbook.new() -> Logbook { Logbook { used_columns: [] } }
 
 // Whether the parts of a logbook that was read from a file fit together.
 pub fn Logbook.is_usable(self) -> Bool {
-  @foils.all(foil => foil.standard.is_usable())
-    and @standards.all((name, standard) => @series.has(name) and standard.is_usable())
-    and @series.all((name, series) => {
-      @setups.has(name)
-        and not series.energies.is_empty()
-        and not series.scans.is_empty()
-        and series.scans.all(scan => scan.curve.is_usable(series.energies.size))
-    })
+  @has_usable_standards() and @series.all((name, series) => {
+    @setups.has(name)
+      and not series.energies.is_empty()
+      and not series.scans.is_empty()
+      and series.scans.all(scan => scan.curve.is_usable(series.energies.size))
+  })
 }
 
 // The edge that a sample's saved energies are counted from. The sample has to have a series.
@@ -463,17 +459,6 @@ fn Logbook.has_scan(self, label: Label) -> Bool {
     and series.scans.any(each => each.started == label.started)
 }
 
-fn Logbook.latest_standard(self, edge_ev: F64) -> Standard? {
-  @foils.last_where(foil => foil.edge_ev == edge_ev)?.standard
-}
-
-// A sample keeps its standard, since a change would move its later scans and not its earlier ones.
-fn Logbook.standard_for(self, sample: Sample) -> Standard? {
-  if not @series.has(sample.name) { return @latest_standard(sample.edge_ev) }
-  if @standards.get(sample.name) is some(own) { return own }
-  @foils.first_where(foil => foil.edge_ev == sample.edge_ev)?.standard
-}
-
 // Adds the scan to its sample's series, or says why not.
 fn Logbook.take_in(edit self, beamtime: Beamtime, arrival: Arrival) -> Refusal? {
   claim changes_only(beamtime.samples, old @series, @series)
@@ -516,11 +501,7 @@ fn Logbook.take_in(edit self, beamtime: Beamtime, arrival: Arrival) -> Refusal? 
     return Refusal { file, reason, label: none }
   }
 
-  if measured.standard != standard and standard == @latest_standard(sample.edge_ev) {
-    @foils.push(Foil { edge_ev: sample.edge_ev, standard: measured.standard })
-  }
-
-  @standards[sample.name] = measured.standard
+  @keep_standard(sample, offered: standard, used: measured.standard)
   @setups[sample.name] = setup_of(sample)
   @taken_files.add((file, digest))
   for fingerprint in readings.fingerprints { @taken_readings[fingerprint] = file }
