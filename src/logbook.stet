@@ -89,7 +89,11 @@ pub Logbook is Bytes { is_saved = true }
 pub data SetupChanged { sample: Text }
 
 // A finished scan that hasn't been measured yet.
-data Arrival { file: Text, digest: Digest, label: Label, readings: Readings }
+data Arrival { file: Text, digest: Digest, label: Label, contents: Contents }
+
+type Contents =
+  | readings(Readings)
+  | repeat(of_file: Text)  // shown by earlier names for the columns, so today's may not read it
 
 // What one run found in the folder of scans.
 pub type Delivery {
@@ -141,10 +145,8 @@ pub fn Delivery.add(edit self, beamtime: Beamtime, logbook: Logbook, file: Str, 
   label = parsed.label() catch problem { return @add_unreadable(file, problem.message()) }
   sample = beamtime.sample(label.sample)
 
-  // A repeat needs no rows, since its fingerprint gets it refused.
-  if logbook.taken_by_other_names(parsed, sample, beamtime) is some(fingerprint) {
-    readings = Readings { fingerprints: [fingerprint] }
-    return @arrivals.push(Arrival { file, digest, label, readings })
+  if logbook.taken_by_other_names(parsed, sample, beamtime) is some(first) {
+    return @arrivals.push(Arrival { file, digest, label, contents: :repeat(first) })
   }
 
   readings = Readings(parsed, sample, beamtime) catch problem {
@@ -152,21 +154,30 @@ pub fn Delivery.add(edit self, beamtime: Beamtime, logbook: Logbook, file: Str, 
     return @refusals.push(Refusal { file, reason: problem.message(), label, is_unfinished })
   }
 
-  @arrivals.push(Arrival { file, digest, label, readings })
+  @arrivals.push(Arrival { file, digest, label, contents: :readings(readings) })
 }
 
 // A copy of a scan that was measured before `columns` changed is only recognized by the names of
-// that time. Returns the fingerprint that shows it.
+// that time. Returns the file that it was taken from.
 fn Logbook.taken_by_other_names(
   self,
   file: ScanFile,
   sample: Sample?,
   beamtime: Beamtime,
-) -> Digest? {
-  @used_columns
+) -> Text? {
+  fingerprints = @used_columns
     .filter(names => names != beamtime.columns)
     .flat_map(names => fingerprints_by(names, file, sample, beamtime.skip_channels))
-    .first_where(fingerprint => @taken_readings.has(fingerprint))
+  @taken_from(fingerprints)
+}
+
+// The file that readings with one of these fingerprints were taken from.
+fn Logbook.taken_from(self, fingerprints: [Digest]) -> Text? {
+  @taken_readings[try fingerprints.first_where(fingerprint => @taken_readings.has(fingerprint))]
+}
+
+fn refuse_repeat(file: Str, first: Str) -> Refusal {
+  Refusal { file, reason: "its readings were already taken from {first}", label: none }
 }
 
 pub fn Logbook.new() -> Logbook { Logbook { used_columns: [] } }
@@ -470,11 +481,13 @@ fn Logbook.take_in(edit self, beamtime: Beamtime, arrival: Arrival) -> Refusal? 
       == scans_from(name, old @series) + Int(result is none and name == arrival.file)
   }
 
-  Arrival { file, digest, label, readings } = arrival
-  for fingerprint in readings.fingerprints {
-    first = @taken_readings.get(fingerprint) else continue
-    return Refusal { file, reason: "its readings were already taken from {first}", label: none }
+  Arrival { file, digest, label, contents } = arrival
+  readings = match contents {
+    :readings(found) => found
+    :repeat(first) => return refuse_repeat(file, first)
   }
+
+  if @taken_from(readings.fingerprints) is some(first) { return refuse_repeat(file, first) }
 
   sample = beamtime.sample(label.sample)
     else return Refusal { file, reason: unlisted_reason(label.sample), label }

@@ -11,7 +11,7 @@ pub type Digest = [u8; 32]
 
 pub data Readings {
   fingerprints: List<Digest>,  // A scan that shares one of these has the same readings.
-  rows: List<Row> = [],
+  rows: List<Row>,
   verdicts: List<Verdict> = [],
   channel_fault: scan.Problem? = none,  // why the channels couldn't be summed
 }
