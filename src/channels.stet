@@ -75,9 +75,11 @@ pub fn sum(rows: [Row], channels: [Channel], sample: Sample, skipped: [ChannelNu
     }
   }
 
-  // A misread energy could overflow the fits that follow.
+  // These faults spoil every channel, and a misread energy could overflow the fits that follow. The
+  // rows have no fluorescence to check until it's summed, so each channel is checked by itself.
   lit = scan.mark_beam_dips(rows)
-  scan.check_readings(lit, sample, is_fluorescence: false)
+  scan.check_energy_steps(lit)
+  scan.check_transmission(lit, sample)
 
   var conditions = List<Condition>()
   for channel in channels {

@@ -89,7 +89,9 @@ pub fn measure(
   channel_fault: Problem? = none,
 ) -> Measurement {
   rows = mark_beam_dips(raw_rows)
-  check_readings(rows, sample, sample.mode is :fluorescence and channel_fault is none)
+  check_energy_steps(rows)
+  if sample.mode is :fluorescence and channel_fault is none { check_fluorescence(rows, sample) }
+  check_transmission(rows, sample)
 
   reference = read_channel(
     rows,
@@ -133,16 +135,21 @@ pub fn measure(
   Measurement { curve, standard, energies }
 }
 
-pub fn check_readings(rows: [Row], sample: Sample, is_fluorescence: Bool) {
+pub fn check_energy_steps(rows: [Row]) {
   for at in 1..rows.size {
     if rows[at].energy - rows[at - 1].energy > max_energy_step { fail Problem.energy_gap }
   }
+}
 
-  if is_fluorescence and rows.any(row => row.fluorescence is none) { fail Problem.no_fluorescence }
+fn check_fluorescence(rows: [Row], sample: Sample) {
+  if rows.any(row => row.fluorescence is none) { fail Problem.no_fluorescence }
+  if is_stuck(rows, sample, row => row.fluorescence) { fail Problem.stuck_detector }
+}
 
+// A scan needs the detectors on each side of the foil in either mode, for its reference.
+pub fn check_transmission(rows: [Row], sample: Sample) {
   if is_stuck(rows, sample, row => row.transmitted)
-      or is_stuck(rows, sample, row => row.reference)
-      or (is_fluorescence and is_stuck(rows, sample, row => row.fluorescence)) {
+      or is_stuck(rows, sample, row => row.reference) {
     fail Problem.stuck_detector
   }
 }

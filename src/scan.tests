@@ -1,6 +1,6 @@
 import random
 import ./statistics { root_mean_square }
-import ./synthetic { Recipe, Ripples, Steps, iron }
+import ./synthetic { Recipe, Ripples, Steps, glowing, iron }
 
 fn first() -> Measurement {
   measure(Recipe { seed: 0, noise: 0.0 }.rows(), iron(), none, none)
@@ -79,6 +79,12 @@ test "an unusable scan is refused with its reason" {
     ..iron(),
     mode: :fluorescence,
   }) fails :no_fluorescence
+}
+
+test "a leap in energy is named before a missing column, and that before a stuck detector" {
+  rows = Recipe { seed: 1 }.rows().map(row => Row { ..row, transmitted: 9.0, fluorescence: none })
+  expect measure_later(rows, glowing()) fails :no_fluorescence
+  expect measure_later([Row { ..rows[0], energy: 0.0 }] + rows[1..], glowing()) fails :energy_gap
 }
 
 type Position = Int where 0 <= it < 300
