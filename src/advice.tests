@@ -7,7 +7,7 @@ type UpToAnHour = Int where 0 <= it <= 60
 type Kind = missed | garbled | sound | quiet | damaged | jumpy | unfinished | cut_header | no_spot
 
 // A file that turns up in scans/. Files with the same sample and minute are copies of one scan.
-data Drop {
+data NewFile {
   kind: Kind,
   minute: Minute,
   is_rust: Bool = false,
@@ -16,11 +16,11 @@ data Drop {
   is_in_drop_scans: Bool = false,
 }
 
-fn Drop.sample(self) -> Text {
+fn NewFile.sample(self) -> Text {
   if @is_rust { "rust" } else { "iron" }
 }
 
-fn Drop.text(self) -> Text {
+fn NewFile.text(self) -> Text {
   seed = 2 * @minute + if @is_rust { 1 } else { 0 }
   recipe = match @kind {
     :missed => missed(seed)
@@ -46,13 +46,13 @@ fn visit_of(take samples: List<Sample>) -> Beamtime {
 
 fn two_samples() -> List<Sample> { [iron(), Sample { ..iron(), name: "rust" }] }
 
-fn logbook_after(drops: [Drop]) -> Logbook {
+fn logbook_after(new_files: [NewFile]) -> Logbook {
   var logbook = Logbook(), beamtime = visit_of(two_samples())
-  for last, drop in drops {
-    if drop.is_in_drop_scans { beamtime.drop_scans.push("{last}") }
-    if not drop.ends_run and last < drops.size - 1 { continue }
+  for last, new_file in new_files {
+    if new_file.is_in_drop_scans { beamtime.drop_scans.push("{last}") }
+    if not new_file.ends_run and last < new_files.size - 1 { continue }
     var delivery = Delivery()
-    for at, each in drops[..last + 1] { delivery.add(beamtime, logbook, "{at}", each.text()) }
+    for at, each in new_files[..last + 1] { delivery.add(beamtime, logbook, "{at}", each.text()) }
 
     _ = logbook.fold_in(beamtime, delivery)
   }
@@ -63,7 +63,7 @@ fn logbook_after(drops: [Drop]) -> Logbook {
 // Returns a letter for each of the sample's finished scans, oldest first: a if it was averaged, d
 // if it was rejected for beam damage, and r if it was rejected for anything else. A dropped scan
 // has none.
-fn model_history(sample: Str, drops: [Drop], logbook: Logbook) -> Text {
+fn model_history(sample: Str, new_files: [NewFile], logbook: Logbook) -> Text {
   var history = ""
   for minute in 0..=5 {
     started = Moment.from_seconds(1_800_000_000) + 1m * minute
@@ -75,10 +75,10 @@ fn model_history(sample: Str, drops: [Drop], logbook: Logbook) -> Text {
         :odd(_) | :lookalike(_) => "r"
         :dropped => ""
       })
-    } else if drops.any(drop => {
-      drop.sample() == sample
-        and drop.minute == minute
-        and drop.kind is not :unfinished | :cut_header | :no_spot
+    } else if new_files.any(new_file => {
+      new_file.sample() == sample
+        and new_file.minute == minute
+        and new_file.kind is not :unfinished | :cut_header | :no_spot
     }) {
       history.add("r")
     }
@@ -87,16 +87,16 @@ fn model_history(sample: Str, drops: [Drop], logbook: Logbook) -> Text {
   history
 }
 
-fn check_advice(drops: [Drop], minutes: Minutes, mounted: Str) {
-  logbook = logbook_after(drops)
+fn check_advice(new_files: [NewFile], minutes: Minutes, mounted: Str) {
+  logbook = logbook_after(new_files)
   short = two_samples().filter(sample => {
     (logbook.series.get(sample.name)?.average?.noise else 1.0) > sample.target_noise
-      or model_history(sample.name, drops, logbook).count("a") < 3
+      or model_history(sample.name, new_files, logbook).count("a") < 3
   })
 
   held = short
     .map(sample => sample.name)
-    .filter(name => model_history(name, drops, logbook).ends_with("rrr"))
+    .filter(name => model_history(name, new_files, logbook).ends_with("rrr"))
 
   // The plan is the one that there'd be if the held samples weren't there at all.
   advised = advise(visit_of(two_samples()), logbook, minutes, mounted)
@@ -115,23 +115,23 @@ fn check_advice(drops: [Drop], minutes: Minutes, mounted: Str) {
   }
 }
 
-fn iron_misses(minutes: [Minute]) -> List<Drop> {
-  minutes.map(minute => Drop { kind: :missed, minute })
+fn iron_misses(minutes: [Minute]) -> List<NewFile> {
+  minutes.map(minute => NewFile { kind: :missed, minute })
 }
 
 test "after two rejected scans, only a third puts a sample on hold" {
-  drop = Drop { kind: each(Kind.all), minute: each(0, 3, 4), is_moved: each(false, true) }
-  check_advice(iron_misses([1, 3]) + [drop], 60, "iron")
+  new_file = NewFile { kind: each(Kind.all), minute: each(0, 3, 4), is_moved: each(false, true) }
+  check_advice(iron_misses([1, 3]) + [new_file], 60, "iron")
 }
 
 test "a dropped scan neither counts toward a hold nor lifts one, and nor does a broken copy of it" {
-  dropped = Drop { kind: :sound, minute: each(0, 2, 5), is_in_drop_scans: true }
-  copies: List<Drop> = each([], [Drop { ..dropped, kind: :garbled }])
+  dropped = NewFile { kind: :sound, minute: each(0, 2, 5), is_in_drop_scans: true }
+  copies: List<NewFile> = each([], [NewFile { ..dropped, kind: :garbled }])
   for misses in 2..=3 {
-    drops = iron_misses([1, 3, 4]).first_items(misses) + [dropped] + copies
-    advised = advise(visit_of(two_samples()), logbook_after(drops), 60, none)
+    new_files = iron_misses([1, 3, 4]).first_items(misses) + [dropped] + copies
+    advised = advise(visit_of(two_samples()), logbook_after(new_files), 60, none)
     expect (advised.to_check == "iron") == (misses == 3)
-    check_advice(drops, 60, "iron")
+    check_advice(new_files, 60, "iron")
   }
 }
 
@@ -141,15 +141,15 @@ test "a hold outlives the rejected files" {
   expect advise(visit_of(two_samples()), logbook, 60, none).to_check == "iron"
 }
 
-type Drops = List<Drop> where it.size <= 6
+type NewFiles = List<NewFile> where it.size <= 6
 
 // Few drawn visits would have a hold by chance, so each begins with one.
 test "whatever files follow, a sample is held just while its latest scans are rejected" (
-  drops: Drops,
+  new_files: NewFiles,
   minutes: UpToAnHour,
 ) {
   for mounted in ["iron", "rust"] {
-    check_advice(iron_misses([1, 2, 4]) + drops, minutes, mounted)
+    check_advice(iron_misses([1, 2, 4]) + new_files, minutes, mounted)
   }
 }
 

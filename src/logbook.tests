@@ -218,10 +218,10 @@ test "curves that were measured in different ways aren't mixed" {
 
 type Minute = Int where 0 <= it <= 4
 type Kind = sound | damaged | jumpy | unfinished | unknown_sample | junk
-data Drop { kind: Kind, minute: Minute, ends_run: Bool }
-type Drops = List<Drop> where it.size <= 8
+data NewFile { kind: Kind, minute: Minute, ends_run: Bool }
+type NewFiles = List<NewFile> where it.size <= 8
 
-fn Drop.text(self) -> Text {
+fn NewFile.text(self) -> Text {
   recipe = Recipe { seed: @minute }
   match @kind {
     :sound => recipe.file("iron", "A", @minute)
@@ -233,11 +233,11 @@ fn Drop.text(self) -> Text {
   }
 }
 
-test "however files arrive, each is accounted for exactly once" (drops: Drops) {
+test "however files arrive, each is accounted for exactly once" (new_files: NewFiles) {
   var logbook = Logbook(), files = List<(Text, Text)>()
-  for at, drop in drops {
-    files.push(("{at}", drop.text()))
-    if drop.ends_run { _ = logbook.run(files) }
+  for at, new_file in new_files {
+    files.push(("{at}", new_file.text()))
+    if new_file.ends_run { _ = logbook.run(files) }
   }
 
   _ = logbook.run(files)
@@ -247,7 +247,7 @@ test "however files arrive, each is accounted for exactly once" (drops: Drops) {
 }
 
 type Slot = Int where 0 <= it <= 2
-type Edit = write(Slot, Drop) | remove(Slot) | copy_to(Slot, Slot)
+type Edit = write(Slot, NewFile) | remove(Slot) | copy_to(Slot, Slot)
 type Edits = List<Edit> where it.size <= 8
 
 test "however files are overwritten, copied or removed, no scan is lost or counted twice" (
@@ -256,9 +256,9 @@ test "however files are overwritten, copied or removed, no scan is lost or count
   var logbook = Logbook(), folder = Map<Text, Text>(), new_count = 0, sound_minutes = Set<Minute>()
   for change in edits {
     match change {
-      :write(slot, drop) => {
-        folder["{slot}"] = drop.text()
-        if drop.kind is :sound | :damaged { sound_minutes.add(drop.minute) }
+      :write(slot, new_file) => {
+        folder["{slot}"] = new_file.text()
+        if new_file.kind is :sound | :damaged { sound_minutes.add(new_file.minute) }
       }
       :remove(slot) => _ = folder.swap_remove("{slot}")
       :copy_to(from, to) => if folder.get("{from}") is some(text) { folder["{to}"] = text }

@@ -705,7 +705,7 @@ test "a jump in a spot's first scan isn't beam damage" with scenarios {
   })
 }
 
-test "a spot is to be checked when its first scan is dropped for later ones" with scenarios {
+test "a spot is to be checked when its first scan is outvoted by later ones" with scenarios {
   with_visit(() => {
     finish_scan("iron", "A", 0, Recipe { seed: 0 })
     for at in 1..5 { finish_scan("iron", "A", at, Recipe { seed: at, jump: 0.2 }) }

@@ -140,13 +140,13 @@ fn visit_line(visit: Visit, is_change: Bool, logbook: Logbook) -> Text {
   "{line}, for noise near {three_digits(noise)}"
 }
 
+fn hold_line(need: Need) -> Text {
+  "  {printable(need.sample)} is on hold, as its last {rejections_for_hold} scans were "
+    + "rejected. One good scan lifts the hold."
+}
+
 // Returns none if the plan has all the scans that the sample wants.
 fn shortfall_line(need: Need, visits: [Visit]) -> Text? {
-  if need.is_on_hold {
-    return "  {printable(need.sample)} is on hold, as its last {rejections_for_hold} scans were "
-      + "rejected. One good scan lifts the hold."
-  }
-
   planned = visits.filter(visit => visit.need.sample == need.sample).sum(visit => visit.scans)
   if planned == need.scans_wanted { return none }
   lack = if need.moves_for(planned + 1) is none { "fresh spots" } else { "time" }
@@ -182,7 +182,13 @@ pub fn plan(advice: Advice, logbook: Logbook, minutes: Minutes) -> Text {
   var lines: List<Text> = [plan_heading(advice.plan, minutes)]
   if advice.plan.stay is some(visit) { lines.push(visit_line(visit, false, logbook)) }
   for visit in advice.plan.changes { lines.push(visit_line(visit, true, logbook)) }
-  lines.append(advice.needs.filter_map(need => shortfall_line(need, visits)))
+  for need in advice.needs {
+    if need.is_on_hold {
+      lines.push(hold_line(need))
+    } else if shortfall_line(need, visits) is some(line) {
+      lines.push(line)
+    }
+  }
 
   var steps = List<Text>()
   if advice.name_to_check is some(name) { steps.push("check the name {printable(name)}") }

@@ -244,7 +244,7 @@ test "spots to check follow the damage, oldest first" {
   expect check_warnings(shots) == 2
 }
 
-test "a spot's first scan is never dropped for later ones without a warning" (shots: Shots) {
+test "a spot's first scan is never outvoted by later ones without a warning" (shots: Shots) {
   _ = check_warnings(shots)
   _ = check_warnings([Shot { spot: :c, shape: :changed }] + shots)
 }

@@ -93,7 +93,7 @@ pub fn measure(
   if sample.mode is :fluorescence and channel_fault is none { check_fluorescence(rows, sample) }
   check_transmission(rows, sample)
 
-  reference = read_channel(
+  reference = read_spectrum(
     rows,
     -sample.edge_ev,
     row => absorbance(row.transmitted, row.reference),
@@ -111,7 +111,7 @@ pub fn measure(
   shift = standard.align(reference) catch problem { fail Problem.alignment(problem) }
   if channel_fault is some(problem) { fail problem }
 
-  var signal = read_channel(
+  var signal = read_spectrum(
     rows,
     shift.ev - sample.edge_ev,
     row => absorption(row, sample.mode),
@@ -198,7 +198,7 @@ pub fn mark_beam_dips(rows: [Row]) -> List<Row> {
   })
 }
 
-fn read_channel(rows: [Row], offset_ev: F64, value_of: fn(Row) -> F64?) -> Spectrum {
+fn read_spectrum(rows: [Row], offset_ev: F64, value_of: fn(Row) -> F64?) -> Spectrum {
   Spectrum(points_of(rows, offset_ev, value_of))
 }
 
