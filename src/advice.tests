@@ -1,4 +1,4 @@
-import ./logbook { Delivery }
+import ./logbook { File, beamtime_of, logbook_after, run, two_samples }
 import ./report
 import ./synthetic { Recipe, iron, missed }
 
@@ -40,21 +40,13 @@ fn NewFile.text(self) -> Text {
   }
 }
 
-fn visit_of(take samples: List<Sample>) -> Beamtime {
-  Beamtime { sample_change_seconds: 600, spot_move_seconds: 60, samples }
-}
-
-fn two_samples() -> List<Sample> { [iron(), Sample { ..iron(), name: "rust" }] }
-
-fn logbook_after(new_files: [NewFile]) -> Logbook {
-  var logbook = Logbook(), beamtime = visit_of(two_samples())
-  for last, new_file in new_files {
-    if new_file.is_in_drop_scans { beamtime.drop_scans.push("{last}") }
-    if not new_file.ends_run and last < new_files.size - 1 { continue }
-    var delivery = Delivery()
-    for at, each in new_files[..last + 1] { delivery.add(beamtime, logbook, "{at}", each.text()) }
-
-    _ = logbook.fold_in(beamtime, delivery)
+// There's a run after each file that ends one, and after the last.
+fn after_runs(new_files: [NewFile]) -> Logbook {
+  var logbook = Logbook(), beamtime = two_samples(), files = List<File>()
+  for at, new_file in new_files {
+    files.push(("{at}", new_file.text()))
+    if new_file.is_in_drop_scans { beamtime.drop_scans.push("{at}") }
+    if new_file.ends_run or at == new_files.size - 1 { _ = run(edit logbook, files, beamtime) }
   }
 
   logbook
@@ -88,8 +80,8 @@ fn model_history(sample: Str, new_files: [NewFile], logbook: Logbook) -> Text {
 }
 
 fn check_advice(new_files: [NewFile], minutes: Minutes, mounted: Str) {
-  logbook = logbook_after(new_files)
-  short = two_samples().filter(sample => {
+  logbook = after_runs(new_files)
+  short = two_samples().samples.filter(sample => {
     (logbook.series.get(sample.name)?.average?.noise else 1.0) > sample.target_noise
       or model_history(sample.name, new_files, logbook).count("a") < 3
   })
@@ -99,9 +91,9 @@ fn check_advice(new_files: [NewFile], minutes: Minutes, mounted: Str) {
     .filter(name => model_history(name, new_files, logbook).ends_with("rrr"))
 
   // The plan is the one that there'd be if the held samples weren't there at all.
-  advised = advise(visit_of(two_samples()), logbook, minutes, mounted)
-  others = two_samples().filter(sample => not held.has(sample.name))
-  expect advised.plan == advise(visit_of(others), logbook, minutes, mounted).plan
+  advised = advise(two_samples(), logbook, minutes, mounted)
+  others = two_samples().samples.filter(sample => not held.has(sample.name))
+  expect advised.plan == advise(beamtime_of(others), logbook, minutes, mounted).plan
 
   text = report.plan(advised, logbook, minutes)
   expect text.contains("every target is met") == short.is_empty()
@@ -129,16 +121,16 @@ test "a dropped scan neither counts toward a hold nor lifts one, and nor does a 
   copies: List<NewFile> = each([], [NewFile { ..dropped, kind: :garbled }])
   for misses in 2..=3 {
     new_files = iron_misses([1, 3, 4]).first_items(misses) + [dropped] + copies
-    advised = advise(visit_of(two_samples()), logbook_after(new_files), 60, none)
+    advised = advise(two_samples(), after_runs(new_files), 60, none)
     expect (advised.to_check == "iron") == (misses == 3)
     check_advice(new_files, 60, "iron")
   }
 }
 
 test "a hold outlives the rejected files" {
-  var logbook = logbook_after(iron_misses([0, 1, 2]))
-  _ = logbook.fold_in(visit_of(two_samples()), Delivery())
-  expect advise(visit_of(two_samples()), logbook, 60, none).to_check == "iron"
+  var logbook = after_runs(iron_misses([0, 1, 2]))
+  _ = run(edit logbook, [])
+  expect advise(two_samples(), logbook, 60, none).to_check == "iron"
 }
 
 type NewFiles = List<NewFile> where it.size <= 6
@@ -158,24 +150,26 @@ type Body = sound | missed | garbled | unfinished
 data Named { header: Header, body: Body, minute: Minute }
 type NamedFiles = List<Named> where it.size <= 5
 
-fn logbook_of(files: [Named]) -> Logbook {
-  var logbook = Logbook(), delivery = Delivery()
-  for at, file in files {
-    recipe = if file.body is :missed { missed(at) } else { Recipe { seed: at } }
-    text = recipe.file(file.header.name, "A", file.minute)
-    delivery.add(visit_of([iron()]), logbook, "{at}", match file.body {
-      :garbled => text.replace("irefer", "other")
-      :unfinished => text.trim_end()
-      else => text
-    })
+fn Named.text(self, seed: Int) -> Text {
+  recipe = if @body is :missed { missed(seed) } else { Recipe { seed } }
+  text = recipe.file(@header.name, "A", @minute)
+  match @body {
+    :garbled => text.replace("irefer", "other")
+    :unfinished => text.trim_end()
+    else => text
   }
+}
 
-  _ = logbook.fold_in(visit_of([iron()]), delivery)
-  logbook
+// Only iron is listed.
+fn after_named(files: [Named]) -> Logbook {
+  logbook_after(
+    List.filled_by(files.size, at => ("{at}", files[at].text(at))),
+    beamtime_of([iron()]),
+  )
 }
 
 fn next_after(logbook: Logbook, take samples: List<Sample>) -> Text {
-  report.plan(advise(visit_of(samples), logbook, 60, none), logbook, 60).cut_text("Next: ").1
+  report.plan(advise(beamtime_of(samples), logbook, 60, none), logbook, 60).cut_text("Next: ").1
     else panic("there's always a next step")
 }
 
@@ -188,7 +182,7 @@ test "whatever files arrive, a name is to be checked just while it cost the late
     file.minute == latest and file.header is not :iron and file.body is not :garbled
   })
 
-  next = next_after(logbook_of(files), [iron()])
+  next = next_after(after_named(files), [iron()])
   if misnamed is some(file) {
     expect next.starts_with("check the name {file.header.name}, or else ")
   } else {
@@ -197,21 +191,21 @@ test "whatever files arrive, a name is to be checked just while it cost the late
 }
 
 test "a name is to be checked though its file has gone, until the name is listed" {
-  var logbook = logbook_of([Named { header: :gold, body: :sound, minute: 0 }])
-  _ = logbook.fold_in(visit_of([iron()]), Delivery())
+  var logbook = after_named([Named { header: :gold, body: :sound, minute: 0 }])
+  _ = run(edit logbook, [], beamtime_of([iron()]))
   expect next_after(logbook, [iron()]) == "check the name gold, or else change samples, to iron.\n"
   expect next_after(logbook, [Sample { ..iron(), name: "gold" }])
     == "continue scanning gold at spot A.\n"
 }
 
 test "a measured scan's name isn't to be checked when its sample leaves the list" {
-  logbook = logbook_of([Named { header: :iron, body: :sound, minute: 0 }])
+  logbook = after_named([Named { header: :iron, body: :sound, minute: 0 }])
   expect next_after(logbook, [Sample { ..iron(), name: "gold" }]) == "change samples, to gold.\n"
 }
 
 test "in a tie, the name to check is the first that's listed as rejected" {
   (first, second) = each((Header.gold, Header.lead), (Header.lead, Header.gold))
-  logbook = logbook_of([Header.iron, first, second].map(header => Named {
+  logbook = after_named([Header.iron, first, second].map(header => Named {
     header,
     body: :sound,
     minute: 0,

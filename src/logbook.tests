@@ -2,19 +2,28 @@ import codec
 import random
 import ./synthetic { Element, Recipe, glowing, iron }
 
-fn beamtime_of(take samples: List<Sample>) -> Beamtime {
+// A file in scans/, as its name and its text.
+pub type File = (Text, Text)
+
+pub fn beamtime_of(take samples: List<Sample>) -> Beamtime {
   Beamtime { sample_change_seconds: 600, spot_move_seconds: 60, samples }
 }
 
-fn two_samples() -> Beamtime { beamtime_of([iron(), Sample { ..iron(), name: "rust" }]) }
+pub fn two_samples() -> Beamtime { beamtime_of([iron(), Sample { ..iron(), name: "rust" }]) }
 
 // Folds in the files, and saves and loads the logbook as a run does.
-fn Logbook.run(edit self, files: [(Text, Text)], beamtime: Beamtime = two_samples()) -> Int {
+pub fn run(edit logbook: Logbook, files: [File], beamtime: Beamtime = two_samples()) -> Int {
   var delivery = Delivery()
-  for (name, text) in files { delivery.add(beamtime, self, name, text) }
-  count = @fold_in(beamtime, delivery)
-  self = bytes.try_decode<Logbook>(bytes.encode(self)) else panic("a logbook reads back")
+  for (name, text) in files { delivery.add(beamtime, logbook, name, text) }
+  count = logbook.fold_in(beamtime, delivery)
+  logbook = bytes.try_decode<Logbook>(bytes.encode(logbook)) else panic("a logbook reads back")
   count
+}
+
+pub fn logbook_after(files: [File], beamtime: Beamtime = two_samples()) -> Logbook {
+  var logbook = Logbook()
+  _ = run(edit logbook, files, beamtime)
+  logbook
 }
 
 fn Logbook.reasons(self) -> List<Text> { @refusals.map(each => "{each.file}: {each.reason}") }
@@ -23,12 +32,12 @@ fn scan_text(minute: Int) -> Text { Recipe { seed: minute }.file("iron", "A", mi
 
 test "a scan counts once, however it comes back" {
   var logbook = Logbook()
-  expect logbook.run([("a", scan_text(0))]) == 1
+  expect run(edit logbook, [("a", scan_text(0))]) == 1
   before = logbook.series
-  expect logbook.run([("a", scan_text(0))]) == 0
+  expect run(edit logbook, [("a", scan_text(0))]) == 0
   expect logbook.reasons() == []
 
-  expect logbook.run([
+  expect run(edit logbook, [
     ("copy", scan_text(0)),
     ("edited", Recipe { seed: 9 }.file("iron", "A", 0)),
     ("relabeled", Recipe { seed: 0 }.file("rust", "B", 5)),
@@ -43,42 +52,44 @@ test "a scan counts once, however it comes back" {
 
 test "a new scan may reuse a file's name" {
   var logbook = Logbook()
-  for minute in 0..2 { expect logbook.run([("latest", scan_text(minute))]) == 1 }
+  for minute in 0..2 {
+    expect run(edit logbook, [("latest", scan_text(minute))]) == 1
+  }
 }
 
 test "a refused file is tried again" {
   var logbook = Logbook()
-  expect logbook.run([("a", scan_text(0).trim_end()), ("b", "hello\n")]) == 0
+  expect run(edit logbook, [("a", scan_text(0).trim_end()), ("b", "hello\n")]) == 0
   expect logbook.reasons()
     == ["a: it's unfinished, with 299 of 300 points", "b: its header has no Sample.name"]
-  expect logbook.run([("a", scan_text(0))], beamtime_of([])) == 0
+  expect run(edit logbook, [("a", scan_text(0))], beamtime_of([])) == 0
   expect logbook.reasons() == ["a: beamtime.json has no sample named iron"]
-  expect logbook.run([("a", scan_text(0))]) == 1
+  expect run(edit logbook, [("a", scan_text(0))]) == 1
   expect logbook.reasons() == []
 }
 
 test "a rejected scan is still listed when its file has gone, unless it was renamed" {
   var logbook = Logbook()
-  _ = logbook.run([("a.part", scan_text(0).trim_end())])
-  _ = logbook.run([])
+  _ = run(edit logbook, [("a.part", scan_text(0).trim_end())])
+  _ = run(edit logbook, [])
   expect logbook.refusals.size == 1 and logbook.refusals[0].is_unfinished
-  _ = logbook.run([("a", scan_text(0))])
+  _ = run(edit logbook, [("a", scan_text(0))])
   expect logbook.reasons() == []
 }
 
 test "a refused file becomes a repeat once its readings are taken from another" {
   var logbook = Logbook()
-  files: List<(Text, Text)> = [("a", Recipe { seed: 0 }.file("gold", "A", 0)), ("b", scan_text(0))]
-  expect logbook.run(files) == 1
+  files: List<File> = [("a", Recipe { seed: 0 }.file("gold", "A", 0)), ("b", scan_text(0))]
+  expect run(edit logbook, files) == 1
   expect logbook.reasons() == ["a: beamtime.json has no sample named gold"]
-  expect logbook.run(files) == 0
+  expect run(edit logbook, files) == 0
   expect logbook.reasons() == ["a: its readings were already taken from b"]
 }
 
 test "a rejected scan that's renamed is listed once, by its new name" {
   var logbook = Logbook()
   for name in ["a", "b"] {
-    _ = logbook.run([(name, synthetic.missed(0).file("iron", "A", 0))])
+    _ = run(edit logbook, [(name, synthetic.missed(0).file("iron", "A", 0))])
   }
 
   expect logbook.reasons() == ["b: its signal shows no absorption edge"]
@@ -87,25 +98,25 @@ test "a rejected scan that's renamed is listed once, by its new name" {
 test "a rejected scan leaves the list when its sample's name is mended" {
   var logbook = Logbook()
   for sample in ["irn", "ion"] {
-    _ = logbook.run([("a", Recipe { seed: 0 }.file(sample, "A", 0))])
+    _ = run(edit logbook, [("a", Recipe { seed: 0 }.file(sample, "A", 0))])
     expect logbook.reasons() == ["a: beamtime.json has no sample named {sample}"]
   }
 
-  expect logbook.run([("a", scan_text(0))]) == 1
+  expect run(edit logbook, [("a", scan_text(0))]) == 1
   expect logbook.reasons() == []
 }
 
 test "damage outlives its files and its sample's place in the settings" {
   var logbook = Logbook()
-  _ = logbook.run(List.filled_by(3, at => {
+  _ = run(edit logbook, List.filled_by(3, at => {
     ("{at}", Recipe { seed: at, damage: 0.1 * F64(at) }.file("iron", "A", at))
   }))
 
-  _ = logbook.run([], beamtime_of([]))
+  _ = run(edit logbook, [], beamtime_of([]))
 
   // This scan looks as fresh as the first, and no change would count as damage now.
   lenient = beamtime_of([Sample { ..iron(), damage_tolerance: 1.0 }])
-  expect logbook.run([("late", scan_text(3))], lenient) == 1
+  expect run(edit logbook, [("late", scan_text(3))], lenient) == 1
   expect logbook.series["iron"].averaged_scans().map(each => each.file) == ["0"]
 }
 
@@ -126,27 +137,28 @@ test "a logbook with the first version of refusals still tells which were unfini
 
 test "samples at one edge share an energy scale" {
   var logbook = Logbook()
-  _ = logbook.run([("a", Recipe { seed: 1, drift: 1.5 }.file("rust", "A", 1)), ("b", scan_text(0))])
+  _ = run(edit logbook, [
+    ("a", Recipe { seed: 1, drift: 1.5 }.file("rust", "A", 1)),
+    ("b", scan_text(0)),
+  ])
   expect (logbook.series["rust"].scans[0].curve.shift_ev - 1.5).abs() < 0.05
 }
 
 // Iron's twenty scans, in each of which the edge is `rate` eV lower than in the last.
-fn fading_iron(rate: F64, first_seed: Int = 0) -> List<(Text, Text)> {
+fn fading_iron(rate: F64, first_seed: Int = 0) -> List<File> {
   List.filled_by(20, at => {
     recipe = Recipe { seed: first_seed + at, noise: 0.002, reduction: rate * F64(at) }
     ("{at}", recipe.file("iron", "A", at + 1))
   })
 }
 
-fn noisy_rust(reference_noise: F64, seed: Int = 99) -> List<(Text, Text)> {
+fn noisy_rust(reference_noise: F64, seed: Int = 99) -> List<File> {
   [("rust", Recipe { seed, reference_noise }.file("rust", "A", 0))]
 }
 
 // How many of iron's scans are averaged, or none if no damage is found.
-fn good_iron_scans(files: [(Text, Text)]) -> Int? {
-  var logbook = Logbook()
-  _ = logbook.run(files)
-  series = logbook.series["iron"]
+fn good_iron_scans(files: [File]) -> Int? {
+  series = logbook_after(files).series["iron"]
   if series.damage.is_empty() { none } else { series.averaged_scans().size }
 }
 
@@ -176,10 +188,10 @@ test "after a noisy reference, later samples still share a scale, and earlier on
   beamtime = beamtime_of(["iron", "rust", "soil"].map(name => Sample { ..iron(), name }))
   drift = each(0.0, 1.5)
   var logbook = Logbook()
-  _ = logbook.run(noisy_rust(0.04, each(0..5)), beamtime)
+  _ = run(edit logbook, noisy_rust(0.04, each(0..5)), beamtime)
   for at, (sample, more) in [("iron", 0.0), ("soil", 0.1), ("rust", 0.0), ("rust", 0.1)] {
     text = Recipe { seed: 10 + at, drift: drift + more }.file(sample, "A", 1 + at)
-    _ = logbook.run([("{at}", text)], beamtime)
+    _ = run(edit logbook, [("{at}", text)], beamtime)
   }
 
   shifts = ["iron", "soil", "rust"].flat_map(name => {
@@ -193,27 +205,27 @@ test "after a noisy reference, later samples still share a scale, and earlier on
 
 test "a sample whose standard an earlier release didn't save keeps to its edge's first" {
   var logbook = Logbook()
-  _ = logbook.run(noisy_rust(0.04))
+  _ = run(edit logbook, noisy_rust(0.04))
   first = logbook.standards["rust"]
   logbook.standards.clear()
 
-  _ = logbook.run([("iron", scan_text(1))])
+  _ = run(edit logbook, [("iron", scan_text(1))])
   expect logbook.latest_standard(7112.0) != first
   expect logbook.standard_for(Sample { ..iron(), name: "rust" }) == first
 }
 
 test "a noisy reference in a sample's own first scan neither passes for damage nor hides it" {
   recipe = Recipe { seed: 1000 + each(0..5), noise: 0.002, reference_noise: 0.04 }
-  first: List<(Text, Text)> = [("first", recipe.file("iron", "A", 0))]
+  first: List<File> = [("first", recipe.file("iron", "A", 0))]
   expect good_iron_scans(first + fading_iron(0.0)) is none
   expect good_iron_scans(first + fading_iron(0.02)) is not none
 }
 
 test "curves that were measured in different ways aren't mixed" {
   var logbook = Logbook()
-  _ = logbook.run([("a", scan_text(0))])
+  _ = run(edit logbook, [("a", scan_text(0))])
   changed = each(Sample { ..iron(), edge_ev: 7110.0 }, Sample { ..iron(), mode: :fluorescence })
-  expect logbook.run([], beamtime_of([changed])) fails SetupChanged { sample: "iron" }
+  expect run(edit logbook, [], beamtime_of([changed])) fails SetupChanged { sample: "iron" }
 }
 
 type Minute = Int where 0 <= it <= 4
@@ -234,13 +246,13 @@ fn NewFile.text(self) -> Text {
 }
 
 test "however files arrive, each is accounted for exactly once" (new_files: NewFiles) {
-  var logbook = Logbook(), files = List<(Text, Text)>()
+  var logbook = Logbook(), files = List<File>()
   for at, new_file in new_files {
     files.push(("{at}", new_file.text()))
-    if new_file.ends_run { _ = logbook.run(files) }
+    if new_file.ends_run { _ = run(edit logbook, files) }
   }
 
-  _ = logbook.run(files)
+  _ = run(edit logbook, files)
   taken = logbook.series.values().flat_map(series => series.scans.map(each => each.file))
   expect (taken + logbook.refusals.map(refusal => refusal.file)).sorted()
     == files.map(file => file.0)
@@ -265,13 +277,13 @@ test "however files are overwritten, copied or removed, no scan is lost or count
     }
 
     files = folder.map((name, text) => (name, text))
-    new_count += logbook.run(files)
+    new_count += run(edit logbook, files)
     expect (logbook.series.get("iron")?.scans.size else 0) == sound_minutes.size
     expect new_count == logbook.series.values().sum(series => series.scans.size)
 
     // A second run may find that a refused file repeats a scan that the first went on to take.
     first = copy logbook
-    expect logbook.run(files) == 0
+    expect run(edit logbook, files) == 0
     expect bytes.encode(logbook.series) == bytes.encode(first.series)
     expect logbook.refusals.size == first.refusals.size
     for at, now in logbook.refusals {
@@ -280,7 +292,7 @@ test "however files are overwritten, copied or removed, no scan is lost or count
     }
 
     settled = bytes.encode(logbook)
-    expect logbook.run(files) == 0
+    expect run(edit logbook, files) == 0
     expect bytes.encode(logbook) == settled
   }
 }
@@ -298,13 +310,13 @@ test "absurd numbers are glitches or refusals, and never reach the average" {
   }
 
   var logbook = Logbook()
-  files: List<(Text, Text)> = [
+  files: List<File> = [
     ("a", lines.join("\n") + "\n"),
     ("b", scan_text(1)),
     ("c", scan_text(2)),
     ("d", scan_text(3)),
   ]
-  _ = logbook.run(files)
+  _ = run(edit logbook, files)
   average = logbook.series["iron"].average else panic("three scans are sound")
   expect average.scan_count >= 3 and 0.001 < average.noise < 0.004
   expect average.points.all(point => -0.1 < point.value < 1.6)
@@ -335,7 +347,7 @@ test "losing channels that differ in gain, background and noise neither fakes da
     }
 
     file = ("{minute}", recipe.channel_file(now, "iron", "A", minute))
-    expect logbook.run([file], by_channels([rng.below(7)])) == 1
+    expect run(edit logbook, [file], by_channels([rng.below(7)])) == 1
   }
 
   series = logbook.series["iron"]
@@ -376,12 +388,10 @@ test "however the columns and the skipped channels change, a copy is a repeat" (
   is_transmission: Bool,
 ) {
   var logbook = Logbook()
-  var files: List<(Text, Text)> = [
-    ("a", four_channels(if is_transmission { "rust" } else { "iron" }, 0)),
-  ]
+  var files: List<File> = [("a", four_channels(if is_transmission { "rust" } else { "iron" }, 0))]
   for naming in namings {
     if logbook.series.is_empty() {
-      _ = logbook.run(files, naming.beamtime())
+      _ = run(edit logbook, files, naming.beamtime())
       continue
     }
 
@@ -391,7 +401,7 @@ test "however the columns and the skipped channels change, a copy is a repeat" (
     files.push(("c", four_channels("iron", 1).replace(" 1000000 ", " 1e6 ")))
     files.push(("d", four_channels("rust", 2)))
     files.push(("e", four_channels("gold", 3)))
-    expect logbook.run(files, naming.beamtime()) == 0
+    expect run(edit logbook, files, naming.beamtime()) == 0
     expect logbook.reasons()
       == ["b", "c", "d", "e"].map(file => "{file}: its readings were already taken from a")
     expect bytes.encode(logbook.series) == before
@@ -401,11 +411,11 @@ test "however the columns and the skipped channels change, a copy is a repeat" (
 test "a channel that's skipped or ignored can't make a copy look new, but any other does" {
   (sample, skip, is_repeat) = each(("iron", 4, true), ("rust", 0, true), ("iron", 3, false))
   var logbook = Logbook()
-  files: List<(Text, Text)> = [
+  files: List<File> = [
     ("a", four_channels(sample, 0)),
     ("b", four_channels(sample, 1, last: Element { gain: 2.0 })),
   ]
-  expect logbook.run(files, by_channels([skip])) == 2 - Int(is_repeat)
+  expect run(edit logbook, files, by_channels([skip])) == 2 - Int(is_repeat)
 }
 
 test "a copy of a scan that an earlier release measured is a repeat by any names" {
@@ -418,7 +428,7 @@ test "a copy of a scan that an earlier release measured is a repeat by any names
     skips: [],
   }
 
-  expect logbook.run([("b", text)], naming.beamtime()) == 0
+  expect run(edit logbook, [("b", text)], naming.beamtime()) == 0
   expect logbook.reasons() == ["b: its readings were already taken from a"]
 }
 
@@ -435,7 +445,7 @@ test "absurd numbers in a scan with channels cost points, channels or the scan, 
   }
 
   var logbook = Logbook()
-  if logbook.run([("a", lines.join("\n") + "\n")], by_channels()) == 0 { return }
+  if run(edit logbook, [("a", lines.join("\n") + "\n")], by_channels()) == 0 { return }
   average = logbook.series["iron"].average else panic("it was measured")
   expect logbook.is_usable()
 

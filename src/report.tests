@@ -1,6 +1,6 @@
 // Reads a printed plan as a scientist would, and acts it out.
 import ./average
-import ./logbook { Delivery }
+import ./logbook { File, beamtime_of, logbook_after, run }
 import ./synthetic { Recipe, iron, missed }
 
 type Name = iron | rust
@@ -40,22 +40,14 @@ fn Settings.beamtime(self) -> Beamtime {
 const opening = List.filled(4, Exposure { sample: :iron, spot: :a, kind: :sound })
 const spot_life = 2
 
-fn logbook_after(exposures: [Exposure], beamtime: Beamtime) -> Logbook {
-  var logbook = Logbook(), delivery = Delivery()
-  for at, exposure in exposures {
+fn files_of(exposures: [Exposure]) -> List<File> {
+  List.filled_by(exposures.size, at => {
+    exposure = exposures[at]
     damage = if at < opening.size { 0.018 * F64(at) } else { 0.0 }
     recipe = if exposure.kind is :missed { missed(at) } else { Recipe { seed: at, damage } }
     text = recipe.file(exposure.sample.name, exposure.spot.name, at)
-    delivery.add(
-      beamtime,
-      logbook,
-      "{at}",
-      if exposure.kind is :unfinished { text.trim_end() } else { text },
-    )
-  }
-
-  _ = logbook.fold_in(beamtime, delivery)
-  logbook
+    ("{at}", if exposure.kind is :unfinished { text.trim_end() } else { text })
+  })
 }
 
 // Returns how many scans the sample's current spot can stand, and how many fresh spots it has. Only
@@ -103,7 +95,7 @@ fn number_before(line: Str, words: Str) -> Int {
 
 fn check_printed_plan(later: [Exposure], settings: Settings) {
   exposures = opening + later
-  logbook = logbook_after(exposures, settings.beamtime())
+  logbook = logbook_after(files_of(exposures), settings.beamtime())
   named = settings.mounted.map(name => "{name.name}")
   text = plan(
     advice.advise(settings.beamtime(), logbook, settings.minutes, named),
@@ -206,8 +198,8 @@ fn model_checks(logbook: Logbook) -> List<Text> {
 
 // Returns how many spots are to be checked. The files' names run the other way from their times.
 fn check_warnings(shots: [Shot]) -> Int {
-  beamtime = Beamtime { sample_change_seconds: 600, spot_move_seconds: 60, samples: [iron()] }
-  var logbook = logbook_after(opening, beamtime), delivery = Delivery()
+  beamtime = beamtime_of([iron()])
+  var logbook = logbook_after(files_of(opening), beamtime), files = List<File>()
   for at, shot in shots {
     minute = opening.size + at
     recipe = match shot.shape {
@@ -216,10 +208,10 @@ fn check_warnings(shots: [Shot]) -> Int {
       :missed => missed(minute)
     }
 
-    delivery.add(beamtime, logbook, "{99 - at}", recipe.file("iron", shot.spot.name, minute))
+    files.push(("{99 - at}", recipe.file("iron", shot.spot.name, minute)))
   }
 
-  _ = logbook.fold_in(beamtime, delivery)
+  _ = run(edit logbook, files, beamtime)
   after_plot = summary(beamtime, logbook, 0).cut_text("  Beam damage at spot a").1
     else panic("the opening damages it")
   checks = model_checks(logbook)
