@@ -38,6 +38,17 @@ fn failure(message: Str) -> CommandResult {
   CommandResult { exit_code: 1, stderr: "enough: {message}\n" }
 }
 
+// Iron's printed curve has every point, each within its error of the one that scans are made from.
+fn expect_true_curve() {
+  rows = output_of("visit curve iron")
+    .lines()[2..]
+    .map(line => line.words().filter_map(word => word.to_float()))
+  expect rows.size == 300
+  for row in rows {
+    expect (row[1] - synthetic.absorption(row[0] - 7112.0)).abs() < 0.009 + 4.0 * row[2]
+  }
+}
+
 test "each run takes in what's new" with scenarios {
   with_visit(() => {
     expect output_of(update).contains("iron: no scans averaged yet (target 0.002)\n")
@@ -66,13 +77,7 @@ test "the printed curve is the sample's true one, however the scans drifted" wit
     }
 
     _ = output_of(update)
-    rows = output_of("visit curve iron")
-      .lines()[2..]
-      .map(line => line.words().filter_map(word => word.to_float()))
-    expect rows.size == 300
-    for row in rows {
-      expect (row[1] - synthetic.absorption(row[0] - 7112.0)).abs() < 0.009 + 4.0 * row[2]
-    }
+    expect_true_curve()
   })
 }
 
@@ -102,13 +107,7 @@ test "a fluorescence scan is measured from its own column" with scenarios {
 
     expect output_of(update)
       .contains("Rejected:\n  iron-0.xdi: its header names no ifluor column\n\n")
-    rows = output_of("visit curve iron")
-      .lines()[2..]
-      .map(line => line.words().filter_map(word => word.to_float()))
-    expect rows.size == 300
-    for row in rows {
-      expect (row[1] - synthetic.absorption(row[0] - 7112.0)).abs() < 0.009 + 4.0 * row[2]
-    }
+    expect_true_curve()
   })
 }
 
@@ -223,10 +222,7 @@ test "a peak that grows in one of seven channels isn't beam damage, and isn't av
     output = output_of(update)
     expect output.contains("iron: 8 scans averaged")
     expect output.contains(" eV\n  Channel 3 is left out of 7 averaged scans.\n\n")
-    for line in output_of("visit curve iron").lines()[2..] {
-      row = line.words().filter_map(word => word.to_float())
-      expect (row[1] - synthetic.absorption(row[0] - 7112.0)).abs() < 0.009 + 4.0 * row[2]
-    }
+    expect_true_curve()
   })
 }
 

@@ -8,6 +8,30 @@ fn scans_of(spot: Str, first_minute: Int, curves: [Curve]) -> List<Scan> {
   })
 }
 
+fn add_and_review(edit series: Series, scans: [Scan], tolerance: F64 = 0.02) {
+  for scan in scans { series.add(scan) }
+  series.review(tolerance)
+}
+
+// The series is reviewed each time that one of these counts of scans has arrived.
+fn reviewed_at_counts(energies: [F64], scans: [Scan], counts: [Int]) -> Series {
+  var series = Series(energies)
+  for count in counts { add_and_review(edit series, scans[series.scans.size..count]) }
+  series
+}
+
+fn reviewed_one_by_one(energies: [F64], scans: [Scan]) -> Series {
+  reviewed_at_counts(energies, scans, List.filled_by(scans.size, at => at + 1))
+}
+
+// The scans are all at spot A, and arrive together.
+fn reviewed(recipes: [Recipe], tolerance: F64 = 0.02) -> Series {
+  (energies, curves) = measure_all(recipes)
+  var series = Series(energies)
+  add_and_review(edit series, scans_of("A", 0, curves), tolerance)
+  series
+}
+
 test "scans are kept in order, and each only once" {
   (energies, curves) = measure_all(List.filled_by(3, seed => Recipe { seed }))
   scans = scans_of("A", 0, curves)
@@ -23,12 +47,7 @@ test "scans are kept in order, and each only once" {
 test "a glitchy scan leaves the average once there are enough others to show it up" {
   (energies, curves) =
     measure_all([Recipe { seed: 0, jump: 0.2 }, Recipe { seed: 1 }, Recipe { seed: 2 }])
-  var series = Series(energies)
-  for scan in scans_of("A", 0, curves) {
-    series.add(scan)
-    series.review(0.02)
-  }
-
+  series = reviewed_one_by_one(energies, scans_of("A", 0, curves))
   expect series.outcome(series.scans[0]) is :odd(_)
   expect series.average == average.combine(energies, curves[1..])
 }
@@ -54,12 +73,7 @@ fn two_spots() -> (List<F64>, List<Scan>) {
 
 test "a damaged spot's later scans leave the average, and a fresh spot's enter it" {
   (energies, scans) = two_spots()
-  var series = Series(energies)
-  for scan in scans {
-    series.add(scan)
-    series.review(0.02)
-  }
-
+  var series = reviewed_one_by_one(energies, scans)
   expect series.outcomes() == "aaddddaa"
   expect series.average
     == average.combine(energies, (scans[..2] + scans[6..]).map(scan => scan.curve))
@@ -71,13 +85,9 @@ test "a damaged spot's later scans leave the average, and a fresh spot's enter i
 test "in whatever order the scans arrive, none after the damage is averaged" {
   (energies, scans) = two_spots()
   for seed in 0..30 {
-    var shuffled = copy scans, series = Series(energies), rng = random.new(seed)
+    var shuffled = copy scans, rng = random.new(seed)
     rng.shuffle(edit shuffled)
-    for scan in shuffled {
-      series.add(scan)
-      series.review(0.02)
-    }
-
+    series = reviewed_one_by_one(energies, shuffled)
     expect series.outcomes().starts_with("a") and series.outcomes().ends_with("ddddaa")
   }
 }
@@ -85,12 +95,7 @@ test "in whatever order the scans arrive, none after the damage is averaged" {
 test "a faulty first scan isn't taken for the only undamaged one" {
   recipes = List.filled_by(5, seed => Recipe { seed, jump: if seed == 0 { 0.3 } else { 0.0 } })
   (energies, curves) = measure_all(recipes)
-  var series = Series(energies)
-  for scan in scans_of("A", 0, curves) {
-    series.add(scan)
-    series.review(0.02)
-  }
-
+  series = reviewed_one_by_one(energies, scans_of("A", 0, curves))
   expect series.outcomes() == "oaaaa"
 }
 
@@ -106,8 +111,8 @@ test "once a spot shows damage, nothing scanned there later changes the average"
   is_seen_in_time: Bool,
 ) {
   var recipes = List.filled_by(4, at => Recipe { seed: at, damage: 0.018 * F64(at) })
-  var run_ends = Set<Int>()
-  if is_seen_in_time { run_ends.add(recipes.size) }
+  var run_ends = List<Int>()
+  if is_seen_in_time { run_ends.push(recipes.size) }
 
   for stretch in later {
     for _ in 0..stretch.scans {
@@ -115,17 +120,11 @@ test "once a spot shows damage, nothing scanned there later changes the average"
       recipes.push(Recipe { seed: recipes.size, damage, jump })
     }
 
-    if stretch.ends_run { run_ends.add(recipes.size) }
+    if stretch.ends_run { run_ends.push(recipes.size) }
   }
 
   (energies, curves) = measure_all(recipes)
-  var series = Series(energies)
-  for scan in scans_of("A", 0, curves) {
-    series.add(scan)
-    if run_ends.has(series.scans.size) { series.review(0.02) }
-  }
-
-  series.review(0.02)
+  series = reviewed_at_counts(energies, scans_of("A", 0, curves), run_ends + [recipes.size])
   expect series.outcomes() == "aa".pad_end(recipes.size, 'd')
   expect series.average == average.combine(energies, curves[..2])
 }
@@ -145,13 +144,7 @@ fn series_with(jumps: [Jump], rate: F64) -> Series {
   }
 
   (energies, curves) = measure_all(recipes)
-  var series = Series(energies)
-  for scan in scans_of("A", 0, curves) {
-    series.add(scan)
-    series.review(0.02)
-  }
-
-  series
+  reviewed_one_by_one(energies, scans_of("A", 0, curves))
 }
 
 test "jumps far from the edge neither pass for damage nor hide it" (jumps: Jumps) {
@@ -187,14 +180,6 @@ fn Setup.recipe(self, seed: Int, drift: F64) -> Recipe {
   ripples = Ripples { height: F64(@percent) / 100.0, phase: F64(@half_radians) / 2.0 }
   foil_ripples = Ripples { ..ripples, phase: F64(@foil_half_radians) / 2.0 }
   Recipe { seed, noise: 0.002, drift, steps, ripples, foil_ripples }
-}
-
-fn reviewed(recipes: [Recipe], tolerance: F64 = 0.02) -> Series {
-  (energies, curves) = measure_all(recipes)
-  var series = Series(energies)
-  for scan in scans_of("A", 0, curves) { series.add(scan) }
-  series.review(tolerance)
-  series
 }
 
 type TenthsOfEv = Int where -95 <= it <= 95
@@ -450,8 +435,7 @@ fn visited(runs: [Run]) -> Series {
   var series = Series(energies)
   for run in runs {
     done = series.scans.size
-    for scan in scans_of(run.spot, done, curves[done..done + run.losses.size]) { series.add(scan) }
-    series.review(0.02)
+    add_and_review(edit series, scans_of(run.spot, done, curves[done..done + run.losses.size]))
   }
 
   series
@@ -523,8 +507,7 @@ test "a scan that's like the damaged ones only by its noise isn't rejected" {
 
   (energies, curves) = measure_all(recipes)
   var series = Series(energies)
-  for scan in scans_of("A", 0, curves[..5]) + scans_of("B", 5, curves[5..]) { series.add(scan) }
-  series.review(0.02)
+  add_and_review(edit series, scans_of("A", 0, curves[..5]) + scans_of("B", 5, curves[5..]))
   expect series.outcomes() == "aaddd" + "a".repeat(20)
 }
 
@@ -535,12 +518,10 @@ test "a lookalike names the spot that was damaged first, and its own spot's dama
   }))
 
   var series = Series(energies)
-  for scan in scans_of("A", 5, curves[5..10]) + scans_of("C", 10, curves[10..]) { series.add(scan) }
-  series.review(0.02)
+  add_and_review(edit series, scans_of("A", 5, curves[5..10]) + scans_of("C", 10, curves[10..]))
   expect series.outcome(series.scans[5]) == :lookalike("A")
 
-  for scan in scans_of("Z", 0, curves[..5]) { series.add(scan) }
-  series.review(0.02)
+  add_and_review(edit series, scans_of("Z", 0, curves[..5]))
   expect series.outcomes() == "aadddaadddl"
   expect series.outcome(series.scans[10]) == :lookalike("Z")
 }
