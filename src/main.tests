@@ -6,40 +6,50 @@ import server/scenarios {
 }
 import ./synthetic { Element, Recipe, Ripples, Spike, Steps, missed }
 
-const settings = `
+pub const settings = `
   {"sample_change_seconds": 600, "spot_move_seconds": 60, "samples": [
     {"name": "iron", "edge_ev": 7112, "scan_seconds": 300, "target_noise": 0.002},
     {"name": "rust", "edge_ev": 7112, "scan_seconds": 120, "target_noise": 0.01}]}
   `
 
-const only_iron = `
+pub const only_iron = `
   {"sample_change_seconds": 600, "spot_move_seconds": 60, "samples": [
     {"name": "iron", "edge_ev": 7112, "scan_seconds": 300, "target_noise": 0.002}]}
   `
 
-const update = "visit update --minutes-left 60"
+pub const update = "visit update --minutes-left 60"
 
-fn with_visit(scene: fn()) {
+pub const iron_on_hold =
+  "  iron is on hold, as its last 3 scans were rejected. One good scan lifts the hold."
+
+// The settings, with more members in front.
+pub fn settings_with(members: Str, base: Str = settings) -> Text {
+  base.replace(`"samples"`, members + `, "samples"`)
+}
+
+pub fn with_visit(scene: fn()) {
   files = [("visit/beamtime.json", settings), ("visit/scans/.hidden", "")]
   scenarios.run(main, autostart: false, files: files.map(x => (x.0, x.1.bytes)), scene)
 }
 
-fn finish_scan(sample: Str, spot: Str, minute: Int, recipe: Recipe) {
+pub fn finish_scan(sample: Str, spot: Str, minute: Int, recipe: Recipe) {
   write_file("visit/scans/{sample}-{minute}.xdi", recipe.file(sample, spot, minute))
 }
 
-fn output_of(command: Str) -> Text {
+pub fn output_of(command: Str) -> Text {
   result = run_command(command)
   expect (result.exit_code, result.stderr) == (0, "")
   result.stdout
 }
 
-fn failure(message: Str) -> CommandResult {
+pub fn plan_of(command: Str) -> Text { "Plan" + (output_of(command).cut_text("\nPlan").1 else "") }
+
+pub fn failure(message: Str) -> CommandResult {
   CommandResult { exit_code: 1, stderr: "enough: {message}\n" }
 }
 
 // Iron's printed curve has every point, each within its error of the one that scans are made from.
-fn expect_true_curve() {
+pub fn expect_true_curve() {
   rows = output_of("visit curve iron")
     .lines()[2..]
     .map(line => line.words().filter_map(word => word.to_float()))
@@ -109,11 +119,6 @@ test "a fluorescence scan is measured from its own column" with scenarios {
       .contains("Rejected:\n  iron-0.xdi: its header names no ifluor column\n\n")
     expect_true_curve()
   })
-}
-
-// The settings, with more members in front.
-fn settings_with(members: Str, base: Str = settings) -> Text {
-  base.replace(`"samples"`, members + `, "samples"`)
 }
 
 test "a missing column is named as beamtime.json spells it" with scenarios {
@@ -334,8 +339,6 @@ test "a folder that can't be read is listed, and doesn't hold up the rest" with 
   })
 }
 
-fn plan_of(command: Str) -> Text { "Plan" + (output_of(command).cut_text("\nPlan").1 else "") }
-
 test "the advice follows a visit from the first trial to the last target" with scenarios {
   with_visit(() => {
     expect plan_of(update) == """
@@ -432,9 +435,6 @@ test "good scans that arrive after their spot's damage count toward what a spot 
     expect plan_of(update).contains("(up to 5 a spot at 3 fresh spots)")
   })
 }
-
-const iron_on_hold =
-  "  iron is on hold, as its last 3 scans were rejected. One good scan lifts the hold."
 
 test "a sample is on hold from its third rejected scan until a good one" with scenarios {
   with_visit(() => {

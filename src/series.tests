@@ -1,35 +1,51 @@
 import random
 import ./synthetic { Counting, Peak, Recipe, Ripples, Spike, Steps, measure_all }
 
-fn scans_of(spot: Str, first_minute: Int, curves: [Curve]) -> List<Scan> {
+pub type Place = Int where 0 <= it <= 3  // one of the first four scans
+pub type Repeats = Int where 1 <= it <= 6
+
+pub fn scans_of(spot: Str, first_minute: Int, curves: [Curve]) -> List<Scan> {
   List.filled_by(curves.size, at => {
     minute = first_minute + at
     Scan { file: "{minute}.xdi", spot, started: Moment.epoch() + 1m * minute, curve: curves[at] }
   })
 }
 
-fn add_and_review(edit series: Series, scans: [Scan], tolerance: F64 = 0.02) {
+pub fn add_and_review(edit series: Series, scans: [Scan], tolerance: F64 = 0.02) {
   for scan in scans { series.add(scan) }
   series.review(tolerance)
 }
 
 // The series is reviewed each time that one of these counts of scans has arrived.
-fn reviewed_at_counts(energies: [F64], scans: [Scan], counts: [Int]) -> Series {
+pub fn reviewed_at_counts(energies: [F64], scans: [Scan], counts: [Int]) -> Series {
   var series = Series(energies)
   for count in counts { add_and_review(edit series, scans[series.scans.size..count]) }
   series
 }
 
-fn reviewed_one_by_one(energies: [F64], scans: [Scan]) -> Series {
+pub fn reviewed_one_by_one(energies: [F64], scans: [Scan]) -> Series {
   reviewed_at_counts(energies, scans, List.filled_by(scans.size, at => at + 1))
 }
 
 // The scans are all at spot A, and arrive together.
-fn reviewed(recipes: [Recipe], tolerance: F64 = 0.02) -> Series {
+pub fn reviewed(recipes: [Recipe], tolerance: F64 = 0.02) -> Series {
   (energies, curves) = measure_all(recipes)
   var series = Series(energies)
   add_and_review(edit series, scans_of("A", 0, curves), tolerance)
   series
+}
+
+// A letter for what became of each scan, oldest first.
+pub fn outcomes(series: Series) -> Text {
+  series.scans
+    .map(scan => match series.outcome(scan) {
+      :averaged => "a"
+      :odd(_) => "o"
+      :lookalike(_) => "l"
+      :damaged => "d"
+      :dropped => "x"
+    })
+    .join("")
 }
 
 test "scans are kept in order, and each only once" {
@@ -52,18 +68,6 @@ test "a glitchy scan leaves the average once there are enough others to show it 
   expect series.average == average.combine(energies, curves[1..])
 }
 
-fn Series.outcomes(self) -> Text {
-  @scans
-    .map(scan => match @outcome(scan) {
-      :averaged => "a"
-      :odd(_) => "o"
-      :lookalike(_) => "l"
-      :damaged => "d"
-      :dropped => "x"
-    })
-    .join("")
-}
-
 // Spot A is damaged from its third scan on, though its last looks fresh. Then spot B is fine.
 fn two_spots() -> (List<F64>, List<Scan>) {
   losses = [0.0, 0.018, 0.036, 0.054, 0.072, 0.0, 0.0, 0.0]
@@ -74,12 +78,12 @@ fn two_spots() -> (List<F64>, List<Scan>) {
 test "a damaged spot's later scans leave the average, and a fresh spot's enter it" {
   (energies, scans) = two_spots()
   var series = reviewed_one_by_one(energies, scans)
-  expect series.outcomes() == "aaddddaa"
+  expect outcomes(series) == "aaddddaa"
   expect series.average
     == average.combine(energies, (scans[..2] + scans[6..]).map(scan => scan.curve))
 
   series.review(1.0)
-  expect series.outcomes() == "aaddddaa"
+  expect outcomes(series) == "aaddddaa"
 }
 
 test "in whatever order the scans arrive, none after the damage is averaged" {
@@ -88,7 +92,7 @@ test "in whatever order the scans arrive, none after the damage is averaged" {
     var shuffled = copy scans, rng = random.new(seed)
     rng.shuffle(edit shuffled)
     series = reviewed_one_by_one(energies, shuffled)
-    expect series.outcomes().starts_with("a") and series.outcomes().ends_with("ddddaa")
+    expect outcomes(series).starts_with("a") and outcomes(series).ends_with("ddddaa")
   }
 }
 
@@ -96,11 +100,10 @@ test "a faulty first scan isn't taken for the only undamaged one" {
   recipes = List.filled_by(5, seed => Recipe { seed, jump: if seed == 0 { 0.3 } else { 0.0 } })
   (energies, curves) = measure_all(recipes)
   series = reviewed_one_by_one(energies, scans_of("A", 0, curves))
-  expect series.outcomes() == "oaaaa"
+  expect outcomes(series) == "oaaaa"
 }
 
 type Percent = Int where -40 <= it <= 40
-type Repeats = Int where 1 <= it <= 6
 
 // A run of like scans. Its faults are near the edge and far above it.
 data Stretch { damage: Percent, jump: Percent, scans: Repeats, ends_run: Bool }
@@ -125,13 +128,12 @@ test "once a spot shows damage, nothing scanned there later changes the average"
 
   (energies, curves) = measure_all(recipes)
   series = reviewed_at_counts(energies, scans_of("A", 0, curves), run_ends + [recipes.size])
-  expect series.outcomes() == "aa".pad_end(recipes.size, 'd')
+  expect outcomes(series) == "aa".pad_end(recipes.size, 'd')
   expect series.average == average.combine(energies, curves[..2])
 }
 
 type FarAbove = Int where 50 <= it <= 320
 type JumpPercent = Int where 8 <= it <= 40
-type Place = Int where 0 <= it <= 3
 data Jump { scan: Place, energy: FarAbove, percent: JumpPercent, is_down: Bool }
 type Jumps = List<Jump> where it.size <= 2
 
@@ -149,7 +151,7 @@ fn series_with(jumps: [Jump], rate: F64) -> Series {
 
 test "jumps far from the edge neither pass for damage nor hide it" (jumps: Jumps) {
   expected = List.filled_by(7, at => if jumps.any(jump => jump.scan == at) { "o" } else { "a" })
-  expect series_with(jumps, 0.0).outcomes() == expected.join("")
+  expect outcomes(series_with(jumps, 0.0)) == expected.join("")
   expect series_with(jumps, 0.018).damage.has("A")
 }
 
@@ -218,7 +220,7 @@ test "sound scans are all averaged, though they drift steadily or one has lost a
 ) {
   var recipes = List.filled_by(8, at => setup.recipe(at, F64(tenths * at) / 70.0))
   if lost is some((at, energy)) { recipes[at].lost_at = F64(energy) }
-  expect reviewed(recipes).outcomes() == "aaaaaaaa"
+  expect outcomes(reviewed(recipes)) == "aaaaaaaa"
 }
 
 test "a large drift isn't damage, though it takes the fine steps away from the last band" {
@@ -293,17 +295,17 @@ test "damage is found against a first scan that's far quieter than the rest" {
 
   var recipes = drifting(setup, 20, 21)
   for at, edit recipe in recipes { recipe.damage = 0.018 * F64(at) }
-  expect reviewed(recipes).outcomes() == "aadddddd"
+  expect outcomes(reviewed(recipes)) == "aadddddd"
 }
 
 test "a scan that was outvoted comes back when the others are dropped, until they're put back" {
   var series =
     reviewed([Recipe { seed: 0 }, Recipe { seed: 1, jump: 0.2 }, Recipe { seed: 2, jump: 0.2 }])
   before = bytes.encode(series)
-  expect series.outcomes() == "oaa"
+  expect outcomes(series) == "oaa"
 
   series.review(0.02, ["1.xdi", "2.xdi"])
-  expect series.outcomes() == "axx"
+  expect outcomes(series) == "axx"
   expect series.average == average.combine(series.energies, [series.scans[0].curve])
 
   series.review(0.02)
@@ -318,7 +320,7 @@ test "dropping the scans that showed damage doesn't undo it" {
 
   damage = series.damage
   series.review(0.02, ["2.xdi", "3.xdi"])
-  expect series.outcomes() == "aaxxd"
+  expect outcomes(series) == "aaxxd"
   expect series.damage == damage
 }
 
@@ -347,9 +349,9 @@ test "the other scans are judged as if the dropped ones had never been taken" (t
   without.review(0.02)
   for _ in 0..2 {
     series.review(0.02, names)
-    expect series.outcomes().chars.list().map(letter => letter == 'x')
+    expect outcomes(series).chars.list().map(letter => letter == 'x')
       == takings.map(taken => taken.is_dropped)
-    expect series.outcomes().replace("x", "") == without.outcomes()
+    expect outcomes(series).replace("x", "") == outcomes(without)
     expect (series.average, series.damage) == (without.average, without.damage)
     expect series.outvoted_first_scans() == without.outvoted_first_scans()
   }
@@ -373,7 +375,7 @@ test "whichever scans showed the damage are dropped, the ruined ones can't outvo
   expected = List.filled_by(10, at => if is_dropped[at] { "x" } else if at < 2 { "a" } else { "d" })
   for _ in 0..2 {
     series.review(0.02, names)
-    expect series.outcomes() == expected.join("")
+    expect outcomes(series) == expected.join("")
   }
 }
 
@@ -383,9 +385,9 @@ test "a faulty scan from before the damage stays out when the one that showed it
       + List.filled_by(4, at => { Recipe { seed: at, damage: 0.018 * F64(at) } })
   )
 
-  expect series.outcomes() == "oaadd"
+  expect outcomes(series) == "oaadd"
   series.review(0.02, ["1.xdi", "4.xdi"])
-  expect series.outcomes() == "oxadx"
+  expect outcomes(series) == "oxadx"
 }
 
 type Presence = present | late | dropped
@@ -411,7 +413,7 @@ test "a damaged spot counts the most good scans that it has had, however they co
     }
 
     series.review(0.02, names)
-    most = max(most, series.outcomes().count("a"))
+    most = max(most, outcomes(series).count("a"))
     expect series.damage["A"].scans_before == most
   }
 
@@ -492,10 +494,10 @@ test "a later scan is a lookalike if it's far from the good ones, and nearer to 
   losses = [0.0, 0.1, -0.1, 0.5, 0.04, 0.01]
   var series =
     visited([damaged_at("A")] + losses.map(loss => Run { spot: "{loss}", losses: [loss] }))
-  expect series.outcomes() == "aaddd" + "aloloa"
+  expect outcomes(series) == "aaddd" + "aloloa"
 
   series.review(0.5)
-  expect series.outcomes() == "aaddd" + "aaaaaa"
+  expect outcomes(series) == "aaddd" + "aaaaaa"
 }
 
 test "a scan that's like the damaged ones only by its noise isn't rejected" {
@@ -508,7 +510,7 @@ test "a scan that's like the damaged ones only by its noise isn't rejected" {
   (energies, curves) = measure_all(recipes)
   var series = Series(energies)
   add_and_review(edit series, scans_of("A", 0, curves[..5]) + scans_of("B", 5, curves[5..]))
-  expect series.outcomes() == "aaddd" + "a".repeat(20)
+  expect outcomes(series) == "aaddd" + "a".repeat(20)
 }
 
 test "a lookalike names the spot that was damaged first, and its own spot's damage comes before" {
@@ -522,47 +524,47 @@ test "a lookalike names the spot that was damaged first, and its own spot's dama
   expect series.outcome(series.scans[5]) == :lookalike("A")
 
   add_and_review(edit series, scans_of("Z", 0, curves[..5]))
-  expect series.outcomes() == "aadddaadddl"
+  expect outcomes(series) == "aadddaadddl"
   expect series.outcome(series.scans[10]) == :lookalike("Z")
 }
 
 test "a lookalike is judged again when it, the good scans or the damaged ones are dropped" {
   var series = visited([damaged_at("A"), Run { spot: "B", losses: [0.3, 0.3] }])
   series.review(0.02, ["0.xdi", "5.xdi"])
-  expect series.outcomes() == "xadddxl"
+  expect outcomes(series) == "xadddxl"
   series.review(0.02, ["0.xdi", "1.xdi"])
-  expect series.outcomes() == "xxdddaa"
+  expect outcomes(series) == "xxdddaa"
   series.review(0.02, ["2.xdi", "3.xdi", "4.xdi"])
-  expect not series.outcomes().contains("l")
+  expect not outcomes(series).contains("l")
   series.review(0.02)
-  expect series.outcomes() == "aadddll"
+  expect outcomes(series) == "aadddll"
 }
 
 test "a scan from before the damage isn't a lookalike, and a faulty one doesn't make any" {
   faulty = Run { spot: "Z", losses: [each(-0.6, 0.3)] }
   series = visited([faulty, damaged_at("A"), Run { spot: "B", losses: [0.0, 0.0] }])
-  expect series.outcomes() == "oaadddaa"
+  expect outcomes(series) == "oaadddaa"
 }
 
 test "lookalikes don't outvote a sound scan at their own spot" {
   ruined = Run { spot: "B", losses: [0.3, 0.3, 0.3], is_ruined: true }
   series = visited([damaged_at("A"), ruined, Run { spot: "B", losses: [0.0] }])
-  expect series.outcomes() == "aadddllla"
+  expect outcomes(series) == "aadddllla"
   expect series.outvoted_first_scans().is_empty()
 }
 
 test "after a faulty first scan has passed for damage, sound scans wait for it to be dropped" {
   var series =
     visited([Run { spot: "A", losses: [0.1, 0.0, 0.0] }, Run { spot: "B", losses: [0.0] }])
-  expect series.outcomes() == "addl"
+  expect outcomes(series) == "addl"
   series.review(0.02, ["0.xdi"])
-  expect series.outcomes() == "xdda"
+  expect outcomes(series) == "xdda"
 }
 
 test "counting for 25 times as long above the edge isn't damage" {
   (counting, first_seed) = (Counting { factor: 25.0 }, 10 * each(0..10))
   recipes = List.filled_by(10, at => Recipe { seed: first_seed + at, noise: 0.03, counting })
-  expect reviewed(recipes).outcomes() == "aaaaaaaaaa"
+  expect outcomes(reviewed(recipes)) == "aaaaaaaaaa"
 }
 
 type CountingFactor = Int where 1 <= it <= 100
@@ -592,11 +594,11 @@ fn Timing.recipe(self, seed: Int, damage: F64) -> Recipe {
 }
 
 test "uneven counting times neither pass for damage nor hide it" (timing: Timing, seed: Place) {
-  expect reviewed(List.filled_by(10, at => timing.recipe(10 * seed + at, 0.0))).outcomes()
+  expect outcomes(reviewed(List.filled_by(10, at => timing.recipe(10 * seed + at, 0.0))))
     == "aaaaaaaaaa"
 
   damaged = reviewed(List.filled_by(10, at => timing.recipe(10 * seed + at, 0.04 * F64(at))))
-  expect damaged.outcomes().ends_with("ddddddd")
+  expect outcomes(damaged).ends_with("ddddddd")
 }
 
 test "a drift of 1 eV isn't damage, though the peak is three edge steps high and 3 eV wide" {
@@ -604,7 +606,7 @@ test "a drift of 1 eV isn't damage, though the peak is three edge steps high and
     (Steps { across: 1.0, above: 1.0 }, Peak { height: 3.0, center: F64(each(0..16)) })
   recipes =
     List.filled_by(8, at => Recipe { seed: at, noise: 0.002, drift: F64(at) / 7.0, steps, peak })
-  expect reviewed(recipes).outcomes() == "aaaaaaaa"
+  expect outcomes(reviewed(recipes)) == "aaaaaaaa"
 }
 
 type PeakHeight = Int where 1 <= it <= 20     // in halves of the edge step
@@ -651,7 +653,7 @@ test "small peaks that crowd the edge aren't taken for noise, which would hide t
   narrow = Narrow { height: 1, center: -48, width: 6, has_tails: false, has_half_steps: false }
   var recipes = narrow.drifting(0, 0)
   for at, edit recipe in recipes { recipe.peak.height *= 1.0 - 0.05 * F64(at) }
-  expect reviewed(recipes).outcomes() == "aaaddddd"
+  expect outcomes(reviewed(recipes)) == "aaaddddd"
 }
 
 test "the top of a narrow peak isn't a spike for being flattened in the other scans" {
@@ -667,7 +669,7 @@ test "with any peak that's three steps wide, a drift of up to 2 eV costs no scan
   last: SteadyDrift,
 ) {
   series = reviewed(narrow.drifting(leap, last))
-  expect series.outcomes() == "aaaaaaaa"
+  expect outcomes(series) == "aaaaaaaa"
 
   // The small peak at -9 eV may lose its top, since it's only 2 eV wide.
   points = series.average?.points else panic("they're averaged")
@@ -718,7 +720,7 @@ test "one spike neither passes for damage nor hides it, and costs no other scan"
 ) {
   series = reviewed(spiking.recipes(0.0))
   expect series.damage.is_empty()
-  expect reviewed(spiking.recipes(0.05)).outcomes().ends_with("ddd")
+  expect outcomes(reviewed(spiking.recipes(0.05))).ends_with("ddd")
 
   // One that's lost in a sharp bend, or that nudges a narrow peak's shift, may cost its own scan.
   may_cost_scan = match (spiking.detector, spiking.has_narrow_peak) {
@@ -737,7 +739,7 @@ test "one lost reading on a tall peak isn't damage" {
   (steps, peak) = (Steps { across: 1.0 }, Peak { height: 3.0, has_tails: each(true, false) })
   var recipes = List.filled_by(8, at => Recipe { seed: at, noise: 0.002, steps, peak })
   recipes[0].lost_at = F64(each(5..12))
-  expect reviewed(recipes).outcomes() == "aaaaaaaa"
+  expect outcomes(reviewed(recipes)) == "aaaaaaaa"
 }
 
 test "a spike that only the other scans can show costs that point, with coarse steps too" {
@@ -748,7 +750,7 @@ test "a spike that only the other scans can show costs that point, with coarse s
   recipes[spiked].spike = spike
 
   series = reviewed(recipes)
-  expect series.outcomes() == "aaaaaa"
+  expect outcomes(series) == "aaaaaa"
   expect series.average?.points.first_where(
     point => (point.energy - spike.energy).abs() < 0.1
   )?.scan_count == 5
