@@ -1,4 +1,4 @@
-// These tests run the real main on a simulated machine.
+// These helpers run the real main on a simulated machine. Most tests that use them are in topics/.
 import file_details
 import server/scenarios {
   CommandResult, check_all_or_nothing, check_concurrent, read_file, read_file_bytes, run_command,
@@ -686,53 +686,6 @@ test "one spike on the edge only costs that point" with scenarios {
       .lines()
       .first_where(line => line.starts_with("{7112 + energy}."))
     expect row?.words().get(3) == "5"
-  })
-}
-
-test "a jump in a spot's first scan isn't beam damage" with scenarios {
-  with_visit(() => {
-    finish_scan("iron", "A", 0, Recipe { seed: 0, jump: 0.1, jump_at: 50.0 })
-    for at in 1..5 { finish_scan("iron", "A", at, Recipe { seed: at }) }
-
-    output = output_of(update)
-    expect output.contains("iron: 4 scans averaged")
-    expect output.contains("Rejected:\n  iron-0.xdi: it departs from the other scans")
-    expect output.ends_with("Next: continue scanning iron at spot A.\n")
-  })
-}
-
-test "a spot is to be checked when its first scan is outvoted by later ones" with scenarios {
-  with_visit(() => {
-    finish_scan("iron", "A", 0, Recipe { seed: 0 })
-    for at in 1..5 { finish_scan("iron", "A", at, Recipe { seed: at, jump: 0.2 }) }
-
-    output = output_of(update)
-    expect output.contains("iron: 4 scans averaged")
-    expect output.contains("Rejected:\n  iron-0.xdi: it departs from the other scans")
-    expect output.contains(
-      " eV\n  Check spot A: its first scan, iron-0.xdi, departs from the later ones, "
-        + "so they may be damaged.\n\nrust: "
-    )
-    expect output.ends_with("\nNext: continue scanning iron at spot A.\n")
-  })
-}
-
-test "a night of scans at a ruined spot doesn't outvote the good ones" with scenarios {
-  updates_before_bed = each(true, false)
-  with_visit(() => {
-    for at in 0..4 {
-      finish_scan("iron", "A", at, Recipe { seed: at, damage: 0.018 * F64(at) })
-    }
-
-    if updates_before_bed { expect output_of(update).contains("Beam damage at spot A") }
-    for at in 4..12 {
-      finish_scan("iron", "A", at, Recipe { seed: at, damage: 0.06, jump: 0.3 })
-    }
-
-    output = output_of(update)
-    expect output.contains("iron: 2 scans averaged")
-    expect output.count("the beam had damaged its spot") == 10
-    expect output.ends_with("Next: move to a fresh spot on iron.\n")
   })
 }
 

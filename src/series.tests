@@ -1,4 +1,4 @@
-import random
+// These helpers judge made-up scans as a series does. Most tests that use them are in topics/.
 import ./synthetic { Counting, Peak, Recipe, Ripples, Spike, Steps, measure_all }
 
 pub type Place = Int where 0 <= it <= 3  // one of the first four scans
@@ -58,101 +58,6 @@ test "scans are kept in order, and each only once" {
   series.review(0.02)
   expect series.scans == scans
   expect series.average?.scan_count == 3
-}
-
-test "a glitchy scan leaves the average once there are enough others to show it up" {
-  (energies, curves) =
-    measure_all([Recipe { seed: 0, jump: 0.2 }, Recipe { seed: 1 }, Recipe { seed: 2 }])
-  series = reviewed_one_by_one(energies, scans_of("A", 0, curves))
-  expect series.outcome(series.scans[0]) is :odd(_)
-  expect series.average == average.combine(energies, curves[1..])
-}
-
-// Spot A is damaged from its third scan on, though its last looks fresh. Then spot B is fine.
-fn two_spots() -> (List<F64>, List<Scan>) {
-  losses = [0.0, 0.018, 0.036, 0.054, 0.072, 0.0, 0.0, 0.0]
-  (energies, curves) = measure_all(List.filled_by(8, at => Recipe { seed: at, damage: losses[at] }))
-  (energies, scans_of("A", 0, curves[..6]) + scans_of("B", 6, curves[6..]))
-}
-
-test "a damaged spot's later scans leave the average, and a fresh spot's enter it" {
-  (energies, scans) = two_spots()
-  var series = reviewed_one_by_one(energies, scans)
-  expect outcomes(series) == "aaddddaa"
-  expect series.average
-    == average.combine(energies, (scans[..2] + scans[6..]).map(scan => scan.curve))
-
-  series.review(1.0)
-  expect outcomes(series) == "aaddddaa"
-}
-
-test "in whatever order the scans arrive, none after the damage is averaged" {
-  (energies, scans) = two_spots()
-  for seed in 0..30 {
-    var shuffled = copy scans, rng = random.new(seed)
-    rng.shuffle(edit shuffled)
-    series = reviewed_one_by_one(energies, shuffled)
-    expect outcomes(series).starts_with("a") and outcomes(series).ends_with("ddddaa")
-  }
-}
-
-test "a faulty first scan isn't taken for the only undamaged one" {
-  recipes = List.filled_by(5, seed => Recipe { seed, jump: if seed == 0 { 0.3 } else { 0.0 } })
-  (energies, curves) = measure_all(recipes)
-  series = reviewed_one_by_one(energies, scans_of("A", 0, curves))
-  expect outcomes(series) == "oaaaa"
-}
-
-type Percent = Int where -40 <= it <= 40
-
-// A run of like scans. Its faults are near the edge and far above it.
-data Stretch { damage: Percent, jump: Percent, scans: Repeats, ends_run: Bool }
-type Stretches = List<Stretch> where it.size <= 3
-
-test "once a spot shows damage, nothing scanned there later changes the average" (
-  later: Stretches,
-  is_seen_in_time: Bool,
-) {
-  var recipes = List.filled_by(4, at => Recipe { seed: at, damage: 0.018 * F64(at) })
-  var run_ends = List<Int>()
-  if is_seen_in_time { run_ends.push(recipes.size) }
-
-  for stretch in later {
-    for _ in 0..stretch.scans {
-      (damage, jump) = (F64(stretch.damage) / 100.0, F64(stretch.jump) / 100.0)
-      recipes.push(Recipe { seed: recipes.size, damage, jump })
-    }
-
-    if stretch.ends_run { run_ends.push(recipes.size) }
-  }
-
-  (energies, curves) = measure_all(recipes)
-  series = reviewed_at_counts(energies, scans_of("A", 0, curves), run_ends + [recipes.size])
-  expect outcomes(series) == "aa".pad_end(recipes.size, 'd')
-  expect series.average == average.combine(energies, curves[..2])
-}
-
-type FarAbove = Int where 50 <= it <= 320
-type JumpPercent = Int where 8 <= it <= 40
-data Jump { scan: Place, energy: FarAbove, percent: JumpPercent, is_down: Bool }
-type Jumps = List<Jump> where it.size <= 2
-
-// Seven scans of a spot arrive one by one. Each has lost `rate` more of its peak than the last.
-fn series_with(jumps: [Jump], rate: F64) -> Series {
-  var recipes = List.filled_by(7, at => Recipe { seed: at, damage: rate * F64(at) })
-  for jump in jumps {
-    recipes[jump.scan].jump = F64(if jump.is_down { -jump.percent } else { jump.percent }) / 100.0
-    recipes[jump.scan].jump_at = F64(jump.energy)
-  }
-
-  (energies, curves) = measure_all(recipes)
-  reviewed_one_by_one(energies, scans_of("A", 0, curves))
-}
-
-test "jumps far from the edge neither pass for damage nor hide it" (jumps: Jumps) {
-  expected = List.filled_by(7, at => if jumps.any(jump => jump.scan == at) { "o" } else { "a" })
-  expect outcomes(series_with(jumps, 0.0)) == expected.join("")
-  expect series_with(jumps, 0.018).damage.has("A")
 }
 
 type RippleHeight = Int where 10 <= it <= 20
@@ -388,36 +293,6 @@ test "a faulty scan from before the damage stays out when the one that showed it
   expect outcomes(series) == "oaadd"
   series.review(0.02, ["1.xdi", "4.xdi"])
   expect outcomes(series) == "oxadx"
-}
-
-type Presence = present | late | dropped
-type Rounds = List<[Presence; 4]> where it.size <= 4
-
-// A spot has five good scans and three damaged ones. Each round is an update, and says what has
-// become of the second to the fifth. One that's late stays away only if it hasn't come yet.
-test "a damaged spot counts the most good scans that it has had, however they come and go" (
-  rounds: Rounds,
-) {
-  (energies, curves) =
-    measure_all(List.filled_by(8, at => Recipe { seed: at, damage: 0.1 * F64(max(at - 4, 0)) }))
-  scans = scans_of("A", 0, curves)
-  var series = Series(energies), most = 0
-  for at in [0, 5, 6, 7] { series.add(scans[at]) }
-
-  for round in rounds + [[Presence.present; 4]] {
-    var names = List<Text>()
-    for at, presence in round {
-      scan = scans[at + 1]
-      if presence is not :late and not series.scans.has(scan) { series.add(scan) }
-      if presence is :dropped { names.push(scan.file) }
-    }
-
-    series.review(0.02, names)
-    most = max(most, outcomes(series).count("a"))
-    expect series.damage["A"].scans_before == most
-  }
-
-  expect most == 5
 }
 
 // Scans that are taken at a spot, each with this much damage. Ruined ones have a jump too.
