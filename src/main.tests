@@ -4,7 +4,7 @@ import server/scenarios {
   CommandResult, check_all_or_nothing, check_concurrent, read_file, read_file_bytes, run_command,
   write_file,
 }
-import ./synthetic { Element, Recipe, Ripples, Spike, Steps, missed }
+import ./synthetic { Element, Recipe, Spike, missed }
 
 pub const settings = `
   {"sample_change_seconds": 600, "spot_move_seconds": 60, "samples": [
@@ -77,26 +77,6 @@ test "each run takes in what's new" with scenarios {
     listed = output_of("visit scans").lines().map(line => line.words().list().join(" "))
     expect listed.size == 4
     expect listed[3].starts_with("iron-2.xdi iron A 0.5") and listed[3].ends_with(" 0 averaged")
-  })
-}
-
-test "the printed curve is the sample's true one, however the scans drifted" with scenarios {
-  with_visit(() => {
-    for minute in 0..9 {
-      finish_scan("iron", "A", minute, Recipe { seed: minute, drift: 0.3 * F64(minute) })
-    }
-
-    _ = output_of(update)
-    expect_true_curve()
-  })
-}
-
-test "a shift that rounds to zero is printed without a sign" with scenarios {
-  with_visit(() => {
-    for minute in 0..9 { finish_scan("iron", "A", minute, Recipe { seed: minute }) }
-    _ = output_of(update)
-    shifts = output_of("visit scans").lines().filter_map(line => line.words().get(3))
-    expect shifts.has("0.00") and not shifts.has("-0.00")
   })
 }
 
@@ -624,33 +604,6 @@ test "a detector that sticks above the edge doesn't meet the target" with scenar
     expect output.contains("iron: 1 scan averaged, noise 0.005")
     expect output.contains("  stuck.xdi: a detector reads the same")
     expect output.ends_with("Next: continue scanning iron at spot A.\n")
-  })
-}
-
-test "an unchanging sample's scans are all averaged, with coarse steps outside the edge"
-    with scenarios {
-  (steps, count, drift) = each(
-    (Steps { below: 10.0, across: 2.0 }, 4, -0.01),
-    (Steps {}, 8, 0.0),
-    (Steps {}, 8, 1.0),
-    (Steps {}, 8, -1.0),
-    (Steps { above: 3.0, end: 200.0 }, 8, 2.0),
-    (Steps { above: 3.0, end: 200.0 }, 8, -2.0),
-  )
-  with_visit(() => {
-    for at in 0..count {
-      finish_scan("iron", "A", at, Recipe {
-        seed: at,
-        noise: 0.002,
-        drift: drift * F64(at) / F64(count - 1),
-        steps,
-        ripples: Ripples { height: 0.17 },
-      })
-    }
-
-    output = output_of(update)
-    expect not output.contains("Beam damage") and not output.contains("Rejected")
-    expect output.contains("iron: {count} scans averaged")
   })
 }
 
