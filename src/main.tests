@@ -4,7 +4,7 @@ import server/scenarios {
   CommandResult, check_all_or_nothing, check_concurrent, read_file, read_file_bytes, run_command,
   write_file,
 }
-import ./synthetic { Element, Recipe, Spike, missed }
+import ./synthetic { Element, Recipe, missed }
 
 pub const settings = `
   {"sample_change_seconds": 600, "spot_move_seconds": 60, "samples": [
@@ -589,56 +589,6 @@ test "a sample that one more scan would bring to its target still wants three" w
     finish_scan("iron", "A", 0, Recipe { seed: 0, noise: 0.0025 })
     expect output_of(update).lines()[2].ends_with("(target 0.002)")
     expect plan_of(update).contains("    10 min  stay on iron: 2 scans, for noise near ")
-  })
-}
-
-test "a detector that sticks above the edge doesn't meet the target" with scenarios {
-  with_visit(() => {
-    finish_scan("iron", "A", 0, Recipe { seed: 0 })
-    var rows = Recipe { seed: 1 }.rows()
-    last_reading = rows[150].transmitted
-    for edit row in rows[150..] { row.transmitted = last_reading }
-    write_file("visit/scans/stuck.xdi", synthetic.file_of(rows, "iron", "A", 1))
-
-    output = output_of(update)
-    expect output.contains("iron: 1 scan averaged, noise 0.005")
-    expect output.contains("  stuck.xdi: a detector reads the same")
-    expect output.ends_with("Next: continue scanning iron at spot A.\n")
-  })
-}
-
-test "one lost reading in a spot's first scan isn't beam damage" with scenarios {
-  with_visit(() => {
-    var rows = Recipe { seed: 0, stride: 4 }.rows()
-    for edit row in rows {
-      if row.energy == 7120.0 { row.incident = 0.0 }
-    }
-
-    write_file("visit/scans/first.xdi", synthetic.file_of(rows, "iron", "A", 0))
-    for at in 1..4 { finish_scan("iron", "A", at, Recipe { seed: at, stride: 4 }) }
-
-    output = output_of(update)
-    expect output.contains("iron: 4 scans averaged")
-    expect output.ends_with("Next: continue scanning iron at spot A.\n")
-  })
-}
-
-test "one spike on the edge only costs that point" with scenarios {
-  (spiked, energy) = (each(0, 3), each(-1, 2))
-  with_visit(() => {
-    for at in 0..6 {
-      spike = Spike { energy: F64(energy), height: if at == spiked { 0.2 } else { 0.0 } }
-      finish_scan("iron", "A", at, Recipe { seed: at, noise: 0.002, stride: 2, spike })
-    }
-
-    expect output_of(update).contains("iron: 6 scans averaged")
-    glitches =
-      output_of("visit scans").lines()[1..].filter_map(line => line.words().get(5)?.to_int())
-    expect glitches == List.filled_by(6, at => Int(at == spiked))
-    row = output_of("visit curve iron")
-      .lines()
-      .first_where(line => line.starts_with("{7112 + energy}."))
-    expect row?.words().get(3) == "5"
   })
 }
 

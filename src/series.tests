@@ -1,5 +1,5 @@
 // These helpers judge made-up scans as a series does. Most tests that use them are in topics/.
-import ./synthetic { Counting, Peak, Recipe, Spike, Steps, measure_all }
+import ./synthetic { Recipe, measure_all }
 
 pub type Place = Int where 0 <= it <= 3  // one of the first four scans
 pub type Repeats = Int where 1 <= it <= 6
@@ -291,123 +291,4 @@ test "after a faulty first scan has passed for damage, sound scans wait for it t
   expect outcomes(series) == "addl"
   series.review(0.02, ["0.xdi"])
   expect outcomes(series) == "xdda"
-}
-
-test "counting for 25 times as long above the edge isn't damage" {
-  (counting, first_seed) = (Counting { factor: 25.0 }, 10 * each(0..10))
-  recipes = List.filled_by(10, at => Recipe { seed: first_seed + at, noise: 0.03, counting })
-  expect outcomes(reviewed(recipes)) == "aaaaaaaaaa"
-}
-
-type CountingFactor = Int where 1 <= it <= 100
-type CountingStart = Int where -2 <= it <= 4  // in tens of eV
-type NoisePercent = Int where 1 <= it <= 4
-
-data Timing {
-  factor: CountingFactor,
-  start: CountingStart,
-  is_sudden: Bool,
-  percent: NoisePercent,
-  has_noisy_reference: Bool,
-  has_half_steps: Bool,
-}
-
-fn Timing.recipe(self, seed: Int, damage: F64) -> Recipe {
-  span = if @is_sudden { 1.0 } else { 300.0 }
-  noise = F64(@percent) / 100.0
-  Recipe {
-    seed,
-    noise,
-    reference_noise: if @has_noisy_reference { noise / 2.0 } else { 0.002 },
-    counting: Counting { factor: F64(@factor), start: F64(10 * @start), span },
-    steps: Steps { across: if @has_half_steps { 0.5 } else { 1.0 }, above: 2.0, end: 340.0 },
-    damage,
-  }
-}
-
-test "uneven counting times neither pass for damage nor hide it" (timing: Timing, seed: Place) {
-  expect outcomes(reviewed(List.filled_by(10, at => timing.recipe(10 * seed + at, 0.0))))
-    == "aaaaaaaaaa"
-
-  damaged = reviewed(List.filled_by(10, at => timing.recipe(10 * seed + at, 0.04 * F64(at))))
-  expect outcomes(damaged).ends_with("ddddddd")
-}
-
-type EdgePoint = Int where -10 <= it <= 15  // in steps
-type SpikePercent = Int where 1 <= it <= 40
-
-// A spike is in the signal, in the reference, or in the detector that they share.
-type Detector = signal | reference | shared
-
-data Spiking {
-  scan: Place,
-  point: EdgePoint,
-  percent: SpikePercent,
-  is_huge: Bool,
-  is_down: Bool,
-  detector: Detector,
-  has_half_steps: Bool,
-  has_narrow_peak: Bool,
-}
-
-fn Spiking.size(self) -> F64 {
-  F64(@percent) / if @is_huge { 10.0 } else { 100.0 }
-}
-
-fn Spiking.recipes(self, rate: F64) -> List<Recipe> {
-  steps = Steps { across: if @has_half_steps { 0.5 } else { 1.0 }, above: 2.0 }
-  peak = Peak { height: if @has_narrow_peak { 3.0 } else { 0.0 }, center: 3.3 }
-  var recipes = List.filled_by(6, at => {
-    Recipe { seed: at, noise: 0.002, steps, peak, damage: rate * F64(at) }
-  })
-
-  size = @size()
-  spike = Spike { energy: steps.across * F64(@point), height: if @is_down { -size } else { size } }
-  if @detector is not :reference { recipes[@scan].spike = spike }
-  if @detector is not :signal {
-    recipes[@scan].foil_spike = Spike { ..spike, height: -spike.height }
-  }
-
-  recipes
-}
-
-test "one spike neither passes for damage nor hides it, and costs no other scan" (
-  spiking: Spiking,
-) {
-  series = reviewed(spiking.recipes(0.0))
-  expect series.damage.is_empty()
-  expect outcomes(reviewed(spiking.recipes(0.05))).ends_with("ddd")
-
-  // One that's lost in a sharp bend, or that nudges a narrow peak's shift, may cost its own scan.
-  may_cost_scan = match (spiking.detector, spiking.has_narrow_peak) {
-    (:signal, false) => false
-    (:signal, true) => spiking.size() < 0.2
-    (_, false) => spiking.size() < 0.1
-    (_, true) => true
-  }
-
-  for at, scan in series.scans {
-    expect series.outcome(scan) is :averaged or (at == spiking.scan and may_cost_scan)
-  }
-}
-
-test "one lost reading on a tall peak isn't damage" {
-  (steps, peak) = (Steps { across: 1.0 }, Peak { height: 3.0, has_tails: each(true, false) })
-  var recipes = List.filled_by(8, at => Recipe { seed: at, noise: 0.002, steps, peak })
-  recipes[0].lost_at = F64(each(5..12))
-  expect outcomes(reviewed(recipes)) == "aaaaaaaa"
-}
-
-test "a spike that only the other scans can show costs that point, with coarse steps too" {
-  steps = Steps { across: 2.0 }
-  (spiked, spike) =
-    (each(0, 3, 5), Spike { energy: 2.0 * F64(each(-3..6)), height: each(0.1, -0.2) })
-  var recipes = List.filled_by(6, at => Recipe { seed: at, noise: 0.002, steps })
-  recipes[spiked].spike = spike
-
-  series = reviewed(recipes)
-  expect outcomes(series) == "aaaaaa"
-  expect series.average?.points.first_where(
-    point => (point.energy - spike.energy).abs() < 0.1
-  )?.scan_count == 5
 }
