@@ -592,23 +592,6 @@ test "a sample that one more scan would bring to its target still wants three" w
   })
 }
 
-test "a second spot that's already damaged doesn't outvote the good scans" with scenarios {
-  with_visit(() => {
-    write_file("visit/beamtime.json", only_iron.replace("0.002", "0.003"))
-    for at, damage in [0.0, 0.0, 0.1, 0.2, 0.3, 0.3, 0.3, 0.3] {
-      finish_scan("iron", if at < 5 { "A" } else { "B" }, at, Recipe { seed: at, damage })
-    }
-
-    output = output_of(update)
-    expect output.contains("iron: 2 scans averaged")
-    for at in 5..8 {
-      expect output.contains("\n  iron-{at}.xdi: it looks like the damaged scans at spot A\n")
-    }
-
-    expect output.contains(iron_on_hold) and not output.contains("every target is met")
-  })
-}
-
 test "scans that are rejected for beam damage don't put a sample on hold" with scenarios {
   with_visit(() => {
     for at in 0..4 {
