@@ -5,7 +5,7 @@ import ./lookalikes { Matches, blames_earlier_damage }
 import ./series { Scan, is_in_order }
 import ./spots { DamageBySpot, examine, find_faults, is_damaged, is_recount }
 
-// Only the damage carries over to the next judgement. The scans go by start time.
+// Only the damage carries over to the next judgement. Scans are named by their start times.
 pub data Judgement {
   damage: DamageBySpot,
   lookalikes: Map<Moment, Text>,  // each with the damaged spot
@@ -49,18 +49,17 @@ pub fn judge(
   claim blames_earlier_damage(result.lookalikes, result.damage)
 
   // 1. Each spot is examined for damage, and for scans that seem faulty. Its own scans vote, up to
-  // the one that showed its damage.
+  //    the one that showed its damage.
   Examined { damage, suspects } =
     examine_spots(energies, scans, dropped_files, on_record, tolerance)
 
   // 2. Scans that follow damage are matched with the damaged ones. The scans from before it say
-  // what's good, apart from the suspects.
+  //    what's good, apart from the suspects.
   var voters = scans.filter(scan => not dropped_files.has(scan.file))
   matches = lookalikes.find(energies, voters, damage, suspects, tolerance)
 
-  // 3. A suspect is cleared if it only seemed faulty beside lookalikes. Its spot's scans vote
-  //    again,
-  // without those or the damaged ones.
+  // 3. A suspect is cleared if it only seemed faulty beside lookalikes. Its spot's scans vote once
+  //    more, without those or the damaged ones.
   voters.retain(scan => not is_damaged(scan, damage) and not matches.alike.has(scan.started))
   faulty = confirm_suspects(energies, voters, suspects, matches.spots)
 
@@ -92,8 +91,7 @@ fn examine_spots(
     invariant is_dated_in_time(damage, on_record, scans)
     invariant has_all_found(damage)
 
-    taken = scans.filter(scan => scan.spot == spot)
-    findings = examine(energies, taken, dropped_files, damage.get(spot), tolerance)
+    findings = examine(spot, energies, scans, dropped_files, damage.get(spot), tolerance)
     if findings.damage is some(earliest) { damage[spot] = earliest }
     suspects = joined(suspects, findings.faulty)
   }

@@ -9,7 +9,7 @@ import ./spots { DamageBySpot, is_damaged }
 import ./statistics { median }
 import ./uncertainty { Uncertainty }
 
-// The scans go by start time.
+// Scans are named by their start times.
 pub data Matches {
   alike: Map<Moment, Text> = Map(),  // each with the damaged spot
   spots: Set<Text> = Set(),          // where those were taken

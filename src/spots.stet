@@ -26,9 +26,10 @@ pub spec fn is_recount(was: Damage, now: Damage) -> Bool {
     and now.scans_before >= was.scans_before
 }
 
-// `taken` are all of the spot's scans. A dropped one has no say, though it may be the one that
+// `taken` are all of the sample's scans. A dropped one has no say, though it may be the one that
 // showed the damage on record.
 pub fn examine(
+  spot: Str,
   energies: [F64],
   taken: [Scan],
   dropped_files: Set<Text>,
@@ -39,18 +40,21 @@ pub fn examine(
 
   claim if on_record is some(was) { result.damage is some(now) and now.since <= was.since }
   claim if result.damage is some(now) {
-    (on_record is some(was) and is_recount(was, now))
-      or any scan in taken { scan.file == now.detected_in and now.since < scan.started }
+    (on_record is some(was) and is_recount(was, now)) or any scan in taken {
+      scan.spot == spot and scan.file == now.detected_in and now.since < scan.started
+    }
   }
 
-  // Damage is only looked for in these scans, and what's found isn't lost.
-  claim every find_damage(_, sound, _) returned shown {
-    (every scan in sound {
-      any other in taken { other.spot == scan.spot }
-    }) and (shown is not some(new) or (result.damage is some(now) and now.since <= new.since))
+  // Damage is only looked for in this spot's scans, and what's found isn't lost.
+  claim every find_damage(_, sound, _) returned _ {
+    every scan in sound { scan.spot == spot }
   }
 
-  scans = taken.filter(scan => not dropped_files.has(scan.file))
+  claim every find_damage(_, _, _) returned shown {
+    shown is not some(new) or (result.damage is some(now) and now.since <= new.since)
+  }
+
+  scans = taken.filter(scan => scan.spot == spot and not dropped_files.has(scan.file))
 
   // Faulty scans are set aside first, so that they can't pass for damage.
   var faults =
@@ -60,7 +64,7 @@ pub fn examine(
     else return Findings { damage: none, faulty: faults.odd }
 
   // After a drop, or with a wider tolerance, only the record may still say where the voters end.
-  if found?.since != damage.since and detected_at(damage, taken) is some(detected) {
+  if found?.since != damage.since and detected_at(spot, damage, taken) is some(detected) {
     faults = find_faults(energies, voters(scans, detected))
   }
 
@@ -119,11 +123,11 @@ fn earlier_of(on_record: Damage?, found: Damage?) -> Damage? {
   if now.since < was.since { now } else { was }
 }
 
-// The start time of the scan that showed the damage, among its spot's scans.
-fn detected_at(damage: Damage, taken: [Scan]) -> Moment? {
-  taken.first_where(
-    scan => scan.file == damage.detected_in and scan.started > damage.since
-  )?.started
+// The start time of the scan that showed the spot's damage.
+fn detected_at(spot: Str, damage: Damage, taken: [Scan]) -> Moment? {
+  taken.first_where(scan => {
+    scan.spot == spot and scan.file == damage.detected_in and scan.started > damage.since
+  })?.started
 }
 
 // A spot's scans with faults other than damage, by start time. Where as many scans jump as don't,
