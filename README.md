@@ -171,6 +171,11 @@ has one for each measured scan:
   first scan, two such points can pass for damage, and so can one on a sharp feature if the scans also
   drift by 0.1 eV or so, or rarely if they don't. A sudden change that's just one point wide may be
   taken for a spike.
+- **Coarse steps above the edge.** With steps of 5 to 10 eV there, the curve's ripples count as noise,
+  so too many scans are planned.
+- **A glitch in every scan.** If it's at the same energies each time, it can hide damage there.
+- **Spots that disagree.** If they have equally many scans, they're averaged with no warning.
+- **A sudden, small change.** One that's a little under the tolerance can count as damage.
 - **Damage too quick for the noise.** If it's over in a scan or two of noisy data, or is largest away
   from the edge, it can be missed, and the damaged scans are averaged. You're only told to check the
   spot if its first scan is rejected.
@@ -182,6 +187,9 @@ has one for each measured scan:
   that its edge's scans are aligned to, it still does. So later scans can be rejected for not matching
   it. To be rid of that, remove its file and saved/. Damage that was detected stays too, even if a
   dropped scan showed it, until you remove saved/.
+- **A mistaken drop.** Dropping a spot's first scan by mistake can record damage that putting it back
+  doesn't undo.
+- **A copy of a dropped scan.** After saved/ is removed, the copy can be averaged in its place.
 - **Wrong start times.** They're believed. A scan dated next year stays the latest, so its sample and
   spot are taken to be in the beam, and no later slip in a name is pointed out.
 - **A noisy reference.** If it's ten times as noisy as the signal, the scans are lined up less well.
@@ -265,7 +273,7 @@ Only tested:
 - Which files are unfinished, and the reason that's given for a rejection.
 - Alignment, glitches, damage, and the arithmetic of averages and noise. The tests use made-up scans
   whose true curve is known. It hasn't been tried on a real beamline's data. Damage can be missed, or
-  reported where there's none, as Limits and REVIEWS.md say.
+  reported where there's none, as Limits says.
 - That drift of up to 9.5 eV isn't taken for damage, with steps of 1 eV or less across the edge and up
   to 10 eV outside it. That's with peaks at least three steps wide, and up to ten edge steps high.
 - That one spike, uneven counting time, or a noisy reference in another sample neither passes for damage
