@@ -27,7 +27,7 @@ These are the ones that neither SPEC.md nor README.md gives.
 - The line that ends a header's fields holds just three or more slashes. Each `#` line is read as UTF-8 or Latin-1 by itself, and any other line that isn't UTF-8 gets the file rejected.
 - A column's name is the first word of its header line, and its unit is the second, in any case.
 - A scan is a repeat if its readings, or its sample and start time, were already taken, so editing a file that was taken only gets it listed as a repeat. A copy is one even if today's `columns` can't read it, or it differs in skipped channels or, in transmission, in any channels.
-- A file that couldn't be measured is tried again in each run. If it's overwritten by a scan with the same start time, it counts as mended. Otherwise the rejected scan stays listed, and counts toward a hold, even if its file is cut short.
+- A file that couldn't be measured is tried again in each run, and counts as mended if it's overwritten by a scan with the same start time. Until then, a rejected scan whose header was readable stays listed and counts toward a hold, even if its file is removed, overwritten or cut short.
 - A sample's `edge_ev` and `mode` can't change once it has a scan. Its other settings can.
 - A saved logbook with any byte changed is refused. One from a release before that check is only refused if its parts don't fit together.
 
@@ -40,7 +40,7 @@ These are the ones that neither SPEC.md nor README.md gives.
 - A glitch, which is a spike, a dip in the beam or an impossible reading, only costs that point. But a scan is rejected for over 3 in a row, for over 5% of its points, or for a sudden tenfold change in the beam. A spike near the edge that only shows beside the scans before and after it takes three scans to find, is judged again in each run, and isn't counted as a glitch, here or in `scans`.
 - A scan is rejected for a stuck detector if `itrans`, `irefer` or, in fluorescence, `ifluor` reads the same for 10 points in a row. Zeros that end within 20 eV above `edge_ev` are allowed.
 - Once there are three scans to compare, one that stands far from the rest is rejected. That's judged again in each run, so it may come back. Near the edge, a scan that has drifted is let off what reading between its points could explain.
-- Quieter scans count for more. An average's noise is the typical error of its points above the edge, going by the noise within its scans or by their disagreement, whichever is larger.
+- Scans that are quieter above the edge count for more. An average's noise is the typical error of its points above the edge, going by the noise within its scans or by their disagreement, whichever is larger.
 
 ### Channels
 - A channel's number is one or more digits, and may be 0. `skip_channels` may list channels that a scan doesn't have, and does nothing unless `ifluor` has a `#`.

@@ -1,17 +1,27 @@
 # Enough Scans of This Sample
 
-`enough` folds repeated X-ray absorption scans into a running average for each sample. It aligns
-them by a reference foil, sets aside glitches and watches for beam damage. Then it draws the
-averages, plans the minutes that are left, and says whether to continue, move to a fresh spot or
-change samples.
+`enough` is a command for scientists who measure X-ray absorption at a synchrotron. One scan is noisy,
+so you repeat it, but your time is short and the beam may slowly damage the sample. Each time that you
+run `enough`, it adds the newly finished scans to a running average for each sample. It lines them up
+by a reference foil, sets aside glitches and watches for beam damage. Then it draws the averages, plans
+the minutes that are left, and says whether to continue, move to a fresh spot or change samples.
+
+It's proved that no scan counts twice, that no scan is averaged from a spot after damage was detected
+there, and that the plan fits in your time. Aligning the scans, finding glitches and damage, and the
+arithmetic of the averages are only tested, on made-up scans.
+[A later section](#what-is-proved-and-what-is-only-tested) says exactly where the proofs stop.
 
 ## Try it
 
-    stet release -o out/enough                 # builds it
-    python3 demo/simulate.py tmp/visit         # makes up a morning's scans
+Run these commands from the top of this project. The first builds the program, the second makes up a
+morning's scans in a new folder, and the third takes them in, with four hours of beam time left.
+
+    stet release -o out/enough
+    python3 demo/simulate.py tmp/visit
     out/enough tmp/visit update --minutes-left 240
 
-The report ends like this:
+The report gives each sample's noise and a plot of its average, and then lists the scans that were
+rejected, each with its reason. It ends with a plan and the next thing to do:
 
     Plan for 108 of the 240 minutes left:
         77 min  stay on ferritin: 14 scans (up to 2 a spot at 7 fresh spots), for noise near 0.0022
@@ -20,52 +30,16 @@ The report ends like this:
 
     Next: move to a fresh spot on ferritin.
 
-Run `update` again whenever scans finish. It takes the sample of the latest scan to be in the beam,
-unless you say `--mounted SAMPLE`. When it says to continue, it names the spot of that sample's latest
-scan, as in `continue scanning ferritin at spot B`. Make sure that's where you are.
-
-A target is **met** when the noise meets it and at least three scans are averaged. With low enough
-noise but fewer scans it's **unconfirmed**, and the sample wants enough scans to make three.
-
-A sample that hasn't met its target is **on hold** while its three latest finished scans are all
-rejected, none of them for beam damage. The plan shares all the minutes among the others, and if the
-held sample is in the beam, you're asked to check it. A later scan that's averaged lifts the hold.
-Scans that you've dropped are passed over.
-
-    Plan for 25 of the 460 minutes left:
-        25 min  mount soil: 3 scans, as a trial
-      ferritin is on hold, as its last 3 scans were rejected. One good scan lifts the hold.
-
-    Next: check ferritin, or else change samples, to soil.
-
-Two other things are yours to check. If the latest finished scan was rejected because its sample
-isn't in beamtime.json, the advice begins with `check the name P, or else`. And if a spot's first scan
-was rejected for departing while later ones there are averaged, the scans can't settle which to
-believe. The average and the advice go by the later ones, and the report warns you:
-
-      Check spot A: its first scan, p_0001.xdi, departs from the later ones, so they may be damaged.
-
-If the move from a damaged spot was too short, the next one may be damaged already. So a later scan at
-another spot is compared with the sample's good scans from before the damage. It's rejected if, near the
-edge, it differs from their average beyond both the tolerance and the noise, and is nearer to one of the
-damaged scans. It outvotes none, counts toward a hold, and is judged again in each run. If several spots
-fit, the one that was damaged first is named:
-
-      p_0006.xdi: it looks like the damaged scans at spot A
-
-Three more commands print what the last update saved:
-
-    out/enough tmp/visit curve hematite        # the average, as columns of numbers
-    out/enough tmp/visit scans                 # every scan, and what became of it
-    out/enough tmp/visit channels ferritin     # what became of each scan's detector channels
-
-It exits with 1 if it can't use the folder or find a sample, 2 for a wrong command line, and 3 if its
-output was lost. A rejected scan isn't an error.
+Here hematite has met its target, so it gets no more time. The beam damaged ferritin after two scans, so
+the plan moves to a fresh spot that often. Soil hasn't been scanned yet, so it gets a trial.
 
 ## A visit's folder
 
-**beamtime.json** lists the samples. Noise and damage are shares of the edge step, the height of the
-jump in absorption.
+For your own visit, make a folder that has a file named beamtime.json and a folder named scans/.
+
+**beamtime.json** lists the samples, and says how long it takes to change samples and to move to a
+fresh spot. Each sample has the energy of its absorption edge, the time that one scan takes, and the
+noise that you want to get down to.
 
     {
       "sample_change_seconds": 600,
@@ -75,7 +49,8 @@ jump in absorption.
       ]
     }
 
-A sample may also have:
+Noise and damage are shares of the edge step, which is the height of the jump in absorption. "Near the
+edge" means from 20 eV below `edge_ev` to 40 eV above it. A sample may also have these fields:
 
 | Field | Meaning | Default |
 |-|-|-|
@@ -83,12 +58,8 @@ A sample may also have:
 | `damage_tolerance` | how much the curve may change before it counts as damage | 0.02 |
 | `spots` | how many spots there's room for in all | no limit |
 
-"Near the edge" means from 20 eV below `edge_ev` to 40 eV above it.
-
-**scans/** holds a file for each scan, and may be a link or have subfolders. Each file has this
-header, and then a row of numbers for each energy. The reference is ln(itrans/irefer), and only
-fluorescence needs an `ifluor` column. A scan is finished once it has all its points and a final newline.
-Files are in UTF-8, but a `#` line may be in Latin-1. After a `# ///` line, `#` lines are only comments.
+**scans/** holds a file for each scan, and may be a link or have subfolders. Each file begins with a
+header like this one, and then has a row of numbers for each energy. Only the first two rows are shown.
 
     # Sample.name: ferritin
     # Sample.spot: A
@@ -98,11 +69,82 @@ Files are in UTF-8, but a `#` line may be in Latin-1. After a `# ///` line, `#` 
     # Column.2: i0
     # Column.3: itrans
     # Column.4: irefer
+    6992.000 1006000.0 433972.3 319256.4
+    6997.000 1005750.0 435426.2 321689.6
 
-**saved/** is the program's own, and the only place where it can write. Remove it to start over from
-the files in scans/. NOTES.md has the finer rules.
+The spot is your own name for the place on the sample that the beam hit. The columns are the beam's
+strength before the sample, after it, and after the reference foil, so the reference is
+ln(itrans/irefer). Only fluorescence needs an `ifluor` column too. A scan is finished once it has all
+its points and a final newline. Files are in UTF-8, but a `#` line may be in Latin-1. After a `# ///`
+line, `#` lines are only comments.
 
-## Dropping a scan
+**saved/** is made by the program, and is the only place where it can write. Remove it to start over from
+the files in scans/.
+
+## During the visit
+
+Run `update` again whenever scans finish, with the minutes that are then left. It takes the sample of
+the latest scan to be in the beam, unless you say `--mounted SAMPLE`. When it says to continue, it names
+the spot of that sample's latest scan, as in `continue scanning ferritin at spot B`. Make sure that's
+where you are.
+
+A target is **met** when the noise meets it and at least three scans are averaged. With low enough
+noise but fewer scans it's **unconfirmed**, and the sample wants enough scans to make three.
+
+Three more commands print what the last update saved. `curve` prints a sample's average as columns of
+numbers, `scans` lists every scan and what became of it, and `channels` says what became of each scan's
+detector channels.
+
+    out/enough tmp/visit curve hematite
+    out/enough tmp/visit scans
+    out/enough tmp/visit channels ferritin
+
+The program exits with 1 if it can't use the folder or find a sample, 2 for a wrong command line, and 3
+if its output was lost. A rejected scan isn't an error.
+
+Two days of one-minute scans, with 1,000 points each, take about 4 seconds to fold in at once, and a
+later update takes about a second. With 100 channels and their rates, such a scan takes about 30 ms
+to fold in, and a later update takes about a second for each 800 that are in scans/.
+
+That's all that most visits need. The next sections cover special cases, and NOTES.md has the finer
+rules.
+
+## When scans go wrong
+
+### Holds
+
+A sample that hasn't met its target is **on hold** while its three latest finished scans are all
+rejected, none of them for beam damage. The plan shares all the minutes among the others, and if the
+held sample is in the beam, you're asked to check it. A later scan that's averaged lifts the hold.
+
+    Plan for 25 of the 460 minutes left:
+        25 min  mount soil: 3 scans, as a trial
+      ferritin is on hold, as its last 3 scans were rejected. One good scan lifts the hold.
+
+    Next: check ferritin, or else change samples, to soil.
+
+### A name or a spot to check
+
+If the latest finished scan was rejected because its sample isn't in beamtime.json, the advice begins
+with `check the name P, or else`.
+
+If a spot's first scan was rejected for departing from the others while later ones there are averaged,
+the scans can't settle which to believe. The average and the advice go by the later ones, and the report
+warns you:
+
+      Check spot A: its first scan, p_0001.xdi, departs from the later ones, so they may be damaged.
+
+### Scans that look like damaged ones
+
+If the move from a damaged spot was too short, the next one may be damaged already. So a later scan at
+another spot is compared with the sample's good scans from before the damage. It's rejected if, near the
+edge, it differs from their average beyond both the tolerance and the noise, and is nearer to one of the
+damaged scans. It outvotes no other scan, counts toward a hold, and is judged again in each run. If
+several spots fit, the one that was damaged first is named:
+
+      p_0006.xdi: it looks like the damaged scans at spot A
+
+### Dropping a scan
 
 If you know that a scan is bad, list its file in beamtime.json, exactly as `scans` prints it:
 
@@ -161,6 +203,8 @@ has one for each measured scan:
 
 ## Limits
 
+The program can go wrong in these cases.
+
 - **Coarse steps across the edge.** With steps of 2 eV or more from 20 eV below the edge to 40 above,
   a drift of about 1 eV can pass for damage. So can a change of step size at one spot, and now and then
   uneven counting time. Keep those steps at 1 eV or less, and unchanged.
@@ -207,12 +251,12 @@ has one for each measured scan:
 - **Faint or narrow peaks in a channel.** One that's under about ten times the channel's noise, or
   no more than three points wide, may be missed and summed.
 
-## How sure it is
+## What is proved, and what is only tested
 
 The proofs are about what the program works out and saves. Reading your files, beamtime.json among
 them, and printing the answers are only tested.
 
-Proved, of scans:
+These things are proved about scans:
 - Each file that an update finds becomes one new scan or one rejected file, unless it has already
   given a scan. Finding the files, and noticing that one has changed since, are only tested.
 - A scan is kept under the sample, spot and start time that were read from its file, and a sample
@@ -237,7 +281,7 @@ Proved, of scans:
   and advises from what it saved. No other command changes a file. That the lock is held until the
   save is only tested.
 
-Proved, of channels:
+These things are proved about channels:
 - When a scan's channels are summed, each is listed once, and as skipped exactly if it's in
   `skip_channels`. The sum has each summed channel once, and nothing of the others. Correcting for
   dead time, and carrying the sum on to the average, are only tested.
@@ -246,7 +290,7 @@ Proved, of channels:
 The advice believes the start times, and the times in beamtime.json. It takes no account of a file
 whose sample, spot or start time can't be read, so such files never put a sample on hold.
 
-Proved, of the advice:
+These things are proved about the advice:
 - The plan's scans, moves and sample changes fit in the minutes left. Each visit's minutes are its
   time rounded up, and their sum, which heads the printed plan, fits too.
 - The plan allows time to mount every sample but the one in the beam, which is the one that you named
@@ -267,27 +311,24 @@ Proved, of the advice:
 - You're asked to check a name exactly when the latest finished scan was rejected because that name
   isn't in beamtime.json. Telling such a rejection from others, and breaking a tie, are only tested.
 
-Only tested:
-- That a sound scan is accepted and that the plan isn't empty, since the proofs would allow rejecting
-  every scan and planning nothing. Nor is it proved that no other plan does better.
-- Which files are unfinished, and the reason that's given for a rejection.
-- Alignment, glitches, damage, and the arithmetic of averages and noise. The tests use made-up scans
-  whose true curve is known. It hasn't been tried on a real beamline's data. Damage can be missed, or
-  reported where there's none, as Limits says.
-- That drift of up to 9.5 eV isn't taken for damage, with steps of 1 eV or less across the edge and up
-  to 10 eV outside it. That's with peaks at least three steps wide, and up to ten edge steps high.
-- That one spike, uneven counting time, or a noisy reference in another sample neither passes for damage
-  nor hides it, within the limits above.
-- Which channels are dead or departing. That losing some, among channels that differ only in gain,
+These things are only tested:
+- A sound scan is accepted, and the plan isn't empty. The proofs would allow rejecting every scan and
+  planning nothing, and they don't show that no other plan does better.
+- The right files are called unfinished, and each rejection is given the right reason.
+- Scans are aligned, glitches and damage are found, and averages and noise are worked out rightly. The
+  tests use made-up scans whose true curve is known, and the program hasn't been tried on a real
+  beamline's data. Damage can be missed, or reported where there's none, as Limits says.
+- Drift of up to 9.5 eV isn't taken for damage, with steps of 1 eV or less across the edge and up to
+  10 eV outside it. That's with peaks at least three steps wide, and up to ten edge steps high.
+- One spike, uneven counting time, or a noisy reference in another sample neither passes for damage nor
+  hides it, within the limits above.
+- The right channels are called dead or departing. Losing some, among channels that differ only in gain,
   straight background and noise, neither passes for damage nor hides it. The sum is noisier for it, so
   faint damage may take more scans to show.
-- Which spots you're told to check.
-- That saved/ reads back as it was saved, through crashes, a failing disk and several runs at once.
+- You're told to check the right spots.
+- saved/ reads back as it was saved, through crashes, a failing disk and several runs at once. What
+  earlier releases saved still opens.
 
-Checked as it runs: it can't write outside saved/, and it refuses saved data that has been damaged, or
-whose scans are repeated or out of order. The proofs are about runs that finish, and don't rule out a
-crash.
-
-Two days of one-minute scans, with 1,000 points each, take about 4 seconds to fold in at once, and a
-later update takes about a second. With 100 channels and their rates, such a scan takes about 30 ms
-to fold in, and a later update takes about a second for each 800 that are in scans/.
+Two things are checked as the program runs. It can't write outside saved/, and it refuses saved data
+that has been damaged, or whose scans are repeated or out of order. The proofs are about runs that
+finish, and don't rule out a crash.
