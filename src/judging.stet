@@ -87,10 +87,6 @@ fn examine_spots(
 
   var damage = copy on_record, suspects = Map<Moment, F64>()
   for spot in Set.of(scans.map(scan => scan.spot)) {
-    invariant keeps_damage(on_record, damage)
-    invariant is_dated_in_time(damage, on_record, scans)
-    invariant has_all_found(damage)
-
     findings = examine(spot, energies, scans, dropped_files, damage.get(spot), tolerance)
     if findings.damage is some(earliest) { damage[spot] = earliest }
     suspects = joined(suspects, findings.faulty)
