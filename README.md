@@ -6,9 +6,9 @@ run `enough`, it adds the newly finished scans to a running average for each sam
 by a reference foil, sets aside glitches and watches for beam damage. Then it draws the averages, plans
 the minutes that are left, and says whether to continue, move to a fresh spot or change samples.
 
-It's proved that no scan counts twice, that no scan is averaged from a spot after damage was detected
-there, and that the plan fits in your time. Aligning the scans, finding glitches and damage, and the
-arithmetic of the averages are only tested, on made-up scans.
+It's proved that a rerun or an exact copy of a file never counts a scan twice, that a scan taken at a
+spot after damage was detected there is never averaged, and that the plan fits in your time. Aligning
+the scans, finding glitches and damage, and the arithmetic of the averages are only tested.
 [A later section](#what-is-proved-and-what-is-only-tested) says exactly where the proofs stop.
 
 ## Try it
